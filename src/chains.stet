@@ -1,0 +1,167 @@
+// Follows the waits of one snapshot to where they end, and shares out the waiting among those ends.
+//
+// Each waiting session passes its own time, and all that was passed to it, in equal shares to the
+// sessions that it waits for. Time stops at a head, at a circle, or at a session that isn't listed.
+import graph { Graph }
+import ./sessions { Session, Waits }
+
+// The time that one snapshot stands for. A day is far more than any does.
+pub type CoveredMs = Int where 1 <= it <= 86_400_000
+
+pub type End =
+  // A session that waits for nobody.
+  | head(Session)
+  // Sessions that each wait, directly or not, for all of the others. They're in order of id.
+  | circle(List<Session>)
+  // The sessions that are waited for and that the snapshot doesn't list. They may be waiting too.
+  | unlisted
+
+pub data Blame { end: End, ms: Int }
+
+pub fn follow(waits: Waits, covered_ms: CoveredMs) -> List<Blame> {
+  claim result.sum(blame => blame.ms) == waits.waiting_count() * covered_ms
+  claim every blame in result { blame.ms > 0 }
+  claim every blame in result {
+    if blame.end is :head(head) { is_fair_head(head, waits.sessions) }
+  }
+
+  listed = waits.sessions
+  blockers = blockers_of(listed)
+  links = Graph.of_lists(blockers)
+  circle_of = links.cycles()
+
+  var held = own_time(listed, covered_ms)
+
+  // In this order, a session comes after all that wait for it, unless they're in a circle.
+  order = links.strongly_connected_components().order
+  for node in reverse order {
+    invariant held.size == blockers.size and held.sum() == waits.waiting_count() * covered_ms
+    invariant every ms in held { ms >= 0 }
+    invariant every i in 0..listed.size {
+      if held[i] > 0 { is_involved(listed[i], listed) }
+    }
+
+    if not blockers[node].is_empty() and circle_of[node] is none {
+      pass_on(edit held, node, blockers[node])
+    }
+  }
+
+  gather(listed, held, circle_of)
+}
+
+// A head is a session of this snapshot that isn't waiting, and that another is waiting for.
+pub spec fn is_fair_head(head: Session, listed: [Session]) -> Bool {
+  listed.has(head)
+    and (every session in listed {
+      if session.id == head.id { session.waits_for.size == 0 }
+    })
+    and is_waited_for(head.id, listed)
+}
+
+spec fn is_waited_for(id: Int, listed: [Session]) -> Bool {
+  any session in listed { session.waits_for.has(id) }
+}
+
+spec fn is_involved(session: Session, listed: [Session]) -> Bool {
+  session.waits_for.size > 0 or is_waited_for(session.id, listed)
+}
+
+// For each node, the nodes that it waits for. A session's node is its position, and one more node,
+// the last, stands for all of the sessions that aren't listed.
+fn blockers_of(listed: [Session]) -> List<List<Int>> {
+  claim result.size == listed.size + 1
+  claim every blockers in result {
+    every node in blockers {
+      if 0 <= node < listed.size { is_waited_for(listed[node].id, listed) }
+    }
+  }
+
+  var blockers = listed.map(session => session.waits_for.map(id => node_of(id, listed)))
+  blockers.push([])
+  blockers
+}
+
+fn node_of(id: Int, listed: [Session]) -> Int {
+  claim if 0 <= result < listed.size { listed[result].id == id }
+
+  at = listed.partition_point(session => session.id < id)
+  if at < listed.size and listed[at].id == id { at } else { listed.size }
+}
+
+// The time that each node holds before any is passed on.
+fn own_time(listed: [Session], covered_ms: CoveredMs) -> List<Int> {
+  claim result.size == listed.size + 1
+  claim result.sum() == listed.count(session => session.is_waiting()) * covered_ms
+  claim every ms in result { ms >= 0 }
+  claim every i in 0..listed.size {
+    if result[i] > 0 { listed[i].is_waiting() }
+  }
+
+  var held = listed.map(session => if session.is_waiting() { Int(covered_ms) } else { 0 })
+  held.push(0)
+  held
+}
+
+// Moves all that a node holds to its blockers. The first of them get the odd milliseconds.
+fn pass_on(edit held: [Int], node: Size, blockers: [Int]) {
+  proved require not blockers.is_empty(), every ms in held { ms >= 0 }
+  claim held.sum() == (old held).sum()
+  claim every ms in held { ms >= 0 }
+  claim every i in 0..held.size {
+    if held[i] > (old held)[i] { blockers.has(i) }
+  }
+
+  total = replace(edit held[node], 0)
+  (share, odd) = (total / blockers.size, total % blockers.size)
+  for at, blocker in blockers {
+    invariant held.sum() == (old held).sum() - total + at * share + min(at, odd)
+    invariant every ms in held { ms >= 0 }
+    invariant every i in 0..held.size {
+      if held[i] > (old held)[i] { blockers.has(i) }
+    }
+
+    held[blocker] += if at < odd { share + 1 } else { share }
+  }
+}
+
+data Circle { members: List<Session> = [], ms: Int = 0 }
+
+// Says where the time is, once it has all been passed on.
+fn gather(listed: [Session], held: [Int], circle_of: [Int?]) -> List<Blame> {
+  proved require held.size == listed.size + 1, every ms in held { ms >= 0 }
+  claim result.sum(blame => blame.ms) == held.sum()
+  claim every blame in result { blame.ms > 0 }
+  claim every blame in result {
+    if blame.end is :head(head) { is_final_holder(head, listed, held) }
+  }
+
+  var blames = List<Blame>(), circles = Map<Int, Circle>()
+  for node, ms in held {
+    invariant blames.sum(blame => blame.ms) + circles.values().sum(circle => circle.ms)
+      == held[..node].sum()
+    invariant (every blame in blames { blame.ms > 0 })
+      and (every _, circle in circles { circle.ms > 0 })
+    invariant every blame in blames {
+      if blame.end is :head(head) { is_final_holder(head, listed, held) }
+    }
+
+    if ms == 0 { continue }
+    if node == listed.size {
+      blames.push(Blame { end: :unlisted, ms })
+    } else if not listed[node].is_waiting() {
+      blames.push(Blame { end: :head(listed[node]), ms })
+    } else {
+      number = circle_of[node] else panic("time was left partway along a chain")
+      edit circle = circles.get_or_insert(number, Circle {})
+      circle.members.push(listed[node])
+      circle.ms += ms
+    }
+  }
+
+  blames + circles.values().map(circle => Blame { end: :circle(circle.members), ms: circle.ms })
+}
+
+spec fn is_final_holder(head: Session, listed: [Session], held: [Int]) -> Bool {
+  head.waits_for.size == 0
+    and any i in 0..min(listed.size, held.size) { listed[i] == head and held[i] > 0 }
+}
