@@ -1,0 +1,61 @@
+// Where a snapshot stands in time: how long it stands for, and whether it's part of an incident.
+// Both depend only on the snapshot before it.
+import sql { Row }
+import ./chains { CoveredMs }
+
+// How often a collector takes a snapshot, which is at least once an hour.
+pub type IntervalMs = Int where 1 <= it <= 3_600_000
+
+pub data Sample { taken_at: Moment, interval_ms: IntervalMs, has_waiting: Bool }
+pub Sample is Row
+
+// An incident is a snapshot that opens one, and the run of those after it that continue it.
+pub type Part = quiet | opens | continues
+pub Part is Row
+
+pub data Place { covered_ms: CoveredMs, part: Part }
+
+// A collector may be half an interval late. Any later, and a snapshot was missed.
+spec fn is_consecutive(previous: Sample, sample: Sample) -> Bool {
+  2 * (sample.taken_at.ms() - previous.taken_at.ms()) <= 3 * sample.interval_ms
+}
+
+pub fn place(previous: Sample?, sample: Sample) -> Place {
+  require previous is not some(before) or before.taken_at.ms() < sample.taken_at.ms()
+
+  claim result.covered_ms
+    == if previous is some(before) and is_consecutive(before, sample) {
+      sample.taken_at.ms() - before.taken_at.ms()
+    } else {
+      sample.interval_ms
+    }
+
+  claim (result.part == :quiet) == not sample.has_waiting
+  claim (result.part == :continues)
+    == (sample.has_waiting
+      and previous is some(before)
+      and before.has_waiting
+      and is_consecutive(before, sample))
+
+  // No millisecond is counted twice, and a collector's outage isn't counted as waiting.
+  claim if previous is some(before) {
+    sample.taken_at.ms() - result.covered_ms >= before.taken_at.ms()
+  }
+
+  claim result.covered_ms < 2 * sample.interval_ms
+
+  if previous is some(before) {
+    gap_ms = sample.taken_at.ms() - before.taken_at.ms()
+    if gap_ms <= sample.interval_ms + sample.interval_ms / 2 {
+      return Place { covered_ms: gap_ms, part: part_of(sample.has_waiting, before.has_waiting) }
+    }
+  }
+
+  Place { covered_ms: sample.interval_ms, part: part_of(sample.has_waiting, false) }
+}
+
+table part_of(has_waiting: Bool, follows_waiting: Bool) -> Part {
+  false | _     => :quiet
+  true  | false => :opens
+  true  | true  => :continues
+}
