@@ -1,24 +1,42 @@
 // Who is calling, and which rows they may reach. A statement takes each table from one of these
 // functions, and the library adds the owner's condition, so a handler can't forget it.
 
+import error
+import json { Json }
 import keys
-import sql
+import sql { Row }
 import server/auth
-import server/http { Staff }
+import server/http { MaybeStaff, Staff }
 import server/tables
 
 // ## Callers
 
 // In order of rank, since the library knows a role by its number.
-pub type Role = client | consultant
+pub type Role = collector | reader | consultant
 
-// The consultant's token is a setting.
+// A client has two tokens. The collector's lives beside its database, so that one can only upload.
+pub table TokenKind | role: Role {
+  collector         | :collector
+  reader            | :reader
+}
+
+pub TokenKind is Json
+pub TokenKind is Row
+
+data TokenOwner is Row { client_id: Int, kind: TokenKind }
+
+// The consultant's token is a setting. A client's are stored, as hashes, and sign in as its id.
 pub fn sign_in(request: http.SignInRequest, consultant_token: keys.Key) -> auth.SignIn<Text> {
   proof = auth.verify_key("CONSULTANT_TOKEN", request.bearer(), consultant_token) catch e {
     return auth.key_unavailable(e)
   }
 
-  auth.by_proof(proof, Int(Role.consultant))
+  if proof is not none { return auth.by_proof(proof, Int(Role.consultant)) }
+
+  auth.by_hash(request.bearer(), hash => {
+    owner = Tokens.whole().find_by_token<TokenOwner>("hash", hash) else return :unknown
+    :found("{owner.client_id}", Int(owner.kind.role))
+  })
 }
 
 // ## Tables
@@ -30,6 +48,24 @@ Clients is tables.OfMember {
   member_column = "id"
 }
 
+pub type Tokens {}
+
+Tokens is tables.OfMember {
+  name = "token"
+  member_column = "client_id"
+}
+
 pub fn all_clients(consultant: Staff<Text>) -> sql.Writable<Clients, sql.Everyone> {
   Clients.whole().for_staff(consultant)
+}
+
+// The consultant sees every client, and a reader only their own.
+pub fn visible_clients(user: MaybeStaff<Text>) -> sql.Rows<Clients> {
+  if user.staff is some(consultant) { return all_clients(consultant).read_only() }
+  if user.caller.role != Int(Role.reader) { fail error.forbidden() }
+  Clients.readable(user.caller.owner())
+}
+
+pub fn tokens_of(consultant: Staff<Text>, client_id: Int) -> sql.Writable<Tokens> {
+  Tokens.writable(http.owner_for(consultant, "{client_id}"))
 }

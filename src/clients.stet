@@ -1,13 +1,19 @@
-// The consultant adds clients.
+// The consultant adds clients, and hands out their tokens.
 import error
 import json { Json }
 import sql { Row }
-import server/db { Tx }
-import server/http { Created, Staff }
+import server/auth
+import server/db { Page, Tx }
+import server/http { Created, MaybeStaff, Staff }
+import server/owned
 import server/verbs { Verbs }
-import ./access
+import ./access { TokenKind }
 
-pub fn add_routes(edit router: http.Router<Text>) { router.change("POST /clients", add_client) }
+pub fn add_routes(edit router: http.Router<Text>) {
+  router.change("POST /clients", add_client)
+  router.read("GET /clients", list_clients)
+  router.change("POST /clients/:client_id/tokens/:kind", replace_token)
+}
 
 type Name = Text where 1 <= it.char_count() <= 100
 
@@ -20,4 +26,24 @@ fn add_client(consultant: Staff<Text>, edit tx: Tx, new: NewClient) -> Created<C
     on conflict (name) do nothing returning *
     """)
   Created(added else fail error.conflict("Another client has that name.", code: "name_taken"))
+}
+
+fn list_clients(user: MaybeStaff<Text>, paging: owned.Wanted<100>) -> Page<Client> {
+  db.page<Client>(access.visible_clients(user), "id", paging.page())
+}
+
+// The client's last token of this kind stops working.
+fn replace_token(
+  consultant: Staff<Text>,
+  edit tx: Tx,
+  client_id: Int,
+  kind: TokenKind,
+) -> http.Response {
+  client = error.found(tx.find<Client>(access.all_clients(consultant), client_id))
+  token = auth.new_token()
+  tx.execute("""
+    insert into {access.tokens_of(consultant, client.id)} (kind, hash) values ({kind}, {token.hash})
+    on conflict (client_id, kind) do update set hash = excluded.hash
+    """)
+  http.json_with_token(201, "token", token)
 }

@@ -13,5 +13,15 @@ pub Migrations is db.Schema {
       "create_client",
       "create table client (id bigserial primary key, name text not null unique)",
     ),
+    db.step(
+      "create_token",
+      """
+        create table token (
+          client_id bigint not null references client,
+          kind text not null,
+          hash bytea not null unique,
+          primary key (client_id, kind))
+        """,
+    ),
   ]
 }
