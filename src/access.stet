@@ -6,8 +6,10 @@ import json { Json }
 import keys
 import sql { Row }
 import server/auth
-import server/http { MaybeStaff, Staff }
+import server/db { Tx }
+import server/http { MaybeStaff, SignedIn, Staff }
 import server/tables
+import server/verbs
 
 // ## Callers
 
@@ -39,6 +41,21 @@ pub fn sign_in(request: http.SignInRequest, consultant_token: keys.Key) -> auth.
   })
 }
 
+// A client's collector, whose turn it is to write.
+pub check Collector { client: auth.Owner }
+
+pub Collector is verbs.Caller<Text> {
+  checks = ["collector"]
+
+  // A snapshot is placed among its neighbors, so one client's uploads have to take turns.
+  fn admit(take by: SignedIn<Text>, _given: (), edit tx: Tx) -> Collector {
+    if by.role != Int(Role.collector) { fail error.forbidden() }
+    client = by.owner()
+    tx.lock(client)
+    Collector { client }
+  }
+}
+
 // ## Tables
 
 pub type Clients {}
@@ -52,6 +69,27 @@ pub type Tokens {}
 
 Tokens is tables.OfMember {
   name = "token"
+  member_column = "client_id"
+}
+
+pub type Snapshots {}
+
+Snapshots is tables.OfMember {
+  name = "snapshot"
+  member_column = "client_id"
+}
+
+pub type Causes {}
+
+Causes is tables.OfMember {
+  name = "cause"
+  member_column = "client_id"
+}
+
+pub type Blames {}
+
+Blames is tables.OfMember {
+  name = "blame"
   member_column = "client_id"
 }
 
@@ -69,3 +107,7 @@ pub fn visible_clients(user: MaybeStaff<Text>) -> sql.Rows<Clients> {
 pub fn tokens_of(consultant: Staff<Text>, client_id: Int) -> sql.Writable<Tokens> {
   Tokens.writable(http.owner_for(consultant, "{client_id}"))
 }
+
+pub fn Collector.snapshots(self) -> sql.Writable<Snapshots> { Snapshots.writable(@client) }
+pub fn Collector.causes(self) -> sql.Writable<Causes> { Causes.writable(@client) }
+pub fn Collector.blames(self) -> sql.Writable<Blames> { Blames.writable(@client) }

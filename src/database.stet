@@ -1,5 +1,6 @@
 // The tables. Every statement in the program is checked against them.
 import server/db
+import server/db_rules
 
 pub type Migrations {}
 
@@ -21,6 +22,51 @@ pub Migrations is db.Schema {
           kind text not null,
           hash bytea not null unique,
           primary key (client_id, kind))
+        """,
+    ),
+    // The columns from covered_ms on are worked out again if the snapshot before this one changes.
+    db.step(
+      "create_snapshot",
+      """
+        create table snapshot (
+          client_id bigint not null references client,
+          taken_at timestamptz not null,
+          interval_ms bigint not null,
+          sessions text not null,
+          waiting_sessions bigint not null,
+          has_circular_wait boolean not null,
+          covered_ms bigint not null check (covered_ms > 0),
+          waited_ms bigint not null generated always as (waiting_sessions * covered_ms) stored,
+          part text not null check ((part = 'quiet') = (waiting_sessions = 0)),
+          primary key (client_id, taken_at))
+        """,
+    ),
+    db.step(
+      "create_blame",
+      """
+        create table cause (
+          client_id bigint not null references client,
+          fingerprint text not null,
+          kind text not null,
+          statements text[] not null,
+          primary key (client_id, fingerprint));
+        create table blame (
+          client_id bigint not null,
+          taken_at timestamptz not null,
+          fingerprint text not null,
+          ms bigint not null check (ms > 0),
+          primary key (client_id, taken_at, fingerprint),
+          foreign key (client_id, taken_at) references snapshot,
+          foreign key (client_id, fingerprint) references cause)
+        """,
+    ),
+    db_rules.always(
+      "blame_adds_up",
+      "snapshot",
+      """
+        waited_ms = (
+          select coalesce(sum(ms), 0) from blame
+          where client_id = snapshot.client_id and taken_at = snapshot.taken_at)
         """,
     ),
   ]

@@ -12,11 +12,13 @@ import server/http
 import ./access { Role }
 import ./clients
 import ./database
+import ./uploads
 
 fn add_routes(edit router: http.Router<Text>) {
   // A client is known by its name and a snapshot by its time, so a retry can't add a second one.
   router.ignore_idempotency_keys()
   clients.add_routes(edit router)
+  uploads.add_routes(edit router)
   router.health("/healthz", () => true)
 }
 
@@ -36,9 +38,9 @@ fn main() {
   // Check the settings first, since a migration can't be undone.
   http_config.validate(host)
 
-  // Transactions behave as if they ran one at a time, across all copies of the server. So what a
-  // handler has checked is still true when it commits.
-  var opened = db.open_from_settings(db.all_serializable())
+  // A client's uploads take turns by a lock, which access.Collector takes. So a backlog that's sent
+  // all at once waits in line, where serializable transactions would keep undoing each other.
+  var opened = db.open_from_settings(db.all_read_committed())
   opened.migrate<database.Migrations>()
 
   // Up to four cores serve requests. They share what's created above, and the database's

@@ -1,9 +1,12 @@
 // These tests run the real server beside an empty database, on a simulated network and clock.
+import error
 import json
 import keys { FakeKeys }
+import sql
 import server/db { Schema }
 import server/scenarios { Reply, TestClient, anonymous, as_user }
 import server/test_db
+import ./sessions { Session }
 
 with scenarios
 
@@ -40,6 +43,26 @@ fn add_client(name: Str) -> Client {
   }
 }
 
+// The time that's `ms` after three in the afternoon.
+fn at(ms: Int) -> Moment { Moment.from_seconds(1_803_826_800) + Duration.from_ms(ms) }
+
+fn Client.upload(self, ms: Int, listed: [Session], interval_ms: Int = 1000) -> Reply {
+  body =
+    json.object().put("taken_at", at(ms)).put("interval_ms", interval_ms).put("sessions", listed)
+  @collector.post("/snapshots", body.finish())
+}
+
+fn running(id: Int, statement: Str) -> Session { Session { id, state: :active, statement } }
+
+fn waiting(id: Int, blocker: Int, statement: Str = "select * from t") -> Session {
+  Session { ..running(id, statement), waits_for: [blocker] }
+}
+
+// One session that runs `statement`, and some that wait for it.
+fn jam(statement: Str, waiters: Size = 1) -> List<Session> {
+  [running(0, statement)] + List.filled_by(waiters, i => waiting(i + 1, 0))
+}
+
 // ## Clients
 
 test "only the consultant adds clients, and each name once" {
@@ -73,5 +96,86 @@ test "only the consultant hands out tokens, and a new one ends the last of its k
     _ = new_token("acme-collector", acme.id, "collector")
     expect acme.collector.get("/clients").status() == 401
     expect acme.reader.get("/clients").status() == 200
+  })
+}
+
+// ## Uploads
+
+fn stored(query: sql.Sql) -> List<Text> {
+  test_db.rows(query).map(row => row.map(cell => cell else "null").join(" "))
+}
+
+test "a snapshot is saved once, however often it's sent" {
+  with_server(() => {
+    acme = add_client("acme")
+    first = acme.upload(0, jam("vacuum full t", 2))
+    expect first.status() == 201
+    expect first.body == `{"taken_at":"2027-02-28T15:00:00.000Z","waiting_sessions":2}`
+
+    again = acme.upload(0, jam("vacuum full t", 2).reversed())
+    expect again.status() == 200 and again.body == first.body
+    expect acme.upload(0, jam("vacuum full t", 3)).text_at("code") == "time_taken"
+    expect acme.upload(0, jam("vacuum full t", 2), interval_ms: 999).status() == 409
+    expect stored("select ms from blame") == ["2000"]
+  })
+}
+
+test "a late snapshot takes its time from the one after it" {
+  with_server(() => {
+    acme = add_client("acme")
+    for ms in [0, 1200, 500] {
+      expect acme.upload(ms, jam("vacuum full t", 2)).status() == 201
+    }
+
+    expect stored("select ms from blame order by taken_at") == ["2000", "1000", "1400"]
+  })
+}
+
+test "only a collector uploads" {
+  with_server(() => {
+    acme = add_client("acme")
+    expect Client { ..acme, collector: acme.reader }.upload(0, []).status() == 403
+    expect Client { ..acme, collector: consultant() }.upload(0, []).status() == 403
+    expect Client { ..acme, collector: anonymous() }.upload(0, []).status() == 401
+  })
+}
+
+test "a snapshot that makes no sense is refused" {
+  with_server(() => {
+    acme = add_client("acme")
+    expect acme.upload(0, [running(1, "a"), waiting(1, 2)]).text_at("code") == "listed_twice"
+    expect acme.upload(0, jam("select \u{0}")).status() == 400
+    for interval_ms in [0, 3_600_001] { expect acme.upload(0, [], interval_ms).status() == 400 }
+    for body in [
+      `{"taken_at":"2027-02-28T15:00:00Z","interval_ms":1000}`,
+      `{"taken_at":"2027-02-28T15:00:00","interval_ms":1000,"sessions":[]}`,
+      `{"taken_at":"1969-12-31T23:59:59Z","interval_ms":1000,"sessions":[]}`,
+      `{"taken_at":"2027-02-28T15:00:00Z","interval_ms":1,"sessions":[{"id":1,"state":"asleep"}]}`,
+      `{"taken_at":"2027-02-28T15:00:00Z","interval_ms":1,"sessions":[{"id":1,"state":"idle","wait_for":[2]}]}`,
+    ] {
+      expect acme.collector.post("/snapshots", body).status() == 400
+    }
+
+    expect stored("select count(*) from snapshot") == ["0"]
+  })
+}
+
+test "a snapshot's time is kept to the millisecond, in UTC" {
+  with_server(() => {
+    acme = add_client("acme")
+    body = `{"taken_at":"2027-02-28T16:00:00.000999+01:00","interval_ms":1000,"sessions":[]}`
+    expect acme.collector.post("/snapshots", body).status() == 201
+    expect acme.upload(0, []).status() == 200
+  })
+}
+
+test "the database refuses blame that doesn't add up" {
+  with_server(() => {
+    _ = add_client("acme").upload(0, jam("vacuum full t"))
+    with db.Pool = db.new_pool(), Db = test_db.of_scene() {
+      expect db.execute(db.unchecked("update blame set ms = ms + 1")) fails error.Error { .. }
+      expect db.execute(db.unchecked("delete from blame")) fails error.Error { .. }
+      expect db.execute(db.unchecked("update blame set ms = ms + 0")) == 1
+    }
   })
 }

@@ -1,0 +1,112 @@
+// A collector uploads snapshots, in any order, and the blame for each is saved along with it.
+import error
+import json { Json }
+import sql { Row }
+import server/db { Tx }
+import server/http
+import server/verbs { Verbs }
+import ./access { Collector }
+import ./causes
+import ./chains
+import ./sessions { ListedTwice, SessionList, Waits }
+import ./timeline { IntervalMs, Part, Place, Sample }
+
+pub fn add_routes(edit router: http.Router<Text>) {
+  // The worst freezes make the largest snapshots, and those are the ones that matter most.
+  router.with(http.Options { max_body: 16 << 20, cpu: 10s }, group => {
+    group.change("POST /snapshots", upload)
+  })
+}
+
+type TakenAt = Moment where it >= Moment.epoch(), "can't be before 1970"
+
+data NewSnapshot is Json { taken_at: TakenAt, interval_ms: IntervalMs, sessions: SessionList }
+data Receipt is Json { taken_at: Moment, waiting_sessions: Int }
+
+// What a snapshot says by itself.
+data Snapshot { taken_at: Moment, interval_ms: IntervalMs, waits: Waits }
+
+fn Snapshot.sample(self) -> Sample {
+  Sample { taken_at: @taken_at, interval_ms: @interval_ms, has_waiting: @waits.waiting_count() > 0 }
+}
+
+data SnapshotRow is Row {
+  taken_at: Moment,
+  interval_ms: IntervalMs,
+  sessions: json.AsText<SessionList>,
+  waiting_sessions: Int,
+  has_circular_wait: Bool,
+  covered_ms: Int,
+  part: Part,
+}
+
+fn SnapshotRow.snapshot(self) -> Snapshot {
+  waits = Waits.of(@sessions.value) catch _ { panic("a saved snapshot lists a session twice") }
+  Snapshot { taken_at: @taken_at, interval_ms: @interval_ms, waits }
+}
+
+data BlameRow is Row { taken_at: Moment, fingerprint: Text, ms: Int }
+
+fn upload(collector: Collector, edit tx: Tx, new: NewSnapshot) -> http.Response {
+  waits = Waits.of(new.sessions) catch ListedTwice(twice) {
+    fail error.bad_request("Session {twice.id} is listed twice.", code: "listed_twice")
+  }
+
+  taken_at = new.taken_at.round_down(1ms)
+  snapshot = Snapshot { taken_at, interval_ms: new.interval_ms, waits }
+  receipt = json.encode(Receipt { taken_at, waiting_sessions: snapshot.waits.waiting_count() })
+
+  next = tx.one<SnapshotRow>(
+    "select * from {collector.snapshots()} where taken_at >= {taken_at} order by taken_at limit 1"
+  )
+  if next is some(row) and row.taken_at == taken_at {
+    if row.snapshot() == snapshot { return http.json(200, receipt) }
+    fail error.conflict("A different snapshot was taken at that time.", code: "time_taken")
+  }
+
+  previous = tx.one<Sample>("""
+    select taken_at, interval_ms, waiting_sessions > 0 as has_waiting from {collector.snapshots()}
+    where taken_at < {taken_at} order by taken_at desc limit 1
+    """)
+  save(edit tx, collector, snapshot, timeline.place(previous, snapshot.sample()))
+
+  // If this one is late, the one after it was placed without it.
+  if next is some(row) {
+    follower = row.snapshot()
+    tx.execute("delete from {collector.blames()} where taken_at = {follower.taken_at}")
+    save(edit tx, collector, follower, timeline.place(snapshot.sample(), follower.sample()))
+  }
+
+  http.json(201, receipt)
+}
+
+fn save(edit tx: Tx, collector: Collector, snapshot: Snapshot, place: Place) {
+  totals = causes.totals(chains.follow(snapshot.waits, place.covered_ms))
+  row = SnapshotRow {
+    taken_at: snapshot.taken_at,
+    interval_ms: snapshot.interval_ms,
+    sessions: json.AsText(snapshot.waits.sessions),
+    waiting_sessions: snapshot.waits.waiting_count(),
+    has_circular_wait: totals.any(total => total.cause.kind == :circular_wait),
+    covered_ms: place.covered_ms,
+    part: place.part,
+  }
+
+  blames = totals.map(total => BlameRow {
+    taken_at: snapshot.taken_at,
+    fingerprint: total.cause.fingerprint,
+    ms: total.ms,
+  })
+
+  _ = tx.insert_all(
+    collector.snapshots(),
+    [row],
+    on_conflict: "(taken_at) do update set covered_ms = excluded.covered_ms, part = excluded.part",
+  )
+  _ = tx.insert_all(
+    collector.causes(),
+    totals.map(total => total.cause),
+    on_conflict: "(fingerprint) do nothing",
+  )
+  _ = tx.insert_all(collector.blames(), blames)
+}
