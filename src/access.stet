@@ -56,6 +56,25 @@ pub Collector is verbs.Caller<Text> {
   }
 }
 
+// Someone who may look at the client in the path: the consultant, or that client's reader.
+pub check Viewer { client: auth.Owner }
+
+data InClient { client_id: Int }
+
+pub Viewer is verbs.Caller<Text> {
+  checks = ["consultant", "reader"]
+  may_write = false
+
+  // Another client gets 404, as if this one didn't exist.
+  fn admit(take by: MaybeStaff<Text>, given: InClient, edit tx: Tx) -> Viewer {
+    id = error.found(
+      tx.one<Int>("select id from {visible_clients(by)} where id = {given.client_id}")
+    )
+    if by.staff is some(consultant) { return Viewer { client: http.owner_for(consultant, "{id}") } }
+    Viewer { client: by.caller.owner() }
+  }
+}
+
 // ## Tables
 
 pub type Clients {}
@@ -111,3 +130,7 @@ pub fn tokens_of(consultant: Staff<Text>, client_id: Int) -> sql.Writable<Tokens
 pub fn Collector.snapshots(self) -> sql.Writable<Snapshots> { Snapshots.writable(@client) }
 pub fn Collector.causes(self) -> sql.Writable<Causes> { Causes.writable(@client) }
 pub fn Collector.blames(self) -> sql.Writable<Blames> { Blames.writable(@client) }
+
+pub fn Viewer.snapshots(self) -> sql.Rows<Snapshots> { Snapshots.readable(@client) }
+pub fn Viewer.causes(self) -> sql.Rows<Causes> { Causes.readable(@client) }
+pub fn Viewer.blames(self) -> sql.Rows<Blames> { Blames.readable(@client) }

@@ -12,6 +12,7 @@ import server/http
 import ./access { Role }
 import ./clients
 import ./database
+import ./rankings
 import ./uploads
 
 fn add_routes(edit router: http.Router<Text>) {
@@ -19,6 +20,7 @@ fn add_routes(edit router: http.Router<Text>) {
   router.ignore_idempotency_keys()
   clients.add_routes(edit router)
   uploads.add_routes(edit router)
+  rankings.add_routes(edit router)
   router.health("/healthz", () => true)
 }
 

@@ -52,6 +52,19 @@ fn Client.upload(self, ms: Int, listed: [Session], interval_ms: Int = 1000) -> R
   @collector.post("/snapshots", body.finish())
 }
 
+fn Client.get(self, path: Str) -> Reply { @reader.get("/clients/{@id}{path}") }
+
+// Some fields of each item in one of a reply's lists.
+fn columns(reply: Reply, list: Str, fields: [Str]) -> List<Text> {
+  List.filled_by(reply.int_at("{list}.size"), i => {
+    fields.map(field => reply.json_at("{list}.{i}.{field}").replace(`"`, "")).join(" ")
+  })
+}
+
+fn ranked(reply: Reply) -> List<Text> {
+  columns(reply, "culprits", ["blamed_ms", "kind", "statements"])
+}
+
 fn running(id: Int, statement: Str) -> Session { Session { id, state: :active, statement } }
 
 fn waiting(id: Int, blocker: Int, statement: Str = "select * from t") -> Session {
@@ -177,5 +190,92 @@ test "the database refuses blame that doesn't add up" {
       expect db.execute(db.unchecked("delete from blame")) fails error.Error { .. }
       expect db.execute(db.unchecked("update blame set ms = ms + 0")) == 1
     }
+  })
+}
+
+// ## Rankings
+
+test "culprits are ranked by what they cost others, and it all adds up" {
+  with_server(() => {
+    acme = add_client("acme")
+    forgotten = Session { ..running(7, "UPDATE stock SET n = 1"), state: :idle_in_transaction }
+    _ = acme.upload(0, [
+      forgotten,
+      waiting(8, 7, "alter table stock"),
+      waiting(9, 8),
+      running(5, "busy"),
+    ])
+    _ = acme.upload(1000, jam("update stock set n = 2", 3))
+    _ = acme.upload(2000, jam("update stock set n = 3", 2))
+    _ = acme.upload(2400, [waiting(1, 2, "lock a"), waiting(2, 1, "lock b"), waiting(3, 99)])
+
+    ranking = acme.get("/culprits")
+    expect ranked(ranking) == [
+      "5000 running [update stock set n = ?]",
+      "2000 idle_in_transaction [update stock set n = ?]",
+      "800 circular_wait [lock a,lock b]",
+      "400 unlisted []",
+    ]
+    expect ranking.int_at("waited_ms") == 8200
+    expect ranking.int_at("culprit_ms") == 7400 and ranking.int_at("circular_ms") == 800
+    expect columns(ranking, "culprits", ["snapshots", "first_seen_at", "last_seen_at"])[0]
+      == "2 {at(1000)} {at(2000)}"
+  })
+}
+
+test "links from different snapshots are never joined" {
+  with_server(() => {
+    acme = add_client("acme")
+
+    // Taken together these would be a chain from 1 to 3, and then a circle.
+    _ = acme.upload(0, [waiting(1, 2, "a"), running(2, "b"), running(3, "c")])
+    _ = acme.upload(1000, [running(1, "a"), waiting(2, 3, "b"), running(3, "c")])
+    _ = acme.upload(2000, [running(1, "a"), running(2, "b"), waiting(3, 1, "c")])
+    expect ranked(acme.get("/culprits")).sorted()
+      == ["1000 running [a]", "1000 running [b]", "1000 running [c]"]
+  })
+}
+
+test "a ranking can be of one period, from its start up to its end" {
+  with_server(() => {
+    acme = add_client("acme")
+    for i, statement in ["a", "b", "c"] { _ = acme.upload(i * 1000, jam(statement, i + 1)) }
+
+    middle = acme.get("/culprits?from={at(1000)}&to={at(2000)}")
+    expect ranked(middle) == ["2000 running [b]"] and middle.int_at("waited_ms") == 2000
+    expect acme.get("/culprits?from={at(1)}").int_at("waited_ms") == 5000
+    expect acme.get("/culprits?to={at(0)}").body
+      == `{"waited_ms":0,"culprit_ms":0,"circular_ms":0,"culprits":[],"next":null}`
+    expect acme.get("/culprits?from={at(1)}&to={at(0)}").status() == 400
+    expect acme.get("/culprits?from=noon").status() == 400
+  })
+}
+
+test "a ranking's pages have each culprit once, even with ties, and the totals of them all" {
+  with_server(() => {
+    acme = add_client("acme")
+    for i, statement in ["a", "b", "c"] { _ = acme.upload(i * 1000, jam(statement)) }
+
+    first = acme.get("/culprits?limit=2")
+    second = acme.get("/culprits?limit=2&after={first.text_at("next")}")
+    expect ranked(first) + ranked(second) == ranked(acme.get("/culprits"))
+    expect second.int_at("culprit_ms") == 3000 and second.json_at("next") == "null"
+  })
+}
+
+test "a ranking is for its client's readers and the consultant" {
+  with_server(() => {
+    (acme, bolt) = (add_client("acme"), add_client("bolt"))
+    _ = acme.upload(0, jam("a"))
+    _ = bolt.upload(0, jam("a", 2))
+    expect ranked(acme.get("/culprits")) == ["1000 running [a]"]
+    expect ranked(bolt.get("/culprits")) == ["2000 running [a]"]
+
+    path = "/clients/{acme.id}/culprits"
+    expect consultant().get(path).body == acme.reader.get(path).body
+    expect bolt.reader.get(path).status() == 404
+    expect acme.collector.get(path).status() == 403
+    expect anonymous().get(path).status() == 401
+    expect consultant().get("/clients/9/culprits").status() == 404
   })
 }

@@ -1,0 +1,19 @@
+// The stretch of time that a report is about.
+import error
+import sql
+import server/http
+
+// It has the snapshots that were taken at `from` or later, and before `to`.
+pub data Period { from: Moment? = none, to: Moment? = none }
+pub Period is http.Query
+
+// The rows that are in this period. They have to have a taken_at column.
+pub fn Period.narrow<T: sql.Named>(self, take rows: sql.Rows<T>) -> sql.Rows<T> {
+  if @from is some(from) and @to is some(to) and to < from {
+    fail error.bad_request("The period ends before it starts.")
+  }
+
+  if @from is some(from) { rows = rows.where("taken_at >= {from}") }
+  if @to is some(to) { rows = rows.where("taken_at < {to}") }
+  rows
+}
