@@ -69,5 +69,12 @@ pub Migrations is db.Schema {
           where client_id = snapshot.client_id and taken_at = snapshot.taken_at)
         """,
     ),
+    db.step(
+      "index_incidents",
+      """
+        create index snapshot_opens on snapshot (client_id, taken_at) where part = 'opens';
+        create index snapshot_breaks on snapshot (client_id, taken_at) where part <> 'continues'
+        """,
+    ),
   ]
 }

@@ -12,6 +12,7 @@ import server/http
 import ./access { Role }
 import ./clients
 import ./database
+import ./incidents
 import ./rankings
 import ./uploads
 
@@ -21,6 +22,7 @@ fn add_routes(edit router: http.Router<Text>) {
   clients.add_routes(edit router)
   uploads.add_routes(edit router)
   rankings.add_routes(edit router)
+  incidents.add_routes(edit router)
   router.health("/healthz", () => true)
 }
 

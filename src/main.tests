@@ -279,3 +279,76 @@ test "a ranking is for its client's readers and the consultant" {
     expect consultant().get("/clients/9/culprits").status() == 404
   })
 }
+
+// ## Incidents
+
+fn spans(reply: Reply) -> List<Text> { columns(reply, "items", ["first_seen_at", "last_seen_at"]) }
+
+fn span(first_ms: Int, last_ms: Int) -> Text { "{at(first_ms)} {at(last_ms)}" }
+
+test "consecutive snapshots are one incident, until one is quiet or missed" {
+  with_server(() => {
+    acme = add_client("acme")
+    _ = acme.upload(0, jam("a"))
+    _ = acme.upload(1100, jam("b", 4))
+    _ = acme.upload(2000, [waiting(1, 2), waiting(2, 1)])
+    _ = acme.upload(3000, [running(1, "a")])
+    _ = acme.upload(4000, jam("a"))
+    _ = acme.upload(6000, jam("a"))
+
+    listed = acme.get("/incidents")
+    expect spans(listed) == [span(6000, 6000), span(4000, 4000), span(0, 2000)]
+    fields: List<Str> = [
+      "snapshots", "duration_ms", "waited_ms", "peak_waiting_sessions", "has_circular_wait",
+    ]
+    expect columns(listed, "items", fields)
+      == ["1 1000 1000 1 false", "1 1000 1000 1 false", "3 3000 7200 4 true"]
+
+    first = acme.get("/incidents?limit=2")
+    expect spans(acme.get("/incidents?after={first.text_at("next")}")) == [span(0, 2000)]
+  })
+}
+
+test "a late snapshot can join two incidents, or split one" {
+  with_server(() => {
+    acme = add_client("acme")
+    for ms in [0, 2000] { _ = acme.upload(ms, jam("a")) }
+    _ = acme.upload(1000, jam("a"))
+    expect spans(acme.get("/incidents")) == [span(0, 2000)]
+    _ = acme.upload(500, [])
+    expect spans(acme.get("/incidents")) == [span(1000, 2000), span(0, 0)]
+  })
+}
+
+test "a period lists the whole of each incident that has a snapshot in it" {
+  with_server(() => {
+    acme = add_client("acme")
+    for ms in [0, 1000, 2000, 5000, 6000] { _ = acme.upload(ms, jam("a")) }
+    expect spans(acme.get("/incidents?from={at(2000)}&to={at(5001)}"))
+      == [span(5000, 6000), span(0, 2000)]
+    expect spans(acme.get("/incidents?from={at(2001)}")) == [span(5000, 6000)]
+    expect spans(acme.get("/incidents?to={at(5000)}")) == [span(0, 2000)]
+    expect spans(acme.get("/incidents?from={at(1)}&to={at(999)}")) == []
+  })
+}
+
+test "an incident is found by any time that it covers, and has a ranking of its own" {
+  with_server(() => {
+    acme = add_client("acme")
+    _ = acme.upload(-3000, jam("earlier"))
+    _ = acme.upload(0, jam("a"))
+    _ = acme.upload(1000, jam("b", 2))
+    _ = acme.upload(2000, [])
+    _ = acme.upload(3000, jam("later"))
+
+    for ms in [-999, 0, 400, 1000] {
+      found = acme.get("/incidents/{at(ms)}")
+      expect found.text_at("incident.first_seen_at") == "{at(0)}"
+      expect columns(found, "ranking.culprits", ["blamed_ms", "statements"])
+        == ["2000 [b]", "1000 [a]"]
+    }
+
+    for ms in [-1000, 1001, 2000, 3001] { expect acme.get("/incidents/{at(ms)}").status() == 404 }
+    expect acme.get("/incidents/noon").status() == 404
+  })
+}
