@@ -14,6 +14,7 @@ import ./clients
 import ./database
 import ./incidents
 import ./rankings
+import ./snapshots
 import ./uploads
 
 fn add_routes(edit router: http.Router<Text>) {
@@ -23,6 +24,7 @@ fn add_routes(edit router: http.Router<Text>) {
   uploads.add_routes(edit router)
   rankings.add_routes(edit router)
   incidents.add_routes(edit router)
+  snapshots.add_routes(edit router)
   router.health("/healthz", () => true)
 }
 

@@ -352,3 +352,39 @@ test "an incident is found by any time that it covers, and has a ranking of its 
     expect acme.get("/incidents/noon").status() == 404
   })
 }
+
+// ## Snapshots
+
+test "a snapshot shows its heads and circles, and the sessions behind them" {
+  with_server(() => {
+    acme = add_client("acme")
+    listed = [
+      running(1, "delete from t where id = 42"),
+      waiting(2, 1),
+      waiting(3, 4),
+      waiting(4, 3),
+      waiting(5, 4),
+    ]
+    _ = acme.upload(0, listed + [running(6, "a bystander")])
+
+    shown = acme.get("/snapshots/{at(0)}")
+    expect columns(shown, "culprits", ["blamed_ms", "kind", "session_ids"])
+      == ["3000 circular_wait [3,4]", "1000 running [1]"]
+    expect shown.int_at("waited_ms") == 4000 and shown.json_at("sessions") == json.encode(listed)
+    expect columns(shown, "culprits", ["fingerprint"])
+      == columns(acme.get("/culprits"), "culprits", ["fingerprint"])
+    expect acme.get("/snapshots/{at(1)}").status() == 404
+  })
+}
+
+test "snapshots are listed in order of time, with the quiet ones" {
+  with_server(() => {
+    acme = add_client("acme")
+    _ = acme.upload(900, [])
+    _ = acme.upload(0, jam("a", 2))
+    fields: List<Str> = ["taken_at", "covered_ms", "waited_ms"]
+    expect columns(acme.get("/snapshots"), "items", fields)
+      == ["{at(0)} 1000 2000", "{at(900)} 900 0"]
+    expect columns(acme.get("/snapshots?from={at(1)}"), "items", fields) == ["{at(900)} 900 0"]
+  })
+}

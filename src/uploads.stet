@@ -9,7 +9,8 @@ import ./access { Collector }
 import ./causes
 import ./chains
 import ./sessions { ListedTwice, SessionList, Waits }
-import ./timeline { IntervalMs, Part, Place, Sample }
+import ./snapshots { Snapshot, SnapshotRow }
+import ./timeline { IntervalMs, Place, Sample }
 
 pub fn add_routes(edit router: http.Router<Text>) {
   // The worst freezes make the largest snapshots, and those are the ones that matter most.
@@ -22,28 +23,6 @@ type TakenAt = Moment where it >= Moment.epoch(), "can't be before 1970"
 
 data NewSnapshot is Json { taken_at: TakenAt, interval_ms: IntervalMs, sessions: SessionList }
 data Receipt is Json { taken_at: Moment, waiting_sessions: Int }
-
-// What a snapshot says by itself.
-data Snapshot { taken_at: Moment, interval_ms: IntervalMs, waits: Waits }
-
-fn Snapshot.sample(self) -> Sample {
-  Sample { taken_at: @taken_at, interval_ms: @interval_ms, has_waiting: @waits.waiting_count() > 0 }
-}
-
-data SnapshotRow is Row {
-  taken_at: Moment,
-  interval_ms: IntervalMs,
-  sessions: json.AsText<SessionList>,
-  waiting_sessions: Int,
-  has_circular_wait: Bool,
-  covered_ms: Int,
-  part: Part,
-}
-
-fn SnapshotRow.snapshot(self) -> Snapshot {
-  waits = Waits.of(@sessions.value) catch _ { panic("a saved snapshot lists a session twice") }
-  Snapshot { taken_at: @taken_at, interval_ms: @interval_ms, waits }
-}
 
 data BlameRow is Row { taken_at: Moment, fingerprint: Text, ms: Int }
 

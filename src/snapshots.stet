@@ -1,0 +1,98 @@
+// Saved snapshots, and the routes that show who was waiting for whom in each.
+import error
+import json { Json }
+import sql { Row }
+import server/db { Page, Tx }
+import server/http
+import server/owned
+import server/verbs { Verbs }
+import ./access { Viewer }
+import ./causes { Kind }
+import ./chains { Blame, CoveredMs }
+import ./periods { Period }
+import ./sessions { Session, SessionList, Waits }
+import ./timeline { IntervalMs, Part, Sample }
+
+pub fn add_routes(edit router: http.Router<Text>) {
+  router.query("GET /clients/:client_id/snapshots", list_snapshots)
+  router.with(http.Options { cpu: 10s }, group => {
+    group.query("GET /clients/:client_id/snapshots/:taken_at", show_snapshot)
+  })
+}
+
+// What a snapshot says by itself.
+pub data Snapshot { taken_at: Moment, interval_ms: IntervalMs, waits: Waits }
+
+pub fn Snapshot.sample(self) -> Sample {
+  Sample { taken_at: @taken_at, interval_ms: @interval_ms, has_waiting: @waits.waiting_count() > 0 }
+}
+
+pub data SnapshotRow is Row {
+  taken_at: Moment,
+  interval_ms: IntervalMs,
+  sessions: json.AsText<SessionList>,
+  waiting_sessions: Int,
+  has_circular_wait: Bool,
+  covered_ms: CoveredMs,
+  part: Part,
+}
+
+pub fn SnapshotRow.snapshot(self) -> Snapshot {
+  waits = Waits.of(@sessions.value) catch _ { panic("a saved snapshot lists a session twice") }
+  Snapshot { taken_at: @taken_at, interval_ms: @interval_ms, waits }
+}
+
+data Summary is Json, Row {
+  taken_at: Moment,
+  covered_ms: Int,
+  waiting_sessions: Int,
+  waited_ms: Int,
+  has_circular_wait: Bool,
+}
+
+fn list_snapshots(
+  viewer: Viewer,
+  edit tx: Tx,
+  period: Period,
+  paging: owned.Wanted<1000>,
+) -> Page<Summary> {
+  tx.page<Summary>(period.narrow(viewer.snapshots()), "taken_at", paging.page())
+}
+
+data Detail is Json {
+  taken_at: Moment,
+  covered_ms: Int,
+  waited_ms: Int,
+  culprits: List<Culprit>,
+  sessions: List<Session>,
+}
+
+// A head, a circle or the unlisted sessions. Its fingerprint is its entry's in a ranking.
+data Culprit is Json { kind: Kind, session_ids: List<Int>, blamed_ms: Int, fingerprint: Text }
+
+fn Culprit.of(blame: Blame) -> Culprit {
+  cause = causes.of(blame.end)
+  Culprit {
+    kind: cause.kind,
+    session_ids: causes.members(blame.end).map(member => member.id),
+    blamed_ms: blame.ms,
+    fingerprint: cause.fingerprint,
+  }
+}
+
+fn show_snapshot(viewer: Viewer, edit tx: Tx, taken_at: Moment) -> Detail {
+  row = error.found(
+    tx.one<SnapshotRow>(
+      "select * from {viewer.snapshots()} where taken_at = {taken_at.round_down(1ms)}"
+    )
+  )
+  waits = row.snapshot().waits
+  blames = chains.follow(waits, row.covered_ms).sorted_by(blame => -blame.ms)
+  Detail {
+    taken_at: row.taken_at,
+    covered_ms: row.covered_ms,
+    waited_ms: row.waiting_sessions * row.covered_ms,
+    culprits: blames.map(blame => Culprit.of(blame)),
+    sessions: waits.sessions,
+  }
+}
