@@ -3,10 +3,12 @@ import error
 import json
 import keys { FakeKeys }
 import sql
+import tasks
+import server/access_test { Customer }
 import server/db { Schema }
-import server/scenarios { Reply, TestClient, anonymous, as_user }
+import server/scenarios { Reply, TestClient, anonymous, as_user, kill, start, wait }
 import server/test_db
-import ./sessions { Session }
+import ./sessions { Session, State }
 
 with scenarios
 
@@ -93,6 +95,11 @@ test "the consultant sees every client, a reader their own and a collector none"
     (acme, _) = (add_client("acme"), add_client("bolt"))
     expect consultant().get("/clients").int_at("items.size") == 2
     expect acme.reader.get("/clients").json_at("items") == `[{"id":1,"name":"acme"}]`
+
+    // A page's `next` is only a position, so the consultant's shows a reader nothing more.
+    after_acme = "/clients?after={consultant().get("/clients?limit=1").text_at("next")}"
+    expect consultant().get(after_acme).text_at("items.0.name") == "bolt"
+    expect not acme.reader.get(after_acme).contains("bolt")
     expect acme.collector.get("/clients").status() == 403
     expect post_client(acme.reader, "crux").status() == 403
   })
@@ -387,4 +394,170 @@ test "snapshots are listed in order of time, with the quiet ones" {
       == ["{at(0)} 1000 2000", "{at(900)} 900 0"]
     expect columns(acme.get("/snapshots?from={at(1)}"), "items", fields) == ["{at(900)} 900 0"]
   })
+}
+
+// ## A plain version of the whole service
+// It keeps the first snapshot that was sent for each time, and works everything out from those.
+
+type Tick = Int where 0 <= it <= 11
+type Step = upload(Sent) | crash
+type Steps = List<Step> where it.size <= 12
+
+// Some sessions wait for one, which runs "a" or "b". Ticks are half a second apart.
+data Sent { tick: Tick, waiters: Waiters, is_b: Bool, is_slow: Bool }
+type Waiters = Int where 0 <= it <= 2
+
+fn Sent.ms(self) -> Int { @tick * 500 }
+
+fn Sent.interval_ms(self) -> Int {
+  if @is_slow { 1000 } else { 400 }
+}
+
+fn Sent.statement(self) -> Str {
+  if @is_b { "b" } else { "a" }
+}
+
+fn Client.send(self, sent: Sent) -> Reply {
+  @upload(sent.ms(), jam(sent.statement(), sent.waiters), sent.interval_ms())
+}
+
+data PlainIncident { first_ms: Int, last_ms: Int, waited_ms: Int }
+
+fn expect_plain_answers(client: Client, kept: [Sent]) {
+  var blamed = Map<Text, Int>(), found = List<PlainIncident>()
+  in_order = kept.sorted_by(sent => sent.tick)
+  for i, sent in in_order {
+    if sent.waiters == 0 { continue }
+    follows = i > 0 and sent.ms() - in_order[i - 1].ms() <= sent.interval_ms() * 3 / 2
+    ms = sent.waiters * if follows { sent.ms() - in_order[i - 1].ms() } else { sent.interval_ms() }
+    blamed.get_or_insert(sent.statement(), 0) += ms
+    if not follows or in_order[i - 1].waiters == 0 {
+      found.push(PlainIncident { first_ms: sent.ms(), last_ms: sent.ms(), waited_ms: 0 })
+    }
+
+    edit incident = found[found.size - 1]
+    incident.last_ms = sent.ms()
+    incident.waited_ms += ms
+  }
+
+  ranking = client.get("/culprits")
+  expect ranked(ranking).sorted()
+    == blamed.map((statement, ms) => "{ms} running [{statement}]").sorted()
+  expect ranking.int_at("waited_ms") == blamed.values().sum()
+  expect ranking.int_at("culprit_ms") == blamed.values().sum()
+  expect columns(client.get("/incidents"), "items", ["first_seen_at", "last_seen_at", "waited_ms"])
+    == found.reversed().map(each => "{span(each.first_ms, each.last_ms)} {each.waited_ms}")
+}
+
+test "the service agrees with its plain version, whatever is sent and in any order" (steps: Steps) {
+  set_time_limit(120s)
+  with_server(() => {
+    acme = add_client("acme")
+    var kept = List<Sent>()
+    for step in steps {
+      match step {
+        :upload(sent) => if kept.first_where(each => each.tick == sent.tick) is some(first) {
+          is_same = first.waiters == sent.waiters
+            and first.is_slow == sent.is_slow
+            and (first.is_b == sent.is_b or sent.waiters == 0)
+          expect acme.send(sent).status() == if is_same { 200 } else { 409 }
+        } else {
+          expect acme.send(sent).status() == 201
+          kept.push(sent)
+        }
+        :crash => {
+          kill()
+          start([])
+        }
+      }
+    }
+
+    expect_plain_answers(acme, kept)
+  })
+}
+
+// ## Races and failures
+
+// Each of these changes how long the one after it stands for.
+const backlog = [
+  Sent { tick: 2, waiters: 2, is_b: true, is_slow: true },
+  Sent { tick: 0, waiters: 1, is_b: false, is_slow: true },
+  Sent { tick: 1, waiters: 1, is_b: false, is_slow: true },
+]
+
+test "snapshots that are sent at once, each twice, count once and add up all the while" {
+  set_time_limit(120s)
+  with_server(() => {
+    acme = add_client("acme")
+    replies = simulate(only: [], () => tasks.map_index(8, i => {
+      if i < 6 { acme.send(backlog[i % 3]) } else { acme.get("/culprits") }
+    }))
+
+    for i in 0..3 {
+      expect [replies[i].status(), replies[i + 3].status()].sorted() == [200, 201]
+    }
+
+    for ranking in replies[6..] {
+      expect ranking.int_at("culprit_ms") == ranking.int_at("waited_ms")
+    }
+
+    expect_plain_answers(acme, backlog)
+  })
+}
+
+test "whatever fails during a late upload, it's saved whole or not at all, and a retry is safe" {
+  set_time_limit(120s)
+  with_server(() => {
+    acme = add_client("acme")
+    for sent in backlog[..2] { _ = acme.send(sent) }
+
+    reply = simulate(() => acme.send(backlog[2]))
+    wait(1m)  // An upload that lost its connection may still be running.
+    is_saved = acme.get("/snapshots").int_at("items.size") == 3
+    if reply.end is :status(201) { expect is_saved }
+    expect_plain_answers(acme, if is_saved { backlog[..] } else { backlog[..2] })
+
+    expect acme.send(backlog[2]).status() == if is_saved { 200 } else { 201 }
+    expect_plain_answers(acme, backlog)
+  })
+}
+
+// ## Access
+
+test "two clients' snapshots don't mix, even at the same times and with the same statements" {
+  with_server(() => {
+    (acme, bolt) = (add_client("acme"), add_client("bolt"))
+    others = [Sent { ..backlog[0], waiters: 1 }, Sent { ..backlog[2], waiters: 0 }]
+    for sent in others { _ = bolt.send(sent) }
+    for sent in backlog { _ = acme.send(sent) }
+    expect_plain_answers(acme, backlog)
+    expect_plain_answers(bolt, others)
+  })
+}
+
+fn set_up_customer(name: Str) -> Customer {
+  client = add_client(name)
+
+  // A page's `next` is made of a time, so each needs its own, or one's would look like the other's.
+  first_ms = Int(name.bytes[0]) * 60_000
+  for i, state in State.all {
+    head = Session { ..running(0, "lock table {name}"), state }
+    _ = client.upload(first_ms + [0, 1000, 5000][i], [head, waiting(1, 0)])
+  }
+
+  _ = client.get("/snapshots/{at(first_ms)}")
+  page = "/incidents/{at(first_ms)}?limit=1"
+  _ = client.get("{page}&after={client.get(page).text_at("ranking.next")}")
+  Customer {
+    people: [client.reader, client.collector],
+    staff: [consultant()],
+    staff_only: ["POST /clients", "/clients/:client_id/tokens/:kind"],
+    refused: [(client.reader, "POST /*"), (client.collector, "/clients/*")],
+  }
+}
+
+// This finds each route by itself, and fails if one client can see or change another's data.
+test "each route keeps clients apart" {
+  set_time_limit(5m)
+  access_test.run(with_server, set_up_customer)
 }
