@@ -4,6 +4,9 @@ import scan { Scanner }
 const comments = scan.Comments { line: "--", open: "/*", close: "*/" }
 const digits = ascii_set("0123456789")
 const operator_chars = ascii_set("<>=!|&~:")
+const openers = ascii_set("([.")
+const closers = ascii_set(",)[].;")
+const before_value = ascii_set("([,=<>+-*/")
 
 // Each value becomes a ?, and so does each list of values. Comments go, words are in lower case,
 // and the spacing is always the same. Any text has a shape, since databases cut long statements
@@ -45,18 +48,20 @@ fn is_in_word(c: Char) -> Bool {
 
 // Skips a string, a number or a parameter such as $1, and returns false if none comes next.
 fn skip_value(edit scanner: Scanner, first: u8) -> Bool {
-  if first.is_digit() {
-    skip_number(edit scanner)
-  } else if ["'", "N'", "n'", "X'", "x'", "B'", "b'"].any(opening => scanner.eat(opening)) {
-    skip_string(edit scanner, has_escapes: false)
-  } else if scanner.eat("E'") or scanner.eat("e'") {
-    skip_string(edit scanner, has_escapes: true)
-  } else {
-    var ahead = scanner
-    if not ahead.eat("$") or ahead.eat_while(digits).is_empty() { return false }
-    scanner = ahead
+  var ahead = scanner
+  _ = ahead.next()
+  match first.lower_ascii() {
+    '0'..='9' => skip_number(edit ahead)
+    '\'' => skip_string(edit ahead, has_escapes: false)
+    'b' | 'e' | 'n' | 'x' => {
+      if not ahead.eat("'") { return false }
+      skip_string(edit ahead, has_escapes: first.lower_ascii() == 'e')
+    }
+    '$' => if ahead.eat_while(digits).is_empty() { return false }
+    else => return false
   }
 
+  scanner = ahead
   true
 }
 
@@ -88,12 +93,15 @@ fn add_token(edit shaped: Text, token: Str) {
     return shaped.truncate(shaped.size - ", (?".size)
   }
 
-  follows_closely = [",", ")", "[", "]", ".", ";", "::"].has(token)
-    or ["(", "[", ".", "::"].any(ending => shaped.ends_with(ending))
-  if not (shaped.is_empty() or follows_closely) { shaped.push(' ') }
+  if needs_space(shaped, token) { shaped.push(' ') }
   shaped.add(token)
 }
 
+fn needs_space(shaped: Str, token: Str) -> Bool {
+  last = shaped.bytes.last() else return false
+  not (openers.has(last) or closers.has(token[0]) or token == "::" or shaped.ends_with("::"))
+}
+
 fn expects_value(shaped: Str) -> Bool {
-  ["(", "[", ",", "=", "<", ">", "+", "-", "*", "/"].any(ending => shaped.ends_with(ending))
+  shaped.bytes.last() is some(last) and before_value.has(last)
 }
