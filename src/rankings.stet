@@ -42,13 +42,17 @@ pub data Culprit is Json, Row {
 data Blamed is Row { culprit_ms: Int, circular_ms: Int }
 
 pub fn rank(edit tx: Tx, viewer: Viewer, period: Period, wanted: PageRequest) -> Ranking {
+  // The `limit 1` makes Postgres look each cause up by its key. With a plain join, it compares
+  // every total with every cause if the client is newer than its statistics.
   culprits: sql.Rows<Culprit> = """
     select kind, statements, blamed_ms, snapshots, first_seen_at, last_seen_at, fingerprint
     from (
       select fingerprint, sum(ms)::bigint as blamed_ms, count(*) as snapshots,
         min(taken_at) as first_seen_at, max(taken_at) as last_seen_at
       from {period.narrow(viewer.blames())} group by fingerprint
-    ) total join {viewer.causes()} using (fingerprint)
+    ) total, lateral (
+      select kind, statements from {viewer.causes()} where fingerprint = total.fingerprint limit 1
+    ) found
     """
   page = tx.page<Culprit>(culprits, "blamed_ms desc, fingerprint desc", wanted)
 

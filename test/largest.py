@@ -106,6 +106,11 @@ def check_backlog():
     assert [each["blamed_ms"] for each in client.get("/culprits")["culprits"]] == [2 * 59_000 * 10]
 
 
+def gather_statistics():
+    """Postgres then expects any later client to have next to no rows, and plans for that."""
+    subprocess.run(["psql", os.environ["DATABASE_URL"], "-qc", "analyze snapshot, cause, blame"], check=True)
+
+
 def wait_for_start(server):
     for _ in range(600):
         assert server.poll() is None, "the server stopped"
@@ -121,10 +126,11 @@ def wait_for_start(server):
 server = subprocess.Popen([os.environ["PROGRAM"]], env={**os.environ, "CONSULTANT_TOKEN": CONSULTANT})
 try:
     wait_for_start(server)
+    check_backlog()
+    gather_statistics()
     for name, sessions in largest_snapshots():
         check_largest(name, sessions)
     check_too_large()
-    check_backlog()
 finally:
     server.terminate()
     server.wait()
