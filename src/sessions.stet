@@ -9,7 +9,11 @@ pub type State = active | idle | idle_in_transaction
 pub data Session { id: Int, state: State, statement: Text = "", waits_for: List<Int> = [] }
 pub Session is Json
 
-pub fn Session.is_waiting(self) -> Bool { not @waits_for.is_empty() }
+pub fn Session.is_waiting(self) -> Bool {
+  claim result == (@waits_for.size > 0)
+
+  not @waits_for.is_empty()
+}
 
 pub type SessionList = List<Session> where it.size <= max_sessions
 
@@ -26,9 +30,29 @@ spec fn is_in_order(listed: [Session]) -> Bool {
   }
 }
 
+spec fn keeps_waiting(session: Session, kept: [Session]) -> Bool {
+  session.waits_for.size == 0
+    or any same in kept { same.id == session.id and same.waits_for.size > 0 }
+}
+
+spec fn has_only_listed_waits(session: Session, listed: [Session]) -> Bool {
+  any same in listed {
+    same.id == session.id and every id in session.waits_for { same.waits_for.has(id) }
+  }
+}
+
 pub fn Waits.of(listed: SessionList) -> Waits {
   claim if succeeds {
     result.waiting_count() == listed.count(session => session.is_waiting())
+  }
+
+  // No waiting session is lost, and no wait is made up.
+  claim if succeeds {
+    every session in listed { keeps_waiting(session, result.sessions) }
+  }
+
+  claim if succeeds {
+    every session in result.sessions { has_only_listed_waits(session, listed) }
   }
 
   var waited_for = Set<Int>()
@@ -40,6 +64,8 @@ pub fn Waits.of(listed: SessionList) -> Waits {
     invariant kept.size <= at and is_in_order(kept)
     invariant every earlier in kept { earlier.id <= sorted[at - 1].id }
     invariant kept.count(each => each.is_waiting()) == sorted[..at].count(each => each.is_waiting())
+    invariant every earlier in sorted[..at] { keeps_waiting(earlier, kept) }
+    invariant every earlier in kept { has_only_listed_waits(earlier, listed) }
 
     if at > 0 and sorted[at - 1].id == session.id { fail ListedTwice { id: session.id } }
     if session.is_waiting() or waited_for.has(session.id) { kept.push(tidied(session)) }
@@ -51,6 +77,7 @@ pub fn Waits.of(listed: SessionList) -> Waits {
 // Postgres may name a blocker more than once.
 fn tidied(session: Session) -> Session {
   claim result.id == session.id and result.is_waiting() == session.is_waiting()
+  claim every id in result.waits_for { session.waits_for.has(id) }
 
   var waits_for = session.waits_for.sorted()
   waits_for.dedup()
