@@ -22,3 +22,32 @@ The spec is silent on these. Each has the answer that the program gives today.
 5. No millisecond is counted twice, and the answers are the same however late, often or out of order
    the snapshots are uploaded.
 6. A client never sees or changes another client's data.
+
+## Other rules
+- A snapshot follows the one before it if it's at most one and a half of its own intervals later.
+  Otherwise one was missed.
+- An incident is a run of snapshots that follow each other and all show waiting, whoever is to blame.
+  A late snapshot can join two incidents or split one, and changes the blame for the next snapshot.
+- An incident's duration includes the time that its first snapshot stands for, so it begins a little
+  before `first_seen_at`.
+- A period has the snapshots that were taken in it, each with all of its time. It lists the whole of
+  each incident that has one of them.
+- A waiting session passes on the time of those behind it along with its own. Odd milliseconds go to
+  the blockers with the lowest ids, and a head whose share comes to nothing isn't named.
+- Whether a session is waiting goes by its `waits_for` alone, whatever its state. One that waits for
+  itself is a circle of one, and circles that share a session are one circle.
+- A blocker that isn't listed is never named as a head, since it may be waiting too. Its time counts
+  in `culprit_ms`, as `unlisted`.
+- Statements are ranked as one if they differ only in values, the length of a list of values,
+  comments, spacing or case. Strings are read as Postgres reads them, so a backslash only escapes in
+  `E'…'`, but what's between dollar quotes is taken for code.
+- A circle is ranked by the set of its members' statements. A ranking shows up to 16 of them, and up
+  to 2,000 bytes of each statement.
+- Only sessions that wait or are waited for are kept. Their statements are kept as they were sent,
+  values and all, and a snapshot shows them so.
+- A snapshot is known by its time, to the millisecond. Sending it again gets 200, and sending one with
+  other waits or another interval for that time gets 409.
+- A snapshot is refused with 400 if it lists a session twice, is from before 1970, has an interval
+  outside 1 ms to an hour, or has a NUL in a statement that would be kept.
+- Clients' names are unique. Asking about another client gets 404, and using the wrong kind of token
+  gets 403.

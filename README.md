@@ -2,3 +2,98 @@
 
 An HTTP service on Postgres that follows chains of waiting database sessions to their head, and
 ranks the statements that cost everyone else the most time.
+
+A consultant adds clients. Each client's collector uploads regular snapshots of its database's
+sessions. The service blames the waiting in each on the heads of chains and on circular waits, joins
+consecutive snapshots into incidents, and shows each client its own ranking.
+
+## Running it
+Build it with `stet build`, and give it a Postgres database (14 or later) in `DATABASE_URL`. It makes
+its own tables, and listens on `HOST` and `PORT`, which are 127.0.0.1 and 8080 unless they're set.
+
+    export CONSULTANT_TOKEN=$(openssl rand -hex 16)
+    tmp/main &
+
+Add a client and get its two tokens. Each is shown once, and asking again replaces it.
+
+    api() { curl -s "127.0.0.1:8080$2" -H "Authorization: Bearer $1" "${@:3}"; }
+    api $CONSULTANT_TOKEN /clients --json '{"name": "Acme"}'
+    COLLECTOR=$(api $CONSULTANT_TOKEN /clients/1/tokens/collector -X POST | cut -d'"' -f4)
+    READER=$(api $CONSULTANT_TOKEN /clients/1/tokens/reader -X POST | cut -d'"' -f4)
+
+Upload a snapshot in which 9 waits for 8, which waits for 7, and ask who is to blame:
+
+    api $COLLECTOR /snapshots --json '{
+      "taken_at": "2027-01-04T15:00:00Z", "interval_ms": 1000, "sessions": [
+        {"id": 7, "state": "idle_in_transaction", "statement": "UPDATE stock SET n = 5"},
+        {"id": 8, "state": "active", "statement": "ALTER TABLE stock ADD note text", "waits_for": [7]},
+        {"id": 9, "state": "active", "statement": "SELECT * FROM stock", "waits_for": [8]}]}'
+    api $READER /clients/1/culprits
+
+```json
+{"waited_ms": 2000, "culprit_ms": 2000, "circular_ms": 0, "next": null, "culprits": [
+  {"kind": "idle_in_transaction", "statements": ["update stock set n = ?"], "blamed_ms": 2000,
+   "snapshots": 1, "first_seen_at": "2027-01-04T15:00:00.000Z",
+   "last_seen_at": "2027-01-04T15:00:00.000Z", "fingerprint": "…"}]}
+```
+
+To watch a real Postgres database, whose address is in `WATCHED_URL`, run this every second as a
+user who can see everyone's statements:
+
+    psql "$WATCHED_URL" -Atc "
+      select json_build_object('taken_at', now(), 'interval_ms', 1000, 'sessions', json_agg(
+        json_build_object('id', pid, 'statement', coalesce(query, ''), 'waits_for', pg_blocking_pids(pid),
+          'state', case when state like 'idle in%' then 'idle_in_transaction'
+            when state = 'idle' then 'idle' else 'active' end)))
+      from pg_stat_activity" | api $COLLECTOR /snapshots --json @-
+
+## Routes
+| Route | Who | What |
+|-|-|-|
+| `POST /clients` | consultant | Adds a client |
+| `POST /clients/:id/tokens/:kind` | consultant | Replaces its `collector` or `reader` token |
+| `POST /snapshots` | collector | Saves a snapshot, of up to 20,000 sessions and 16 MiB |
+| `GET /clients` | consultant, reader | Every client, or the reader's own |
+| `GET /clients/:id/culprits` | consultant, reader | The ranking, with the costliest first |
+| `GET /clients/:id/incidents` | consultant, reader | The incidents, with the latest first |
+| `GET /clients/:id/incidents/:time` | consultant, reader | The incident that was going on then, and its own ranking |
+| `GET /clients/:id/snapshots` | consultant, reader | The snapshots, with the earliest first |
+| `GET /clients/:id/snapshots/:time` | consultant, reader | One snapshot's heads, circles and waits |
+| `GET /healthz` | anyone | Whether the server is up |
+
+A client's three lists take a period, as `?from=2027-01-04T12:00:00Z&to=2027-01-04T18:00:00Z`, which
+leaves out its end. Every list and ranking takes a `limit`, and an `after` that's the last page's
+`next`. A ranking's totals are of all its pages, and `waited_ms` is `culprit_ms` plus `circular_ms`.
+
+A session's `state` is `active`, `idle` or `idle_in_transaction`. A culprit's `kind` is one of:
+
+| Kind | The chain ended at | Its `statements` |
+|-|-|-|
+| `running` | A session that was running a statement | That statement |
+| `idle_in_transaction` | An idle session that had left a transaction open | The last that it ran |
+| `idle` | An idle session that held a lock outside a transaction | The last that it ran |
+| `circular_wait` | Sessions that were waiting for each other | Theirs |
+| `unlisted` | A session that the snapshot doesn't list | None |
+
+## What's proved and what's tested
+**Proved,** for the working out of any one snapshot:
+- The milliseconds that are blamed add up exactly to its waiting sessions times the time that it
+  stands for, and still do once they're grouped by statement. This leans on one check that's made on
+  every call: that no time was left partway along a chain. If any were, the upload would fail.
+- A session that's named as a head is in that snapshot, isn't waiting, and is waited for by another
+  session in it.
+- Given the snapshot before it, it never stands for time from before that one, nor for as much as
+  two of the collector's intervals. It continues an incident exactly when both show waiting and it
+  came within one and a half intervals. Finding the snapshot before it is only tested.
+
+**Checked by the database at every commit:** each snapshot's saved blame adds up to its waiting.
+
+**Only tested:**
+- Which head or circle gets which share, and that circles are recognized. That's compared with a
+  plain version, on all the ways in which four sessions can wait for each other.
+- Which statements are ranked as one.
+- All that's done in SQL: rankings, incidents, and keeping different snapshots' links apart. Rankings
+  and incidents are compared with a plain version under late, repeated and simultaneous uploads,
+  crashes and lost connections.
+- That no route shows or changes another client's data.
+- The largest snapshots, on the built server. test/largest.py needs Python and psql.
