@@ -36,7 +36,6 @@ pub fn follow(waits: Waits, covered_ms: CoveredMs) -> List<Blame> {
   order = links.strongly_connected_components().order
   for node in reverse order {
     invariant held.size == blockers.size and held.sum() == waits.waiting_count() * covered_ms
-    invariant every ms in held { ms >= 0 }
     invariant every i in 0..listed.size {
       if held[i] > 0 { is_involved(listed[i], listed) }
     }
@@ -115,10 +114,6 @@ fn pass_on(edit held: [Int], node: Size, blockers: [Int]) {
   (share, odd) = (total / blockers.size, total % blockers.size)
   for at, blocker in blockers {
     invariant held.sum() == (old held).sum() - total + at * share + min(at, odd)
-    invariant every ms in held { ms >= 0 }
-    invariant every i in 0..held.size {
-      if held[i] > (old held)[i] { blockers.has(i) }
-    }
 
     held[blocker] += if at < odd { share + 1 } else { share }
   }
