@@ -287,6 +287,47 @@ test "a ranking is for its client's readers and the consultant" {
   })
 }
 
+// ## Statements that are ranked as one
+
+// A new client's ranking, after one session has waited a second for each of these statements.
+fn ranking_of(statements: [Text]) -> List<Text> {
+  client = add_client(statements[0].first_bytes(40))
+  for i, statement in statements { _ = client.upload(i * 1000, jam(statement)) }
+
+  ranking = client.get("/culprits")
+  expect ranking.int_at("waited_ms") == statements.size * 1000
+  expect ranking.int_at("culprit_ms") == statements.size * 1000
+  columns(ranking, "culprits", ["blamed_ms", "statements"])
+}
+
+fn followed_by(start: Str, endings: [Str]) -> List<Text> {
+  endings.map(ending => "{start}{ending}")
+}
+
+test "a statement has one entry, whatever kind of value it's run with" {
+  with_server(() => {
+    values: List<Str> = ["true", "FALSE", "NULL", "'t'::boolean"]
+    expect ranking_of(values.map(value => "UPDATE job SET done = {value} WHERE id = 1"))
+      == ["4000 [update job set done = ? where id = ?]"]
+    expect ranking_of([
+      "INSERT INTO line VALUES (1, NULL, true)",
+      "INSERT INTO line VALUES (2, '2027-01-04'::date, false), (3, NULL, true)",
+    ]) == ["2000 [insert into line values (?)]"]
+    expect ranking_of(followed_by("DELETE FROM t WHERE n BETWEEN ", ["-2 AND .5", "1 AND +2"]))
+      == ["2000 [delete from t where n between ? and ?]"]
+  })
+}
+
+test "what only looks like a value keeps statements apart" {
+  with_server(() => {
+    found = ranking_of(
+      followed_by("DELETE FROM t WHERE a ", ["IS NULL", "IS NOT NULL", "IS TRUE", "IS FALSE"])
+        + followed_by("UPDATE t SET n = ", ["n - 1", "n + 1", `"null"`, "true_total", "1"])
+    )
+    expect found.size == 9 and found.all(entry => entry.starts_with("1000 "))
+  })
+}
+
 // ## Incidents
 
 fn spans(reply: Reply) -> List<Text> { columns(reply, "items", ["first_seen_at", "last_seen_at"]) }
