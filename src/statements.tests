@@ -39,3 +39,165 @@ test "no string or number shows in a shape" (text: Text, number: Int) {
 test "any text has a shape, which isn't much longer" (text: Text) {
   expect shape(text).size <= 2 * text.size
 }
+
+// ## Drawn statements
+// Each is built along with the shape that it should have, which has a ? for each value and keeps
+// all the rest. So a value can't split a statement, and no name or operator can go missing.
+
+fn pick(choices: [Str], drawn: u8) -> Str { choices[Int(drawn) % choices.size] }
+
+const signs: List<Str> = ["", "-", "+", "- ", "- -"]
+const numbers: List<Str> = ["7", "2.5", ".5", "5.", "1e-3", ".5E+3", "0x1F", "1_000", "$12"]
+
+const other_literals: List<Str> = [
+  "true",
+  "FALSE",
+  "Null",
+  "'it''s, (1)'",
+  `E'\''`,
+  "b'01'",
+  "X'1F'",
+  "n'é'",
+  `U&'\00e9'`,
+]
+
+const casts: List<Str> = [
+  "",
+  "::uuid",
+  " :: INT",
+  "::text::int",
+  "::int[]",
+  "::int[2][]",
+  "::int ARRAY",
+  "::int array[3]",
+  "::numeric(10, -2)",
+  "::geometry(Point,4326)",
+  "::shop.mood",
+  `::"Shop"."Mood"[]`,
+  "::double precision",
+  "::character varying(20)[]",
+  "::national char varying",
+  "::bit varying",
+  "::timestamp(3) WITH TIME ZONE",
+  "::time without time zone",
+  "::pg_catalog.timestamp",
+  "::interval day",
+  "::interval hour to second(2)",
+]
+
+// Every way to write a value, apart from its cast.
+fn bare_values() -> List<Text> {
+  signs.flat_map(sign => numbers.map(number => "{sign}{number}"))
+    + other_literals.map(literal => Text(literal))
+}
+
+data Value { bare: u8, cast: u8 }
+
+fn Value.sent(self) -> Text {
+  all = bare_values()
+  "{all[Int(@bare) % all.size]}{pick(casts, @cast)}"
+}
+
+// Shapes, in which each # is a place for a value or a longer expression.
+const forms: List<Str> = [
+  "# + #",
+  "# - #",
+  "# * #",
+  "# = #",
+  "# and #",
+  "# or #",
+  "(#)",
+  "f (#)",
+  "a[#]",
+  "a[# : #]",
+  "# between # and #",
+  "# not between symmetric # and #",
+  "# is distinct from #",
+  "# like #",
+  "case # when # then # else # end",
+  "# is null",
+  "# is not true",
+  "not false or #",
+  "# at time zone z",
+  "substring (# from # for #)",
+  "(select # as null)",
+  "(select distinct # from t join u on # where # group by # having # order by # limit # offset #)",
+  "(select all # from t)",
+  "(update t set a = # returning #)",
+  "alter t add a int default #",
+  "alter t alter a type int using #",
+  "alter sequence s increment by # restart with #",
+  "set x to #",
+  "$$ begin return #; end $$",
+]
+
+// Columns that could be taken for values, or for words that a value follows.
+const columns: List<Str> = [
+  "a",
+  "true_total",
+  `"null"`,
+  "t.null",
+  "t.true",
+  "t.limit",
+  "between",
+  "by",
+  "return",
+  "day",
+  "current_date",
+  "a::int",
+  "a::timestamp with time zone",
+]
+
+type Term = value(Value) | column(u8) | form(u8)
+data Written { sent: Text = "", shaped: Text = "" }
+
+// Fills the places in a form with the terms that come next, or with a column if they've run out.
+fn Written.add_form(edit self, form: Str, edit terms: List<Term>) {
+  for i, piece in form.split('#').list() {
+    if i > 0 { @add_term(terms.pop() else :column(0), edit terms) }
+    @sent.add(piece)
+    @shaped.add(piece)
+  }
+}
+
+fn Written.add_term(edit self, term: Term, edit terms: List<Term>) {
+  match term {
+    :value(value) => {
+      @sent.add(value.sent())
+      @shaped.add("?")
+    }
+    :column(drawn) => @add_form(pick(columns, drawn), edit terms)
+    :form(drawn) => @add_form(pick(forms, drawn), edit terms)
+  }
+}
+
+fn written(form: Str, take terms: List<Term>) -> Written {
+  var result = Written {}
+  result.add_form(form, edit terms)
+  result
+}
+
+test "a statement's values become question marks, and all the rest stays" (terms: List<Term>) {
+  statement = written("select # - # from t where # + #", terms)
+  expect shape(statement.sent) == statement.shaped
+}
+
+test "each kind of value becomes a question mark, wherever it stands" {
+  values = bare_values() + casts.flat_map(cast => ["-1{cast}", "NULL{cast}"])
+  for form in forms {
+    for value in values {
+      expect shape(form.replace("#", value)) == form.replace("#", "?")
+    }
+  }
+}
+
+test "each kind of column stays, and so does a plus or a minus after it" {
+  for form in forms {
+    for column in columns {
+      for operator in ["+", "-"] {
+        expect shape(form.replace("#", "{column} {operator}1"))
+          == form.replace("#", "{column} {operator} ?")
+      }
+    }
+  }
+}
