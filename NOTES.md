@@ -22,6 +22,10 @@ The spec is silent on these. Each has the answer that the program gives today.
 5. No millisecond is counted twice, and the answers are the same however late, often or out of order
    the snapshots are uploaded.
 6. A client never sees or changes another client's data.
+7. Runs of one statement that differ only in their values, or in how many values or rows they list,
+   are one entry in a ranking. README.md gives the limits.
+8. Statements that differ in a table, a column, a function or an operator, before any cut, are never
+   one entry.
 
 ## Other rules
 - A snapshot follows the one before it if it's at most one and a half of its own intervals later.
@@ -38,9 +42,7 @@ The spec is silent on these. Each has the answer that the program gives today.
   itself is a circle of one, and circles that share a session are one circle.
 - A blocker that isn't listed is never named as a head, since it may be waiting too. Its time counts
   in `culprit_ms`, as `unlisted`.
-- Statements are ranked as one if they differ only in values, the length of a list of values,
-  comments, spacing or case. Strings are read as Postgres reads them, so a backslash only escapes in
-  `E'…'`, but what's between dollar quotes is taken for code.
+- Strings are read as Postgres reads them, so a backslash only escapes in `E'…'`.
 - A circle is ranked by the set of its members' statements. A ranking shows up to 16 of them, and up
   to 2,000 bytes of each statement.
 - Only sessions that wait or are waited for are kept. Their statements are kept as they were sent,

@@ -75,6 +75,23 @@ A session's `state` is `active`, `idle` or `idle_in_transaction`. A culprit's `k
 | `circular_wait` | Sessions that were waiting for each other | Theirs |
 | `unlisted` | A session that the snapshot doesn't list | None |
 
+## Which statements are ranked as one
+Statements are one entry if they differ only in values, the length of a list of values, comments,
+spacing or case. A ranking shows each value, and each list of values, as a `?`.
+
+A value is a string, a number with its sign, a parameter such as `$1`, or `true`, `false` or `null`,
+along with any `::` casts. After `IS`, `IS NOT` or `NOT` those three words are part of the statement,
+and after a dot or `AS` they're names.
+
+The limits:
+- Nothing else is a value. So `DEFAULT`, `now()`, `DATE '…'`, `CAST(1 AS int)`, `(1)::int` and
+  `ARRAY[1]` each make another statement than a plain value would.
+- A `+` or `-` after a word that could be a column is taken for adding or subtracting. So
+  `MINVALUE -1` and `MINVALUE 1` are two entries.
+- Whatever is written as a value is one, even the table in `'stock'::regclass` or the column in
+  `ORDER BY 2`.
+- What's between dollar quotes is taken for code, and a comment ends at its first `*/`.
+
 ## What's proved and what's tested
 **Proved,** for the working out of any one snapshot:
 - The milliseconds that are blamed add up exactly to its waiting sessions times the time that it

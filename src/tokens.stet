@@ -1,0 +1,202 @@
+// Reads a statement a token at a time, and tells its values from the rest. Any text can be read,
+// since databases cut long statements short wherever they like.
+import scan { Scanner }
+
+const comments = scan.Comments { line: "--", open: "/*", close: "*/" }
+const digits = ascii_set("0123456789")
+const operator_chars = ascii_set("<>=!|&~:")
+
+// A sign is a + or a - with nothing before it to add to or subtract from.
+pub type Kind = value | sign | other
+
+// A value's text is a ?, and takes in any casts. A word's is in lower case, unless it's quoted.
+pub data Token { kind: Kind, text: Text }
+
+// What the tokens so far say about the next one.
+table Place       | expects_operand: Bool | has_literal_words: Bool {
+  before_operand  | true                  | true
+  after_operand   | false                 | true
+  after_is_or_not | true                  | false
+  before_name     | true                  | false
+}
+
+pub type Reader { scanner: Scanner, place: Place = :before_operand }
+
+pub fn read(statement: Str) -> Reader { Reader { scanner: scan.new(statement, comments) } }
+
+pub Reader is Iterator {
+  fn next(edit self) -> Token? {
+    first = try @scanner.skip_to_token()
+
+    // The scanner only leaves a comment that never ends.
+    if @scanner.rest.starts_with(comments.open) { return none }
+
+    if skip_literal(edit @scanner, first) { return @value() }
+    text = eat_other(edit @scanner, first)
+    if @place.has_literal_words and text is "true" | "false" | "null" or text == "?" {
+      return @value()
+    }
+
+    kind: Kind = if @place.expects_operand and text is "+" | "-" { :sign } else { :other }
+    @place = @place.after(text)
+    Token { kind, text }
+  }
+}
+
+// Finishes a value whose literal has been read.
+fn Reader.value(edit self) -> Token {
+  while attempt(edit @scanner, skip_cast) {}
+  @place = :after_operand
+  Token { kind: :value, text: "?" }
+}
+
+// A word that could be a column has to count as one, or n - 1 would be ranked with n + 1.
+fn Place.after(self, token: Str) -> Place {
+  if not is_in_word(Char(token[0])) {
+    return match token[0] {
+      '.' => :before_name
+      ')' | ']' | ';' | '"' | '`' => :after_operand
+      else => :before_operand
+    }
+  }
+
+  if self == :before_name { return :after_operand }
+
+  match token {
+    "as" => :before_name
+    "is" | "not" => :after_is_or_not
+    "all" | "and" | "asymmetric" | "case" | "default" | "distinct" | "else" | "for" | "from"
+      | "having" | "ilike" | "in" | "like" | "limit" | "offset" | "on" | "or" | "returning"
+      | "select" | "symmetric" | "then" | "to" | "using" | "when" | "where" | "with" =>
+        :before_operand
+
+    // These aren't reserved, so they're columns wherever an operand is due.
+    "between" if self != :before_operand => :before_operand
+    "by" | "return" if self == :after_operand => :before_operand
+    else => :after_operand
+  }
+}
+
+// Keeps what `skip` consumed only if it returns true.
+fn attempt(edit scanner: Scanner, skip: fn(edit Scanner) -> Bool) -> Bool {
+  var ahead = scanner
+  if not skip(edit ahead) { return false }
+  scanner = ahead
+  true
+}
+
+// ## Names and symbols
+
+fn eat_other(edit scanner: Scanner, first: u8) -> Text {
+  if first == '"' or first == '`' { return eat_quoted_name(edit scanner, first) }
+
+  start = scanner.offset()
+  if scanner.eat_while(operator_chars).is_empty()
+      and scanner.eat_chars_while(is_in_word).is_empty() {
+    _ = scanner.next()
+  }
+
+  scanner.text_since(start).lower_ascii()
+}
+
+fn eat_quoted_name(edit scanner: Scanner, quote: Ascii) -> Text {
+  start = scanner.offset()
+  _ = scanner.next()
+  _ = scanner.eat_until(quote)
+  _ = scanner.next()
+  scanner.text_since(start)
+}
+
+fn is_in_word(c: Char) -> Bool {
+  c is 'a'..='z' | 'A'..='Z' | '0'..='9' | '_' | '$' or Int(c) > 127
+}
+
+// ## Literals
+
+// Skips a string, a number or a parameter such as $1, and returns false if none comes next.
+fn skip_literal(edit scanner: Scanner, first: u8) -> Bool {
+  var ahead = scanner
+  _ = ahead.next()
+  match first.lower_ascii() {
+    '0'..='9' => skip_number(edit ahead)
+    '.' => {
+      if ahead.eat_while(digits).is_empty() { return false }
+      skip_number(edit ahead)
+    }
+    '\'' => skip_string(edit ahead, has_escapes: false)
+    'b' | 'e' | 'n' | 'u' | 'x' => {
+      if not ahead.eat(if first.lower_ascii() == 'u' { "&'" } else { "'" }) { return false }
+      skip_string(edit ahead, has_escapes: first.lower_ascii() == 'e')
+    }
+    '$' => if ahead.eat_while(digits).is_empty() { return false }
+    else => return false
+  }
+
+  scanner = ahead
+  true
+}
+
+// This takes in 0x1F, 2.5 and 1e-3.
+fn skip_number(edit scanner: Scanner) {
+  has_exponent =
+    scanner.eat_chars_while(c => c == '.' or is_in_word(c)).lower_ascii().ends_with("e")
+  if has_exponent and (scanner.eat("-") or scanner.eat("+")) { scanner.skip_while(digits) }
+}
+
+fn skip_string(edit scanner: Scanner, has_escapes: Bool) {
+  while scanner.next() is some(c) {
+    if c == '\\' and has_escapes { _ = scanner.next() }
+    if c == '\'' and not scanner.eat("'") { return }
+  }
+}
+
+// ## Casts
+
+// Skips a :: and its type, which may be as long as timestamp(3) with time zone[].
+fn skip_cast(edit scanner: Scanner) -> Bool {
+  if not scanner.eat_token("::") { return false }
+
+  var name = eat_name(edit scanner)
+  while scanner.eat_token(".") { name = eat_name(edit scanner) }
+  if name.is_empty() { return false }
+
+  skip_modifiers(edit scanner)
+  while attempt(edit scanner, ahead => skip_type_words(edit ahead, name)) {
+    skip_modifiers(edit scanner)
+  }
+
+  true
+}
+
+// Skips the next of the words that can go on from a type's first. Any other word isn't the type's.
+fn skip_type_words(edit scanner: Scanner, name: Str) -> Bool {
+  match (name, eat_name(edit scanner)[..]) {
+    (_, "array") | ("double", "precision") => true
+    ("national", "char" | "character") => true
+    ("bit" | "char" | "character" | "national" | "nchar", "varying") => true
+    ("interval", "year" | "month" | "day" | "hour" | "minute" | "second" | "to") => true
+    ("time" | "timestamp", "with" | "without") =>
+      eat_name(edit scanner) == "time" and eat_name(edit scanner) == "zone"
+    else => false
+  }
+}
+
+// Skips the (10, 2) of a numeric, or the [3][] of an array.
+fn skip_modifiers(edit scanner: Scanner) {
+  while attempt(edit scanner, ahead => {
+    if ahead.eat_token("[") {
+      _ = ahead.eat_word(digits)
+      return ahead.eat_token("]")
+    }
+
+    if not ahead.eat_token("(") { return false }
+    while not eat_name(edit ahead).is_empty() or ahead.eat_token(",") or ahead.eat_token("-") {}
+    ahead.eat_token(")")
+  }) {}
+}
+
+// This is empty if no name comes next.
+fn eat_name(edit scanner: Scanner) -> Text {
+  if scanner.skip_to_token() == '"' { return eat_quoted_name(edit scanner, '"') }
+  scanner.eat_chars_while(is_in_word).lower_ascii()
+}
