@@ -24,6 +24,11 @@ test "names are kept" {
   expect shape("select `A 1`") == "select `A 1`"
 }
 
+test "a number doesn't swallow the operator after it" {
+  expect shape("select 0xFE-1, 0xFE+n") == "select ? - ?, ? + n"
+  expect shape("delete from t where a=1or b=2and c") == "delete from t where a = ? or b = ? and c"
+}
+
 test "a statement that was cut short still has a shape" {
   expect shape("update t set note = 'a long no") == "update t set note = ?"
   expect shape(`select "Ord`) == `select "Ord`
