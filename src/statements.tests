@@ -52,7 +52,10 @@ test "any text has a shape, which isn't much longer" (text: Text) {
 fn pick(choices: [Str], drawn: u8) -> Str { choices[Int(drawn) % choices.size] }
 
 const signs: List<Str> = ["", "-", "+", "- ", "- -"]
-const numbers: List<Str> = ["7", "2.5", ".5", "5.", "1e-3", ".5E+3", "0x1F", "1_000", "$12"]
+
+const numbers: List<Str> = [
+  "0", "7", "2.5", ".5", "5.", "1e-3", ".5E+3", "0x1F", "0XE", "0o17", "0b1", "1_000", "$12",
+]
 
 const other_literals: List<Str> = [
   "true",
@@ -141,6 +144,7 @@ const columns: List<Str> = [
   "a",
   "true_total",
   `"null"`,
+  `"a""b"`,
   "t.null",
   "t.true",
   "t.limit",
@@ -203,6 +207,14 @@ test "each kind of column stays, and so does a plus or a minus after it" {
         expect shape(form.replace("#", "{column} {operator}1"))
           == form.replace("#", "{column} {operator} ?")
       }
+    }
+  }
+}
+
+test "what follows a value stays, even with no space between them" {
+  for value in bare_values().filter(value => not value.bytes[0].is_letter()) {
+    for rest in ["+ a", "- a", "or a", "is null", "like a", "offset a", "union select a"] {
+      expect shape("select {value}{rest}") == "select ? {rest}"
     }
   }
 }
