@@ -25,7 +25,7 @@ test "names are kept" {
 }
 
 test "a number doesn't swallow the operator after it" {
-  expect shape("select 0xFE-1, 0xFE+n") == "select ? - ?, ? + n"
+  expect shape("select 0xFE-1 = 0xFE+n") == "select ? - ? = ? + n"
   expect shape("delete from t where a=1or b=2and c") == "delete from t where a = ? or b = ? and c"
 }
 

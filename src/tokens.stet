@@ -4,6 +4,8 @@ import scan { Scanner }
 
 const comments = scan.Comments { line: "--", open: "/*", close: "*/" }
 const digits = ascii_set("0123456789")
+const decimal_chars = ascii_set("0123456789._")
+const hex_chars = ascii_set("0123456789abcdefABCDEF_")
 const operator_chars = ascii_set("<>=!|&~:")
 
 // A sign is a + or a - with nothing before it to add to or subtract from.
@@ -101,9 +103,12 @@ fn eat_other(edit scanner: Scanner, first: u8) -> Text {
 
 fn eat_quoted_name(edit scanner: Scanner, quote: Ascii) -> Text {
   start = scanner.offset()
-  _ = scanner.next()
-  _ = scanner.eat_until(quote)
-  _ = scanner.next()
+  while scanner.peek_byte() == quote {  // A doubled quote stands for one in the name.
+    _ = scanner.next()
+    _ = scanner.eat_until(quote)
+    _ = scanner.next()
+  }
+
   scanner.text_since(start)
 }
 
@@ -136,11 +141,24 @@ fn skip_literal(edit scanner: Scanner, first: u8) -> Bool {
   true
 }
 
-// This takes in 0x1F, 2.5 and 1e-3.
+// This takes in 0x1F, 2.5 and 1e-3, even if they're cut short, but not a word that touches them.
+// The first digit has been read.
 fn skip_number(edit scanner: Scanner) {
-  has_exponent =
-    scanner.eat_chars_while(c => c == '.' or is_in_word(c)).lower_ascii().ends_with("e")
-  if has_exponent and (scanner.eat("-") or scanner.eat("+")) { scanner.skip_while(digits) }
+  scanner.skip_while(decimal_chars)
+  _ = attempt(edit scanner, ahead => {
+    letter = ahead.next() else return false
+    rest = match letter.lower_ascii() {
+      'x' => ahead.eat_while(hex_chars)
+      'b' | 'o' => ahead.eat_while(decimal_chars)
+      'e' => {
+        _ = ahead.eat("-") or ahead.eat("+")
+        ahead.eat_while(digits)
+      }
+      else => return false
+    }
+
+    not rest.is_empty() or ahead.is_at_end()
+  })
 }
 
 fn skip_string(edit scanner: Scanner, has_escapes: Bool) {
