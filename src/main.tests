@@ -328,6 +328,24 @@ test "what only looks like a value keeps statements apart" {
   })
 }
 
+test "a statement has one entry, however many values or rows it lists" {
+  with_server(() => {
+    expect ranking_of(followed_by("INSERT INTO log VALUES ", [
+      "(1, now())",
+      "(2, now()), (3, now()), (4, now())",
+      "(1, random())",
+    ]))
+      == [
+        "2000 [insert into log values (?, now ())]",
+        "1000 [insert into log values (?, random ())]",
+      ]
+    expect ranking_of(followed_by("DELETE FROM t WHERE id IN (", [
+      "$1::uuid)",
+      "$1::uuid, $2::uuid, $3::uuid)",
+    ])) == ["2000 [delete from t where id in (?)]"]
+  })
+}
+
 // ## Incidents
 
 fn spans(reply: Reply) -> List<Text> { columns(reply, "items", ["first_seen_at", "last_seen_at"]) }
