@@ -218,3 +218,72 @@ test "what follows a value stays, even with no space between them" {
     }
   }
 }
+
+// ## Drawn lists
+
+const row_forms: List<Str> = [
+  "(#)",
+  "(#, now ())",
+  "(default, #)",
+  "(default)",
+  "(f (#, a), # + #)",
+  "(array[#], a in (#))",
+  "((select a from u where b = #), default)",
+]
+
+const other_item_forms: List<Str> = ["#", "f (#)", "cast (# as uuid)", "a + #", "row (#, a)"]
+
+// Some neighboring items of a list, which differ only in their values.
+data Run { form: u8, first: Value, others: List<Value> }
+type Runs = List<Run> where 1 <= it.size <= 4
+
+// A list's items as they're sent, and what should be left of them, which is one for each run.
+fn listed(item_forms: [Str], runs: [Run]) -> Written {
+  var sent = List<Text>(), shaped = List<Text>()
+  for run in runs {
+    form = pick(item_forms, run.form)
+    for value in [run.first] + run.others { sent.push(form.replace("#", value.sent())) }
+    shaped.push(form.replace("#", "?"))
+  }
+
+  shaped.dedup()
+  Written { sent: sent.join(", "), shaped: shaped.join(", ") }
+}
+
+fn expect_shape(form: Str, list: Written) {
+  expect shape(form.replace("#", list.sent)) == form.replace("#", list.shaped)
+}
+
+test "neighboring rows that differ only in values are one, and all others stay" (runs: Runs) {
+  for form in [
+    "insert into t (a, b) values #",
+    "insert into t values # on conflict do nothing returning a, a",
+    "update t set a = v.a from (values #) v, (values #) w",
+    "with v as (values #), w as (select a) table v",
+    "select a from t where (a, b) in (#) or (a, b) in (values #)",
+  ] {
+    expect_shape(form, listed(row_forms, runs))
+  }
+}
+
+test "so are the items of an IN list or an array" (runs: Runs) {
+  for form in ["select a not in (#), b in (#)", "select a = any (array[#])"] {
+    expect_shape(form, listed(other_item_forms, runs))
+  }
+}
+
+test "an empty array is ranked with a full one" {
+  expect shape("select array[]::int[]") == shape("select array[1, 2]::int[]")
+}
+
+test "what's repeated outside a list of values stays" {
+  for kept in [
+    "select f (a), (a), (a)",
+    "select coalesce (a + ?, a + ?)",
+    "select a in (select b, c + ?, c + ?, d from t)",
+    "select array[a, a]",
+    "select values, (a), (a) from t",
+  ] {
+    expect shape(kept.replace("?", "1")) == kept
+  }
+}
