@@ -76,8 +76,10 @@ A session's `state` is `active`, `idle` or `idle_in_transaction`. A culprit's `k
 | `unlisted` | A session that the snapshot doesn't list | None |
 
 ## Which statements are ranked as one
-Statements are one entry if they differ only in values, the length of a list of values, comments,
-spacing or case. A ranking shows each value, and each list of values, as a `?`.
+Statements are one entry if they differ only in values, how many values or rows they list, comments,
+spacing or case. A ranking shows each value, and each list of values, as a `?`. In a `VALUES` list, an
+`IN` list or an `ARRAY`, neighbors that differ only in values count as one, even if they hold a call
+or `DEFAULT`.
 
 A value is a string, a number with its sign, a parameter such as `$1`, or `true`, `false` or `null`,
 along with any `::` casts. After `IS`, `IS NOT` or `NOT` those three words are part of the statement,
@@ -86,6 +88,9 @@ and after a dot or `AS` they're names.
 The limits:
 - Nothing else is a value. So `DEFAULT`, `now()`, `DATE '…'`, `CAST(1 AS int)`, `(1)::int` and
   `ARRAY[1]` each make another statement than a plain value would.
+- Only neighbors count as one. So if a batch's rows switch between `DEFAULT` and a value, each
+  pattern of switches has an entry. So has each length of a chain of `OR`s, of `WHEN`s or of
+  statements that were sent together.
 - A `+` or `-` after a word that could be a column is taken for adding or subtracting. So
   `MINVALUE -1` and `MINVALUE 1` are two entries.
 - Whatever is written as a value is one, even the table in `'stock'::regclass` or the column in

@@ -4,36 +4,122 @@ import ./tokens { Token }
 const openers = ascii_set("([.")
 const closers = ascii_set(",)[].;")
 
-// Each value becomes a ?, and so does each list of values. Comments go, words are in lower case,
-// and the spacing is always the same. Any text has a shape, since databases cut long statements
-// short wherever they like.
+// Each value becomes a ?, and so does each list of values. Neighboring rows that are then alike
+// become one. Comments go, words are in lower case, and the spacing is always the same. Any text
+// has a shape, since databases cut long statements short wherever they like.
 pub fn shape(statement: Str) -> Text {
   var shaper = Shaper {}
   for token in tokens.read(statement) { shaper.add(token) }
+  shaper.finish()
 
   shaper.shaped.trim_suffix(";")
 }
 
-// If `shaped` ends in signs, `signs_start` is where they begin.
-type Shaper { shaped: Text = "", signs_start: Size? = none }
+type Shaper {
+  shaped: Text = "",
+  last_token: Text = "",
+  signs_start: Size? = none,   // Where the signs begin, if `shaped` ends in some.
+  depth: Int = 0,              // How many brackets are open.
+  lists: List<OpenList> = [],  // The innermost is last, and no two have the same depth.
+}
 
-fn Shaper.add(edit self, token: Token) {
+// The rows after VALUES, or the items of IN (…) or ARRAY[…].
+type ListKind = rows | in_list | array
+
+// Its own commas are at `depth`. Its last whole item, if it has one, runs in the shape from
+// `previous_start` up to the comma before `item_start`.
+type OpenList { kind: ListKind, depth: Int, previous_start: Size, item_start: Size }
+
+fn Shaper.add(edit self, take token: Token) {
   if token.kind == :value and @signs_start is some(start) { @shaped.truncate(start) }
+  if @own_list() is some(list) { @advance_list(list, token.text) }
   @signs_start = if token.kind == :sign { @signs_start else @shaped.size } else { none }
 
-  if token.kind == :value and @shaped.ends_with("?,") {
-    return @shaped.truncate(@shaped.size - ",".size)
+  if token.text is "(" | "[" { @depth += 1 }
+  if token.text is ")" | "]" { @depth -= 1 }
+  @write(token.text)
+
+  if list_opened_by(@last_token, token.text) is some(kind) {
+    start = @shaped.size
+    @lists.push(OpenList { kind, depth: @depth, previous_start: start, item_start: start })
   }
 
-  if token.text == ")" and @shaped.ends_with("(?), (?") {
-    return @shaped.truncate(@shaped.size - ", (?".size)
+  @last_token = take token.text
+}
+
+fn Shaper.write(edit self, token: Str) {
+  // A list drops its own repeats. Anywhere else, only plain values are repeats.
+  if @own_list() is none {
+    if token == "?" and @shaped.ends_with("?,") { return @shaped.truncate(@shaped.size - ",".size) }
+    if token == ")" and @shaped.ends_with("(?), (?") {
+      return @shaped.truncate(@shaped.size - ", (?".size)
+    }
   }
 
-  if needs_space(@shaped, token.text) { @shaped.push(' ') }
-  @shaped.add(token.text)
+  if needs_space(@shaped, token) { @shaped.push(' ') }
+  @shaped.add(token)
 }
 
 fn needs_space(shaped: Str, token: Str) -> Bool {
   last = shaped.bytes.last() else return false
   not (openers.has(last) or closers.has(token[0]) or token == "::" or shaped.ends_with("::"))
+}
+
+fn Shaper.finish(edit self) {
+  if @own_list() is some(list) { _ = @drop_repeat(list) }
+}
+
+// ## Lists
+
+fn list_opened_by(last_token: Str, token: Str) -> ListKind? {
+  match (last_token, token) {
+    (_, "values") => :rows
+    ("in", "(") => :in_list
+    ("array", "[") => :array
+    else => none
+  }
+}
+
+// The list that a comma here would belong to.
+fn Shaper.own_list(self) -> OpenList? {
+  list = try @lists.last()
+  if list.depth == @depth { list } else { none }
+}
+
+fn Shaper.item(self, list: OpenList) -> Str { @shaped[list.item_start..].trim_start() }
+
+fn Shaper.previous_item(self, list: OpenList) -> Str? {
+  if list.previous_start == list.item_start { return none }
+  @shaped[list.previous_start..list.item_start - ",".size].trim_start()
+}
+
+// Ends the innermost list's item, or the list itself, if the token that's about to be written does.
+fn Shaper.advance_list(edit self, list: OpenList, token: Str) {
+  is_empty = list.item_start == @shaped.size
+  goes_on = if list.kind == :rows {
+    token == if is_empty { "(" } else { "," }
+  } else {
+    token is not ")" | "]" | "select" | "values"
+  }
+
+  if not goes_on {
+    if list.kind == :array and token == "]" and @last_token == "[" { @shaped.add("?") }
+    _ = @drop_repeat(list)
+    _ = @lists.pop()
+  } else if token == "," {
+    previous_start = if @drop_repeat(list) { list.previous_start } else { list.item_start }
+    @lists[@lists.size - 1] = OpenList {
+      ..list,
+      previous_start,
+      item_start: @shaped.size + ",".size,
+    }
+  }
+}
+
+// Drops the item if it's a row or holds a value, and the one before it has the same shape.
+fn Shaper.drop_repeat(edit self, list: OpenList) -> Bool {
+  item = @item(list)
+  is_repeat = @previous_item(list) == item and (item.starts_with("(") or item.has('?'))
+  if is_repeat { @shaped.truncate(list.item_start - ",".size) }
+  is_repeat
 }
