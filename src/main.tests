@@ -346,6 +346,32 @@ test "a statement has one entry, however many values or rows it lists" {
   })
 }
 
+test "a statement has one entry, wherever in a list it was cut short" {
+  with_server(() => {
+    lists: List<Str> = ["$1::uuid)", "$1::uuid, $2::uuid, $3::uuid)", "1, 2", "1, 2,"]
+    expect ranking_of(followed_by("DELETE FROM t WHERE id IN (", lists))
+      == ["4000 [delete from t where id in (?)]"]
+
+    endings: List<Str> = ["", ",", ", (2, fal", ", (2, true), ("]
+    expect ranking_of(followed_by("INSERT INTO t VALUES (1, true)", endings))
+      == ["4000 [insert into t values (?)]"]
+  })
+}
+
+test "a large batch that Postgres cuts in different places is ranked above a small update" {
+  with_server(() => {
+    rows = ", (-7, NULL, '2027-01-04'::date, DEFAULT, now())".repeat(30)
+    batches = List.filled_by(10, i => {
+      Text(
+        "INSERT INTO line VALUES ({"1111".repeat(i + 1)}, DEFAULT, now()){rows}".first_bytes(1023)
+      )
+    })
+
+    expect ranking_of(["UPDATE job SET n = 1", "UPDATE job SET n = 2"] + batches)
+      == ["10000 [insert into line values (?, default, now ())]", "2000 [update job set n = ?]"]
+  })
+}
+
 // ## Incidents
 
 fn spans(reply: Reply) -> List<Text> { columns(reply, "items", ["first_seen_at", "last_seen_at"]) }
