@@ -287,3 +287,72 @@ test "what's repeated outside a list of values stays" {
     expect shape(kept.replace("?", "1")) == kept
   }
 }
+
+// ## Drawn cuts
+
+// Cuts a list at each place after its first item. It should then look like a list of just the items
+// that came before the cut.
+fn expect_closed_at_each_cut(opening: Str, items: [Text], closing: Str) {
+  var whole = "{opening}{items[0]}"
+  for item in items[1..] {
+    next = ", {item}"
+    closed = shape("{whole}{closing}")
+    for size in 0..next.size { expect shape("{whole}{next.first_bytes(size)}") == closed }
+    whole.add(next)
+  }
+
+  expect shape(whole) == shape("{whole}{closing}")
+}
+
+data Row { form: u8, value: Value }
+type Rows = List<Row> where 1 <= it.size <= 4
+
+test "a list of rows that's cut short is closed after its last whole one" (rows: Rows) {
+  sent = rows.map(row => pick(row_forms, row.form).replace("#", row.value.sent()))
+  expect_closed_at_each_cut("insert into t values ", sent, "")
+  expect_closed_at_each_cut("with v as (values ", sent, "")
+
+  // An IN list can't have a row that's just DEFAULT.
+  in_list = ["(1, 2)"] + sent.filter(row => row != "(default)")
+  expect_closed_at_each_cut("select a from t where (a, b) in (", in_list, ")")
+}
+
+test "an IN list that's cut short is closed, whatever value the cut is in" {
+  values = bare_values() + casts.flat_map(cast => ["-1{cast}", "NULL{cast}"])
+  expect_closed_at_each_cut("delete from t where a in (select b where c not in (", values, ")")
+}
+
+test "a list in the first row is closed if that row isn't whole" {
+  expect shape("insert into t values (a in (1, 2, tr") == "insert into t values (a in (?)"
+}
+
+test "other cuts keep all that came before them" {
+  for (sent, shaped) in [
+    ("insert into t values (1, fal", "insert into t values (?, fal"),
+    ("insert into t values (1), (2) on conflict (a,", "insert into t values (?) on conflict (a,"),
+    ("insert into t values (1) returning a,", "insert into t values (?) returning a,"),
+    ("select a in (", "select a in ("),
+    ("select a in ('b", "select a in (?"),
+    ("select a in ((1, 2", "select a in ((?"),
+    ("select a in (b, c", "select a in (b, c"),
+    ("select a in (b, 1, 2", "select a in (b, ?"),
+    ("select a in ((b, c), (d", "select a in ((b, c), (d"),
+    ("select a in (1, price", "select a in (?, price"),
+    ("select a in (1, 2 * b", "select a in (?, ? * b"),
+    ("select a in (1, (select b from u", "select a in (?, (select b from u"),
+    ("select a in (select 1, 2, b", "select a in (select ?, b"),
+    ("select f(1, 2,", "select f (?,"),
+    ("select array[1, 2", "select array[?"),
+  ] {
+    expect shape(sent) == shaped
+  }
+}
+
+// Random text seldom has a list in it, so this is made of the tokens that lists are.
+test "any jumble of lists has a shape, which keeps its first name" (drawn: List<u8>) {
+  pieces: List<Str> = [
+    "values", "in (", "array[", "(", ")", "]", ",", "1", "-", "é", "::", "select",
+  ]
+  jumble = drawn.map(each => pick(pieces, each)).join(" ")
+  expect shape("t {jumble}").starts_with("t")
+}
