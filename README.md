@@ -85,7 +85,17 @@ A value is a string, a number with its sign, a parameter such as `$1`, or `true`
 along with any `::` casts. After `IS`, `IS NOT` or `NOT` those three words are part of the statement,
 and after a dot or `AS` they're names.
 
+Postgres shows only a statement's first 1,023 bytes, unless `track_activity_query_size` is raised. A
+statement that ends partway through a `VALUES` list, or an `IN` list of values or rows, after at least
+one whole row or value, is ranked as if that list had been closed after its last whole one.
+
 The limits:
+- What was cut off can't be known. So statements that differ only after that last whole row or value
+  are one entry, and a batch that was cut isn't ranked with a short one that still shows its
+  `ON CONFLICT` or `RETURNING`.
+- A statement that's cut anywhere else is ranked as far as it goes, so it may have an entry for each
+  place of the cut. That includes a cut in the first row, in an `ARRAY`, or in an `IN` list that has
+  a column, a call or a subquery for an item.
 - Nothing else is a value. So `DEFAULT`, `now()`, `DATE '…'`, `CAST(1 AS int)`, `(1)::int` and
   `ARRAY[1]` each make another statement than a plain value would.
 - Only neighbors count as one. So if a batch's rows switch between `DEFAULT` and a value, each

@@ -17,7 +17,7 @@ pub fn shape(statement: Str) -> Text {
 
 type Shaper {
   shaped: Text = "",
-  last_token: Text = "",
+  last: Token = Token { kind: :other, text: "" },
   signs_start: Size? = none,   // Where the signs begin, if `shaped` ends in some.
   depth: Int = 0,              // How many brackets are open.
   lists: List<OpenList> = [],  // The innermost is last, and no two have the same depth.
@@ -28,10 +28,16 @@ type ListKind = rows | in_list | array
 
 // Its own commas are at `depth`. Its last whole item, if it has one, runs in the shape from
 // `previous_start` up to the comma before `item_start`.
-type OpenList { kind: ListKind, depth: Int, previous_start: Size, item_start: Size }
+type OpenList {
+  kind: ListKind,
+  depth: Int,
+  previous_start: Size,
+  item_start: Size,
+  is_plain: Bool = true,  // Whether each of its whole items is a value or a row.
+}
 
 fn Shaper.add(edit self, take token: Token) {
-  if token.kind == :value and @signs_start is some(start) { @shaped.truncate(start) }
+  if token.text == "?" and @signs_start is some(start) { @shaped.truncate(start) }
   if @own_list() is some(list) { @advance_list(list, token.text) }
   @signs_start = if token.kind == :sign { @signs_start else @shaped.size } else { none }
 
@@ -39,12 +45,12 @@ fn Shaper.add(edit self, take token: Token) {
   if token.text is ")" | "]" { @depth -= 1 }
   @write(token.text)
 
-  if list_opened_by(@last_token, token.text) is some(kind) {
+  if list_opened_by(@last.text, token.text) is some(kind) {
     start = @shaped.size
     @lists.push(OpenList { kind, depth: @depth, previous_start: start, item_start: start })
   }
 
-  @last_token = take token.text
+  @last = token
 }
 
 fn Shaper.write(edit self, token: Str) {
@@ -63,10 +69,6 @@ fn Shaper.write(edit self, token: Str) {
 fn needs_space(shaped: Str, token: Str) -> Bool {
   last = shaped.bytes.last() else return false
   not (openers.has(last) or closers.has(token[0]) or token == "::" or shaped.ends_with("::"))
-}
-
-fn Shaper.finish(edit self) {
-  if @own_list() is some(list) { _ = @drop_repeat(list) }
 }
 
 // ## Lists
@@ -103,13 +105,15 @@ fn Shaper.advance_list(edit self, list: OpenList, token: Str) {
   }
 
   if not goes_on {
-    if list.kind == :array and token == "]" and @last_token == "[" { @shaped.add("?") }
+    if list.kind == :array and token == "]" and @last.text == "[" { @shaped.add("?") }
     _ = @drop_repeat(list)
     _ = @lists.pop()
   } else if token == "," {
+    is_plain = list.is_plain and (@item(list) == "?" or is_row(@item(list)))
     previous_start = if @drop_repeat(list) { list.previous_start } else { list.item_start }
     @lists[@lists.size - 1] = OpenList {
       ..list,
+      is_plain,
       previous_start,
       item_start: @shaped.size + ",".size,
     }
@@ -119,7 +123,64 @@ fn Shaper.advance_list(edit self, list: OpenList, token: Str) {
 // Drops the item if it's a row or holds a value, and the one before it has the same shape.
 fn Shaper.drop_repeat(edit self, list: OpenList) -> Bool {
   item = @item(list)
-  is_repeat = @previous_item(list) == item and (item.starts_with("(") or item.has('?'))
+  is_repeat = @previous_item(list) == item and (is_row(item) or item.has('?'))
   if is_repeat { @shaped.truncate(list.item_start - ",".size) }
   is_repeat
+}
+
+fn is_row(item: Str) -> Bool { item.starts_with("(") and not item.starts_with("(select ") }
+
+// ## The end of the statement
+
+// If the statement ends in a VALUES list or an IN list of values, this closes that list after its
+// last whole item. If there's a choice it's the outermost, whose last item has the others in it.
+fn Shaper.finish(edit self) {
+  list = @lists.first_where(list => @ends_in_whole_item(list) or @ends_in_cut_item(list)) else {
+    if @own_list() is some(innermost) { _ = @drop_repeat(innermost) }
+    return
+  }
+
+  if @ends_in_whole_item(list) {
+    _ = @drop_repeat(list)
+  } else {
+    @shaped.truncate(list.item_start - ",".size)
+  }
+
+  if list.kind == :in_list { @shaped.push(')') }
+}
+
+fn Shaper.ends_in_whole_item(self, list: OpenList) -> Bool {
+  item = @item(list)
+  is_whole = if item == "?" { @last.kind == :value } else { is_row(item) and @last.text == ")" }
+  list.depth == @depth and is_whole and list.can_close_after(item)
+}
+
+fn Shaper.ends_in_cut_item(self, list: OpenList) -> Bool {
+  previous = @previous_item(list) else return false
+  item = @item(list)
+  list.can_close_after(previous)
+    and (could_begin_value(item) or (is_row(previous) and is_row(item)))
+}
+
+fn OpenList.can_close_after(self, item: Str) -> Bool {
+  match @kind {
+    :rows => true
+    :in_list => @is_plain and item.has('?')
+    :array => false
+  }
+}
+
+const sign_chars = ascii_set("+- ")
+const type_word_chars = ascii_set("abcdefghijklmnopqrstuvwxyz: ")
+const value_starts: List<Str> = ["true", "false", "null", "$", ".", "b", "e", "u &", "x"]
+
+// Whether this could be the shape of a value that was cut short. If it couldn't, the list has a
+// column or an operator in it that mustn't be dropped.
+fn could_begin_value(item: Str) -> Bool {
+  rest = item.trim_start_chars(sign_chars)
+  if rest.strip_prefix("?") is some(cast) {
+    return cast.starts_with("::") or cast.trim_start_chars(type_word_chars).is_empty()
+  }
+
+  value_starts.any(start => start.starts_with(rest))
 }

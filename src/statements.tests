@@ -338,6 +338,7 @@ test "other cuts keep all that came before them" {
     ("select a in (b, 1, 2", "select a in (b, ?"),
     ("select a in ((b, c), (d", "select a in ((b, c), (d"),
     ("select a in (1, price", "select a in (?, price"),
+    ("select a in (1, (b + c", "select a in (?, (b + c"),
     ("select a in (1, 2 * b", "select a in (?, ? * b"),
     ("select a in (1, (select b from u", "select a in (?, (select b from u"),
     ("select a in (select 1, 2, b", "select a in (select ?, b"),

@@ -9,9 +9,10 @@ const hex_chars = ascii_set("0123456789abcdefABCDEF_")
 const operator_chars = ascii_set("<>=!|&~:")
 
 // A sign is a + or a - with nothing before it to add to or subtract from.
-pub type Kind = value | sign | other
+pub type Kind = value | cut_string | sign | other
 
-// A value's text is a ?, and takes in any casts. A word's is in lower case, unless it's quoted.
+// A value's text is a ?, which takes in any casts, and so is a cut string's. A word's is in lower
+// case, unless it's quoted.
 pub data Token { kind: Kind, text: Text }
 
 // What the tokens so far say about the next one.
@@ -33,10 +34,10 @@ pub Reader is Iterator {
     // The scanner only leaves a comment that never ends.
     if @scanner.rest.starts_with(comments.open) { return none }
 
-    if skip_literal(edit @scanner, first) { return @value() }
+    if skip_literal(edit @scanner, first) is some(kind) { return @value(kind) }
     text = eat_other(edit @scanner, first)
     if @place.has_literal_words and text is "true" | "false" | "null" or text == "?" {
-      return @value()
+      return @value(:value)
     }
 
     kind: Kind = if @place.expects_operand and text is "+" | "-" { :sign } else { :other }
@@ -46,10 +47,10 @@ pub Reader is Iterator {
 }
 
 // Finishes a value whose literal has been read.
-fn Reader.value(edit self) -> Token {
+fn Reader.value(edit self, kind: Kind) -> Token {
   while attempt(edit @scanner, skip_cast) {}
   @place = :after_operand
-  Token { kind: :value, text: "?" }
+  Token { kind, text: "?" }
 }
 
 // A word that could be a column has to count as one, or n - 1 would be ranked with n + 1.
@@ -118,27 +119,27 @@ fn is_in_word(c: Char) -> Bool {
 
 // ## Literals
 
-// Skips a string, a number or a parameter such as $1, and returns false if none comes next.
-fn skip_literal(edit scanner: Scanner, first: u8) -> Bool {
-  var ahead = scanner
+// Skips a string, a number or a parameter such as $1, and returns none if none comes next.
+fn skip_literal(edit scanner: Scanner, first: u8) -> Kind? {
+  var ahead = scanner, kind = Kind.value
   _ = ahead.next()
   match first.lower_ascii() {
     '0'..='9' => skip_number(edit ahead)
     '.' => {
-      if ahead.eat_while(digits).is_empty() { return false }
+      if ahead.eat_while(digits).is_empty() { return none }
       skip_number(edit ahead)
     }
-    '\'' => skip_string(edit ahead, has_escapes: false)
+    '\'' => kind = skip_string(edit ahead, has_escapes: false)
     'b' | 'e' | 'n' | 'u' | 'x' => {
-      if not ahead.eat(if first.lower_ascii() == 'u' { "&'" } else { "'" }) { return false }
-      skip_string(edit ahead, has_escapes: first.lower_ascii() == 'e')
+      if not ahead.eat(if first.lower_ascii() == 'u' { "&'" } else { "'" }) { return none }
+      kind = skip_string(edit ahead, has_escapes: first.lower_ascii() == 'e')
     }
-    '$' => if ahead.eat_while(digits).is_empty() { return false }
-    else => return false
+    '$' => if ahead.eat_while(digits).is_empty() { return none }
+    else => return none
   }
 
   scanner = ahead
-  true
+  kind
 }
 
 // This takes in 0x1F, 2.5 and 1e-3, even if they're cut short, but not a word that touches them.
@@ -161,11 +162,13 @@ fn skip_number(edit scanner: Scanner) {
   })
 }
 
-fn skip_string(edit scanner: Scanner, has_escapes: Bool) {
+fn skip_string(edit scanner: Scanner, has_escapes: Bool) -> Kind {
   while scanner.next() is some(c) {
     if c == '\\' and has_escapes { _ = scanner.next() }
-    if c == '\'' and not scanner.eat("'") { return }
+    if c == '\'' and not scanner.eat("'") { return :value }
   }
+
+  :cut_string
 }
 
 // ## Casts
@@ -199,17 +202,17 @@ fn skip_type_words(edit scanner: Scanner, name: Str) -> Bool {
   }
 }
 
-// Skips the (10, 2) of a numeric, or the [3][] of an array.
+// Skips the (10, 2) of a numeric, or the [3][] of an array, even if they're cut short.
 fn skip_modifiers(edit scanner: Scanner) {
   while attempt(edit scanner, ahead => {
     if ahead.eat_token("[") {
       _ = ahead.eat_word(digits)
-      return ahead.eat_token("]")
+      return ahead.eat_token("]") or ahead.is_at_end()
     }
 
     if not ahead.eat_token("(") { return false }
     while not eat_name(edit ahead).is_empty() or ahead.eat_token(",") or ahead.eat_token("-") {}
-    ahead.eat_token(")")
+    ahead.eat_token(")") or ahead.is_at_end()
   }) {}
 }
 
