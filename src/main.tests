@@ -372,6 +372,13 @@ test "a large batch that Postgres cuts in different places is ranked above a sma
   })
 }
 
+test "a ranking shows operators whole" {
+  with_server(() => {
+    expect ranking_of([`UPDATE t SET a = b->>'k' WHERE c @> '{}'`])
+      == ["1000 [update t set a = b ->> ? where c @> ?]"]
+  })
+}
+
 // ## Incidents
 
 fn spans(reply: Reply) -> List<Text> { columns(reply, "items", ["first_seen_at", "last_seen_at"]) }
