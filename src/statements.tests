@@ -357,3 +357,54 @@ test "any jumble of lists has a shape, which keeps its first name" (drawn: List<
   jumble = drawn.map(each => pick(pieces, each)).join(" ")
   expect shape("t {jumble}").starts_with("t")
 }
+
+// ## Operators
+
+// Those of Postgres and of its usual extensions.
+fn operators() -> List<Str> {
+  """
+    + - * / % ^ < > = <= >= <> != || & | # ~ << >> <<= >>= && ~* !~ !~* ~~ ~~* !~~ ^@ @@ @@@ -> ->>
+    #> #>> #- @> <@ ? ?| ?& @? -|- &< &> <-> <#> <=> <+> ## <<| |>> &<| |&> <^ >^ ?# ?- ?-| ?|| ~=
+    #= %> <% <<-> <->> ?@> ?<@ ?~ ^? => :=
+    """.words()
+    .list()
+}
+
+test "an operator is shown whole, however it's spaced" {
+  for operator in operators() {
+    for space in ["", " ", "/* c */", "-- c\n"] {
+      // The comment starts early.
+      if operator.ends_with("-") and space.starts_with("-") { continue }
+      for (operand, shaped) in [
+        ("b", "b"),
+        ("'k'", "?"),
+        ("1", "?"),
+        (" -1", "?"),
+        ("(b)", "(b)"),
+      ] {
+        expect shape("select a{space}{operator}{space}{operand}") == "select a {operator} {shaped}"
+      }
+    }
+  }
+
+  for operator in ["@", "|/", "||/", "@-@", "!!", "?-", "?|"] {
+    expect shape("select {operator} a") == "select {operator} a"
+  }
+}
+
+test "so is one that a client defined" (first: u8, others: List<u8>) {
+  chars = "+ - * / < > = ~ ! @ # % ^ & |".words().list()
+  operator = "{([first] + others).map(drawn => pick(chars, drawn)).join("")}@"
+  if operator.contains("--") or operator.contains("/*") { return }
+  expect shape("select a{operator}b") == "select a {operator} b"
+}
+
+test "a sign or a placeholder that touches an operator isn't part of it" {
+  for operator in ["=", "<", "<>", "!=", ">=", "*", "/", "+", "->", "->>", "<->", "=>", ":="] {
+    for value in ["-1", "+.5", "+-1", "?"] {
+      expect shape("select a{operator}{value}") == "select a {operator} ?"
+    }
+  }
+
+  expect shape("select ?+?, a in (?, ?), a like ?||b") == "select ? + ?, a in (?), a like ? || b"
+}
