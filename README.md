@@ -105,6 +105,8 @@ The limits:
   `MINVALUE -1` and `MINVALUE 1` are two entries.
 - Whatever is written as a value is one, even the table in `'stock'::regclass` or the column in
   `ORDER BY 2`.
+- Operators are read as Postgres reads them, so `a%-1` has the operator `%-`. But a `?` is a value
+  wherever one is due, as in `a=?`.
 - What's between dollar quotes is taken for code, and a comment ends at its first `*/`.
 
 ## What's proved and what's tested

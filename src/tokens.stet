@@ -6,7 +6,6 @@ const comments = scan.Comments { line: "--", open: "/*", close: "*/" }
 const digits = ascii_set("0123456789")
 const decimal_chars = ascii_set("0123456789._")
 const hex_chars = ascii_set("0123456789abcdefABCDEF_")
-const operator_chars = ascii_set("<>=!|&~:")
 
 // A sign is a + or a - with nothing before it to add to or subtract from.
 pub type Kind = value | cut_string | sign | other
@@ -23,7 +22,9 @@ table Place       | expects_operand: Bool | has_literal_words: Bool {
   before_name     | true                  | false
 }
 
-pub type Reader { scanner: Scanner, place: Place = :before_operand }
+// Up to `signs_end` there are only the signs that were left over from the last operator. They
+// aren't searched for an operator again, which would take quadratic time.
+pub type Reader { scanner: Scanner, place: Place = :before_operand, signs_end: Size = 0 }
 
 pub fn read(statement: Str) -> Reader { Reader { scanner: scan.new(statement, comments) } }
 
@@ -35,10 +36,10 @@ pub Reader is Iterator {
     if @scanner.rest.starts_with(comments.open) { return none }
 
     if skip_literal(edit @scanner, first) is some(kind) { return @value(kind) }
-    text = eat_other(edit @scanner, first)
-    if @place.has_literal_words and text is "true" | "false" | "null" or text == "?" {
-      return @value(:value)
-    }
+    if first == '?' and @eat_placeholder() { return @value(:value) }
+
+    text = if operator_chars.has(first) { @eat_operator() } else { eat_other(edit @scanner, first) }
+    if @place.has_literal_words and text is "true" | "false" | "null" { return @value(:value) }
 
     kind: Kind = if @place.expects_operand and text is "+" | "-" { :sign } else { :other }
     @place = @place.after(text)
@@ -88,13 +89,55 @@ fn attempt(edit scanner: Scanner, skip: fn(edit Scanner) -> Bool) -> Bool {
   true
 }
 
-// ## Names and symbols
+// ## Operators
+
+const operator_chars = ascii_set("+-*/<>=~!@#%^&|?")
+const standard_operator_chars = ascii_set("+-*/<>=")
+const before_placeholder = ascii_set("+-*/<>=%|")
+const sign_chars = ascii_set("+-")
+
+// Some drivers write ? for a value. Where an operand is due, only the geometric ?- and ?| are
+// operators.
+fn Reader.eat_placeholder(edit self) -> Bool {
+  @place.expects_operand and @scanner.rest.first_bytes(3) is not "?- " | "?| " and @scanner.eat("?")
+}
+
+// As in Postgres, an operator is a run of its characters, and only ends in a sign if it has one
+// that isn't standard SQL's. So a*-1 multiplies by -1, but #- is one operator.
+fn Reader.eat_operator(edit self) -> Text {
+  var operator = @scanner.rest.first_bytes(1)
+  if @scanner.offset() >= @signs_end {
+    run = operator_run(@scanner.rest)
+    unsigned = run[..max(run.trim_end_chars(sign_chars).size, 1)]
+    is_standard = unsigned == "!=" or unsigned.bytes.all(c => standard_operator_chars.has(c))
+    operator = if is_standard { unsigned } else { run }
+    @signs_end = @scanner.offset() + run.size
+  }
+
+  _ = @scanner.eat(operator)
+  operator
+}
+
+// The operator characters that `text` starts with, up to any comment or placeholder.
+fn operator_run(text: Str) -> Str {
+  var size = 1
+  while text.get(size) is some(c) and operator_chars.has(c) {
+    if text[size..].starts_with(comments.line) or text[size..].starts_with(comments.open) { break }
+    if c == '?' and before_placeholder.has(text[size - 1]) { break }
+    size += 1
+  }
+
+  text[..size]
+}
+
+// ## Names and punctuation
 
 fn eat_other(edit scanner: Scanner, first: u8) -> Text {
   if first == '"' or first == '`' { return eat_quoted_name(edit scanner, first) }
 
   start = scanner.offset()
-  if scanner.eat_while(operator_chars).is_empty()
+  if not scanner.eat("::")
+      and not scanner.eat(":=")
       and scanner.eat_chars_while(is_in_word).is_empty() {
     _ = scanner.next()
   }
