@@ -135,6 +135,7 @@ const forms: List<Str> = [
   "alter t add a int default #",
   "alter t alter a type int using #",
   "alter sequence s increment by # restart with #",
+  "create table t as select #",
   "set x to #",
   "$$ begin return #; end $$",
 ]

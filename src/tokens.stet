@@ -14,12 +14,12 @@ pub type Kind = value | cut_string | sign | other
 // case, unless it's quoted.
 pub data Token { kind: Kind, text: Text }
 
-// What the tokens so far say about the next one.
-table Place       | expects_operand: Bool | has_literal_words: Bool {
-  before_operand  | true                  | true
-  after_operand   | false                 | true
-  after_is_or_not | true                  | false
-  before_name     | true                  | false
+// What the tokens so far say about the next one. The literal words are true, false and null.
+table Place          | expects_operand: Bool | has_literal_words: Bool {
+  before_operand     | true                  | true
+  after_operand      | false                 | true
+  after_as_is_or_not | true                  | false
+  after_dot          | true                  | false
 }
 
 // Up to `signs_end` there are only the signs that were left over from the last operator. They
@@ -58,17 +58,16 @@ fn Reader.value(edit self, kind: Kind) -> Token {
 fn Place.after(self, token: Str) -> Place {
   if not is_in_word(Char(token[0])) {
     return match token[0] {
-      '.' => :before_name
+      '.' => :after_dot
       ')' | ']' | ';' | '"' | '`' => :after_operand
       else => :before_operand
     }
   }
 
-  if self == :before_name { return :after_operand }
+  if self == :after_dot { return :after_operand }
 
   match token {
-    "as" => :before_name
-    "is" | "not" => :after_is_or_not
+    "as" | "is" | "not" => :after_as_is_or_not
     "all" | "and" | "asymmetric" | "case" | "default" | "distinct" | "else" | "for" | "from"
       | "having" | "ilike" | "in" | "like" | "limit" | "offset" | "on" | "or" | "returning"
       | "select" | "symmetric" | "then" | "to" | "using" | "when" | "where" | "with" =>
