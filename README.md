@@ -107,6 +107,7 @@ The limits:
   `ORDER BY 2`.
 - Operators are read as Postgres reads them, so `a%-1` has the operator `%-`. But a `?` is a value
   wherever one is due, as in `a=?`.
+- Lists are followed up to 10,000 deep, which is deeper than Postgres can parse.
 - What's between dollar quotes is taken for code, and a comment ends at its first `*/`.
 
 ## What's proved and what's tested
@@ -130,4 +131,5 @@ The limits:
   and incidents are compared with a plain version under late, repeated and simultaneous uploads,
   crashes and lost connections.
 - That no route shows or changes another client's data.
-- The largest snapshots, on the built server. test/largest.py needs Python and psql.
+- The largest snapshots and the longest statements, on the built server. The scripts in test/ need
+  Python and psql.

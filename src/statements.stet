@@ -23,6 +23,10 @@ type Shaper {
   lists: List<OpenList> = [],  // The innermost is last, and no two have the same depth.
 }
 
+// Postgres can't parse a statement that's nested this deep. Lists inside so many others are shaped
+// like any other text, since keeping track of millions would take all of a request's memory.
+const max_open_lists = 10_000
+
 // The rows after VALUES, or the items of IN (…) or ARRAY[…].
 type ListKind = rows | in_list | array
 
@@ -45,7 +49,7 @@ fn Shaper.add(edit self, take token: Token) {
   if token.text is ")" | "]" { @depth -= 1 }
   @write(token.text)
 
-  if list_opened_by(@last.text, token.text) is some(kind) {
+  if list_opened_by(@last.text, token.text) is some(kind) and @lists.size < max_open_lists {
     start = @shaped.size
     @lists.push(OpenList { kind, depth: @depth, previous_start: start, item_start: start })
   }

@@ -1,0 +1,11 @@
+#!/usr/bin/env python3
+"""Runs the built server on the longest statements that it takes."""
+from service import MAX_BODY, check_largest, running_server, session
+
+# Each is repeated to fill an upload, and would show memory or time that grows too fast.
+PIECES = {"brackets": "(", "nested lists": "in(", "rows": "(-1::int,now()),", "signs": "+-"}
+
+with running_server():
+    for name, piece in PIECES.items():
+        statement = "values " + piece * ((MAX_BODY - 400) // len(piece))
+        check_largest(name, [session(0, [], statement), session(1, [0])])
