@@ -8,8 +8,9 @@ const closers = ascii_set(",)[].;")
 // become one. Comments go, words are in lower case, and the spacing is always the same. Any text
 // has a shape, since databases cut long statements short wherever they like.
 pub fn shape(statement: Str) -> Text {
+  lowered = statement.lower_ascii()
   var shaper = Shaper {}
-  for token in tokens.read(statement) { shaper.add(token) }
+  for token in tokens.read(statement, lowered) { shaper.add(token) }
   shaper.finish()
 
   shaper.shaped.trim_suffix(";")

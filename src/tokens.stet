@@ -5,14 +5,14 @@ import scan { Scanner }
 const comments = scan.Comments { line: "--", open: "/*", close: "*/" }
 const digits = ascii_set("0123456789")
 const decimal_chars = ascii_set("0123456789._")
-const hex_chars = ascii_set("0123456789abcdefABCDEF_")
+const hex_chars = ascii_set("0123456789abcdef_")
 
 // A sign is a + or a - with nothing before it to add to or subtract from.
 pub type Kind = value | cut_string | sign | other
 
 // A value's text is a ?, which takes in any casts, and so is a cut string's. A word's is in lower
 // case, unless it's quoted.
-pub data Token { kind: Kind, text: Text }
+pub data Token { kind: Kind, text: Str }
 
 // What the tokens so far say about the next one. The literal words are true, false and null.
 table Place          | expects_operand: Bool | has_literal_words: Bool {
@@ -24,9 +24,19 @@ table Place          | expects_operand: Bool | has_literal_words: Bool {
 
 // Up to `signs_end` there are only the signs that were left over from the last operator. They
 // aren't searched for an operator again, which would take quadratic time.
-pub type Reader { scanner: Scanner, place: Place = :before_operand, signs_end: Size = 0 }
+pub type Reader {
+  statement: Str,
+  scanner: Scanner,
+  place: Place = :before_operand,
+  signs_end: Size = 0,
+}
 
-pub fn read(statement: Str) -> Reader { Reader { scanner: scan.new(statement, comments) } }
+// `lowered` is the statement in lower case, which tokens borrow so that none has to be allocated.
+pub fn read(statement: Str, lowered: Str) -> Reader {
+  require lowered.size == statement.size
+
+  Reader { statement, scanner: scan.new(lowered, comments) }
+}
 
 pub Reader is Iterator {
   fn next(edit self) -> Token? {
@@ -38,7 +48,7 @@ pub Reader is Iterator {
     if skip_literal(edit @scanner, first) is some(kind) { return @value(kind) }
     if first == '?' and @eat_placeholder() { return @value(:value) }
 
-    text = if operator_chars.has(first) { @eat_operator() } else { eat_other(edit @scanner, first) }
+    text = if operator_chars.has(first) { @eat_operator() } else { @eat_other(first) }
     if @place.has_literal_words and text is "true" | "false" | "null" { return @value(:value) }
 
     kind: Kind = if @place.expects_operand and text is "+" | "-" { :sign } else { :other }
@@ -49,7 +59,7 @@ pub Reader is Iterator {
 
 // Finishes a value whose literal has been read.
 fn Reader.value(edit self, kind: Kind) -> Token {
-  while attempt(edit @scanner, skip_cast) {}
+  while @scanner.skip_to_token() == ':' and attempt(edit @scanner, skip_cast) {}
   @place = :after_operand
   Token { kind, text: "?" }
 }
@@ -103,7 +113,7 @@ fn Reader.eat_placeholder(edit self) -> Bool {
 
 // As in Postgres, an operator is a run of its characters, and only ends in a sign if it has one
 // that isn't standard SQL's. So a*-1 multiplies by -1, but #- is one operator.
-fn Reader.eat_operator(edit self) -> Text {
+fn Reader.eat_operator(edit self) -> Str {
   var operator = @scanner.rest.first_bytes(1)
   if @scanner.offset() >= @signs_end {
     run = operator_run(@scanner.rest)
@@ -131,20 +141,23 @@ fn operator_run(text: Str) -> Str {
 
 // ## Names and punctuation
 
-fn eat_other(edit scanner: Scanner, first: u8) -> Text {
-  if first == '"' or first == '`' { return eat_quoted_name(edit scanner, first) }
-
-  start = scanner.offset()
-  if not scanner.eat("::")
-      and not scanner.eat(":=")
-      and scanner.eat_chars_while(is_in_word).is_empty() {
-    _ = scanner.next()
+fn Reader.eat_other(edit self, first: u8) -> Str {
+  start = @scanner.offset()
+  if first == '"' or first == '`' {
+    _ = eat_quoted_name(edit @scanner, first)
+    return @statement[start..@scanner.offset()]
   }
 
-  scanner.text_since(start).lower_ascii()
+  if @scanner.eat_chars_while(is_in_word).is_empty()
+      and not @scanner.eat("::")
+      and not @scanner.eat(":=") {
+    _ = @scanner.next()
+  }
+
+  @scanner.text_since(start)
 }
 
-fn eat_quoted_name(edit scanner: Scanner, quote: Ascii) -> Text {
+fn eat_quoted_name(edit scanner: Scanner, quote: Ascii) -> Str {
   start = scanner.offset()
   while scanner.peek_byte() == quote {  // A doubled quote stands for one in the name.
     _ = scanner.next()
@@ -155,9 +168,7 @@ fn eat_quoted_name(edit scanner: Scanner, quote: Ascii) -> Text {
   scanner.text_since(start)
 }
 
-fn is_in_word(c: Char) -> Bool {
-  c is 'a'..='z' | 'A'..='Z' | '0'..='9' | '_' | '$' or Int(c) > 127
-}
+fn is_in_word(c: Char) -> Bool { c is 'a'..='z' | '0'..='9' | '_' | '$' or Int(c) > 127 }
 
 // ## Literals
 
@@ -165,7 +176,7 @@ fn is_in_word(c: Char) -> Bool {
 fn skip_literal(edit scanner: Scanner, first: u8) -> Kind? {
   var ahead = scanner, kind = Kind.value
   _ = ahead.next()
-  match first.lower_ascii() {
+  match first {
     '0'..='9' => skip_number(edit ahead)
     '.' => {
       if ahead.eat_while(digits).is_empty() { return none }
@@ -173,8 +184,8 @@ fn skip_literal(edit scanner: Scanner, first: u8) -> Kind? {
     }
     '\'' => kind = skip_string(edit ahead, has_escapes: false)
     'b' | 'e' | 'n' | 'u' | 'x' => {
-      if not ahead.eat(if first.lower_ascii() == 'u' { "&'" } else { "'" }) { return none }
-      kind = skip_string(edit ahead, has_escapes: first.lower_ascii() == 'e')
+      if not ahead.eat(if first == 'u' { "&'" } else { "'" }) { return none }
+      kind = skip_string(edit ahead, has_escapes: first == 'e')
     }
     '$' => if ahead.eat_while(digits).is_empty() { return none }
     else => return none
@@ -190,7 +201,7 @@ fn skip_number(edit scanner: Scanner) {
   scanner.skip_while(decimal_chars)
   _ = attempt(edit scanner, ahead => {
     letter = ahead.next() else return false
-    rest = match letter.lower_ascii() {
+    rest = match letter {
       'x' => ahead.eat_while(hex_chars)
       'b' | 'o' => ahead.eat_while(decimal_chars)
       'e' => {
@@ -233,7 +244,7 @@ fn skip_cast(edit scanner: Scanner) -> Bool {
 
 // Skips the next of the words that can go on from a type's first. Any other word isn't the type's.
 fn skip_type_words(edit scanner: Scanner, name: Str) -> Bool {
-  match (name, eat_name(edit scanner)[..]) {
+  match (name, eat_name(edit scanner)) {
     (_, "array") | ("double", "precision") => true
     ("national", "char" | "character") => true
     ("bit" | "char" | "character" | "national" | "nchar", "varying") => true
@@ -259,7 +270,7 @@ fn skip_modifiers(edit scanner: Scanner) {
 }
 
 // This is empty if no name comes next.
-fn eat_name(edit scanner: Scanner) -> Text {
+fn eat_name(edit scanner: Scanner) -> Str {
   if scanner.skip_to_token() == '"' { return eat_quoted_name(edit scanner, '"') }
-  scanner.eat_chars_while(is_in_word).lower_ascii()
+  scanner.eat_chars_while(is_in_word)
 }
