@@ -379,6 +379,30 @@ test "a ranking shows operators whole" {
   })
 }
 
+test "blame that was saved under an earlier shape keeps its entry, and still adds up" {
+  with_server(() => {
+    acme = add_client("acme")
+    for ms in [0, 2000] { _ = acme.upload(ms, jam("update t set a = true")) }
+    with db.Pool = db.new_pool(), Db = test_db.of_scene() {
+      _ = db.execute(
+        db.unchecked(
+          "insert into cause values (1, 'old', 'running', array['update t set a = true'])"
+        )
+      )
+      _ = db.execute(db.unchecked("update blame set fingerprint = 'old'"))
+    }
+
+    expect acme.upload(0, jam("update t set a = true")).status() == 200
+
+    // The snapshot after this late one is worked out again.
+    expect acme.upload(1500, jam("update t set a = null")).status() == 201
+    ranking = acme.get("/culprits")
+    expect ranked(ranking)
+      == ["2000 running [update t set a = ?]", "1000 running [update t set a = true]"]
+    expect ranking.int_at("waited_ms") == 3000 and ranking.int_at("culprit_ms") == 3000
+  })
+}
+
 // ## Incidents
 
 fn spans(reply: Reply) -> List<Text> { columns(reply, "items", ["first_seen_at", "last_seen_at"]) }

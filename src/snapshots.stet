@@ -67,7 +67,8 @@ data Detail is Json {
   sessions: List<Session>,
 }
 
-// A head, a circle or the unlisted sessions. Its fingerprint is its entry's in a ranking.
+// A head, a circle or the unlisted sessions. Its fingerprint is its entry's in a ranking, unless
+// the snapshot was saved when its statements had other shapes.
 data Culprit is Json { kind: Kind, session_ids: List<Int>, blamed_ms: Int, fingerprint: Text }
 
 fn Culprit.of(blame: Blame) -> Culprit {
