@@ -1,18 +1,7 @@
 # Notes
 
 ## Open questions
-The spec is silent on these. Each has the answer that the program gives today.
-
-- **How long did a session wait, if all we have is snapshots?** Each session that a snapshot shows
-  waiting is taken to have waited since the snapshot before. If one was missed, it's taken to have
-  waited for one interval of the collector's.
-- **Who is to blame when a session waits for several?** They get equal shares.
-- **Who is to blame when a circle also waits for a session outside it?** The circle alone, since it
-  would be just as stuck without that session.
-- **Can a client have several databases?** No. The consultant adds a client for each, since two
-  databases' snapshots under one client would be taken for one database's.
-- **How long is data kept?** For good. Nothing deletes a snapshot or a client, and there's no quota,
-  since only collectors that the consultant has let in can upload.
+None.
 
 ## Rules that must always hold
 1. The milliseconds blamed on culprits and circular waits add up exactly to the waiting observed.
@@ -28,6 +17,15 @@ The spec is silent on these. Each has the answer that the program gives today.
    one entry.
 
 ## Other rules
+- Each session that a snapshot shows waiting is taken to have waited since the snapshot before. If one
+  was missed, it's taken to have waited for one interval of the collector's.
+- When a session waits for several, they get equal shares of the blame.
+- A circle that also waits for a session outside it takes the blame alone, since it would be just as
+  stuck without that session.
+- A client has one database. The consultant adds a client for each, since two databases' snapshots
+  under one client would be taken for one database's.
+- Data is kept for good. Nothing deletes a snapshot or a client, and there's no quota, since only
+  collectors that the consultant has let in can upload.
 - A snapshot follows the one before it if it's at most one and a half of its own intervals later.
   Otherwise one was missed.
 - An incident is a run of snapshots that follow each other and all show waiting, whoever is to blame.

@@ -126,7 +126,8 @@ The limits:
 **Only tested:**
 - Which head or circle gets which share, and that circles are recognized. That's compared with a
   plain version, on all the ways in which four sessions can wait for each other.
-- Which statements are ranked as one.
+- Which statements are ranked as one, and which never are. That's tried on drawn statements, lists
+  and operators, each with the shape that it should have, and on lists cut at every byte.
 - All that's done in SQL: rankings, incidents, and keeping different snapshots' links apart. Rankings
   and incidents are compared with a plain version under late, repeated and simultaneous uploads,
   crashes and lost connections.
