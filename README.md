@@ -105,6 +105,8 @@ The limits:
   `MINVALUE -1` and `MINVALUE 1` are two entries.
 - Whatever is written as a value is one, even the table in `'stock'::regclass` or the column in
   `ORDER BY 2`.
+- Outside an `IN` list or an `ARRAY`, values on both sides of a comma are always taken for a list. So
+  `a + 1, 2 * b` is ranked and shown as `a + ? * b`.
 - Operators are read as Postgres reads them, so `a%-1` has the operator `%-`. But a `?` is a value
   wherever one is due, as in `a=?`.
 - Lists are followed up to 10,000 deep, which is deeper than Postgres can parse.
