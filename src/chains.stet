@@ -3,7 +3,7 @@
 // Each waiting session passes its own time, and all that was passed to it, in equal shares to the
 // sessions that it waits for. Time stops at a head, at a circle, or at a session that isn't listed.
 import graph { Graph }
-import ./sessions { Session, Waits }
+import ./sessions { Session, Waits, is_involved, is_waited_for }
 
 // The time that one snapshot stands for. A day is far more than any does.
 pub type CoveredMs = Int where 1 <= it <= 86_400_000
@@ -55,14 +55,6 @@ pub spec fn is_fair_head(head: Session, listed: [Session]) -> Bool {
       if session.id == head.id { session.waits_for.size == 0 }
     })
     and is_waited_for(head.id, listed)
-}
-
-spec fn is_waited_for(id: Int, listed: [Session]) -> Bool {
-  any session in listed { session.waits_for.has(id) }
-}
-
-spec fn is_involved(session: Session, listed: [Session]) -> Bool {
-  session.waits_for.size > 0 or is_waited_for(session.id, listed)
 }
 
 // For each node, the nodes that it waits for. A session's node is its position, and one more node,

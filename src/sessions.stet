@@ -23,49 +23,81 @@ pub data ListedTwice { id: Int }
 // id, so the order in which the collector listed them makes no difference to anything.
 pub type Waits { pub readonly sessions: SessionList }
   claim is_in_order(@sessions)
+  claim every session in @sessions { is_rising(session.waits_for) }
 
-spec fn is_in_order(listed: [Session]) -> Bool {
+spec fn is_rising(ids: [Int]) -> Bool {
+  every j in 0..ids.size {
+    every i in 0..j { ids[i] < ids[j] }
+  }
+}
+
+pub spec fn is_in_order(listed: [Session]) -> Bool {
   every j in 0..listed.size {
     every i in 0..j { listed[i].id < listed[j].id }
   }
 }
 
-spec fn keeps_waiting(session: Session, kept: [Session]) -> Bool {
-  session.waits_for.size == 0
-    or any same in kept { same.id == session.id and same.waits_for.size > 0 }
+pub spec fn is_waited_for(id: Int, listed: [Session]) -> Bool {
+  any session in listed { session.waits_for.has(id) }
 }
 
-spec fn has_only_listed_waits(session: Session, listed: [Session]) -> Bool {
-  any same in listed {
-    same.id == session.id and every id in session.waits_for { same.waits_for.has(id) }
+pub spec fn is_involved(session: Session, listed: [Session]) -> Bool {
+  session.waits_for.size > 0 or is_waited_for(session.id, listed)
+}
+
+pub spec fn lists_one_twice(listed: [Session]) -> Bool {
+  any j in 0..listed.size {
+    any i in 0..j { listed[i].id == listed[j].id }
   }
 }
 
+// They differ at most in the order of their waits, and in how often each is named.
+pub spec fn says_the_same(a: Session, b: Session) -> Bool {
+  a.id == b.id
+    and a.state == b.state
+    and a.statement == b.statement
+    and (a.waits_for.size > 0) == (b.waits_for.size > 0)
+    and (every id in a.waits_for { b.waits_for.has(id) })
+    and (every id in b.waits_for { a.waits_for.has(id) })
+}
+
+pub spec fn is_among(session: Session, others: [Session]) -> Bool {
+  any other in others { says_the_same(session, other) }
+}
+
 pub fn Waits.of(listed: SessionList) -> Waits {
+  claim never panics
+  claim terminates
+  claim fails == lists_one_twice(listed)
   claim if succeeds {
     result.waiting_count() == listed.count(session => session.is_waiting())
   }
 
-  // No waiting session is lost, and no wait is made up.
+  // Each session that waits or is waited for is kept, with its state, its statement and its waits.
   claim if succeeds {
-    every session in listed { keeps_waiting(session, result.sessions) }
+    every session in listed {
+      if is_involved(session, listed) { is_among(session, result.sessions) }
+    }
   }
 
+  // Nothing else is kept, and nothing is made up.
   claim if succeeds {
-    every session in result.sessions { has_only_listed_waits(session, listed) }
+    every session in result.sessions { is_among(session, listed) and is_involved(session, listed) }
   }
 
-  var waited_for = Set<Int>()
-  for session in listed { waited_for.extend(session.waits_for) }
-
+  waited_for = blocker_ids(listed)
   sorted = listed.sorted_by(session => session.id)
   var kept = List<Session>()
   for at, session in sorted {
-    invariant kept.size <= at and is_in_order(kept)
+    invariant kept.size <= at and is_in_order(kept) and is_in_order(sorted[..at])
     invariant every earlier in kept { earlier.id <= sorted[at - 1].id }
+    invariant every earlier in kept { is_rising(earlier.waits_for) }
     invariant kept.count(each => each.is_waiting()) == sorted[..at].count(each => each.is_waiting())
-    invariant every earlier in sorted[..at] { keeps_waiting(earlier, kept) }
-    invariant every earlier in kept { has_only_listed_waits(earlier, listed) }
+    invariant every earlier in sorted[..at] {
+      if is_involved(earlier, listed) { is_among(earlier, kept) }
+    }
+
+    invariant every earlier in kept { is_among(earlier, listed) and is_involved(earlier, listed) }
 
     if at > 0 and sorted[at - 1].id == session.id { fail ListedTwice { id: session.id } }
     if session.is_waiting() or waited_for.has(session.id) { kept.push(tidied(session)) }
@@ -74,10 +106,22 @@ pub fn Waits.of(listed: SessionList) -> Waits {
   Waits { sessions: kept }
 }
 
+fn blocker_ids(listed: SessionList) -> Set<Int> {
+  claim every id: Int { result.has(id) == is_waited_for(id, listed) }
+
+  var ids = Set<Int>()
+  for at, session in listed {
+    invariant every id: Int { ids.has(id) == is_waited_for(id, listed[..at]) }
+
+    ids.extend(session.waits_for)
+  }
+
+  ids
+}
+
 // Postgres may name a blocker more than once.
 fn tidied(session: Session) -> Session {
-  claim result.id == session.id and result.is_waiting() == session.is_waiting()
-  claim every id in result.waits_for { session.waits_for.has(id) }
+  claim says_the_same(result, session) and is_rising(result.waits_for)
 
   var waits_for = session.waits_for.sorted()
   waits_for.dedup()

@@ -11,3 +11,9 @@ test "a snapshot may be empty" { expect Waits.of([]).waiting_count() == 0 }
 test "a session can't be listed twice, even if it has no part in a wait" {
   expect Waits.of([session(4, []), session(1, []), session(4, [])]) fails ListedTwice { id: 4 }
 }
+
+test "a session keeps its state and its statement" {
+  head = Session { id: 2, state: each(State.all), statement: "UPDATE t SET n = 1 -- Why" }
+  waiter = Session { id: 3, state: :idle, statement: "lock t", waits_for: [2] }
+  expect Waits.of([waiter, head]).sessions == [head, waiter]
+}
