@@ -1,3 +1,7 @@
+import random
+import ./causes
+import ./plain
+
 fn label(end: End) -> Text {
   match end {
     :head(head) => "head {head.id}"
@@ -58,7 +62,7 @@ test "the longest chain and the longest circle" {
   expect blamed(ring) == ["circle {List.filled_by(size, id => id)}: {size * 1000}"]
 }
 
-// ## A plain version
+// ## A plain version for four sessions
 // It has sessions 0 to 3, and 4 is never listed. Time moves in rounds, in no clever order.
 
 fn reaches(waits_for: [List<Int>], from: Int, to: Int, steps: Int = 4) -> Bool {
@@ -123,4 +127,32 @@ test "so is every way in which four sessions can wait for each other" {
       }
     }
   }
+}
+
+// ## Larger snapshots
+
+fn ids_and_ms(members: [Session], ms: Int) -> (List<Int>, Int) {
+  (members.map(member => member.id), ms)
+}
+
+test "up to sixty sessions are blamed as the plain version does, to the millisecond" (
+  seed: u64,
+  covered_ms: CoveredMs,
+) {
+  var rng = random.new(seed)
+  listed = plain.draw_sessions(edit rng, 60)
+  found = follow(Waits.of(listed), covered_ms)
+  expect found.map(blame => ids_and_ms(causes.members(blame.end), blame.ms)).sorted()
+    == plain.shares(listed, covered_ms).map(share => ids_and_ms(share.members, share.ms)).sorted()
+}
+
+test "the drawn snapshots have heads, several circles, large ones and odd shares" {
+  var rng = random.new(1)
+  drawn = List.filled_by(50, _ => follow(Waits.of(plain.draw_sessions(edit rng, 60)), 1000))
+  expect drawn.any(blames => blames.count(blame => blame.end is :circle(_)) >= 3)
+
+  blames = drawn.flat_map(each => each)
+  expect blames.any(blame => blame.end is :circle(members) and members.size >= 8)
+  expect blames.any(blame => blame.end is :head(_) and blame.ms > 10_000 and blame.ms % 2 == 1)
+  expect blames.any(blame => blame.end is :unlisted)
 }
