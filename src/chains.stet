@@ -2,7 +2,7 @@
 //
 // Each waiting session passes its own time, and all that was passed to it, in equal shares to the
 // sessions that it waits for. Time stops at a head, at a circle, or at a session that isn't listed.
-import graph { Graph }
+import ./groups { Groups, is_graph }
 import ./sessions { Session, Waits, is_involved, is_waited_for }
 
 // The time that one snapshot stands for. A day is far more than any does.
@@ -19,6 +19,8 @@ pub type End =
 pub data Blame { end: End, ms: Int }
 
 pub fn follow(waits: Waits, covered_ms: CoveredMs) -> List<Blame> {
+  claim never panics
+  claim terminates
   claim result.sum(blame => blame.ms) == waits.waiting_count() * covered_ms
   claim every blame in result { blame.ms > 0 }
   claim every blame in result {
@@ -27,20 +29,27 @@ pub fn follow(waits: Waits, covered_ms: CoveredMs) -> List<Blame> {
 
   listed = waits.sessions
   blockers = blockers_of(listed)
-  links = Graph.of_lists(blockers)
-  circle_of = links.cycles()
+  grouped = groups.of(blockers)
+  circle_of = circles_of(blockers, grouped)
 
   var held = own_time(listed, covered_ms)
 
   // In this order, a session comes after all that wait for it, unless they're in a circle.
-  order = links.strongly_connected_components().order
-  for node in reverse order {
+  for at, node in reverse grouped.order {
     invariant held.size == blockers.size and held.sum() == waits.waiting_count() * covered_ms
+    invariant every ms in held { ms >= 0 }
     invariant every i in 0..listed.size {
       if held[i] > 0 { is_involved(listed[i], listed) }
     }
 
+    invariant every done in grouped.order[at..] {
+      if blockers[done].size > 0 and circle_of[done] is none { held[done] == 0 }
+    }
+
     if not blockers[node].is_empty() and circle_of[node] is none {
+      // Its blockers are in earlier groups, so none of them has had its turn.
+      prove every blocker in blockers[node] { grouped.number_of[blocker] < grouped.number_of[node] }
+      prove every done in grouped.order[at..] { not blockers[node].has(done) }
       pass_on(edit held, node, blockers[node])
     }
   }
@@ -60,7 +69,8 @@ pub spec fn is_fair_head(head: Session, listed: [Session]) -> Bool {
 // For each node, the nodes that it waits for. A session's node is its position, and one more node,
 // the last, stands for all of the sessions that aren't listed.
 fn blockers_of(listed: [Session]) -> List<List<Int>> {
-  claim result.size == listed.size + 1
+  claim result.size == listed.size + 1 and is_graph(result)
+  claim every node, session in listed { result[node].size == session.waits_for.size }
   claim every blockers in result {
     every node in blockers {
       if 0 <= node < listed.size { is_waited_for(listed[node].id, listed) }
@@ -77,6 +87,25 @@ fn node_of(id: Int, listed: [Session]) -> Int {
 
   at = listed.partition_point(session => session.id < id)
   if at < listed.size and listed[at].id == id { at } else { listed.size }
+}
+
+// For each node that's in a circle, the number of its group.
+fn circles_of(blockers: [List<Int>], grouped: Groups) -> List<Int?> {
+  proved require grouped.fit(blockers)
+  claim result.size == blockers.size
+  claim every node, circle in result {
+    number = grouped.number_of[node]
+    if any blocker in blockers[node] { grouped.number_of[blocker] == number } {
+      circle == number
+    } else {
+      circle is none
+    }
+  }
+
+  List.filled_by(blockers.size, node => {
+    number = grouped.number_of[node]
+    if blockers[node].any(blocker => grouped.number_of[blocker] == number) { number } else { none }
+  })
 }
 
 // The time that each node holds before any is passed on.
@@ -96,7 +125,10 @@ fn own_time(listed: [Session], covered_ms: CoveredMs) -> List<Int> {
 // Moves all that a node holds to its blockers. The first of them get the odd milliseconds.
 fn pass_on(edit held: [Int], node: Size, blockers: [Int]) {
   proved require not blockers.is_empty(), every ms in held { ms >= 0 }
-  claim held.sum() == (old held).sum()
+  proved require node < held.size, every blocker in blockers { 0 <= blocker < held.size }
+  proved require not blockers.has(node), held.sum() <= Int.max_value()
+  claim never panics
+  claim held.sum() == (old held).sum() and held[node] == 0
   claim every ms in held { ms >= 0 }
   claim every i in 0..held.size {
     if held[i] > (old held)[i] { blockers.has(i) }
@@ -106,7 +138,10 @@ fn pass_on(edit held: [Int], node: Size, blockers: [Int]) {
   (share, odd) = (total / blockers.size, total % blockers.size)
   for at, blocker in blockers {
     invariant held.sum() == (old held).sum() - total + at * share + min(at, odd)
+    invariant held[node] == 0 and every ms in held { ms >= 0 }
 
+    prove (at + 1) * share + min(at + 1, odd) <= total
+    prove held[blocker] <= held.sum()
     held[blocker] += if at < odd { share + 1 } else { share }
   }
 }
@@ -116,6 +151,14 @@ data Circle { members: List<Session> = [], ms: Int = 0 }
 // Says where the time is, once it has all been passed on.
 fn gather(listed: [Session], held: [Int], circle_of: [Int?]) -> List<Blame> {
   proved require held.size == listed.size + 1, every ms in held { ms >= 0 }
+  proved require circle_of.size == held.size, held.sum() <= Int.max_value()
+
+  // No time is left partway along a chain.
+  proved require every node, session in listed {
+    if held[node] > 0 and session.waits_for.size > 0 { circle_of[node] is not none }
+  }
+
+  claim never panics
   claim result.sum(blame => blame.ms) == held.sum()
   claim every blame in result { blame.ms > 0 }
   claim every blame in result {
