@@ -2,8 +2,10 @@
 //
 // Each waiting session passes its own time, and all that was passed to it, in equal shares to the
 // sessions that it waits for. Time stops at a head, at a circle, or at a session that isn't listed.
-import ./groups { Groups, is_graph }
-import ./sessions { Session, Waits, is_involved, is_waited_for }
+part proofs/chains
+
+import ./groups { Groups, Steps, is_graph, reaches, reaches_within }
+import ./sessions { Session, Waits, is_in_order, is_involved, is_waited_for }
 
 // The time that one snapshot stands for. A day is far more than any does.
 pub type CoveredMs = Int where 1 <= it <= 86_400_000
@@ -27,33 +29,23 @@ pub fn follow(waits: Waits, covered_ms: CoveredMs) -> List<Blame> {
     if blame.end is :head(head) { is_fair_head(head, waits.sessions) }
   }
 
+  // Each circle that's reported is real and whole, and none is missed.
+  claim every blame in result {
+    if blame.end is :circle(members) { is_whole_circle(members, waits.sessions) }
+  }
+
+  claim every session in waits.sessions {
+    if is_behind(session, session.id, waits.sessions) { is_in_a_circle(session, result) }
+  }
+
   listed = waits.sessions
   blockers = blockers_of(listed)
   grouped = groups.of(blockers)
   circle_of = circles_of(blockers, grouped)
+  proof circles_are_found(listed, blockers, grouped, circle_of)
 
   var held = own_time(listed, covered_ms)
-
-  // In this order, a session comes after all that wait for it, unless they're in a circle.
-  for at, node in reverse grouped.order {
-    invariant held.size == blockers.size and held.sum() == waits.waiting_count() * covered_ms
-    invariant every ms in held { ms >= 0 }
-    invariant every i in 0..listed.size {
-      if held[i] > 0 { is_involved(listed[i], listed) }
-    }
-
-    invariant every done in grouped.order[at..] {
-      if blockers[done].size > 0 and circle_of[done] is none { held[done] == 0 }
-    }
-
-    if not blockers[node].is_empty() and circle_of[node] is none {
-      // Its blockers are in earlier groups, so none of them has had its turn.
-      prove every blocker in blockers[node] { grouped.number_of[blocker] < grouped.number_of[node] }
-      prove every done in grouped.order[at..] { not blockers[node].has(done) }
-      pass_on(edit held, node, blockers[node])
-    }
-  }
-
+  settle(edit held, blockers, grouped, circle_of)
   gather(listed, held, circle_of)
 }
 
@@ -66,16 +58,41 @@ pub spec fn is_fair_head(head: Session, listed: [Session]) -> Bool {
     and is_waited_for(head.id, listed)
 }
 
+// Each member waits for itself and all the others, and no other session does so with any of them.
+pub spec fn is_whole_circle(members: [Session], listed: [Session]) -> Bool {
+  members.size > 0 and is_in_order(members) and every member in members {
+    listed.has(member) and every other in listed {
+      members.has(other)
+        == (is_behind(member, other.id, listed) and is_behind(other, member.id, listed))
+    }
+  }
+}
+
+pub spec fn is_in_a_circle(session: Session, blames: [Blame]) -> Bool {
+  any blame in blames { blame.end is :circle(members) and members.has(session) }
+}
+
+// Whether a session waits for that id, directly or not, by the links of these sessions alone.
+pub spec fn is_behind(waiter: Session, id: Int, listed: [Session]) -> Bool {
+  opaque
+
+  any steps: Steps { is_behind_within(waiter, id, listed, steps.count) }
+}
+
+pub spec fn is_behind_within(waiter: Session, id: Int, listed: [Session], steps: Int) -> Bool {
+  decreases max(steps, 0)
+
+  if waiter.waits_for.has(id) { return true }
+  steps > 0 and any next in listed {
+    waiter.waits_for.has(next.id) and is_behind_within(next, id, listed, steps - 1)
+  }
+}
+
 // For each node, the nodes that it waits for. A session's node is its position, and one more node,
 // the last, stands for all of the sessions that aren't listed.
 fn blockers_of(listed: [Session]) -> List<List<Int>> {
-  claim result.size == listed.size + 1 and is_graph(result)
-  claim every node, session in listed { result[node].size == session.waits_for.size }
-  claim every blockers in result {
-    every node in blockers {
-      if 0 <= node < listed.size { is_waited_for(listed[node].id, listed) }
-    }
-  }
+  proved require is_in_order(listed)
+  claim are_links_of(listed, result)
 
   var blockers = listed.map(session => session.waits_for.map(id => node_of(id, listed)))
   blockers.push([])
@@ -83,7 +100,9 @@ fn blockers_of(listed: [Session]) -> List<List<Int>> {
 }
 
 fn node_of(id: Int, listed: [Session]) -> Int {
-  claim if 0 <= result < listed.size { listed[result].id == id }
+  proved require is_in_order(listed)
+  claim 0 <= result <= listed.size
+  claim every node, session in listed { (result == node) == (session.id == id) }
 
   at = listed.partition_point(session => session.id < id)
   if at < listed.size and listed[at].id == id { at } else { listed.size }
@@ -92,15 +111,7 @@ fn node_of(id: Int, listed: [Session]) -> Int {
 // For each node that's in a circle, the number of its group.
 fn circles_of(blockers: [List<Int>], grouped: Groups) -> List<Int?> {
   proved require grouped.fit(blockers)
-  claim result.size == blockers.size
-  claim every node, circle in result {
-    number = grouped.number_of[node]
-    if any blocker in blockers[node] { grouped.number_of[blocker] == number } {
-      circle == number
-    } else {
-      circle is none
-    }
-  }
+  claim numbers_circles(result, blockers, grouped)
 
   List.filled_by(blockers.size, node => {
     number = grouped.number_of[node]
@@ -120,6 +131,52 @@ fn own_time(listed: [Session], covered_ms: CoveredMs) -> List<Int> {
   var held = listed.map(session => if session.is_waiting() { Int(covered_ms) } else { 0 })
   held.push(0)
   held
+}
+
+// Passes time on until it's all where it stops.
+fn settle(edit held: [Int], blockers: [List<Int>], grouped: Groups, circle_of: [Int?]) {
+  proved require numbers_circles(circle_of, blockers, grouped), held.size == blockers.size
+  proved require held.sum() <= Int.max_value(), every ms in held { ms >= 0 }
+  claim never panics
+  claim held.sum() == (old held).sum() and every ms in held { ms >= 0 }
+  claim every node in 0..held.size {
+    if passes_on(node, blockers, circle_of) {
+      held[node] == 0
+    } else {
+      held[node] >= (old held)[node]
+    }
+  }
+
+  claim every node in 0..held.size {
+    if held[node] > (old held)[node] {
+      any targets in blockers { targets.has(node) }
+    }
+  }
+
+  // In this order, a session comes after all that wait for it, unless they're in a circle.
+  for at, node in reverse grouped.order {
+    invariant held.sum() == (old held).sum() and every ms in held { ms >= 0 }
+    invariant every i in 0..held.size {
+      if held[i] > (old held)[i] {
+        any targets in blockers { targets.has(i) }
+      }
+    }
+
+    invariant every i in 0..held.size {
+      passes_on(i, blockers, circle_of) or held[i] >= (old held)[i]
+    }
+
+    invariant every i in at..grouped.order.size {
+      if passes_on(grouped.order[i], blockers, circle_of) { held[grouped.order[i]] == 0 }
+    }
+
+    if not blockers[node].is_empty() and circle_of[node] is none {
+      // Its blockers are in earlier groups, so none of them has had its turn.
+      prove every blocker in blockers[node] { grouped.number_of[blocker] < grouped.number_of[node] }
+      prove every i in at..grouped.order.size { not blockers[node].has(grouped.order[i]) }
+      pass_on(edit held, node, blockers[node])
+    }
+  }
 }
 
 // Moves all that a node holds to its blockers. The first of them get the odd milliseconds.
@@ -151,11 +208,12 @@ data Circle { members: List<Session> = [], ms: Int = 0 }
 // Says where the time is, once it has all been passed on.
 fn gather(listed: [Session], held: [Int], circle_of: [Int?]) -> List<Blame> {
   proved require held.size == listed.size + 1, every ms in held { ms >= 0 }
-  proved require circle_of.size == held.size, held.sum() <= Int.max_value()
+  proved require held.sum() <= Int.max_value()
+  proved require is_in_order(listed), are_circles_of(listed, circle_of)
 
-  // No time is left partway along a chain.
+  // No time is left partway along a chain, and none has left a circle.
   proved require every node, session in listed {
-    if held[node] > 0 and session.waits_for.size > 0 { circle_of[node] is not none }
+    (held[node] > 0 and session.waits_for.size > 0) == (circle_of[node] is not none)
   }
 
   claim never panics
@@ -163,6 +221,14 @@ fn gather(listed: [Session], held: [Int], circle_of: [Int?]) -> List<Blame> {
   claim every blame in result { blame.ms > 0 }
   claim every blame in result {
     if blame.end is :head(head) { is_final_holder(head, listed, held) }
+  }
+
+  claim every blame in result {
+    if blame.end is :circle(members) { is_whole_circle(members, listed) }
+  }
+
+  claim every node, session in listed {
+    if circle_of[node] is not none { is_in_a_circle(session, result) }
   }
 
   var blames = List<Blame>(), circles = Map<Int, Circle>()
@@ -173,6 +239,15 @@ fn gather(listed: [Session], held: [Int], circle_of: [Int?]) -> List<Blame> {
       and (every _, circle in circles { circle.ms > 0 })
     invariant every blame in blames {
       if blame.end is :head(head) { is_final_holder(head, listed, held) }
+    }
+
+    invariant every blame in blames { blame.end is not :circle(_) }
+    invariant every number, circle in circles {
+      are_members_before(min(node, listed.size), circle.members, number, listed, circle_of)
+    }
+
+    invariant every i in 0..min(node, listed.size) {
+      if circle_of[i] is some(number) { circles.has(number) }
     }
 
     if ms == 0 { continue }
@@ -189,9 +264,4 @@ fn gather(listed: [Session], held: [Int], circle_of: [Int?]) -> List<Blame> {
   }
 
   blames + circles.values().map(circle => Blame { end: :circle(circle.members), ms: circle.ms })
-}
-
-spec fn is_final_holder(head: Session, listed: [Session], held: [Int]) -> Bool {
-  head.waits_for.size == 0
-    and any i in 0..min(listed.size, held.size) { listed[i] == head and held[i] > 0 }
 }

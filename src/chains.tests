@@ -65,9 +65,9 @@ test "the longest chain and the longest circle" {
 // ## A plain version for four sessions
 // It has sessions 0 to 3, and 4 is never listed. Time moves in rounds, in no clever order.
 
-fn reaches(waits_for: [List<Int>], from: Int, to: Int, steps: Int = 4) -> Bool {
+fn leads_to(waits_for: [List<Int>], from: Int, to: Int, steps: Int = 4) -> Bool {
   if from == 4 or steps == 0 { return false }
-  waits_for[from].any(next => next == to or reaches(waits_for, next, to, steps - 1))
+  waits_for[from].any(next => next == to or leads_to(waits_for, next, to, steps - 1))
 }
 
 // Every share of this is whole, however it's split on the way.
@@ -77,7 +77,7 @@ fn plainly_blamed(waits_for: [List<Int>]) -> List<Text> {
   var held = waits_for.map(ids => if ids.is_empty() { 0 } else { divisible_ms }) + [0]
   for _ in 0..4 {
     for id in 0..4 {
-      if waits_for[id].is_empty() or reaches(waits_for, id, id) { continue }
+      if waits_for[id].is_empty() or leads_to(waits_for, id, id) { continue }
       for blocker in waits_for[id] { held[blocker] += held[id] / waits_for[id].size }
       held[id] = 0
     }
@@ -86,8 +86,9 @@ fn plainly_blamed(waits_for: [List<Int>]) -> List<Text> {
   var totals = Map<Text, Int>()
   for id, ms in held {
     if ms == 0 { continue }
-    circle =
-      [0, 1, 2, 3].filter(other => reaches(waits_for, id, other) and reaches(waits_for, other, id))
+    circle = [0, 1, 2, 3].filter(
+      other => leads_to(waits_for, id, other) and leads_to(waits_for, other, id)
+    )
     name = if id == 4 {
       "unlisted"
     } else if circle.is_empty() {

@@ -66,6 +66,64 @@ pub proof fn reaches_through(links: [List<Int>], from: Int, middle: Int, to: Int
   }
 }
 
+pub proof fn reaches_by_first_link(links: [List<Int>], from: Int, to: Int) {
+  require 0 <= from < links.size
+  claim reaches(links, from, to)
+    == (from == to or any next in links[from] { reaches(links, next, to) })
+
+  reaches_itself(links, from)
+  prove every next in links[from] {
+    if reaches(links, next, to) { reaches(links, from, to) }
+  } by {
+    reaches_target(links, from, next)
+    reaches_through(links, from, next, to)
+  }
+
+  prove every steps: Steps {
+    every next in links[from] {
+      if reaches_within(links, next, to, steps.count - 1) { reaches(links, next, to) }
+    }
+  } by {
+    reaches_by(links, next, to, Steps { count: steps.count - 1 })
+  }
+}
+
+pub proof fn reaches_no_later_group(links: [List<Int>], grouped: Groups) {
+  require grouped.fit(links)
+  claim every from in 0..links.size {
+    every to in 0..links.size {
+      if reaches(links, from, to) { grouped.number_of[to] <= grouped.number_of[from] }
+    }
+  } by {
+    prove every steps: Steps {
+      if reaches_within(links, from, to, steps.count) {
+        grouped.number_of[to] <= grouped.number_of[from]
+      }
+    } by {
+      steps_lead_to_no_later_group(links, grouped, from, to, steps.count)
+    }
+  }
+}
+
+proof fn steps_lead_to_no_later_group(
+  links: [List<Int>],
+  grouped: Groups,
+  from: Int,
+  to: Int,
+  steps: Int,
+) {
+  require grouped.fit(links), 0 <= from < links.size, 0 <= to < links.size
+  require reaches_within(links, from, to, steps)
+  claim grouped.number_of[to] <= grouped.number_of[from]
+  decreases max(steps, 0)
+
+  if from != to
+      and links[from].first_where(next => reaches_within(links, next, to, steps - 1))
+        is some(next) {
+    steps_lead_to_no_later_group(links, grouped, next, to, steps - 1)
+  }
+}
+
 proof fn reaches_by(links: [List<Int>], from: Int, to: Int, steps: Steps) {
   require reaches_within(links, from, to, steps.count)
   claim reaches(links, from, to)
