@@ -38,6 +38,11 @@ pub fn follow(waits: Waits, covered_ms: CoveredMs) -> List<Blame> {
     if is_behind(session, session.id, waits.sessions) { is_in_a_circle(session, result) }
   }
 
+  // Nobody is blamed for more time than the sessions behind them have waited.
+  claim every blame in result {
+    blame.ms <= held_up_count(blame.end, waits.sessions) * covered_ms
+  }
+
   listed = waits.sessions
   blockers = blockers_of(listed)
   grouped = groups.of(blockers)
@@ -45,8 +50,22 @@ pub fn follow(waits: Waits, covered_ms: CoveredMs) -> List<Blame> {
   proof circles_are_found(listed, blockers, grouped, circle_of)
 
   var held = own_time(listed, covered_ms)
+  spec own = held
   settle(edit held, blockers, grouped, circle_of)
-  gather(listed, held, circle_of)
+
+  blames = gather(listed, held, circle_of)
+  prove every blame in blames {
+    every node in 0..held.size {
+      if is_blame_at(node, blame, listed, held, circle_of) {
+        blame.ms <= held_up_count(blame.end, listed) * covered_ms
+      }
+    }
+  } by {
+    blame_is_within_time_behind(node, blame, listed, blockers, held, circle_of)
+    own_time_behind(node, blame.end, listed, blockers, own, covered_ms)
+  }
+
+  blames
 }
 
 // A head is a session of this snapshot that isn't waiting, and that another is waiting for.
@@ -70,6 +89,26 @@ pub spec fn is_whole_circle(members: [Session], listed: [Session]) -> Bool {
 
 pub spec fn is_in_a_circle(session: Session, blames: [Blame]) -> Bool {
   any blame in blames { blame.end is :circle(members) and members.has(session) }
+}
+
+pub spec fn held_up_count(end: End, listed: [Session]) -> Int {
+  listed.count(session => is_held_up_by(end, session, listed))
+}
+
+pub spec fn is_held_up_by(end: End, session: Session, listed: [Session]) -> Bool {
+  match end {
+    :head(head) => is_behind(session, head.id, listed)
+    :circle(members) => any member in members { is_behind(session, member.id, listed) }
+    :unlisted => any last in listed {
+      (last == session or is_behind(session, last.id, listed)) and waits_for_unlisted(last, listed)
+    }
+  }
+}
+
+pub spec fn waits_for_unlisted(waiter: Session, listed: [Session]) -> Bool {
+  any id in waiter.waits_for {
+    every session in listed { session.id != id }
+  }
 }
 
 // Whether a session waits for that id, directly or not, by the links of these sessions alone.
@@ -121,12 +160,9 @@ fn circles_of(blockers: [List<Int>], grouped: Groups) -> List<Int?> {
 
 // The time that each node holds before any is passed on.
 fn own_time(listed: [Session], covered_ms: CoveredMs) -> List<Int> {
-  claim result.size == listed.size + 1
   claim result.sum() == listed.count(session => session.is_waiting()) * covered_ms
   claim every ms in result { ms >= 0 }
-  claim every i in 0..listed.size {
-    if result[i] > 0 { listed[i].is_waiting() }
-  }
+  claim is_own_time(result, listed, covered_ms)
 
   var held = listed.map(session => if session.is_waiting() { Int(covered_ms) } else { 0 })
   held.push(0)
@@ -153,6 +189,11 @@ fn settle(edit held: [Int], blockers: [List<Int>], grouped: Groups, circle_of: [
     }
   }
 
+  // Time only moves along waits, so what's at a node or behind it never grows.
+  claim every goal in 0..held.size {
+    time_behind(goal, held, blockers) <= time_behind(goal, old held, blockers)
+  }
+
   // In this order, a session comes after all that wait for it, unless they're in a circle.
   for at, node in reverse grouped.order {
     invariant held.sum() == (old held).sum() and every ms in held { ms >= 0 }
@@ -170,11 +211,21 @@ fn settle(edit held: [Int], blockers: [List<Int>], grouped: Groups, circle_of: [
       if passes_on(grouped.order[i], blockers, circle_of) { held[grouped.order[i]] == 0 }
     }
 
+    invariant every goal in 0..held.size {
+      time_behind(goal, held, blockers) <= time_behind(goal, old held, blockers)
+    }
+
     if not blockers[node].is_empty() and circle_of[node] is none {
       // Its blockers are in earlier groups, so none of them has had its turn.
       prove every blocker in blockers[node] { grouped.number_of[blocker] < grouped.number_of[node] }
       prove every i in at..grouped.order.size { not blockers[node].has(grouped.order[i]) }
+      spec before = held
       pass_on(edit held, node, blockers[node])
+      prove every goal in 0..held.size {
+        time_behind(goal, held, blockers) <= time_behind(goal, before, blockers)
+      } by {
+        passing_adds_no_time_behind(goal, node, before, held, blockers)
+      }
     }
   }
 }
@@ -231,6 +282,10 @@ fn gather(listed: [Session], held: [Int], circle_of: [Int?]) -> List<Blame> {
     if circle_of[node] is not none { is_in_a_circle(session, result) }
   }
 
+  claim every blame in result {
+    any node in 0..held.size { is_blame_at(node, blame, listed, held, circle_of) }
+  }
+
   var blames = List<Blame>(), circles = Map<Int, Circle>()
   for node, ms in held {
     invariant blames.sum(blame => blame.ms) + circles.values().sum(circle => circle.ms)
@@ -248,6 +303,14 @@ fn gather(listed: [Session], held: [Int], circle_of: [Int?]) -> List<Blame> {
 
     invariant every i in 0..min(node, listed.size) {
       if circle_of[i] is some(number) { circles.has(number) }
+    }
+
+    invariant every blame in blames {
+      any i in 0..node { is_blame_at(i, blame, listed, held, circle_of) }
+    }
+
+    invariant every number: Int {
+      (circles.get(number)?.ms else 0) == circle_time_before(node, number, held, circle_of)
     }
 
     if ms == 0 { continue }

@@ -7,6 +7,9 @@ spec fn are_links_of(listed: [Session], links: [List<Int>]) -> Bool {
     and is_graph(links)
     and links[listed.size].size == 0
     and (every node, session in listed { links[node].size == session.waits_for.size })
+    and (every node, session in listed {
+      links[node].has(listed.size) == waits_for_unlisted(session, listed)
+    })
     and every a in 0..listed.size {
       every b in 0..listed.size { links[a].has(b) == listed[a].waits_for.has(listed[b].id) }
     }
@@ -31,13 +34,15 @@ spec fn passes_on(node: Int, links: [List<Int>], circle_of: [Int?]) -> Bool {
 
 // Two sessions have the same number exactly when each is behind the other.
 spec fn are_circles_of(listed: [Session], circle_of: [Int?]) -> Bool {
-  circle_of.size == listed.size + 1 and every a in 0..listed.size {
-    every b in 0..listed.size {
-      (circle_of[a] is not none and circle_of[a] == circle_of[b])
-        == (is_behind(listed[a], listed[b].id, listed)
-          and is_behind(listed[b], listed[a].id, listed))
+  circle_of.size == listed.size + 1
+    and circle_of[listed.size] is none
+    and every a in 0..listed.size {
+      every b in 0..listed.size {
+        (circle_of[a] is not none and circle_of[a] == circle_of[b])
+          == (is_behind(listed[a], listed[b].id, listed)
+            and is_behind(listed[b], listed[a].id, listed))
+      }
     }
-  }
 }
 
 // Whether these are the sessions before `end` that are in the circle with that number.
@@ -151,5 +156,154 @@ proof fn circles_are_found(
     behind_is_reaching(listed, links, a, b)
     behind_is_reaching(listed, links, b, a)
     groups.reaches_no_later_group(links, grouped)
+  }
+}
+
+// ## Where a share comes from
+
+spec fn is_own_time(held: [Int], listed: [Session], covered_ms: Int) -> Bool {
+  held.size == listed.size + 1 and held[listed.size] == 0 and every node, session in listed {
+    held[node] == if session.waits_for.size > 0 { covered_ms } else { 0 }
+  }
+}
+
+// The time that's held by a node and by all that reach it.
+spec fn time_behind(goal: Int, held: [Int], links: [List<Int>]) -> Int {
+  range_list(0, held.size).sum(node => if reaches(links, node, goal) { held[node] } else { 0 })
+}
+
+spec fn circle_time_before(end: Int, number: Int, held: [Int], circle_of: [Int?]) -> Int {
+  require end <= held.size, end <= circle_of.size
+
+  range_list(0, end).sum(i => if circle_of[i] is some(own) and own == number { held[i] } else { 0 })
+}
+
+// Whether the blame names this node, and has the time that's held by it or by its circle.
+spec fn is_blame_at(
+  node: Int,
+  blame: Blame,
+  listed: [Session],
+  held: [Int],
+  circle_of: [Int?],
+) -> Bool {
+  held.size == listed.size + 1
+    and circle_of.size == held.size
+    and names(blame.end, node, listed)
+    and if blame.end is :circle(_) {
+      circle_of[node] is some(number)
+        and blame.ms == circle_time_before(held.size, number, held, circle_of)
+    } else {
+      blame.ms == held[node]
+    }
+}
+
+spec fn names(end: End, node: Int, listed: [Session]) -> Bool {
+  match end {
+    :head(head) => listed.get(node) == head and head.waits_for.size == 0
+    :circle(members) => listed.get(node) is some(member)
+      and members.has(member)
+      and is_behind(member, member.id, listed)
+    :unlisted => node == listed.size
+  }
+}
+
+proof fn passing_adds_no_time_behind(
+  goal: Int,
+  node: Int,
+  before: [Int],
+  after: [Int],
+  links: [List<Int>],
+) {
+  require 0 <= node < links.size, before.size == links.size, after.size == links.size
+  require after.sum() == before.sum()
+  require every i in 0..links.size { i == node or after[i] >= before[i] }
+  require every i in 0..links.size { links[node].has(i) or after[i] <= before[i] }
+  claim time_behind(goal, after, links) <= time_behind(goal, before, links)
+
+  groups.reaches_by_first_link(links, node, goal)
+  nodes = range_list(0, links.size)
+  if reaches(links, node, goal) {
+    // The total is the same, and the other nodes have lost none of it.
+    others_before = nodes.sum(i => if reaches(links, i, goal) { 0 } else { before[i] })
+    others_after = nodes.sum(i => if reaches(links, i, goal) { 0 } else { after[i] })
+    prove others_before <= others_after
+    prove time_behind(goal, before, links) + others_before == before.sum()
+    prove time_behind(goal, after, links) + others_after == after.sum()
+  }
+}
+
+proof fn blame_is_within_time_behind(
+  node: Int,
+  blame: Blame,
+  listed: [Session],
+  links: [List<Int>],
+  held: [Int],
+  circle_of: [Int?],
+) {
+  require are_links_of(listed, links), are_circles_of(listed, circle_of)
+  require is_blame_at(node, blame, listed, held, circle_of), every ms in held { ms >= 0 }
+  claim blame.ms <= time_behind(node, held, links)
+
+  groups.reaches_itself(links, node)
+  if blame.end is :circle(_) {
+    prove every i in 0..listed.size {
+      if circle_of[i] == circle_of[node] { reaches(links, i, node) }
+    } by {
+      behind_is_reaching(listed, links, i, node)
+    }
+  }
+}
+
+proof fn own_time_behind(
+  node: Int,
+  end: End,
+  listed: [Session],
+  links: [List<Int>],
+  own: [Int],
+  covered_ms: Int,
+) {
+  require are_links_of(listed, links), names(end, node, listed)
+  require is_own_time(own, listed, covered_ms), covered_ms > 0
+  claim time_behind(node, own, links) <= held_up_count(end, listed) * covered_ms
+
+  prove every i in 0..listed.size {
+    if own[i] > 0 and reaches(links, i, node) { is_held_up_by(end, listed[i], listed) }
+  } by {
+    reaching_is_being_held_up(node, end, listed, links, i)
+  }
+
+  prove time_behind(node, own, links)
+    <= listed.sum(session => if is_held_up_by(end, session, listed) { covered_ms } else { 0 })
+}
+
+proof fn reaching_is_being_held_up(
+  node: Int,
+  end: End,
+  listed: [Session],
+  links: [List<Int>],
+  waiter: Int,
+) {
+  require are_links_of(listed, links), names(end, node, listed)
+  require 0 <= waiter < listed.size, listed[waiter].waits_for.size > 0, reaches(links, waiter, node)
+  claim is_held_up_by(end, listed[waiter], listed)
+
+  if node < listed.size {
+    behind_is_reaching(listed, links, waiter, node)
+  } else {
+    prove every steps: Steps {
+      if reaches_within(links, waiter, node, steps.count) {
+        any last in 0..links.size { reaches(links, waiter, last) and links[last].has(node) }
+      }
+    } by {
+      groups.steps_have_a_last_link(links, waiter, node, steps.count)
+    }
+
+    prove every last in 0..listed.size {
+      if reaches(links, waiter, last) {
+        last == waiter or is_behind(listed[waiter], listed[last].id, listed)
+      }
+    } by {
+      behind_is_reaching(listed, links, waiter, last)
+    }
   }
 }

@@ -88,6 +88,23 @@ pub proof fn reaches_by_first_link(links: [List<Int>], from: Int, to: Int) {
   }
 }
 
+pub proof fn steps_have_a_last_link(links: [List<Int>], from: Int, to: Int, steps: Int) {
+  require reaches_within(links, from, to, steps), from != to
+  claim any last in 0..links.size { reaches(links, from, last) and links[last].has(to) }
+  decreases max(steps, 0)
+
+  reaches_itself(links, from)
+  if links[from].first_where(next => reaches_within(links, next, to, steps - 1)) is some(next)
+      and next != to {
+    steps_have_a_last_link(links, next, to, steps - 1)
+    prove every last in 0..links.size {
+      if reaches(links, next, last) { reaches(links, from, last) }
+    } by {
+      reaches_by_first_link(links, from, last)
+    }
+  }
+}
+
 pub proof fn reaches_no_later_group(links: [List<Int>], grouped: Groups) {
   require grouped.fit(links)
   claim every from in 0..links.size {
