@@ -57,13 +57,28 @@ fn shortened(shape: Str) -> Text {
 
 pub data Total { cause: Cause, ms: Int }
 
+// A proof can only use this in a sum if it's optional.
+fn fingerprint_of(end: End) -> Text? { of(end).fingerprint }
+
+spec fn time_of(fingerprint: Str, blames: [Blame]) -> Int {
+  blames.sum(blame => if fingerprint_of(blame.end) == fingerprint { blame.ms } else { 0 })
+}
+
 // One total for each cause.
 pub fn totals(blames: [Blame]) -> List<Total> {
   claim result.sum(total => total.ms) == blames.sum(blame => blame.ms)
+  claim every total in result { total.ms == time_of(total.cause.fingerprint, blames) }
+  claim every j in 0..result.size {
+    every i in 0..j { result[i].cause.fingerprint != result[j].cause.fingerprint }
+  }
 
   var by_fingerprint = Map<Text, Total>()
   for at, blame in blames {
     invariant by_fingerprint.values().sum(total => total.ms) == blames[..at].sum(each => each.ms)
+    invariant every fingerprint, total in by_fingerprint { total.cause.fingerprint == fingerprint }
+    invariant every fingerprint: Text {
+      (by_fingerprint.get(fingerprint)?.ms else 0) == time_of(fingerprint, blames[..at])
+    }
 
     cause = of(blame.end)
     edit total = by_fingerprint.get_or_insert(cause.fingerprint, Total { cause, ms: 0 })

@@ -409,3 +409,35 @@ test "a sign or a placeholder that touches an operator isn't part of it" {
 
   expect shape("select ?+?, a in (?, ?), a like ?||b") == "select ? + ?, a in (?), a like ? || b"
 }
+
+// ## No statement makes an upload fail
+
+// The shaper cuts its text at places that it has remembered, and these pieces move those places.
+const awkward_pieces: List<Str> = [
+  "values",
+  "in(",
+  "array[",
+  "(",
+  ")",
+  "]",
+  ",",
+  "(1)",
+  "?",
+  "-",
+  "::",
+  "é",
+  "'",
+  `"`,
+  "/*",
+  " ",
+]
+
+fn expect_all_have_shapes(start: Str, more_pieces: Int) {
+  expect shape(start).size <= 2 * start.size
+  if more_pieces == 0 { return }
+  for piece in awkward_pieces { expect_all_have_shapes(start + piece, more_pieces - 1) }
+}
+
+test "every short run of awkward pieces has a shape, in a list or out of one" {
+  for start in ["", "values(é),", "in((1),"] { expect_all_have_shapes(start, 4) }
+}

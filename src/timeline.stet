@@ -23,6 +23,7 @@ spec fn is_consecutive(previous: Sample, sample: Sample) -> Bool {
 pub fn place(previous: Sample?, sample: Sample) -> Place {
   require previous is not some(before) or before.taken_at.ms() < sample.taken_at.ms()
 
+  claim never panics
   claim result.covered_ms
     == if previous is some(before) and is_consecutive(before, sample) {
       sample.taken_at.ms() - before.taken_at.ms()
