@@ -2,12 +2,14 @@
 import error
 import json
 import keys { FakeKeys }
+import random
 import sql
 import tasks
 import server/access_test { Customer }
 import server/db { Schema }
 import server/scenarios { Reply, TestClient, anonymous, as_user, kill, start, wait }
 import server/test_db
+import ./plain { Worked }
 import ./sessions { Session, State }
 
 with scenarios
@@ -56,11 +58,13 @@ fn Client.upload(self, ms: Int, listed: [Session], interval_ms: Int = 1000) -> R
 
 fn Client.get(self, path: Str) -> Reply { @reader.get("/clients/{@id}{path}") }
 
+fn fields_at(reply: Reply, path: Str, fields: [Str]) -> Text {
+  fields.map(field => reply.json_at("{path}.{field}").replace(`"`, "")).join(" ")
+}
+
 // Some fields of each item in one of a reply's lists.
 fn columns(reply: Reply, list: Str, fields: [Str]) -> List<Text> {
-  List.filled_by(reply.int_at("{list}.size"), i => {
-    fields.map(field => reply.json_at("{list}.{i}.{field}").replace(`"`, "")).join(" ")
-  })
+  List.filled_by(reply.int_at("{list}.size"), i => fields_at(reply, "{list}.{i}", fields))
 }
 
 fn ranked(reply: Reply) -> List<Text> {
@@ -240,6 +244,21 @@ test "links from different snapshots are never joined" {
     _ = acme.upload(2000, [running(1, "a"), running(2, "b"), waiting(3, 1, "c")])
     expect ranked(acme.get("/culprits")).sorted()
       == ["1000 running [a]", "1000 running [b]", "1000 running [c]"]
+  })
+}
+
+test "a blocker that's only listed in other snapshots stays unlisted, whichever comes first" {
+  order = each([0, 1, 2], [2, 1, 0], [1, 0, 2], [0, 2, 1])
+  with_server(() => {
+    acme = add_client("acme")
+    taken: List<List<Session>> = [
+      [waiting(2, 3), running(3, "c")],
+      [waiting(1, 2)],
+      [running(2, "b"), waiting(3, 2)],
+    ]
+    for i in order { _ = acme.upload(i * 1000, taken[i]) }
+    expect ranked(acme.get("/culprits")).sorted()
+      == ["1000 running [b]", "1000 running [c]", "1000 unlisted []"]
   })
 }
 
@@ -589,6 +608,120 @@ test "the service agrees with its plain version, whatever is sent and in any ord
     }
 
     expect_plain_answers(acme, kept)
+  })
+}
+
+// ## Drawn histories
+// Their snapshots have chains, circles, idle heads and unlisted blockers. They share their
+// sessions' ids, so joining links from two of them would change the answers.
+
+// Some fields of each item in a list, which is read a few items at a time.
+fn Client.read_all(self, path: Str, list: Str, fields: [Str]) -> List<Text> {
+  var page = @get("{path}&limit=4")
+  var rows = columns(page, list, fields)
+  while page.body.contains(`"next":"`) {
+    page = @get("{path}&limit=4&after={page.text_at("next")}")
+    rows.append(columns(page, list, fields))
+  }
+
+  rows
+}
+
+const entry_fields: List<Str> = [
+  "blamed_ms", "kind", "statements", "snapshots", "first_seen_at", "last_seen_at",
+]
+
+fn expect_entries(shown: [Text], worked: [Worked]) {
+  expected = plain.ranking(worked).map((cause, entry) => {
+    seen = entry.seen_ms
+    "{entry.ms} {cause} {seen.size} {span(seen[0], seen[seen.size - 1])}"
+  })
+
+  expect shown.sorted() == expected.sorted()
+  expect shown.filter_map(row => row.cut(' ').0.to_int()).reversed().is_sorted()
+}
+
+fn expect_ranking(client: Client, period: Str, worked: [Worked]) {
+  expect_entries(client.read_all("/culprits?{period}", "culprits", entry_fields), worked)
+
+  totals = client.get("/culprits?{period}&limit=1")
+  waited_ms = worked.sum(each => each.waited_ms())
+  circular_ms = worked.sum(each => each.circular_ms())
+  expect totals.int_at("waited_ms") == waited_ms and totals.int_at("circular_ms") == circular_ms
+  expect totals.int_at("culprit_ms") == waited_ms - circular_ms
+}
+
+const incident_fields: List<Str> = [
+  "first_seen_at", "last_seen_at", "snapshots", "duration_ms", "waited_ms", "peak_waiting_sessions",
+  "has_circular_wait",
+]
+
+fn incident_row(run: [Worked]) -> Text {
+  [
+    span(run[0].ms, run[run.size - 1].ms),
+    "{run.size} {run.sum(each => each.covered_ms)} {run.sum(each => each.waited_ms())}",
+    "{run.map(each => each.waiting).max() else 0} {run.any(each => each.circular_ms() > 0)}",
+  ].join(" ")
+}
+
+fn expect_period(client: Client, worked: [Worked], from_ms: Int, to_ms: Int) {
+  period = "from={at(from_ms)}&to={at(to_ms)}"
+  within = worked.filter(each => from_ms <= each.ms < to_ms)
+  expect_ranking(client, period, within)
+  expect client.read_all("/snapshots?{period}", "items", ["taken_at", "covered_ms", "waited_ms"])
+    == within.map(each => "{at(each.ms)} {each.covered_ms} {each.waited_ms()}")
+
+  openings = Set.of(within.filter_map(each => each.opened_ms)).keys().reversed()
+  expect client.read_all("/incidents?{period}", "items", incident_fields)
+    == openings.map(ms => incident_row(worked.filter(each => each.opened_ms == ms)))
+}
+
+fn expect_incident_at(client: Client, worked: [Worked], ms: Int) {
+  found = client.get("/incidents/{at(ms)}")
+  covering = worked.first_where(each => each.ms - each.covered_ms < ms <= each.ms)
+  if covering?.opened_ms is some(opened_ms) {
+    run = worked.filter(each => each.opened_ms == opened_ms)
+    expect fields_at(found, "incident", incident_fields) == incident_row(run)
+    expect_entries(columns(found, "ranking.culprits", entry_fields), run)
+  } else {
+    expect found.status() == 404
+  }
+}
+
+fn expect_snapshot_page(client: Client, snapshot: Worked) {
+  shown = client.get("/snapshots/{at(snapshot.ms)}")
+  expected = snapshot.shares.map(share => {
+    "{share.ms} {share.kind()} {json.encode(share.members.map(member => member.id))}"
+  })
+
+  expect columns(shown, "culprits", ["blamed_ms", "kind", "session_ids"]).sorted()
+    == expected.sorted()
+}
+
+test "two clients' drawn histories get the plain version's answers, on every page" (seed: u64) {
+  set_time_limit(5m)
+  with_server(() => {
+    var rng = random.new(seed)
+    clients = [add_client("acme"), add_client("bolt")]
+    histories = [plain.draw_history(edit rng, 7), plain.draw_history(edit rng, 7)]
+    for turn in 0..7 {
+      for i, client in clients {
+        (new, repeat) = (histories[i][turn], histories[i][rng.below(turn + 1)])
+        expect client.upload(new.ms, new.sessions, new.interval_ms).status() == 201
+        expect client.upload(repeat.ms, repeat.sessions.reversed(), repeat.interval_ms).status()
+          == 200
+      }
+    }
+
+    for i, client in clients {
+      worked = plain.work_out(histories[i])
+      for snapshot in worked { expect_snapshot_page(client, snapshot) }
+      expect_period(client, worked, 0, 60_000)
+
+      (a, b) = (plain.draw_time(edit rng, worked), plain.draw_time(edit rng, worked))
+      expect_period(client, worked, min(a, b), max(a, b))
+      for ms in [a, b] { expect_incident_at(client, worked, ms) }
+    }
   })
 }
 
