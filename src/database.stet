@@ -76,5 +76,35 @@ pub Migrations is db.Schema {
         create index snapshot_breaks on snapshot (client_id, taken_at) where part <> 'continues'
         """,
     ),
+    db_rules.on_insert("new_time_counts_once", "snapshot", fits_between_neighbors).ignorable(),
+    db_rules.on_update("changed_time_counts_once", "snapshot", fits_between_neighbors).ignorable(),
+    // Those rules only see later writes, so this reads what was saved before them.
+    db.step(
+      "check_saved_time_counts_once",
+      """
+        do $$ begin
+          if exists (
+            select from (
+              select covered_ms,
+                taken_at - lag(taken_at) over (partition by client_id order by taken_at) as gap
+              from snapshot) placed
+            where covered_ms * interval '1 millisecond' > gap)
+          then raise exception 'two saved snapshots stand for the same time'; end if;
+        end $$
+        """,
+    ).ignorable(),
   ]
 }
+
+// The time that a snapshot stands for overlaps neither neighbor's. An exclusion constraint could
+// say so too, but uploads would have to stop while its index was built.
+const fits_between_neighbors: Literal = """
+  coalesce(new.taken_at - new.covered_ms * interval '1 millisecond' >= (
+    select earlier.taken_at from snapshot earlier
+    where earlier.client_id = new.client_id and earlier.taken_at < new.taken_at
+    order by earlier.taken_at desc limit 1), true)
+  and coalesce(new.taken_at <= (
+    select later.taken_at - later.covered_ms * interval '1 millisecond' from snapshot later
+    where later.client_id = new.client_id and later.taken_at > new.taken_at
+    order by later.taken_at limit 1), true)
+  """

@@ -7,7 +7,7 @@ import sql
 import tasks
 import server/access_test { Customer }
 import server/db { Schema }
-import server/scenarios { Reply, TestClient, anonymous, as_user, kill, start, wait }
+import server/scenarios { Reply, TestClient, anonymous, as_user, checkpoint, kill, start, wait }
 import server/test_db
 import ./plain { Worked }
 import ./sessions { Session, State }
@@ -169,6 +169,7 @@ test "a snapshot that makes no sense is refused" {
     acme = add_client("acme")
     expect acme.upload(0, [running(1, "a"), waiting(1, 2)]).text_at("code") == "listed_twice"
     expect acme.upload(0, jam("select \u{0}")).status() == 400
+    expect acme.upload(0, [running(1, "a"), waiting(2, 1, "select '\u{0}'")]).status() == 400
     for interval_ms in [0, 3_600_001] { expect acme.upload(0, [], interval_ms).status() == 400 }
     for body in [
       `{"taken_at":"2027-02-28T15:00:00Z","interval_ms":1000}`,
@@ -201,6 +202,81 @@ test "the database refuses blame that doesn't add up" {
       expect db.execute(db.unchecked("delete from blame")) fails error.Error { .. }
       expect db.execute(db.unchecked("update blame set ms = ms + 0")) == 1
     }
+  })
+}
+
+// Saves a quiet snapshot, as a faulty route might.
+fn insert_quiet(client: Client, ms: Int, covered_ms: Int) -> Int {
+  db.execute(db.unchecked("""
+    insert into snapshot (client_id, taken_at, covered_ms, interval_ms, sessions, waiting_sessions,
+      has_circular_wait, part)
+    values ({client.id}, {at(ms)}, {covered_ms}, 1000, '[]', 0, false, 'quiet')
+    """))
+}
+
+fn move_snapshot(ms: Int, to_ms: Int, covered_ms: Int) -> Int {
+  db.execute(
+    db.unchecked(
+      "update snapshot set taken_at = {at(to_ms)}, covered_ms = {covered_ms} where taken_at = {at(ms)}"
+    )
+  )
+}
+
+test "the database refuses to let two of a client's snapshots stand for the same millisecond" {
+  with_server(() => {
+    (acme, bolt) = (add_client("acme"), add_client("bolt"))
+    for ms in [0, 3000] { _ = acme.upload(ms, []) }
+    with db.Pool = db.new_pool(), Db = test_db.of_scene() {
+      expect insert_quiet(acme, 2000, covered_ms: 2001) fails error.Error { .. }
+      expect insert_quiet(acme, 2001, covered_ms: 1) fails error.Error { .. }
+      expect insert_quiet(bolt, 2001, covered_ms: 1) == 1
+      expect insert_quiet(acme, 2000, covered_ms: 2000) == 1
+
+      expect move_snapshot(3000, to_ms: 3000, covered_ms: 1001) fails error.Error { .. }
+      expect move_snapshot(0, to_ms: 1, covered_ms: 1000) fails error.Error { .. }
+      expect move_snapshot(3000, to_ms: 2999, covered_ms: 999) == 1
+    }
+  })
+}
+
+test "the server only starts on older snapshots if none of them overlap" {
+  has_overlap = each(false, true)
+  var inserts: List<sql.Sql> = [
+    "insert into client (name) values ('acme'), ('bolt')",
+    """
+      insert into snapshot (client_id, taken_at, covered_ms, interval_ms, sessions, waiting_sessions,
+        has_circular_wait, part)
+      select id, to_timestamp(second), 1000, 1000, '[]', 0, false, 'quiet'
+      from client, generate_series(1, 3) second
+      """,
+  ]
+  if has_overlap {
+    inserts.push("update snapshot set covered_ms = 1001 where client_id = 2")
+  }
+
+  test_db.run(main, database.Migrations.steps[..7], autostart: false, inserts: inserts, () => {
+    since = checkpoint()
+    start([])
+    wait(1m)  // It migrates before it listens.
+    if has_overlap {
+      expect since.exit_codes() == [2] and since.was_logged("check_saved_time_counts_once")
+    } else {
+      expect anonymous().get("/healthz").status() == 200
+    }
+  })
+}
+
+test "the first and the last times that can be written have incidents like any other" {
+  time =
+    each("1970-01-01T00:00:00.000Z", "9999-12-31T23:59:59.999Z", "9999-12-31T23:59:59.999-23:00")
+  with_server(() => {
+    acme = add_client("acme")
+    _ = acme.upload(0, jam("b"))
+    body =
+      json.object().text("taken_at", time).put("interval_ms", 3_600_000).put("sessions", jam("a"))
+    expect acme.collector.post("/snapshots", body.finish()).status() == 201
+    expect acme.get("/incidents").int_at("items.size") == 2
+    expect acme.get("/incidents/{time}").int_at("ranking.culprit_ms") == 3_600_000
   })
 }
 
