@@ -22,6 +22,8 @@ pub table TokenKind | role: Role {
   reader            | :reader
 }
 
+claim every kind: TokenKind { Int(kind.role) < Int(Role.consultant) }
+
 pub TokenKind is Json
 pub TokenKind is Row
 
@@ -42,13 +44,17 @@ pub fn sign_in(request: http.SignInRequest, consultant_token: keys.Key) -> auth.
 }
 
 // A client's collector, whose turn it is to write.
-pub check Collector { client: auth.Owner }
+pub check Collector { pub readonly client: auth.Owner }
 
 pub Collector is verbs.Caller<Text> {
   checks = ["collector"]
 
   // A snapshot is placed among its neighbors, so one client's uploads have to take turns.
   fn admit(take by: SignedIn<Text>, _given: (), edit tx: Tx) -> Collector {
+    claim if succeeds {
+      by.role == Int(Role.collector) and result.client.id == by.owner().id
+    }
+
     if by.role != Int(Role.collector) { fail error.forbidden() }
     client = by.owner()
     tx.lock(client)
@@ -67,6 +73,10 @@ pub Viewer is verbs.Caller<Text> {
 
   // Another client gets 404, as if this one didn't exist.
   fn admit(take by: MaybeStaff<Text>, given: InClient, edit tx: Tx) -> Viewer {
+    claim if succeeds and by.staff is none {
+      by.caller.role == Int(Role.reader) and result.client.id == by.caller.owner().id
+    }
+
     id = error.found(
       tx.one<Int>("select id from {visible_clients(by)} where id = {given.client_id}")
     )

@@ -5,7 +5,7 @@
 part proofs/chains
 
 import ./groups { Groups, Steps, is_graph, reaches, reaches_within }
-import ./sessions { Session, Waits, is_in_order, is_involved, is_waited_for }
+import ./sessions { Session, SessionList, Waits, is_in_order, is_involved, is_waited_for }
 
 // The time that one snapshot stands for. A day is far more than any does.
 pub type CoveredMs = Int where 1 <= it <= 86_400_000
@@ -75,6 +75,15 @@ pub spec fn is_fair_head(head: Session, listed: [Session]) -> Bool {
       if session.id == head.id { session.waits_for.size == 0 }
     })
     and is_waited_for(head.id, listed)
+}
+
+// So a head is also fair by the snapshot as it was uploaded, and has that state and statement.
+pub proof fn heads_are_as_uploaded(uploaded: SessionList, covered_ms: CoveredMs) {
+  claim if Waits.of(uploaded) returns waits {
+    every blame in follow(waits, covered_ms) {
+      if blame.end is :head(head) { is_fair_head(head, uploaded) }
+    }
+  }
 }
 
 // Each member waits for itself and all the others, and no other session does so with any of them.

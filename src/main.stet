@@ -6,9 +6,11 @@ import cores
 import keys
 import settings
 import system
+import server/auth
 import server/config
 import server/db { Db }
 import server/http
+import server/tables
 import ./access { Role }
 import ./clients
 import ./database
@@ -16,6 +18,32 @@ import ./incidents
 import ./rankings
 import ./snapshots
 import ./uploads
+
+// A request only gets the rows of its own caller, or of a client that the consultant has named.
+claim before tables.OfMember.readable(client, _) inside http.run_route, access.visible_clients {
+  is_granted(client)
+}
+
+claim before tables.OfMember.writable(client, _) inside http.run_route { is_granted(client) }
+
+claim never uses tables.OfMember.whole except [
+  access.sign_in,
+  access.all_clients,
+  tables.OfMember.readable,
+  tables.OfMember.writable,
+]
+
+spec fn is_granted(client: auth.Owner) -> Bool {
+  (any http.SignedIn<Text>.owner(_) returned own { own.id == client.id })
+    or any http.owner_for<Text>(_, _) returned named { named.id == client.id }
+}
+
+// A snapshot is placed among its neighbors, so a change takes its client's turn before it sees any.
+claim before access.Collector.snapshots(collector) inside db.change {
+  any db.Tx.lock<auth.MemberMarker>(_, locked) returned _ { locked.id == collector.client.id }
+}
+
+claim never uses Db.write except [uploads.upload, clients.add_client, clients.replace_token]
 
 fn add_routes(edit router: http.Router<Text>) {
   // A client is known by its name and a snapshot by its time, so a retry can't add a second one.

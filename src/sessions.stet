@@ -65,24 +65,21 @@ pub spec fn is_among(session: Session, others: [Session]) -> Bool {
   any other in others { says_the_same(session, other) }
 }
 
+// It has each listed session that waits or is waited for, with its state, its statement and its
+// waits. It has nothing else.
+pub spec fn Waits.is_from(self, listed: [Session]) -> Bool {
+  (every session in listed {
+    if is_involved(session, listed) { is_among(session, @sessions) }
+  }) and every session in @sessions { is_among(session, listed) and is_involved(session, listed) }
+}
+
 pub fn Waits.of(listed: SessionList) -> Waits {
   claim never panics
   claim terminates
   claim fails == lists_one_twice(listed)
+  claim if succeeds { result.is_from(listed) }
   claim if succeeds {
     result.waiting_count() == listed.count(session => session.is_waiting())
-  }
-
-  // Each session that waits or is waited for is kept, with its state, its statement and its waits.
-  claim if succeeds {
-    every session in listed {
-      if is_involved(session, listed) { is_among(session, result.sessions) }
-    }
-  }
-
-  // Nothing else is kept, and nothing is made up.
-  claim if succeeds {
-    every session in result.sessions { is_among(session, listed) and is_involved(session, listed) }
   }
 
   waited_for = blocker_ids(listed)

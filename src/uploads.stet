@@ -27,6 +27,22 @@ data Receipt is Json { taken_at: Moment, waiting_sessions: Int }
 data BlameRow is Row { taken_at: Moment, fingerprint: Text, ms: Int }
 
 fn upload(collector: Collector, edit tx: Tx, new: NewSnapshot) -> http.Response {
+  // A valid snapshot is saved, unless its time is taken or a statement fails.
+  claim if fails {
+    sessions.lists_one_twice(new.sessions) or was_found(new.taken_at) or has_statement_failed()
+  }
+
+  claim if succeeds {
+    was_found(new.taken_at) or any save(_, _, saved, _) returned _ { is_as_uploaded(saved, new) }
+  }
+
+  // Blame is worked out from the upload's sessions alone, or from those of one saved snapshot.
+  claim before save(_, _, saved, _) {
+    is_as_uploaded(saved, new) or any db.Tx.one<SnapshotRow>(_, _) returned found {
+      found is some(row) and is_as_stored(saved, row)
+    }
+  }
+
   waits = Waits.of(new.sessions) catch ListedTwice(twice) {
     fail error.bad_request("Session {twice.id} is listed twice.", code: "listed_twice")
   }
@@ -59,7 +75,31 @@ fn upload(collector: Collector, edit tx: Tx, new: NewSnapshot) -> http.Response 
   http.json(201, receipt)
 }
 
+spec fn was_found(taken_at: Moment) -> Bool {
+  any db.Tx.one<SnapshotRow>(_, _) returned found {
+    found is some(row) and row.taken_at == taken_at.round_down(1ms)
+  }
+}
+
+spec fn has_statement_failed() -> Bool { db.Tx.one failed _ or db.Tx.insert_all failed _ }
+
+spec fn is_as_uploaded(snapshot: Snapshot, new: NewSnapshot) -> Bool {
+  snapshot.taken_at == new.taken_at.round_down(1ms)
+    and snapshot.interval_ms == new.interval_ms
+    and snapshot.waits.is_from(new.sessions)
+}
+
+spec fn is_as_stored(snapshot: Snapshot, row: SnapshotRow) -> Bool {
+  snapshot.taken_at == row.taken_at
+    and snapshot.interval_ms == row.interval_ms
+    and snapshot.waits.is_from(row.sessions.value)
+}
+
 fn save(edit tx: Tx, collector: Collector, snapshot: Snapshot, place: Place) {
+  claim before chains.follow(waits, covered_ms) {
+    waits == snapshot.waits and covered_ms == place.covered_ms
+  }
+
   totals = causes.totals(chains.follow(snapshot.waits, place.covered_ms))
   row = SnapshotRow {
     taken_at: snapshot.taken_at,
