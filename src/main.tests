@@ -9,6 +9,7 @@ import server/access_test { Customer }
 import server/db { Schema }
 import server/scenarios { Reply, TestClient, anonymous, as_user, checkpoint, kill, start, wait }
 import server/test_db
+import server/two_worlds
 import ./plain { Worked }
 import ./sessions { Session, State }
 
@@ -860,6 +861,32 @@ test "two clients' snapshots don't mix, even at the same times and with the same
   })
 }
 
+// Bolt's secret snapshot is between two of Acme's, at the time of a third, and has their statement.
+test "nothing that a client is sent depends on another's snapshots, even a refusal" {
+  set_time_limit(5m)
+  two_worlds.run(with_server, worlds => {
+    (acme, bolt) = (add_client("acme"), add_client("bolt"))
+    _ = acme.upload(0, jam("lock t"))
+    _ = worlds.secretly(
+      owner: bolt.reader,
+      outsiders: [acme.reader, acme.collector, anonymous()],
+      () => bolt.upload(500, jam("lock t", 2) + [waiting(7, 7, "lock payroll")]),
+    )
+
+    for ms in [1000, 500] {
+      _ = acme.get("/snapshots/{at(500)}")
+      _ = acme.get("/incidents/{at(500)}")
+      _ = acme.upload(ms, jam("lock t"))
+    }
+
+    _ = acme.upload(500, jam("lock payroll"))
+    for client in [acme, bolt] {
+      pages: List<Text> = ["snapshots/{at(500)}", "incidents/{at(500)}", "culprits?limit=1"]
+      worlds.also_get(pages.map(page => "/clients/{client.id}/{page}"))
+    }
+  })
+}
+
 fn set_up_customer(name: Str) -> Customer {
   client = add_client(name)
 
@@ -873,6 +900,10 @@ fn set_up_customer(name: Str) -> Customer {
   _ = client.get("/snapshots/{at(first_ms)}")
   page = "/incidents/{at(first_ms)}?limit=1"
   _ = client.get("{page}&after={client.get(page).text_at("ranking.next")}")
+
+  // A reader's list of clients has one page, so the position in it has to be the consultant's.
+  _ = post_client(consultant(), "spare {client.id}")
+  _ = client.reader.get("/clients?after={consultant().get("/clients?limit=1").text_at("next")}")
   Customer {
     people: [client.reader, client.collector],
     staff: [consultant()],
