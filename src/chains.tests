@@ -62,6 +62,13 @@ test "the longest chain and the longest circle" {
   expect blamed(ring) == ["circle {List.filled_by(size, id => id)}: {size * 1000}"]
 }
 
+test "the deepest searches, which close every group or merge them all" {
+  size = sessions.max_sessions
+  expect blamed(List.filled_by(size, id => (id, [id + 1]))) == ["unlisted: {size * 1000}"]
+  expect blamed(List.filled_by(size, id => (id, [id - 1, id + 1])))
+    == ["circle {List.filled_by(size, id => id)}: {size * 1000}"]
+}
+
 // ## A plain version for four sessions
 // It has sessions 0 to 3, and 4 is never listed. Time moves in rounds, in no clever order.
 
