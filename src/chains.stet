@@ -205,7 +205,6 @@ fn settle(edit held: [Int], blockers: [List<Int>], grouped: Groups, circle_of: [
 
   // In this order, a session comes after all that wait for it, unless they're in a circle.
   for at, node in reverse grouped.order {
-    invariant held.sum() == (old held).sum() and every ms in held { ms >= 0 }
     invariant every i in 0..held.size {
       if held[i] > (old held)[i] {
         any targets in blockers { targets.has(i) }
@@ -220,14 +219,9 @@ fn settle(edit held: [Int], blockers: [List<Int>], grouped: Groups, circle_of: [
       if passes_on(grouped.order[i], blockers, circle_of) { held[grouped.order[i]] == 0 }
     }
 
-    invariant every goal in 0..held.size {
-      time_behind(goal, held, blockers) <= time_behind(goal, old held, blockers)
-    }
-
     if not blockers[node].is_empty() and circle_of[node] is none {
       // Its blockers are in earlier groups, so none of them has had its turn.
       prove every blocker in blockers[node] { grouped.number_of[blocker] < grouped.number_of[node] }
-      prove every i in at..grouped.order.size { not blockers[node].has(grouped.order[i]) }
       spec before = held
       pass_on(edit held, node, blockers[node])
       prove every goal in 0..held.size {
@@ -257,8 +251,6 @@ fn pass_on(edit held: [Int], node: Size, blockers: [Int]) {
     invariant held.sum() == (old held).sum() - total + at * share + min(at, odd)
     invariant held[node] == 0 and every ms in held { ms >= 0 }
 
-    prove (at + 1) * share + min(at + 1, odd) <= total
-    prove held[blocker] <= held.sum()
     held[blocker] += if at < odd { share + 1 } else { share }
   }
 }
@@ -301,6 +293,8 @@ fn gather(listed: [Session], held: [Int], circle_of: [Int?]) -> List<Blame> {
       == held[..node].sum()
     invariant (every blame in blames { blame.ms > 0 })
       and (every _, circle in circles { circle.ms > 0 })
+
+    // Heads are reported as they're met, and circles only once all their members have been.
     invariant every blame in blames {
       if blame.end is :head(head) { is_final_holder(head, listed, held) }
     }

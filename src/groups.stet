@@ -71,8 +71,6 @@ pub fn of(links: [List<Int>]) -> Groups {
 
     if search.marks[root] == :unseen { search.enter(root) }
     while not search.path.is_empty() {
-      invariant search.links == links
-      invariant every node in 0..=root { search.marks[node] != :unseen }
       decreases search.work_left()
 
       search.step()
@@ -179,7 +177,6 @@ fn Search.enter(edit self, node: Int) {
   proved require every earlier in @open { reaches(@links, earlier, node) }
   claim is_progress(old self, self) and @marks[node] == :open
 
-  proof reaches_itself(@links, node)
   @marks[node] = :open
   @place_of[node] = @open.size
   @path.push(@open.size)
@@ -204,12 +201,7 @@ fn drop_above(edit rising: List<Int>, limit: Int) {
   claim every item in rising { item <= limit }
   claim every item in old rising { item > limit or rising.has(item) }
 
-  while rising.last() is some(last) and last > limit {
-    invariant rising.is_prefix_of(old rising)
-    invariant every i in rising.size..(old rising).size { (old rising)[i] > limit }
-
-    _ = rising.pop()
-  }
+  while rising.last() is some(last) and last > limit { _ = rising.pop() }
 }
 
 // The last group is whole once the search leaves its first node.
@@ -220,9 +212,7 @@ fn Search.close_group(edit self) {
 
   (start, number) = (@starts[@starts.size - 1], @order.size)
   for place in start..@open.size {
-    invariant @marks.size == @links.size and @number_of.size == @links.size
     invariant @order == old @order + @open[start..place]
-    invariant @marks.count(mark => mark == :unseen) == (old @marks).count(mark => mark == :unseen)
     invariant every node in 0..@links.size {
       if (old @marks)[node] == :open and start <= @place_of[node] < place {
         @marks[node] == :closed and @number_of[node] == number

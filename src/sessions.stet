@@ -107,11 +107,7 @@ fn blocker_ids(listed: SessionList) -> Set<Int> {
   claim every id: Int { result.has(id) == is_waited_for(id, listed) }
 
   var ids = Set<Int>()
-  for at, session in listed {
-    invariant every id: Int { ids.has(id) == is_waited_for(id, listed[..at]) }
-
-    ids.extend(session.waits_for)
-  }
+  for session in listed { ids.extend(session.waits_for) }
 
   ids
 }

@@ -105,6 +105,7 @@ proof fn behind_reaches(listed: [Session], links: [List<Int>], a: Int, b: Int, s
   decreases max(steps, 0)
 
   if listed[a].waits_for.has(listed[b].id) {
+    // The link leads straight to b.
     groups.reaches_itself(links, b)
   } else if listed.find_where(
     next => listed[a].waits_for.has(next.id)

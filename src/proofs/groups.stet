@@ -37,11 +37,7 @@ spec fn is_progress(before: Search, after: Search) -> Bool {
 
 // ## Reaching
 
-pub proof fn reaches_itself(links: [List<Int>], node: Int) {
-  claim reaches(links, node, node)
-
-  reaches_by(links, node, node, Steps { count: 0 })
-}
+pub proof fn reaches_itself(links: [List<Int>], node: Int) { claim reaches(links, node, node) }
 
 pub proof fn reaches_target(links: [List<Int>], node: Int, target: Int) {
   require 0 <= node < links.size and links[node].has(target)
@@ -62,7 +58,6 @@ pub proof fn reaches_through(links: [List<Int>], from: Int, middle: Int, to: Int
     }
   } by {
     steps_add_up(links, from, middle, to, first.count, second.count)
-    reaches_by(links, from, to, Steps { count: max(first.count, 0) + max(second.count, 0) })
   }
 }
 
@@ -71,20 +66,11 @@ pub proof fn reaches_by_first_link(links: [List<Int>], from: Int, to: Int) {
   claim reaches(links, from, to)
     == (from == to or any next in links[from] { reaches(links, next, to) })
 
-  reaches_itself(links, from)
   prove every next in links[from] {
     if reaches(links, next, to) { reaches(links, from, to) }
   } by {
     reaches_target(links, from, next)
     reaches_through(links, from, next, to)
-  }
-
-  prove every steps: Steps {
-    every next in links[from] {
-      if reaches_within(links, next, to, steps.count - 1) { reaches(links, next, to) }
-    }
-  } by {
-    reaches_by(links, next, to, Steps { count: steps.count - 1 })
   }
 }
 
@@ -93,7 +79,6 @@ pub proof fn steps_have_a_last_link(links: [List<Int>], from: Int, to: Int, step
   claim any last in 0..links.size { reaches(links, from, last) and links[last].has(to) }
   decreases max(steps, 0)
 
-  reaches_itself(links, from)
   if links[from].first_where(next => reaches_within(links, next, to, steps - 1)) is some(next)
       and next != to {
     steps_have_a_last_link(links, next, to, steps - 1)
@@ -189,7 +174,6 @@ proof fn all_reach_target(search: Search, target: Int) {
   prove every place in 0..search.open.size {
     reaches(search.links, search.open[place], target)
   } by {
-    prove not goes_back(search.starts, place, search.path[search.path.size - 1])
     reaches_through(search.links, search.open[place], search.current(), target)
   }
 }
@@ -202,7 +186,6 @@ proof fn merged_groups_reach(search: Search, place: Int) {
       reaches(search.links, search.open[from], search.open[to])
     }
   } by {
-    prove not goes_back(search.starts, place, to)
     reaches_through(search.links, search.open[from], search.open[place], search.open[to])
   }
 }
