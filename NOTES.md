@@ -52,5 +52,8 @@ None.
   other waits or another interval for that time gets 409.
 - A snapshot is refused with 400 if it lists a session twice, is from before 1970, has an interval
   outside 1 ms to an hour, or has a NUL in a statement that would be kept.
+- On the last page, a ranking's `next` is null, and a list has no `next`.
+- The server won't start on an older database in which two of a client's snapshots stand for the same
+  time. It logs that the migration `check_saved_time_counts_once` was rejected.
 - Clients' names are unique. Asking about another client gets 404, and using the wrong kind of token
   gets 403.

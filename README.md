@@ -113,26 +113,58 @@ The limits:
 - What's between dollar quotes is taken for code, and a comment ends at its first `*/`.
 
 ## What's proved and what's tested
-**Proved,** for the working out of any one snapshot:
+The numbers are those of the rules in NOTES.md.
+
+### Proved
+**Keeping a snapshot.** Exactly the sessions that wait or are waited for are kept, each with the state,
+the statement and the waits that were uploaded.
+
+**Blaming its waiting,** for any snapshot:
 - The milliseconds that are blamed add up exactly to its waiting sessions times the time that it
-  stands for, and still do once they're grouped by statement. This leans on one check that's made on
-  every call: that no time was left partway along a chain. If any were, the upload would fail.
-- A session that's named as a head is in that snapshot, isn't waiting, and is waited for by another
-  session in it.
-- Given the snapshot before it, it never stands for time from before that one, nor for as much as
-  two of the collector's intervals. It continues an incident exactly when both show waiting and it
-  came within one and a half intervals. Finding the snapshot before it is only tested.
+  stands for (1). They still do once they're grouped by fingerprint, and each has just its own blame.
+- A head is a session as it was uploaded, with that state and statement. It isn't waiting, and
+  another session in that upload is waiting for it (2, 4).
+- Each member of a reported circle waits, directly or not, for itself and for all the others. No
+  member is left out, and no circle is missed.
+- No head or circle is blamed for more time than the sessions behind it waited, counting a circle's
+  own members, and nor are the unlisted sessions (4). That's only a ceiling. The exact shares are
+  only tested.
+- An upload works blame out from its own sessions alone, or from those of one saved snapshot (3).
 
-**Checked by the database at every commit:** each snapshot's saved blame adds up to its waiting.
+**Placing it in time.** Given the snapshot before it, it never stands for time from before that one
+(5), nor for as much as two of the collector's intervals. It continues an incident exactly when both
+show waiting and it came within one and a half intervals. An upload takes its client's lock before it
+reads or writes any snapshot. Finding the snapshot before it is only tested.
 
-**Only tested:**
-- Which head or circle gets which share, and that circles are recognized. That's compared with a
-  plain version, on all the ways in which four sessions can wait for each other.
-- Which statements are ranked as one, and which never are. That's tried on drawn statements, lists
-  and operators, each with the shape that it should have, and on lists cut at every byte.
-- All that's done in SQL: rankings, incidents, and keeping different snapshots' links apart. Rankings
-  and incidents are compared with a plain version under late, repeated and simultaneous uploads,
-  crashes and lost connections.
-- That no route shows or changes another client's data.
+**Accepting it.** Once its body has been read, an upload is only refused if it lists a session twice,
+if its time is taken, or if a SQL statement fails. If it succeeds and its time was free, it went
+through the step that saves it. Keeping, following and placing it never panic, so no time is ever left
+partway along a chain. That the rest doesn't panic is only tested, which is chiefly shaping
+statements and reading a saved snapshot back. So are time and memory.
+
+**Keeping clients apart (6).** On every route, a request is only given the rows of its own caller, unless
+that's the consultant or it's looking up a token to sign in. Only a collector uploads, and only a
+reader or the consultant looks at a client. Nothing writes but an upload, adding a client and
+replacing a token. The proof stops at the library and the database: it doesn't show that a token finds
+the right client and role, or that a statement keeps to the rows that it was given.
+
+### Checked by the database at every commit
+- Each snapshot's saved blame adds up to its waiting (1).
+- No two of a client's snapshots stand for the same millisecond (5). Those that were saved before
+  this check existed are checked once, when it's added.
+
+### Only tested
+- The exact share that each head or circle gets. That's compared with plain versions, on all the ways
+  in which four sessions can wait for each other, and to the millisecond on drawn snapshots of up to 60.
+- All that's done in SQL, and all that a page shows (1 to 5). Rankings, incidents, periods and
+  snapshots' pages are compared with a plain version, on drawn histories of two clients. Those have
+  chains, circles, idle heads, unlisted blockers and reused ids, and are uploaded out of order and with
+  repeats. Simpler histories are tried under simultaneous uploads, crashes and lost connections.
+- That no route shows or changes another client's data, and that no reply or refusal to one client
+  depends on another's snapshots (6). How long a reply takes isn't compared.
+- Which statements are ranked as one, and which never are (7, 8). That's tried on drawn statements,
+  lists and operators, each with the shape that it should have, and on lists cut at every byte.
+  A culprit's kind and fingerprint are tried on examples.
+- That any statement has a shape, on drawn text and on every short run of some awkward pieces.
 - The largest snapshots and the longest statements, on the built server. The scripts in test/ need
   Python and psql.
