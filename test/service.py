@@ -3,6 +3,7 @@ import contextlib
 import datetime
 import json
 import os
+import signal
 import subprocess
 import time
 import urllib.error
@@ -87,7 +88,8 @@ def running_server():
     server = subprocess.Popen([os.environ["PROGRAM"]], env={**os.environ, "CONSULTANT_TOKEN": CONSULTANT})
     try:
         wait_for_start(server)
-        yield
+        yield server
     finally:
         server.terminate()
+        server.send_signal(signal.SIGCONT)  # in case a script failed while it was stopped
         server.wait()
