@@ -6,11 +6,11 @@ import signal
 import subprocess
 import time
 
-from service import Client, running_server, session
+from service import CONSULTANT, Client, at, call, running_server, session
 
 PSQL = ["psql", os.environ["DATABASE_URL"], "-qAt"]
 
-# The CPU time that an upload may take.
+# The CPU time that one request may take. Every other request on its core waits that long too.
 PAUSE_SECONDS = 10
 
 
@@ -41,8 +41,18 @@ def statuses_after_pause(server, requests):
 
 
 with running_server() as server:
-    client = Client("paused")
+    on_time, late = Client("on time"), Client("late")
     jam = [session(0, [], "vacuum full t"), session(1, [0])]
-    statuses = statuses_after_pause(server, [lambda: client.upload(0, jam)])
-    assert statuses == [201], statuses
-    assert client.get("/culprits")["culprit_ms"] == 1000
+    assert late.upload(0.5, jam) == 201
+
+    writes = [
+        lambda: on_time.upload(0, jam),
+        lambda: late.upload(0, jam),
+        lambda: call(CONSULTANT, "/clients", {"name": "new"})[0],
+        lambda: call(CONSULTANT, f"{late.path}/tokens/reader", {})[0],
+    ]
+    pages = ["culprits", "incidents", f"incidents/{at(0.5)}", "snapshots", f"snapshots/{at(0.5)}"]
+    reads = [lambda page=page: call(CONSULTANT, f"{late.path}/{page}")[0] for page in pages]
+    statuses = statuses_after_pause(server, writes + reads)
+    assert statuses == [201] * len(writes) + [200] * len(reads), statuses
+    assert on_time.get("/culprits")["culprit_ms"] == 1000
