@@ -75,6 +75,10 @@ fn main() {
   // A client's uploads take turns by a lock, which access.Collector takes. So a backlog that's sent
   // all at once waits in line, where serializable transactions would keep undoing each other.
   var opened = db.open_from_settings(db.all_read_committed())
+
+  // A transaction is idle while its snapshot is worked out, or another's on the same core. That can
+  // take seconds, so it gets as long as a request does.
+  opened.idle_transaction_timeout = 30s
   opened.migrate<database.Migrations>()
 
   // Up to four cores serve requests. They share what's created above, and the database's
