@@ -802,6 +802,31 @@ test "two clients' drawn histories get the plain version's answers, on every pag
   })
 }
 
+// For each snapshot's place in time, the transactions that last wrote it and its blame.
+fn writers_by_place() -> Map<Text, Text> {
+  rows = stored("""
+    select concat_ws(' ', taken_at, covered_ms, part) || '|' || snapshot.xmin::text,
+      max(blame.xmin::text)
+    from snapshot left join blame using (client_id, taken_at) group by 1
+    """)
+  Map.of(rows, row => (Text(row.cut('|').0), row))
+}
+
+test "an upload leaves alone each snapshot whose place in time it doesn't change" (seed: u64) {
+  set_time_limit(120s)
+  with_server(() => {
+    var rng = random.new(seed)
+    acme = add_client("acme")
+    for new in plain.draw_history(edit rng, 7) {
+      before = writers_by_place()
+      expect acme.upload(new.ms, new.sessions, new.interval_ms).status() == 201
+      for place, writers in writers_by_place() {
+        if before.has(place) { expect writers == before[place] }
+      }
+    }
+  })
+}
+
 // ## Races and failures
 
 // Each of these changes how long the one after it stands for.
