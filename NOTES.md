@@ -42,8 +42,9 @@ None.
   in `culprit_ms`, as `unlisted`.
 - Strings are read as Postgres reads them, so a backslash only escapes in `E'…'`.
 - A snapshot keeps the ranking entries that it was saved under, even if the rules for ranking
-  statements as one have changed since, until a late snapshot just before it has it worked out again.
-  Its own page always has the fingerprints of today's rules, which may then not be the ranking's.
+  statements as one have changed since, until a late snapshot changes the time that it stands for
+  or whether it opens an incident. Its own page always has the fingerprints of today's rules, which
+  may then not be the ranking's.
 - A circle is ranked by the set of its members' statements. A ranking shows up to 16 of them, and up
   to 2,000 bytes of each statement.
 - Only sessions that wait or are waited for are kept. Their statements are kept as they were sent,

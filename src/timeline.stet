@@ -14,6 +14,7 @@ pub type Part = quiet | opens | continues
 pub Part is Row
 
 pub data Place { covered_ms: CoveredMs, part: Part }
+pub Place is Row
 
 // A collector may be half an interval late. Any later, and a snapshot was missed.
 spec fn is_consecutive(previous: Sample, sample: Sample) -> Bool {

@@ -24,6 +24,9 @@ type TakenAt = Moment where it >= Moment.epoch(), "can't be before 1970"
 data NewSnapshot is Json { taken_at: TakenAt, interval_ms: IntervalMs, sessions: SessionList }
 data Receipt is Json { taken_at: Moment, waiting_sessions: Int }
 
+// A saved snapshot without its sessions, which may be megabytes.
+data Neighbor is Row { sample: Sample, place: Place }
+
 data BlameRow is Row { taken_at: Moment, fingerprint: Text, ms: Int }
 
 fn upload(collector: Collector, edit tx: Tx, new: NewSnapshot) -> http.Response {
@@ -51,11 +54,12 @@ fn upload(collector: Collector, edit tx: Tx, new: NewSnapshot) -> http.Response 
   snapshot = Snapshot { taken_at, interval_ms: new.interval_ms, waits }
   receipt = json.encode(Receipt { taken_at, waiting_sessions: snapshot.waits.waiting_count() })
 
-  next = tx.one<SnapshotRow>(
-    "select * from {collector.snapshots()} where taken_at >= {taken_at} order by taken_at limit 1"
-  )
-  if next is some(row) and row.taken_at == taken_at {
-    if row.snapshot() == snapshot { return http.json(200, receipt) }
+  next = tx.one<Neighbor>("""
+    select taken_at, interval_ms, waiting_sessions > 0 as has_waiting, covered_ms, part
+    from {collector.snapshots()} where taken_at >= {taken_at} order by taken_at limit 1
+    """)
+  if next is some(found) and found.sample.taken_at == taken_at {
+    if load(edit tx, collector, found) == snapshot { return http.json(200, receipt) }
     fail error.conflict("A different snapshot was taken at that time.", code: "time_taken")
   }
 
@@ -65,19 +69,23 @@ fn upload(collector: Collector, edit tx: Tx, new: NewSnapshot) -> http.Response 
     """)
   save(edit tx, collector, snapshot, timeline.place(previous, snapshot.sample()))
 
-  // If this one is late, the one after it was placed without it.
-  if next is some(row) {
-    follower = row.snapshot()
-    tx.execute("delete from {collector.blames()} where taken_at = {follower.taken_at}")
-    save(edit tx, collector, follower, timeline.place(snapshot.sample(), follower.sample()))
+  // If this one is late, the one after it was placed without it. That one may be large, with a
+  // whole backlog to come before it, so it's only worked out again if its place has changed.
+  if next is some(follower) {
+    place = timeline.place(snapshot.sample(), follower.sample)
+    if place != follower.place {
+      moved = load(edit tx, collector, follower)
+      tx.execute("delete from {collector.blames()} where taken_at = {moved.taken_at}")
+      save(edit tx, collector, moved, place)
+    }
   }
 
   http.json(201, receipt)
 }
 
 spec fn was_found(taken_at: Moment) -> Bool {
-  any db.Tx.one<SnapshotRow>(_, _) returned found {
-    found is some(row) and row.taken_at == taken_at.round_down(1ms)
+  any db.Tx.one<Neighbor>(_, _) returned found {
+    found is some(row) and row.sample.taken_at == taken_at.round_down(1ms)
   }
 }
 
@@ -93,6 +101,13 @@ spec fn is_as_stored(snapshot: Snapshot, row: SnapshotRow) -> Bool {
   snapshot.taken_at == row.taken_at
     and snapshot.interval_ms == row.interval_ms
     and snapshot.waits.is_from(row.sessions.value)
+}
+
+fn load(edit tx: Tx, collector: Collector, neighbor: Neighbor) -> Snapshot {
+  row = tx.one<SnapshotRow>(
+    "select * from {collector.snapshots()} where taken_at = {neighbor.sample.taken_at}"
+  ) else panic("a snapshot was deleted during its client's turn")
+  row.snapshot()
 }
 
 fn save(edit tx: Tx, collector: Collector, snapshot: Snapshot, place: Place) {
