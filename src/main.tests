@@ -165,6 +165,21 @@ test "only a collector uploads" {
   })
 }
 
+test "an upload is refused if its token is replaced before its turn comes" {
+  with_server(() => {
+    acme = add_client("acme")
+    slow = Client { ..acme, collector: acme.collector.with_slow_body(1s) }
+    statuses = tasks.map_index(2, i => {
+      if i == 0 { return slow.upload(0, jam("a")).status() }
+      wait(500ms)
+      consultant().post("/clients/{acme.id}/tokens/collector", "").status()
+    })
+
+    expect statuses == [401, 201]
+    expect stored("select count(*) from snapshot") == ["0"]
+  })
+}
+
 test "a snapshot that makes no sense is refused" {
   with_server(() => {
     acme = add_client("acme")
