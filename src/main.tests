@@ -871,6 +871,27 @@ test "snapshots that are sent at once, each twice, count once and add up all the
   })
 }
 
+test "in any order of events, nothing is saved with a token once it's known to be replaced" {
+  set_time_limit(120s)
+  with_server(() => {
+    acme = add_client("acme")
+    (statuses, saved_by_then) = simulate(
+      only: [],
+      () => tasks.all(
+        () => tasks.map(backlog, sent => acme.send(sent).status()),
+        () => {
+          _ = new_token("acme-collector", acme.id, "collector")
+          stored("select count(*) from snapshot")
+        },
+      ),
+    )
+
+    expect statuses.all(status => status is 201 | 401)
+    expect saved_by_then == ["{statuses.count(status => status == 201)}"]
+    expect stored("select count(*) from snapshot") == saved_by_then
+  })
+}
+
 test "whatever fails during a late upload, it's saved whole or not at all, and a retry is safe" {
   set_time_limit(120s)
   with_server(() => {
