@@ -53,6 +53,8 @@ None.
   other waits or another interval for that time gets 409.
 - A snapshot is refused with 400 if it lists a session twice, is from before 1970, has an interval
   outside 1 ms to an hour, or has a NUL in a statement that would be kept.
+- Once the consultant has a collector's new token, the old one saves nothing more, and its uploads
+  that were still waiting get 401. A reader's request that had already begun is still answered.
 - On the last page, a ranking's `next` is null, and a list has no `next`.
 - The server won't start on an older database in which two of a client's snapshots stand for the same
   time. It logs that the migration `check_saved_time_counts_once` was rejected.

@@ -136,8 +136,9 @@ the statement and the waits that were uploaded.
 show waiting and it came within one and a half intervals. An upload takes its client's lock before it
 reads or writes any snapshot. Finding the snapshot before it is only tested.
 
-**Accepting it.** Once its body has been read, an upload is only refused if it lists a session twice,
-if its time is taken, or if a SQL statement fails. If it succeeds and its time was free, it went
+**Accepting it.** Once its body has been read and its turn has come, an upload is only refused if it
+lists a session twice, if its time is taken, if its token fails a second check, or if a SQL statement
+fails. It touches no snapshot until that check has passed. If it succeeds and its time was free, it went
 through the step that saves it. Keeping, following and placing it never panic, so no time is ever left
 partway along a chain. That the rest doesn't panic is only tested, which is chiefly shaping
 statements and reading a saved snapshot back. So are time and memory.
@@ -162,6 +163,7 @@ the right client and role, or that a statement keeps to the rows that it was giv
   repeats. Simpler histories are tried under simultaneous uploads, crashes and lost connections.
 - That no route shows or changes another client's data, and that no reply or refusal to one client
   depends on another's snapshots (6). How long a reply takes isn't compared.
+- That nothing is saved with a token once it has been replaced, even by an upload that was under way.
 - Which statements are ranked as one, and which never are (7, 8). That's tried on drawn statements,
   lists and operators, each with the shape that it should have, and on lists cut at every byte.
   A culprit's kind and fingerprint are tried on examples.

@@ -29,28 +29,41 @@ pub TokenKind is Row
 
 data TokenOwner is Row { client_id: Int, kind: TokenKind }
 
+// Whoever sent a token. Only a client's has a hash.
+pub type Bearer { account: Text, token_hash: [u8; 32]? }
+
 // The consultant's token is a setting. A client's are stored, as hashes, and sign in as its id.
-pub fn sign_in(request: http.SignInRequest, consultant_token: keys.Key) -> auth.SignIn<Text> {
+pub fn sign_in(request: http.SignInRequest, consultant_token: keys.Key) -> auth.SignIn<Bearer> {
   proof = auth.verify_key("CONSULTANT_TOKEN", request.bearer(), consultant_token) catch e {
     return auth.key_unavailable(e)
   }
 
-  if proof is not none { return auth.by_proof(proof, Int(Role.consultant)) }
+  if proof is not none {
+    return auth.by_proof_lookup_with_id(
+      proof,
+      proved => :found(Bearer { account: proved.id, token_hash: none }, Int(Role.consultant)),
+      bearer => bearer.account,
+    )
+  }
 
-  auth.by_hash(request.bearer(), hash => {
-    owner = Tokens.whole().find_by_token<TokenOwner>("hash", hash) else return :unknown
-    :found("{owner.client_id}", Int(owner.kind.role))
-  })
+  auth.by_hash_with_id(
+    request.bearer(),
+    hash => {
+      owner = Tokens.whole().find_by_token<TokenOwner>("hash", hash) else return :unknown
+      :found(Bearer { account: "{owner.client_id}", token_hash: hash }, Int(owner.kind.role))
+    },
+    bearer => bearer.account,
+  )
 }
 
 // A client's collector, whose turn it is to write.
-pub check Collector { pub readonly client: auth.Owner }
+pub check Collector { pub readonly client: auth.Owner, bearer: Bearer }
 
-pub Collector is verbs.Caller<Text> {
+pub Collector is verbs.Caller<Bearer> {
   checks = ["collector"]
 
   // A snapshot is placed among its neighbors, so one client's uploads have to take turns.
-  fn admit(take by: SignedIn<Text>, _given: (), edit tx: Tx) -> Collector {
+  fn admit(take by: SignedIn<Bearer>, _given: (), edit tx: Tx) -> Collector {
     claim if succeeds {
       by.role == Int(Role.collector) and result.client.id == by.owner().id
     }
@@ -58,8 +71,21 @@ pub Collector is verbs.Caller<Text> {
     if by.role != Int(Role.collector) { fail error.forbidden() }
     client = by.owner()
     tx.lock(client)
-    Collector { client }
+    Collector { client, bearer: by.id }
   }
+}
+
+// Fails if its token was replaced while it waited for its turn. Otherwise the token can't be
+// replaced until the commit. `admit` can't lock a row, since it's also run in a read-only snapshot.
+pub fn Collector.hold_token(self, edit tx: Tx) {
+  claim if succeeds {
+    any Tx.one<Int>(_, _) returned held { held is not none }
+  }
+
+  held = tx.one<Int>(
+    "select client_id from {Tokens.writable(@client)} where hash = {@bearer.token_hash} for share"
+  )
+  if held is none { fail error.new(401, code: "token_replaced") }
 }
 
 // Someone who may look at the client in the path: the consultant, or that client's reader.
@@ -67,12 +93,12 @@ pub check Viewer { client: auth.Owner }
 
 data InClient { client_id: Int }
 
-pub Viewer is verbs.Caller<Text> {
+pub Viewer is verbs.Caller<Bearer> {
   checks = ["consultant", "reader"]
   may_write = false
 
   // Another client gets 404, as if this one didn't exist.
-  fn admit(take by: MaybeStaff<Text>, given: InClient, edit tx: Tx) -> Viewer {
+  fn admit(take by: MaybeStaff<Bearer>, given: InClient, edit tx: Tx) -> Viewer {
     claim if succeeds and by.staff is none {
       by.caller.role == Int(Role.reader) and result.client.id == by.caller.owner().id
     }
@@ -122,18 +148,18 @@ Blames is tables.OfMember {
   member_column = "client_id"
 }
 
-pub fn all_clients(consultant: Staff<Text>) -> sql.Writable<Clients, sql.Everyone> {
+pub fn all_clients(consultant: Staff<Bearer>) -> sql.Writable<Clients, sql.Everyone> {
   Clients.whole().for_staff(consultant)
 }
 
 // The consultant sees every client, and a reader only their own.
-pub fn visible_clients(user: MaybeStaff<Text>) -> sql.Rows<Clients> {
+pub fn visible_clients(user: MaybeStaff<Bearer>) -> sql.Rows<Clients> {
   if user.staff is some(consultant) { return all_clients(consultant).read_only() }
   if user.caller.role != Int(Role.reader) { fail error.forbidden() }
   Clients.readable(user.caller.owner())
 }
 
-pub fn tokens_of(consultant: Staff<Text>, client_id: Int) -> sql.Writable<Tokens> {
+pub fn tokens_of(consultant: Staff<Bearer>, client_id: Int) -> sql.Writable<Tokens> {
   Tokens.writable(http.owner_for(consultant, "{client_id}"))
 }
 

@@ -7,9 +7,9 @@ import server/db { Page, Tx }
 import server/http { Created, MaybeStaff, Staff }
 import server/owned
 import server/verbs { Verbs }
-import ./access { TokenKind }
+import ./access { Bearer, TokenKind }
 
-pub fn add_routes(edit router: http.Router<Text>) {
+pub fn add_routes(edit router: http.Router<Bearer>) {
   router.change("POST /clients", add_client)
   router.read("GET /clients", list_clients)
   router.change("POST /clients/:client_id/tokens/:kind", replace_token)
@@ -20,7 +20,7 @@ type Name = Text where 1 <= it.char_count() <= 100
 data NewClient is Json { name: Name }
 data Client is Json, Row { id: Int, name: Text }
 
-fn add_client(consultant: Staff<Text>, edit tx: Tx, new: NewClient) -> Created<Client> {
+fn add_client(consultant: Staff<Bearer>, edit tx: Tx, new: NewClient) -> Created<Client> {
   added = tx.execute_one<Client>("""
     insert into {access.all_clients(consultant)} (name) values ({new.name})
     on conflict (name) do nothing returning *
@@ -28,13 +28,13 @@ fn add_client(consultant: Staff<Text>, edit tx: Tx, new: NewClient) -> Created<C
   Created(added else fail error.conflict("Another client has that name.", code: "name_taken"))
 }
 
-fn list_clients(user: MaybeStaff<Text>, paging: owned.Wanted<100>) -> Page<Client> {
+fn list_clients(user: MaybeStaff<Bearer>, paging: owned.Wanted<100>) -> Page<Client> {
   db.page<Client>(access.visible_clients(user), "id", paging.page())
 }
 
 // The client's last token of this kind stops working.
 fn replace_token(
-  consultant: Staff<Text>,
+  consultant: Staff<Bearer>,
   edit tx: Tx,
   client_id: Int,
   kind: TokenKind,

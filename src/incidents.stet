@@ -9,12 +9,12 @@ import server/http
 import server/owned
 import server/row
 import server/verbs { Verbs }
-import ./access { Snapshots, Viewer }
+import ./access { Bearer, Snapshots, Viewer }
 import ./periods { Period }
 import ./rankings { Ranking }
 import ./timeline { Part }
 
-pub fn add_routes(edit router: http.Router<Text>) {
+pub fn add_routes(edit router: http.Router<Bearer>) {
   router.query("GET /clients/:client_id/incidents", list_incidents)
   router.query("GET /clients/:client_id/incidents/:at", show_incident)
 }

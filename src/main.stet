@@ -11,7 +11,7 @@ import server/config
 import server/db { Db }
 import server/http
 import server/tables
-import ./access { Role }
+import ./access { Bearer, Role }
 import ./clients
 import ./database
 import ./incidents
@@ -34,8 +34,8 @@ claim never uses tables.OfMember.whole except [
 ]
 
 spec fn is_granted(client: auth.Owner) -> Bool {
-  (any http.SignedIn<Text>.owner(_) returned own { own.id == client.id })
-    or any http.owner_for<Text>(_, _) returned named { named.id == client.id }
+  (any http.SignedIn<Bearer>.owner(_) returned own { own.id == client.id })
+    or any http.owner_for<Bearer>(_, _) returned named { named.id == client.id }
 }
 
 // A snapshot is placed among its neighbors, so a change takes its client's turn before it sees any.
@@ -43,9 +43,14 @@ claim before access.Collector.snapshots(collector) inside db.change {
   any db.Tx.lock<auth.MemberMarker>(_, locked) returned _ { locked.id == collector.client.id }
 }
 
+// A token may be replaced while a change waits for that turn, so it's checked again after the wait.
+claim before access.Collector.snapshots(collector) inside db.change {
+  any access.Collector.hold_token(holder, _) returned _ { holder.client.id == collector.client.id }
+}
+
 claim never uses Db.write except [uploads.upload, clients.add_client, clients.replace_token]
 
-fn add_routes(edit router: http.Router<Text>) {
+fn add_routes(edit router: http.Router<Bearer>) {
   // A client is known by its name and a snapshot by its time, so a retry can't add a second one.
   router.ignore_idempotency_keys()
   clients.add_routes(edit router)

@@ -6,11 +6,11 @@ import server/http
 import server/owned
 import server/row
 import server/verbs { Verbs }
-import ./access { Viewer }
+import ./access { Bearer, Viewer }
 import ./causes { Kind }
 import ./periods { Period }
 
-pub fn add_routes(edit router: http.Router<Text>) {
+pub fn add_routes(edit router: http.Router<Bearer>) {
   router.query("GET /clients/:client_id/culprits", show_ranking)
 }
 

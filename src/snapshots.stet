@@ -6,14 +6,14 @@ import server/db { Page, Tx }
 import server/http
 import server/owned
 import server/verbs { Verbs }
-import ./access { Viewer }
+import ./access { Bearer, Viewer }
 import ./causes { Kind }
 import ./chains { Blame, CoveredMs }
 import ./periods { Period }
 import ./sessions { Session, SessionList, Waits }
 import ./timeline { IntervalMs, Part, Sample }
 
-pub fn add_routes(edit router: http.Router<Text>) {
+pub fn add_routes(edit router: http.Router<Bearer>) {
   router.query("GET /clients/:client_id/snapshots", list_snapshots)
   router.with(http.Options { cpu: 10s }, group => {
     group.query("GET /clients/:client_id/snapshots/:taken_at", show_snapshot)

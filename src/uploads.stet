@@ -5,14 +5,14 @@ import sql { Row }
 import server/db { Tx }
 import server/http
 import server/verbs { Verbs }
-import ./access { Collector }
+import ./access { Bearer, Collector }
 import ./causes
 import ./chains
 import ./sessions { ListedTwice, SessionList, Waits }
 import ./snapshots { Snapshot, SnapshotRow }
 import ./timeline { IntervalMs, Place, Sample }
 
-pub fn add_routes(edit router: http.Router<Text>) {
+pub fn add_routes(edit router: http.Router<Bearer>) {
   // The worst freezes make the largest snapshots, and those are the ones that matter most.
   router.with(http.Options { max_body: 16 << 20, cpu: 10s }, group => {
     group.change("POST /snapshots", upload)
@@ -30,9 +30,13 @@ data Neighbor is Row { sample: Sample, place: Place }
 data BlameRow is Row { taken_at: Moment, fingerprint: Text, ms: Int }
 
 fn upload(collector: Collector, edit tx: Tx, new: NewSnapshot) -> http.Response {
-  // A valid snapshot is saved, unless its time is taken or a statement fails.
+  // A valid snapshot is saved, unless its time is taken, its token was replaced or a statement
+  // fails.
   claim if fails {
-    sessions.lists_one_twice(new.sessions) or was_found(new.taken_at) or has_statement_failed()
+    sessions.lists_one_twice(new.sessions)
+      or was_found(new.taken_at)
+      or Collector.hold_token failed _
+      or has_statement_failed()
   }
 
   claim if succeeds {
@@ -46,6 +50,7 @@ fn upload(collector: Collector, edit tx: Tx, new: NewSnapshot) -> http.Response 
     }
   }
 
+  collector.hold_token(edit tx)
   waits = Waits.of(new.sessions) catch ListedTwice(twice) {
     fail error.bad_request("Session {twice.id} is listed twice.", code: "listed_twice")
   }
