@@ -369,6 +369,17 @@ test "a ranking can be of one period, from its start up to its end" {
   })
 }
 
+test "a period has the snapshot whose time it starts at, as that was uploaded" {
+  with_server(() => {
+    acme = add_client("acme")
+    time = "2027-02-28T15:00:00.123456Z"  // Postgres's now() has microseconds.
+    body = json.object().text("taken_at", time).put("interval_ms", 1000).put("sessions", jam("a"))
+    expect acme.collector.post("/snapshots", body.finish()).status() == 201
+    expect ranked(acme.get("/culprits?from={time}")) == ["1000 running [a]"]
+    expect ranked(acme.get("/culprits?to={time}")) == []
+  })
+}
+
 test "a ranking's pages have each culprit once, even with ties, and the totals of them all" {
   with_server(() => {
     acme = add_client("acme")
