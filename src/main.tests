@@ -634,6 +634,25 @@ test "snapshots are listed in order of time, with the quiet ones" {
   })
 }
 
+type Micros = Int where 1 <= it <= 999
+
+test "wherever a time is given, what's finer than a millisecond makes no difference" (
+  micros: Micros,
+) {
+  with_server(() => {
+    acme = add_client("acme")
+    for ms in [0, 5000] { _ = acme.upload(ms, jam("a")) }
+    for list in ["culprits", "incidents", "snapshots"] {
+      for place in ["?from=", "?to=", "/"] {
+        for ms in [-1000, -1, 0] {
+          exact = "/{list}{place}{at(ms)}"
+          expect acme.get(exact.replace("Z", "{micros.zero_pad(3)}Z")).body == acme.get(exact).body
+        }
+      }
+    }
+  })
+}
+
 // ## A plain version of the whole service
 // It keeps the first snapshot that was sent for each time, and works everything out from those.
 
