@@ -33,7 +33,7 @@ None.
 - An incident's duration includes the time that its first snapshot stands for, so it begins a little
   before `first_seen_at`.
 - A period has the snapshots that were taken in it, each with all of its time. It lists the whole of
-  each incident that has one of them.
+  each incident that has one of them. Its ends are rounded down to the millisecond, as their times are.
 - A waiting session passes on the time of those behind it along with its own. Odd milliseconds go to
   the blockers with the lowest ids, and a head whose share comes to nothing isn't named.
 - Whether a session is waiting goes by its `waits_for` alone, whatever its state. One that waits for

@@ -3,7 +3,8 @@ import error
 import sql
 import server/http
 
-// It has the snapshots that were taken at `from` or later, and before `to`.
+// It has the snapshots that were taken at `from` or later, and before `to`. Like a snapshot's time,
+// those only count to the millisecond.
 pub data Period { from: Moment? = none, to: Moment? = none }
 pub Period is http.Query
 
@@ -13,7 +14,7 @@ pub fn Period.narrow<T: sql.Named>(self, take rows: sql.Rows<T>) -> sql.Rows<T> 
     fail error.bad_request("The period ends before it starts.")
   }
 
-  if @from is some(from) { rows = rows.where("taken_at >= {from}") }
-  if @to is some(to) { rows = rows.where("taken_at < {to}") }
+  if @from is some(from) { rows = rows.where("taken_at >= {from.round_down(1ms)}") }
+  if @to is some(to) { rows = rows.where("taken_at < {to.round_down(1ms)}") }
   rows
 }
