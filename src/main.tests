@@ -494,6 +494,16 @@ test "a large batch that Postgres cuts in different places is ranked above a sma
   })
 }
 
+test "a comment hides none of its statement, and none of it shows" {
+  with_server(() => {
+    for comment in ["/* was /* 5 */ but it's 6 now */", "-- nightly\r"] {
+      expect ranking_of(followed_by("{comment} UPDATE ", [
+        "job SET n = 1", "job SET n = 2", "stock SET n = 1",
+      ])) == ["2000 [update job set n = ?]", "1000 [update stock set n = ?]"]
+    }
+  })
+}
+
 test "a ranking shows operators whole" {
   with_server(() => {
     expect ranking_of([`UPDATE t SET a = b->>'k' WHERE c @> '{}'`])
