@@ -220,6 +220,38 @@ test "what follows a value stays, even with no space between them" {
   }
 }
 
+// ## Drawn gaps
+// Postgres takes each of these for a space.
+
+type Gap = space(u8) | line_comment(u8, u8) | block_comment(List<u8>)
+
+const comment_words: List<Str> = ["", "it's", `"`, "--", "* ", "/ ", "é", "(1, 2"]
+
+fn Gap.sent(self) -> Text {
+  match self {
+    :space(drawn) => pick([" ", "\t", "\n", "\r", "\u{b}", "\u{c}"], drawn)
+    :line_comment(word, end) =>
+      " --{pick(comment_words + ["/*", "*/"], word)}{pick(["\n", "\r", "\r\n"], end)}"
+    :block_comment(words) => block_comment(words)
+  }
+}
+
+// It has a comment inside it for each word after the first.
+fn block_comment(words: [u8]) -> Text {
+  word = pick(comment_words, words.first() else return "/**/")
+  "/*{word}{block_comment(words[1..])}{word}/**/\n*/"
+}
+
+test "any gap between two tokens is as good as a space" (first: Gap, others: List<Gap>) {
+  gap = ([first] + others).map(each => each.sent()).join("")
+  statement = """
+    update t set a = - 1 :: numeric ( 10 , - 2 ) [ 3 ] , b = '1' :: time with time zone where
+    c is not null and d in ( 1 , 2 ) and t . e @> $1 :: shop . "Mood" ;
+    """
+  expect shape(" {statement} ".replace(" ", gap))
+    == "update t set a = ?, b = ? where c is not null and d in (?) and t.e @> ?"
+}
+
 // ## Drawn lists
 
 const row_forms: List<Str> = [
