@@ -40,7 +40,8 @@ None.
   itself is a circle of one, and circles that share a session are one circle.
 - A blocker that isn't listed is never named as a head, since it may be waiting too. Its time counts
   in `culprit_ms`, as `unlisted`.
-- Strings are read as Postgres reads them, so a backslash only escapes in `E'…'`.
+- Strings and comments are read as Postgres reads them, so a backslash only escapes in `E'…'`, and
+  `/* */` comments nest.
 - A snapshot keeps the ranking entries that it was saved under, even if the rules for ranking
   statements as one have changed since, until a late snapshot changes the time that it stands for
   or whether it opens an incident. Its own page always has the fingerprints of today's rules, which

@@ -110,7 +110,7 @@ The limits:
 - Operators are read as Postgres reads them, so `a%-1` has the operator `%-`. But a `?` is a value
   wherever one is due, as in `a=?`.
 - Lists are followed up to 10,000 deep, which is deeper than Postgres can parse.
-- What's between dollar quotes is taken for code, and a comment ends at its first `*/`.
+- What's between dollar quotes is taken for code.
 
 ## What's proved and what's tested
 The numbers are those of the rules in NOTES.md.

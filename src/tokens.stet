@@ -2,7 +2,6 @@
 // since databases cut long statements short wherever they like.
 import scan { Scanner }
 
-const comments = scan.Comments { line: "--", open: "/*", close: "*/" }
 const digits = ascii_set("0123456789")
 const decimal_chars = ascii_set("0123456789._")
 const hex_chars = ascii_set("0123456789abcdef_")
@@ -35,16 +34,12 @@ pub type Reader {
 pub fn read(statement: Str, lowered: Str) -> Reader {
   require lowered.size == statement.size
 
-  Reader { statement, scanner: scan.new(lowered, comments) }
+  Reader { statement, scanner: scan.new(lowered) }
 }
 
 pub Reader is Iterator {
   fn next(edit self) -> Token? {
-    first = try @scanner.skip_to_token()
-
-    // The scanner only leaves a comment that never ends.
-    if @scanner.rest.starts_with(comments.open) { return none }
-
+    first = try skip_gap(edit @scanner)
     if skip_literal(edit @scanner, first) is some(kind) { return @value(kind) }
     if first == '?' and @eat_placeholder() { return @value(:value) }
 
@@ -59,7 +54,7 @@ pub Reader is Iterator {
 
 // Finishes a value whose literal has been read.
 fn Reader.value(edit self, kind: Kind) -> Token {
-  while @scanner.skip_to_token() == ':' and attempt(edit @scanner, skip_cast) {}
+  while skip_gap(edit @scanner) == ':' and attempt(edit @scanner, skip_cast) {}
   @place = :after_operand
   Token { kind, text: "?" }
 }
@@ -98,6 +93,48 @@ fn attempt(edit scanner: Scanner, skip: fn(edit Scanner) -> Bool) -> Bool {
   true
 }
 
+// ## Spaces and comments
+// The scanner could skip these itself, but not as Postgres does.
+
+const spaces = ascii_set(" \t\n\r\u{b}\u{c}")
+const line_ends = ascii_set("\n\r")
+const comment_marks = ascii_set("/*")
+
+// Returns the first byte of the next token.
+fn skip_gap(edit scanner: Scanner) -> u8? {
+  loop {
+    scanner.skip_while(spaces)
+    first = try scanner.peek_byte()
+    if first == '-' and scanner.eat("--") {
+      _ = scanner.eat_until_one_of(line_ends)
+    } else if first == '/' and scanner.eat("/*") {
+      skip_block_comment(edit scanner)
+    } else {
+      return first
+    }
+  }
+}
+
+// These nest, and may be cut short. The first /* has been read.
+fn skip_block_comment(edit scanner: Scanner) {
+  var depth = 1
+  while depth > 0 and not scanner.is_at_end() {
+    _ = scanner.eat_until_one_of(comment_marks)
+    if scanner.eat("/*") {
+      depth += 1
+    } else if scanner.eat("*/") {
+      depth -= 1
+    } else {
+      _ = scanner.next()
+    }
+  }
+}
+
+fn eat_token(edit scanner: Scanner, token: Str) -> Bool {
+  _ = skip_gap(edit scanner)
+  scanner.eat(token)
+}
+
 // ## Operators
 
 const operator_chars = ascii_set("+-*/<>=~!@#%^&|?")
@@ -131,7 +168,7 @@ fn Reader.eat_operator(edit self) -> Str {
 fn operator_run(text: Str) -> Str {
   var size = 1
   while text.get(size) is some(c) and operator_chars.has(c) {
-    if text[size..].starts_with(comments.line) or text[size..].starts_with(comments.open) { break }
+    if text[size..].first_bytes(2) is "--" | "/*" { break }
     if c == '?' and before_placeholder.has(text[size - 1]) { break }
     size += 1
   }
@@ -228,10 +265,10 @@ fn skip_string(edit scanner: Scanner, has_escapes: Bool) -> Kind {
 
 // Skips a :: and its type, which may be as long as timestamp(3) with time zone[].
 fn skip_cast(edit scanner: Scanner) -> Bool {
-  if not scanner.eat_token("::") { return false }
+  if not eat_token(edit scanner, "::") { return false }
 
   var name = eat_name(edit scanner)
-  while scanner.eat_token(".") { name = eat_name(edit scanner) }
+  while eat_token(edit scanner, ".") { name = eat_name(edit scanner) }
   if name.is_empty() { return false }
 
   skip_modifiers(edit scanner)
@@ -258,19 +295,22 @@ fn skip_type_words(edit scanner: Scanner, name: Str) -> Bool {
 // Skips the (10, 2) of a numeric, or the [3][] of an array, even if they're cut short.
 fn skip_modifiers(edit scanner: Scanner) {
   while attempt(edit scanner, ahead => {
-    if ahead.eat_token("[") {
-      _ = ahead.eat_word(digits)
-      return ahead.eat_token("]") or ahead.is_at_end()
+    if eat_token(edit ahead, "[") {
+      _ = skip_gap(edit ahead)
+      ahead.skip_while(digits)
+      return eat_token(edit ahead, "]") or ahead.is_at_end()
     }
 
-    if not ahead.eat_token("(") { return false }
-    while not eat_name(edit ahead).is_empty() or ahead.eat_token(",") or ahead.eat_token("-") {}
-    ahead.eat_token(")") or ahead.is_at_end()
+    if not eat_token(edit ahead, "(") { return false }
+    while not eat_name(edit ahead).is_empty()
+      or eat_token(edit ahead, ",")
+      or eat_token(edit ahead, "-") {}
+    eat_token(edit ahead, ")") or ahead.is_at_end()
   }) {}
 }
 
 // This is empty if no name comes next.
 fn eat_name(edit scanner: Scanner) -> Str {
-  if scanner.skip_to_token() == '"' { return eat_quoted_name(edit scanner, '"') }
+  if skip_gap(edit scanner) == '"' { return eat_quoted_name(edit scanner, '"') }
   scanner.eat_chars_while(is_in_word)
 }
