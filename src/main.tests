@@ -480,6 +480,14 @@ test "a statement has one entry, wherever in a list it was cut short" {
   })
 }
 
+test "a list that was cut just as a comment began is closed too" {
+  with_server(() => {
+    endings: List<Str> = [", /* b */ (2)", ", /", ", -", " /", " -"]
+    expect ranking_of(followed_by("INSERT INTO t VALUES (1)", endings))
+      == ["5000 [insert into t values (?)]"]
+  })
+}
+
 test "a large batch that Postgres cuts in different places is ranked above a small update" {
   with_server(() => {
     rows = ", (-7, NULL, '2027-01-04'::date, DEFAULT, now())".repeat(30)
