@@ -323,15 +323,20 @@ test "what's repeated outside a list of values stays" {
 
 // ## Drawn cuts
 
+const separators: List<Str> = [", ", "/* a */,/* b /* c */ */", " -- a\n, -- b\n"]
+
 // Cuts a list at each place after its first item. It should then look like a list of just the items
 // that came before the cut.
 fn expect_closed_at_each_cut(opening: Str, items: [Text], closing: Str) {
   var whole = "{opening}{items[0]}"
   for item in items[1..] {
-    next = ", {item}"
     closed = shape("{whole}{closing}")
-    for size in 0..next.size { expect shape("{whole}{next.first_bytes(size)}") == closed }
-    whole.add(next)
+    for separator in separators {
+      next = "{separator}{item}"
+      for size in 0..next.size { expect shape("{whole}{next.first_bytes(size)}") == closed }
+    }
+
+    whole.add(", {item}")
   }
 
   expect shape(whole) == shape("{whole}{closing}")
@@ -375,6 +380,8 @@ test "other cuts keep all that came before them" {
     ("select a in (1, 2 * b", "select a in (?, ? * b"),
     ("select a in (1, (select b from u", "select a in (?, (select b from u"),
     ("select a in (select 1, 2, b", "select a in (select ?, b"),
+    ("update t set n = n -", "update t set n = n -"),
+    ("select a in (b, 1 /", "select a in (b, ? /"),
     ("select f(1, 2,", "select f (?,"),
     ("select array[1, 2", "select array[?"),
   ] {
