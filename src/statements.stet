@@ -42,6 +42,7 @@ type OpenList {
 }
 
 fn Shaper.add(edit self, take token: Token) {
+  if token.kind == :half_mark and @cut_list() is not none { return }
   if token.text == "?" and @signs_start is some(start) { @shaped.truncate(start) }
   if @own_list() is some(list) { @advance_list(list, token.text) }
   @signs_start = if token.kind == :sign { @signs_start else @shaped.size } else { none }
@@ -137,10 +138,15 @@ fn is_row(item: Str) -> Bool { item.starts_with("(") and not item.starts_with("(
 
 // ## The end of the statement
 
-// If the statement ends in a VALUES list or an IN list of values, this closes that list after its
-// last whole item. If there's a choice it's the outermost, whose last item has the others in it.
+// The VALUES list or IN list of values that could be closed if the statement ended here. If there's
+// a choice it's the outermost, whose last item has the others in it.
+fn Shaper.cut_list(self) -> OpenList? {
+  @lists.first_where(list => @ends_in_whole_item(list) or @ends_in_cut_item(list))
+}
+
+// Closes that list after its last whole item.
 fn Shaper.finish(edit self) {
-  list = @lists.first_where(list => @ends_in_whole_item(list) or @ends_in_cut_item(list)) else {
+  list = @cut_list() else {
     if @own_list() is some(innermost) { _ = @drop_repeat(innermost) }
     return
   }

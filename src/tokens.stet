@@ -6,8 +6,9 @@ const digits = ascii_set("0123456789")
 const decimal_chars = ascii_set("0123456789._")
 const hex_chars = ascii_set("0123456789abcdef_")
 
-// A sign is a + or a - with nothing before it to add to or subtract from.
-pub type Kind = value | cut_string | sign | other
+// A sign is a + or a - with nothing before it to add to or subtract from. A / or a - that ends
+// the statement may be half of a comment's mark.
+pub type Kind = value | cut_string | sign | half_mark | other
 
 // A value's text is a ?, which takes in any casts, and so is a cut string's. A word's is in lower
 // case, unless it's quoted.
@@ -45,6 +46,8 @@ pub Reader is Iterator {
 
     text = if operator_chars.has(first) { @eat_operator() } else { @eat_other(first) }
     if @place.has_literal_words and text is "true" | "false" | "null" { return @value(:value) }
+
+    if @scanner.is_at_end() and text is "/" | "-" { return Token { kind: :half_mark, text } }
 
     kind: Kind = if @place.expects_operand and text is "+" | "-" { :sign } else { :other }
     @place = @place.after(text)
