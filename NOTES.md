@@ -1,7 +1,18 @@
 # Notes
 
 ## Open questions
-None.
+1. Should names that a driver makes up count as values? Today each `RELEASE SAVEPOINT "s14_x2"` has
+   its own entry, and that may be an idle transaction's last statement. So one forgotten commit can be
+   spread over many entries. The alternative is a `?` for the name of a savepoint, a cursor or a
+   prepared statement.
+2. Should more of a batch's repeats count as one? Today a bulk update has an entry for each number of
+   `WHEN`s, and a bulk insert for each pattern of `DEFAULT`s, so either can rank too low. The
+   alternative is to fold those too, which would merge some statements that were written apart.
+3. Should `SET n = -$1` be ranked apart from `SET n = $1`? Today they're one entry, as `-5` and `5`
+   are. Rule 8 could be read to keep them apart.
+4. Should a ranking's pages all be of one moment? Today each is worked out when it's asked for, so a
+   culprit that climbs past `next` in between is on none of them. A period that has ended avoids that,
+   unless a late snapshot comes.
 
 ## Rules that must always hold
 1. The milliseconds blamed on culprits and circular waits add up exactly to the waiting observed.
@@ -54,6 +65,7 @@ None.
   other waits or another interval for that time gets 409.
 - A snapshot is refused with 400 if it lists a session twice, is from before 1970, has an interval
   outside 1 ms to an hour, or has a NUL in a statement that would be kept.
+- A client's uploads take turns. One that isn't done within 30 s gets 503, and is safe to send again.
 - Once the consultant has a collector's new token, the old one saves nothing more, and its uploads
   that were still waiting get 401. A reader's request that had already begun is still answered.
 - On the last page, a ranking's `next` is null, and a list has no `next`.

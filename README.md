@@ -103,6 +103,9 @@ The limits:
   statements that were sent together.
 - A `+` or `-` after a word that could be a column is taken for adding or subtracting. So
   `MINVALUE -1` and `MINVALUE 1` are two entries.
+- A sign goes with any value, so `SET n = -$1` and `SET n = $1` are one entry.
+- A name is never a value, even one that a driver makes up, as in `RELEASE SAVEPOINT "s14_x2"`.
+- A string that's continued in new quotes on the next line is taken for two strings.
 - Whatever is written as a value is one, even the table in `'stock'::regclass` or the column in
   `ORDER BY 2`.
 - Outside an `IN` list or an `ARRAY`, values on both sides of a comma are always taken for a list. So
@@ -134,14 +137,15 @@ the statement and the waits that were uploaded.
 **Placing it in time.** Given the snapshot before it, it never stands for time from before that one
 (5), nor for as much as two of the collector's intervals. It continues an incident exactly when both
 show waiting and it came within one and a half intervals. An upload takes its client's lock before it
-reads or writes any snapshot. Finding the snapshot before it is only tested.
+reads or writes any snapshot. Finding the snapshot before it is only tested, and so is correcting the
+one after a late snapshot.
 
 **Accepting it.** Once its body has been read and its turn has come, an upload is only refused if it
 lists a session twice, if its time is taken, if its token fails a second check, or if a SQL statement
-fails. It touches no snapshot until that check has passed. If it succeeds and its time was free, it went
-through the step that saves it. Keeping, following and placing it never panic, so no time is ever left
-partway along a chain. That the rest doesn't panic is only tested, which is chiefly shaping
-statements and reading a saved snapshot back. So are time and memory.
+fails. It touches no snapshot until that check has passed. If it succeeds and its time was free, it
+went through the step that saves it. Keeping, following and placing it never panic, so no time is ever
+left partway along a chain. That the rest doesn't panic is only tested, which is chiefly shaping
+statements and reading a saved snapshot back. So is staying within a request's time and memory.
 
 **Keeping clients apart (6).** On every route, a request is only given the rows of its own caller, unless
 that's the consultant or it's looking up a token to sign in. Only a collector uploads, and only a
@@ -165,8 +169,8 @@ the right client and role, or that a statement keeps to the rows that it was giv
   depends on another's snapshots (6). How long a reply takes isn't compared.
 - That nothing is saved with a token once it has been replaced, even by an upload that was under way.
 - Which statements are ranked as one, and which never are (7, 8). That's tried on drawn statements,
-  lists and operators, each with the shape that it should have, and on lists cut at every byte.
-  A culprit's kind and fingerprint are tried on examples.
+  lists, operators and comments, each with the shape that it should have, and on lists cut at every
+  byte. A culprit's kind and fingerprint are tried on examples.
 - That any statement has a shape, on drawn text and on every short run of some awkward pieces.
-- The largest snapshots and the longest statements, on the built server. The scripts in test/ need
-  Python and psql.
+- The largest snapshots, the longest statements, a backlog behind a large snapshot, and requests that
+  are held up for 10 s, on the built server. The scripts in test/ need Python and psql.
