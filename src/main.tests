@@ -519,6 +519,71 @@ test "a ranking shows operators whole" {
   })
 }
 
+test "a forgotten commit has one entry, whatever names were made up for its savepoints" {
+  with_server(() => {
+    acme = add_client("acme")
+    names: List<Str> = [`"s14_x2"`, `"s977_x31"`, "active_record_1", "before_payment"]
+    for i, statement in followed_by("RELEASE SAVEPOINT ", names) {
+      forgotten = Session { ..running(0, statement), state: :idle_in_transaction }
+      _ = acme.upload(i * 1000, [forgotten, waiting(1, 0)])
+    }
+
+    expect ranked(acme.get("/culprits")) == [
+      "3000 idle_in_transaction [release savepoint ?]",
+      "1000 idle_in_transaction [release savepoint before_payment]",
+    ]
+    expect acme.get("/snapshots/{at(0)}").text_at("sessions.0.statement")
+      == `RELEASE SAVEPOINT "s14_x2"`
+  })
+}
+
+test "commands that were sent together each lose their made-up name" {
+  with_server(() => {
+    expect ranking_of([
+      "ROLLBACK TO sp1; RELEASE sp1",
+      `/* retry */ rollback to "SP 22"; release "SP 22";`,
+    ]) == ["2000 [rollback to ?; release ?]"]
+  })
+}
+
+// Each of the forms, with each of the fillings in place of its #.
+fn filled(forms: [Str], fillings: [Str]) -> List<Text> {
+  forms.flat_map(form => fillings.map(filling => form.replace("#", filling)))
+}
+
+test "a cursor's commands have one entry each, whatever name was made up for it" {
+  with_server(() => {
+    commands: List<Str> = [
+      "DECLARE # NO SCROLL CURSOR FOR SELECT a FROM t1",
+      "FETCH FORWARD 2000 FROM #",
+      "DELETE FROM t1 WHERE CURRENT OF #",
+      "CLOSE #",
+    ]
+    expect ranking_of(filled(commands, ["c_1", `"_curs_140_sync_2"`])).sorted() == [
+      "2000 [close ?]",
+      "2000 [declare ? no scroll cursor for select a from t1]",
+      "2000 [delete from t1 where current of ?]",
+      "2000 [fetch forward ? from ?]",
+    ]
+  })
+}
+
+test "a prepared statement's made-up name only stays after EXECUTE" {
+  with_server(() => {
+    commands: List<Str> = [
+      "PREPARE # AS DELETE FROM t WHERE id = $1",
+      "DEALLOCATE #",
+      "EXECUTE #(5)",
+    ]
+    expect ranking_of(filled(commands, ["stmt_01", "stmt_02"])).sorted() == [
+      "1000 [execute stmt_01 (?)]",
+      "1000 [execute stmt_02 (?)]",
+      "2000 [deallocate ?]",
+      "2000 [prepare ? as delete from t where id = ?]",
+    ]
+  })
+}
+
 test "blame that was saved under an earlier shape keeps its entry, and still adds up" {
   with_server(() => {
     acme = add_client("acme")
