@@ -252,6 +252,132 @@ test "any gap between two tokens is as good as a space" (first: Gap, others: Lis
     == "update t set a = ?, b = ? where c is not null and d in (?) and t.e @> ?"
 }
 
+// ## Drawn names
+
+// Every way to take one choice from each part of a grammar such as "a, b|c, |d".
+fn spellings(grammar: Str) -> List<Text> {
+  var all: List<Text> = [""]
+  for choices in grammar.split_text(", ") {
+    all = all.flat_map(start => choices.split('|').map(choice => Text("{start} {choice}".trim())))
+  }
+
+  all
+}
+
+const directions: Str = "|next|prior|first|last|absolute ?|relative ?|relative - ?|?|+ ?|all|forward|forward ?|backward all"
+
+// Shapes, in which the # is the name of a savepoint, a cursor or a prepared statement.
+fn naming_commands() -> List<Text> {
+  grammars: List<Text> = [
+    "savepoint|release|release savepoint, #",
+    "rollback, |work|transaction, to, |savepoint, #",
+    "|explain, declare #, |binary, |asensitive|insensitive, |scroll|no scroll, cursor, |with hold, for table t1",
+    "fetch|move, {directions}, |from|in, #",
+    "fetch # into v1",
+    "close #",
+    "delete from t1|update t1 set a1 = ?, where current of #, |returning a1",
+    "prepare #, |(int4), as select a1 from t1",
+    "deallocate, |prepare, #",
+  ]
+  grammars.flat_map(grammar => spellings(grammar))
+}
+
+// Shapes, in which the # is some other name that could be taken for one of those.
+fn lookalike_commands() -> List<Text> {
+  words = "savepoint|release|rollback|declare|t.fetch|move|close|prepare|deallocate|current|of"
+  grammars: List<Text> = [
+    "select|select a from|update|lock, {words}, #, |cross join t1",
+    "alter table t rename, {words}, to #",
+    "|explain|create table t as, execute #, |(?)",
+    "select a from t where current for update of #",
+    "select a from t fetch, first|next, # rows only",
+    "prepare p as|declare c cursor for, table #",
+    "fetch c into #",
+    "|do $$, declare #, int|refcursor|binary (?)",
+    "do $$ declare a int; release, #.a % type|# % rowtype",
+  ]
+  grammars.flat_map(grammar => spellings(grammar))
+}
+
+const made_up_names: List<Str> = [
+  "s1",
+  "x1",
+  "e5",
+  "SP_22",
+  "_9a",
+  "a$1",
+  "é1",
+  `"s14_x2"`,
+  `"7"`,
+  `"A ""b""; 1"`,
+  "`s 1`",
+  `U&"s1"`,
+]
+
+const handwritten_names: List<Str> = [
+  "before_payment",
+  "savepoint",
+  "next",
+  "é",
+  `"Step One"`,
+  "`s`",
+]
+
+const other_names: List<Str> = ["p1", "orders_2027", `"R 2"`]
+
+// A command with a name that should be shown as `shown`.
+fn named(form: Str, name: Str, shown: Str) -> Written {
+  Written {
+    sent: form.upper_ascii().replace("?", "5").replace("#", name),
+    shaped: form.replace("#", shown),
+  }
+}
+
+test "a savepoint's, a cursor's or a prepared statement's name is a value just if it has a digit" {
+  for form in naming_commands() {
+    for name in made_up_names { expect_shape("#", named(form, name, "?")) }
+    for name in handwritten_names { expect_shape("#", named(form, name, name)) }
+  }
+}
+
+test "every other name stays" {
+  for form in lookalike_commands() {
+    for name in other_names { expect_shape("#", named(form, name, name)) }
+  }
+}
+
+type Naming = made_up | handwritten | other
+data Command { naming: Naming, form: u16, name: u8 }
+
+test "both hold in each of several commands, with any gaps" (commands: List<Command>, gap: Gap) {
+  (naming, lookalikes) = (naming_commands(), lookalike_commands())
+  var sent = List<Text>(), shaped = List<Text>()
+  for command in commands {
+    choices = if command.naming == :other { lookalikes[..] } else { naming[..] }
+    form = choices[Int(command.form) % choices.size]
+    name = match command.naming {
+      :made_up => pick(made_up_names, command.name)
+      :handwritten => pick(handwritten_names, command.name)
+      :other => pick(other_names, command.name)
+    }
+
+    sent.push(form.replace("?", "5").replace(" ", gap.sent()).replace("#", name))
+    shaped.push(form.replace("#", if command.naming == :made_up { "?" } else { name }))
+  }
+
+  expect shape(sent.join(";{gap.sent()}")) == shaped.join("; ")
+}
+
+test "a made-up name is a value wherever its command is cut after it" {
+  for form in naming_commands().filter(form => not form.starts_with("explain")) {
+    (start, rest) = form.cut('#')
+    ending = "{rest else panic("a form has no name")} /* c */"
+    for size in 0..ending.size {
+      expect shape("{start}c_1{ending[..size]}").starts_with("{start}?")
+    }
+  }
+}
+
 // ## Drawn lists
 
 const row_forms: List<Str> = [
