@@ -1,16 +1,12 @@
 # Notes
 
 ## Open questions
-1. Should names that a driver makes up count as values? Today each `RELEASE SAVEPOINT "s14_x2"` has
-   its own entry, and that may be an idle transaction's last statement. So one forgotten commit can be
-   spread over many entries. The alternative is a `?` for the name of a savepoint, a cursor or a
-   prepared statement.
-2. Should more of a batch's repeats count as one? Today a bulk update has an entry for each number of
+1. Should more of a batch's repeats count as one? Today a bulk update has an entry for each number of
    `WHEN`s, and a bulk insert for each pattern of `DEFAULT`s, so either can rank too low. The
    alternative is to fold those too, which would merge some statements that were written apart.
-3. Should `SET n = -$1` be ranked apart from `SET n = $1`? Today they're one entry, as `-5` and `5`
+2. Should `SET n = -$1` be ranked apart from `SET n = $1`? Today they're one entry, as `-5` and `5`
    are. Rule 8 could be read to keep them apart.
-4. Should a ranking's pages all be of one moment? Today each is worked out when it's asked for, so a
+3. Should a ranking's pages all be of one moment? Today each is worked out when it's asked for, so a
    culprit that climbs past `next` in between is on none of them. A period that has ended avoids that,
    unless a late snapshot comes.
 

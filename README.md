@@ -85,6 +85,11 @@ A value is a string, a number with its sign, a parameter such as `$1`, or `true`
 along with any `::` casts. After `IS`, `IS NOT` or `NOT` those three words are part of the statement,
 and after a dot or `AS` they're names.
 
+The name of a savepoint, a cursor or a prepared statement is a value if it has a digit in it, quoted
+or not, since drivers make such names up. That goes for the name in `SAVEPOINT`, `RELEASE`,
+`ROLLBACK TO`, `DECLARE … CURSOR`, `FETCH`, `MOVE`, `CLOSE`, `WHERE CURRENT OF`, `PREPARE` and
+`DEALLOCATE`, also where several commands were sent together. Every other name stays.
+
 Postgres shows only a statement's first 1,023 bytes, unless `track_activity_query_size` is raised. A
 statement that ends partway through a `VALUES` list, or an `IN` list of values or rows, after at least
 one whole row or value, is ranked as if that list had been closed after its last whole one.
@@ -104,7 +109,12 @@ The limits:
 - A `+` or `-` after a word that could be a column is taken for adding or subtracting. So
   `MINVALUE -1` and `MINVALUE 1` are two entries.
 - A sign goes with any value, so `SET n = -$1` and `SET n = $1` are one entry.
-- A name is never a value, even one that a driver makes up, as in `RELEASE SAVEPOINT "s14_x2"`.
+- Only a digit from 0 to 9 marks a name as made up. So handwritten savepoints `step1` and `step2` are
+  one entry, and each made-up name that happens to have no digit has its own.
+- The name after `EXECUTE` always stays, since nothing else tells what ran. So a statement that was
+  prepared under many names has an entry for each one's `EXECUTE`.
+- A command is looked for at the start of a statement and after each `;`. So in PL/pgSQL the name in
+  `THEN CLOSE c1` stays, and the type in `DECLARE a int; close float8;` is taken for a cursor's name.
 - A string that's continued in new quotes on the next line is taken for two strings.
 - Whatever is written as a value is one, even the table in `'stock'::regclass` or the column in
   `ORDER BY 2`.
@@ -169,8 +179,8 @@ the right client and role, or that a statement keeps to the rows that it was giv
   depends on another's snapshots (6). How long a reply takes isn't compared.
 - That nothing is saved with a token once it has been replaced, even by an upload that was under way.
 - Which statements are ranked as one, and which never are (7, 8). That's tried on drawn statements,
-  lists, operators and comments, each with the shape that it should have, and on lists cut at every
-  byte. A culprit's kind and fingerprint are tried on examples.
+  lists, names, operators and comments, each with the shape that it should have, and on lists cut at
+  every byte. A culprit's kind and fingerprint are tried on examples.
 - That any statement has a shape, on drawn text and on every short run of some awkward pieces.
 - The largest snapshots, the longest statements, a backlog behind a large snapshot, and requests that
   are held up for 10 s, on the built server. The scripts in test/ need Python and psql.

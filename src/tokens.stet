@@ -28,6 +28,7 @@ pub type Reader {
   statement: Str,
   scanner: Scanner,
   place: Place = :before_operand,
+  phrase: Phrase = :start,
   signs_end: Size = 0,
 }
 
@@ -43,6 +44,7 @@ pub Reader is Iterator {
     first = try skip_gap(edit @scanner)
     if skip_literal(edit @scanner, first) is some(kind) { return @value(kind) }
     if first == '?' and @eat_placeholder() { return @value(:value) }
+    if @eat_made_up_name() { return @value(:value) }
 
     text = if operator_chars.has(first) { @eat_operator() } else { @eat_other(first) }
     if @place.has_literal_words and text is "true" | "false" | "null" { return @value(:value) }
@@ -51,14 +53,16 @@ pub Reader is Iterator {
 
     kind: Kind = if @place.expects_operand and text is "+" | "-" { :sign } else { :other }
     @place = @place.after(text)
+    @phrase = phrase_after(@phrase, text)
     Token { kind, text }
   }
 }
 
-// Finishes a value whose literal has been read.
+// Finishes a value whose literal or name has been read.
 fn Reader.value(edit self, kind: Kind) -> Token {
   while skip_gap(edit @scanner) == ':' and attempt(edit @scanner, skip_cast) {}
   @place = :after_operand
+  @phrase = phrase_after(@phrase, "?")
   Token { kind, text: "?" }
 }
 
@@ -209,6 +213,84 @@ fn eat_quoted_name(edit scanner: Scanner, quote: Ascii) -> Str {
 }
 
 fn is_in_word(c: Char) -> Bool { c is 'a'..='z' | '0'..='9' | '_' | '$' or Int(c) > 127 }
+
+// ## Made-up names
+// A savepoint's, a cursor's or a prepared statement's name is a value if it has a digit in it.
+
+// How far a command's tokens have come toward such a name.
+table Phrase    | may_end_in_name: Bool {
+  unrelated     | false
+  start         | false
+  rollback      | false
+  condition     | false
+  current       | false
+  release       | true
+  deallocate    | true
+  fetch         | true
+  declare       | true
+  inner_declare | true
+  before_name   | true
+}
+
+// Most of these words aren't reserved, so past a command's start they may be tables or columns.
+table phrase_after(phrase: Phrase, token: Str) -> Phrase {
+  _           | ";"                                 => :start
+  :start      | "savepoint" or "close" or "prepare" => :before_name
+  :start      | "release"                           => :release
+  :release    | "savepoint"                         => :before_name
+  :start      | "rollback"                          => :rollback
+  :rollback   | "work" or "transaction"             => :rollback
+  :rollback   | "to"                                => :release
+  :start      | "deallocate"                        => :deallocate
+  :deallocate | "prepare"                           => :before_name
+  :start      | "fetch" or "move"                   => :fetch
+  :fetch      | "next" or "prior" => :fetch
+  :fetch      | "first" or "last" => :fetch
+  :fetch      | "absolute" or "relative" => :fetch
+  :fetch      | "forward" or "backward" => :fetch
+  :fetch      | "all" or "?" or "+" or "-" => :fetch
+  :fetch      | "from" or "in"                      => :before_name
+  :start      | "declare"                           => :declare
+  _           | "declare"                           => :inner_declare
+  _           | "where"                             => :condition
+  :condition  | "current"                           => :current
+  :current    | "of"                                => :before_name
+  _           | _                                   => :unrelated
+}
+
+fn Reader.eat_made_up_name(edit self) -> Bool {
+  phrase = @phrase
+  phrase.may_end_in_name and attempt(edit @scanner, ahead => {
+    _ = ahead.eat("u&")
+    name = if ahead.peek_byte() == '`' {
+      eat_quoted_name(edit ahead, '`')
+    } else {
+      eat_name(edit ahead)
+    }
+
+    name.find_in(digits) is not none and phrase.can_go_on_with(ahead)
+  })
+}
+
+const cursor_words: List<Str> = ["binary", "asensitive", "insensitive", "no", "scroll", "cursor"]
+
+// Whether what follows the name fits the phrase too.
+fn Phrase.can_go_on_with(self, take rest: Scanner) -> Bool {
+  // In PL/pgSQL, `release t1%rowtype` and `close t1.a%type` declare variables, and name a table.
+  if self is not :declare | :inner_declare { return skip_gap(edit rest) is not some('%' | '.') }
+
+  loop {
+    word = eat_name(edit rest)
+    if word == "cursor" { return true }
+
+    // An inner DECLARE may follow EXPLAIN, but without its CURSOR it may be a table with an alias.
+    if rest.is_at_end() {
+      return self == :declare and cursor_words.any(each => each.starts_with(word))
+    }
+
+    if not cursor_words.has(word) { return false }
+  }
+}
 
 // ## Literals
 

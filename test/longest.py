@@ -3,7 +3,13 @@
 from service import MAX_BODY, check_largest, running_server, session
 
 # Each is repeated to fill an upload, and would show memory or time that grows too fast.
-PIECES = {"brackets": "(", "nested lists": "in(", "rows": "(-1::int,now()),", "signs": "+-"}
+PIECES = {
+    "brackets": "(",
+    "nested lists": "in(",
+    "rows": "(-1::int,now()),",
+    "signs": "+-",
+    "names": ";declare c1 no scroll",
+}
 
 with running_server():
     for name, piece in PIECES.items():
