@@ -584,6 +584,31 @@ test "a prepared statement's made-up name only stays after EXECUTE" {
   })
 }
 
+test "a bulk update has one entry, however many alike branches its CASE has" {
+  with_server(() => {
+    searched = filled(
+      ["UPDATE stock SET n = CASE # ELSE NULL END WHERE id IN (1, 2, 3)"],
+      ["WHEN id = 1 THEN 5", "WHEN id = 1 THEN -5 WHEN id = 2 THEN NULL WHEN id = 3 THEN 7"],
+    )
+    simple = filled(
+      ["UPDATE stock SET n = CASE id # END"],
+      ["WHEN 1 THEN 5", "WHEN 1 THEN 5 WHEN 2 THEN 7"],
+    )
+    expect ranking_of(searched + simple).sorted() == [
+      "2000 [update stock set n = case id when ? then ? end]",
+      "2000 [update stock set n = case when id = ? then ? else ? end where id in (?)]",
+    ]
+  })
+}
+
+test "branches with another column or operator keep statements apart" {
+  with_server(() => {
+    branches: List<Str> = ["", "WHEN b = 2 THEN 2", "WHEN a > 2 THEN 2", "WHEN a = 2 THEN 2 + m"]
+    found = ranking_of(filled(["UPDATE t SET n = CASE WHEN a = 1 THEN 1 # END"], branches))
+    expect found.size == 4 and found.all(entry => entry.starts_with("1000 "))
+  })
+}
+
 test "blame that was saved under an earlier shape keeps its entry, and still adds up" {
   with_server(() => {
     acme = add_client("acme")
