@@ -387,6 +387,7 @@ const row_forms: List<Str> = [
   "(default)",
   "(f (#, a), # + #)",
   "(array[#], a in (#))",
+  "(case when a then # else b end)",
   "((select a from u where b = #), default)",
 ]
 
@@ -397,7 +398,7 @@ data Run { form: u8, first: Value, others: List<Value> }
 type Runs = List<Run> where 1 <= it.size <= 4
 
 // A list's items as they're sent, and what should be left of them, which is one for each run.
-fn listed(item_forms: [Str], runs: [Run]) -> Written {
+fn listed(item_forms: [Str], runs: [Run], separator: Str = ", ") -> Written {
   var sent = List<Text>(), shaped = List<Text>()
   for run in runs {
     form = pick(item_forms, run.form)
@@ -406,7 +407,7 @@ fn listed(item_forms: [Str], runs: [Run]) -> Written {
   }
 
   shaped.dedup()
-  Written { sent: sent.join(", "), shaped: shaped.join(", ") }
+  Written { sent: sent.join(separator), shaped: shaped.join(separator) }
 }
 
 fn expect_shape(form: Str, list: Written) {
@@ -442,6 +443,67 @@ test "what's repeated outside a list of values stays" {
     "select a in (select b, c + ?, c + ?, d from t)",
     "select array[a, a]",
     "select values, (a), (a) from t",
+  ] {
+    expect shape(kept.replace("?", "1")) == kept
+  }
+}
+
+// ## Drawn branches
+
+const branch_forms: List<Str> = [
+  "when # then #",
+  "when a = # then #",
+  "when b = # then #",
+  "when a > # then #",
+  "when a = # then # + m",
+  "when a = # then f (#)",
+  "when a = # then g (#)",
+  "when a then b",
+  "when a in (#) then array[#]",
+  "when values = # then values",
+  "when t.case = # then t.end",
+  `when t.when = t.else then "end"`,
+  "when a = # then case when a = # then # else # end",
+  "when case a when # then # end then #",
+  "when (select # as end) then (select # case)",
+]
+
+test "neighboring branches that differ only in values are one, and all others stay" (runs: Runs) {
+  for form in [
+    "update t set n = case # end, m = case # end",
+    "update t set n = case id # else n end where a",
+    "select case case # end # else case # end end",
+    "select case when a then case # end # end",
+    "select a as case, b case, f (case # end) as end",
+    "insert into t values (case # end, a)",
+    "select a in (case # end, b), array[case # end]",
+    "select case #",
+  ] {
+    expect_shape(form, listed(branch_forms, runs, separator: " "))
+  }
+}
+
+test "so are neighbors whose own CASEs differ in how many such branches they have" (runs: Runs) {
+  many = listed(branch_forms, runs, separator: " ")
+  few = listed(branch_forms, runs.map(run => Run { ..run, others: [] }), separator: " ")
+  for (form, item, separator) in [
+    ("select case # end", "when a then case # end", " "),
+    ("insert into t values #", "(case # end)", ", "),
+    ("select a in (#)", "case # else ? end", ", "),
+  ] {
+    sent = [many, few, many].map(inner => item.replace("#", inner.sent)).join(separator)
+    expect_shape(form, Written { sent, shaped: item.replace("#", many.shaped) })
+  }
+}
+
+test "what's repeated outside one CASE stays" {
+  for kept in [
+    "select case when a then ? end + case when a then ? end",
+    "merge into t using u on u.case when matched and a = ? then delete when matched and a = ? then delete",
+    "merge into t using u on case when a then b end when matched then delete when matched then delete",
+    "select a case; when a then ? when a then ?",
+    "delete from t where a = ? or a = ? or a = ?",
+    "update t set a = ?; update t set a = ?",
   ] {
     expect shape(kept.replace("?", "1")) == kept
   }
@@ -510,6 +572,9 @@ test "other cuts keep all that came before them" {
     ("select a in (b, 1 /", "select a in (b, ? /"),
     ("select f(1, 2,", "select f (?,"),
     ("select array[1, 2", "select array[?"),
+    ("select case when a then 1 when b", "select case when a then ? when b"),
+    ("select case when a in (1, 2, tr", "select case when a in (?)"),
+    ("select case (1) when", "select case (?) when"),
   ] {
     expect shape(sent) == shaped
   }
@@ -518,7 +583,8 @@ test "other cuts keep all that came before them" {
 // Random text seldom has a list in it, so this is made of the tokens that lists are.
 test "any jumble of lists has a shape, which keeps its first name" (drawn: List<u8>) {
   pieces: List<Str> = [
-    "values", "in (", "array[", "(", ")", "]", ",", "1", "-", "é", "::", "select",
+    "values", "in (", "array[", "(", ")", "]", ",", "1", "-", "é", "::", "select", "case", "when",
+    "else", "end", ";",
   ]
   jumble = drawn.map(each => pick(pieces, each)).join(" ")
   expect shape("t {jumble}").starts_with("t")
@@ -597,12 +663,23 @@ const awkward_pieces: List<Str> = [
   " ",
 ]
 
-fn expect_all_have_shapes(start: Str, more_pieces: Int) {
+fn expect_all_have_shapes(start: Str, pieces: [Str], more_pieces: Int) {
   expect shape(start).size <= 2 * start.size
   if more_pieces == 0 { return }
-  for piece in awkward_pieces { expect_all_have_shapes(start + piece, more_pieces - 1) }
+  for piece in pieces {
+    expect_all_have_shapes(start + piece, pieces, more_pieces - 1)
+  }
 }
 
 test "every short run of awkward pieces has a shape, in a list or out of one" {
-  for start in ["", "values(é),", "in((1),"] { expect_all_have_shapes(start, 4) }
+  for start in ["", "values(é),", "in((1),"] { expect_all_have_shapes(start, awkward_pieces, 4) }
+}
+
+test "so has every short run of a CASE's pieces, even if it's left open in a list" {
+  pieces: List<Str> = [
+    "case ", "when ", "else ", "end ", "values ", "(", ")", ",", ";", "-", "1 ", "é ",
+  ]
+  for start in ["case when é ", "values(case when),(case ", "in(case when 1,case "] {
+    expect_all_have_shapes(start, pieces, 4)
+  }
 }
