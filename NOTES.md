@@ -1,9 +1,8 @@
 # Notes
 
 ## Open questions
-1. Should more of a batch's repeats count as one? Today a bulk update has an entry for each number of
-   `WHEN`s, and a bulk insert for each pattern of `DEFAULT`s, so either can rank too low. The
-   alternative is to fold those too, which would merge some statements that were written apart.
+1. Should more of a batch's repeats count as one? Today a bulk insert has an entry for each pattern of
+   `DEFAULT`s, so it can rank too low.
 2. Should `SET n = -$1` be ranked apart from `SET n = $1`? Today they're one entry, as `-5` and `5`
    are. Rule 8 could be read to keep them apart.
 3. Should a ranking's pages all be of one moment? Today each is worked out when it's asked for, so a
@@ -18,8 +17,8 @@
 5. No millisecond is counted twice, and the answers are the same however late, often or out of order
    the snapshots are uploaded.
 6. A client never sees or changes another client's data.
-7. Runs of one statement that differ only in their values, or in how many values or rows they list,
-   are one entry in a ranking. README.md gives the limits.
+7. Runs of one statement that differ only in their values, or in how many values, rows or alike
+   neighboring branches they list, are one entry in a ranking. README.md gives the limits.
 8. Statements that differ in a table, a column, a function or an operator, before any cut, are never
    one entry.
 

@@ -79,7 +79,7 @@ A session's `state` is `active`, `idle` or `idle_in_transaction`. A culprit's `k
 Statements are one entry if they differ only in values, how many values or rows they list, comments,
 spacing or case. A ranking shows each value, and each list of values, as a `?`. In a `VALUES` list, an
 `IN` list or an `ARRAY`, neighbors that differ only in values count as one, even if they hold a call
-or `DEFAULT`.
+or `DEFAULT`. So do neighboring `WHEN … THEN …` branches of one `CASE`, of either form.
 
 A value is a string, a number with its sign, a parameter such as `$1`, or `true`, `false` or `null`,
 along with any `::` casts. After `IS`, `IS NOT` or `NOT` those three words are part of the statement,
@@ -99,13 +99,14 @@ The limits:
   are one entry, and a batch that was cut isn't ranked with a short one that still shows its
   `ON CONFLICT` or `RETURNING`.
 - A statement that's cut anywhere else is ranked as far as it goes, so it may have an entry for each
-  place of the cut. That includes a cut in the first row, in an `ARRAY`, or in an `IN` list that has
-  a column, a call or a subquery for an item.
+  place of the cut. That includes a cut in the first row, in an `ARRAY`, in a `CASE`, or in an `IN`
+  list that has a column, a call or a subquery for an item.
 - Nothing else is a value. So `DEFAULT`, `now()`, `DATE '…'`, `CAST(1 AS int)`, `(1)::int` and
   `ARRAY[1]` each make another statement than a plain value would.
 - Only neighbors count as one. So if a batch's rows switch between `DEFAULT` and a value, each
-  pattern of switches has an entry. So has each length of a chain of `OR`s, of `WHEN`s or of
-  statements that were sent together.
+  pattern of switches has an entry. So has each length of a chain of `OR`s, or of statements that
+  were sent together, and each pattern of a `CASE`'s branches, if they switch between `THEN 1` and
+  `THEN n + 1`.
 - A `+` or `-` after a word that could be a column is taken for adding or subtracting. So
   `MINVALUE -1` and `MINVALUE 1` are two entries.
 - A sign goes with any value, so `SET n = -$1` and `SET n = $1` are one entry.
@@ -122,7 +123,7 @@ The limits:
   `a + 1, 2 * b` is ranked and shown as `a + ? * b`.
 - Operators are read as Postgres reads them, so `a%-1` has the operator `%-`. But a `?` is a value
   wherever one is due, as in `a=?`.
-- Lists are followed up to 10,000 deep, which is deeper than Postgres can parse.
+- Lists and `CASE`s are followed up to 10,000 deep, which is deeper than Postgres can parse.
 - What's between dollar quotes is taken for code.
 
 ## What's proved and what's tested
@@ -179,8 +180,8 @@ the right client and role, or that a statement keeps to the rows that it was giv
   depends on another's snapshots (6). How long a reply takes isn't compared.
 - That nothing is saved with a token once it has been replaced, even by an upload that was under way.
 - Which statements are ranked as one, and which never are (7, 8). That's tried on drawn statements,
-  lists, names, operators and comments, each with the shape that it should have, and on lists cut at
-  every byte. A culprit's kind and fingerprint are tried on examples.
+  lists, branches, names, operators and comments, each with the shape that it should have, and on lists
+  cut at every byte. A culprit's kind and fingerprint are tried on examples.
 - That any statement has a shape, on drawn text and on every short run of some awkward pieces.
 - The largest snapshots, the longest statements, a backlog behind a large snapshot, and requests that
   are held up for 10 s, on the built server. The scripts in test/ need Python and psql.

@@ -4,9 +4,9 @@ import ./tokens { Token }
 const openers = ascii_set("([.")
 const closers = ascii_set(",)[].;")
 
-// Each value becomes a ?, and so does each list of values. Neighboring rows that are then alike
-// become one. Comments go, words are in lower case, and the spacing is always the same. Any text
-// has a shape, since databases cut long statements short wherever they like.
+// Each value becomes a ?, and so does each list of values. Neighboring rows or branches that are
+// then alike become one. Comments go, words are in lower case, and the spacing is always the same.
+// Any text has a shape, since databases cut long statements short wherever they like.
 pub fn shape(statement: Str) -> Text {
   lowered = statement.lower_ascii()
   var shaper = Shaper {}
@@ -21,18 +21,24 @@ type Shaper {
   last: Token = Token { kind: :other, text: "" },
   signs_start: Size? = none,   // Where the signs begin, if `shaped` ends in some.
   depth: Int = 0,              // How many brackets are open.
-  lists: List<OpenList> = [],  // The innermost is last, and no two have the same depth.
+  lists: List<OpenList> = [],  // Each is inside the one before it.
 }
 
 // Postgres can't parse a statement that's nested this deep. Lists inside so many others are shaped
 // like any other text, since keeping track of millions would take all of a request's memory.
 const max_open_lists = 10_000
 
-// The rows after VALUES, or the items of IN (…) or ARRAY[…].
-type ListKind = rows | in_list | array
+// The rows after VALUES, the items of IN (…) or ARRAY[…], or the branches of a CASE. What comes
+// before a CASE's first WHEN is an item too.
+table ListKind | separator: Str {
+  rows         | ","
+  in_list      | ","
+  array        | ","
+  branches     | ""
+}
 
-// Its own commas are at `depth`. Its last whole item, if it has one, runs in the shape from
-// `previous_start` up to the comma before `item_start`.
+// Its items meet at `depth`. Its last whole item, if it has one, runs in the shape from
+// `previous_start` up to the separator before `item_start`.
 type OpenList {
   kind: ListKind,
   depth: Int,
@@ -44,7 +50,7 @@ type OpenList {
 fn Shaper.add(edit self, take token: Token) {
   if token.kind == :half_mark and @cut_list() is not none { return }
   if token.text == "?" and @signs_start is some(start) { @shaped.truncate(start) }
-  if @own_list() is some(list) { @advance_list(list, token.text) }
+  @advance_lists(token.text)
   @signs_start = if token.kind == :sign { @signs_start else @shaped.size } else { none }
 
   if token.text is "(" | "[" { @depth += 1 }
@@ -84,11 +90,15 @@ fn list_opened_by(last_token: Str, token: Str) -> ListKind? {
     (_, "values") => :rows
     ("in", "(") => :in_list
     ("array", "[") => :array
+    (_, "case") if not is_before_name(last_token) => :branches
     else => none
   }
 }
 
-// The list that a comma here would belong to.
+// After these, even CASE, WHEN, ELSE and END are names.
+fn is_before_name(token: Str) -> Bool { token is "." | "as" }
+
+// The list that a comma or a WHEN here would belong to.
 fn Shaper.own_list(self) -> OpenList? {
   list = try @lists.last()
   if list.depth == @depth { list } else { none }
@@ -96,41 +106,59 @@ fn Shaper.own_list(self) -> OpenList? {
 
 fn Shaper.item(self, list: OpenList) -> Str { @shaped[list.item_start..].trim_start() }
 
+fn OpenList.previous_end(self) -> Int { @item_start - @kind.separator.size }
+
 fn Shaper.previous_item(self, list: OpenList) -> Str? {
   if list.previous_start == list.item_start { return none }
-  @shaped[list.previous_start..list.item_start - ",".size].trim_start()
+  @shaped[list.previous_start..list.previous_end()].trim_start()
 }
 
-// Ends the innermost list's item, or the list itself, if the token that's about to be written does.
-fn Shaper.advance_list(edit self, list: OpenList, token: Str) {
-  is_empty = list.item_start == @shaped.size
-  goes_on = if list.kind == :rows {
-    token == if is_empty { "(" } else { "," }
-  } else {
-    token is not ")" | "]" | "select" | "values"
-  }
+// Ends the items and the lists that end at the token that's about to be written.
+fn Shaper.advance_lists(edit self, token: Str) {
+  while @own_list() is some(list) {
+    if list.kind == :branches and is_before_name(@last.text) and token is "when" | "else" | "end" {
+      return
+    }
 
-  if not goes_on {
+    if @goes_on(list, token) {
+      if token == "," or (list.kind == :branches and token is "when" | "else") { @end_item(list) }
+      return
+    }
+
     if list.kind == :array and token == "]" and @last.text == "[" { @shaped.add("?") }
     _ = @drop_repeat(list)
     _ = @lists.pop()
-  } else if token == "," {
-    is_plain = list.is_plain and (@item(list) == "?" or is_row(@item(list)))
-    previous_start = if @drop_repeat(list) { list.previous_start } else { list.item_start }
-    @lists[@lists.size - 1] = OpenList {
-      ..list,
-      is_plain,
-      previous_start,
-      item_start: @shaped.size + ",".size,
-    }
+    if list.kind == :branches and token == "end" { return }  // An outer CASE has its own END.
   }
 }
 
-// Drops the item if it's a row or holds a value, and the one before it has the same shape.
+fn Shaper.goes_on(self, list: OpenList, token: Str) -> Bool {
+  match list.kind {
+    :rows => token == if list.item_start == @shaped.size { "(" } else { "," }
+    :in_list | :array => token is not ")" | "]" | "select" | "values"
+
+    // There's no END if the CASE was only a column's label, as in (SELECT a case).
+    :branches => token is not "end" | ")" | "]" | "," | ";"
+  }
+}
+
+fn Shaper.end_item(edit self, list: OpenList) {
+  is_plain = list.is_plain and (@item(list) == "?" or is_row(@item(list)))
+  previous_start = if @drop_repeat(list) { list.previous_start } else { list.item_start }
+  @lists[@lists.size - 1] = OpenList {
+    ..list,
+    is_plain,
+    previous_start,
+    item_start: @shaped.size + list.kind.separator.size,
+  }
+}
+
+// Drops the item if it's a branch or a row or holds a value, and the one before has the same shape.
 fn Shaper.drop_repeat(edit self, list: OpenList) -> Bool {
   item = @item(list)
-  is_repeat = @previous_item(list) == item and (is_row(item) or item.has('?'))
-  if is_repeat { @shaped.truncate(list.item_start - ",".size) }
+  is_repeat =
+    @previous_item(list) == item and (list.kind == :branches or is_row(item) or item.has('?'))
+  if is_repeat { @shaped.truncate(list.previous_end()) }
   is_repeat
 }
 
@@ -154,7 +182,7 @@ fn Shaper.finish(edit self) {
   if @ends_in_whole_item(list) {
     _ = @drop_repeat(list)
   } else {
-    @shaped.truncate(list.item_start - ",".size)
+    @shaped.truncate(list.previous_end())
   }
 
   if list.kind == :in_list { @shaped.push(')') }
@@ -177,7 +205,7 @@ fn OpenList.can_close_after(self, item: Str) -> Bool {
   match @kind {
     :rows => true
     :in_list => @is_plain and item.has('?')
-    :array => false
+    :array | :branches => false
   }
 }
 

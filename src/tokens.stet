@@ -244,11 +244,11 @@ table phrase_after(phrase: Phrase, token: Str) -> Phrase {
   :start      | "deallocate"                        => :deallocate
   :deallocate | "prepare"                           => :before_name
   :start      | "fetch" or "move"                   => :fetch
-  :fetch      | "next" or "prior" => :fetch
-  :fetch      | "first" or "last" => :fetch
-  :fetch      | "absolute" or "relative" => :fetch
-  :fetch      | "forward" or "backward" => :fetch
-  :fetch      | "all" or "?" or "+" or "-" => :fetch
+  :fetch      | "next" or "prior"                   => :fetch
+  :fetch      | "first" or "last"                   => :fetch
+  :fetch      | "absolute" or "relative"            => :fetch
+  :fetch      | "forward" or "backward"             => :fetch
+  :fetch      | "all" or "?" or "+" or "-"          => :fetch
   :fetch      | "from" or "in"                      => :before_name
   :start      | "declare"                           => :declare
   _           | "declare"                           => :inner_declare

@@ -9,6 +9,7 @@ PIECES = {
     "rows": "(-1::int,now()),",
     "signs": "+-",
     "names": ";declare c1 no scroll",
+    "branches": "case when a=1 then 2 when a=3 then 4 else ",
 }
 
 with running_server():
