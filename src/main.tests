@@ -609,6 +609,39 @@ test "branches with another column or operator keep statements apart" {
   })
 }
 
+test "a bulk insert has one entry, whichever of its items are DEFAULT" {
+  with_server(() => {
+    expect ranking_of(followed_by("INSERT INTO line (a, b) VALUES ", [
+      "(1, 2)",
+      "(DEFAULT, 2), (3, default), (DEFAULT, DEFAULT)",
+      "(1, DEFAULT), (2, 3), (4, DEF",
+    ])) == ["3000 [insert into line (a, b) values (?)]"]
+  })
+}
+
+test "a DEFAULT outside a row stays, and so does a name beside a column called close" {
+  with_server(() => {
+    expect ranking_of([
+      "UPDATE t SET a = DEFAULT",
+      "UPDATE t SET a = 1",
+      "INSERT INTO t DEFAULT VALUES",
+      "INSERT INTO t VALUES (DEFAULT)",
+      "SELECT close p1 FROM release r1",
+      "SELECT close p2 FROM release r1",
+      "SELECT close p1 FROM release r2",
+    ]).sorted()
+      == [
+        "1000 [insert into t default values]",
+        "1000 [insert into t values (?)]",
+        "1000 [select close p1 from release r1]",
+        "1000 [select close p1 from release r2]",
+        "1000 [select close p2 from release r1]",
+        "1000 [update t set a = ?]",
+        "1000 [update t set a = default]",
+      ]
+  })
+}
+
 test "blame that was saved under an earlier shape keeps its entry, and still adds up" {
   with_server(() => {
     acme = add_client("acme")
