@@ -498,7 +498,7 @@ test "a large batch that Postgres cuts in different places is ranked above a sma
     })
 
     expect ranking_of(["UPDATE job SET n = 1", "UPDATE job SET n = 2"] + batches)
-      == ["10000 [insert into line values (?, default, now ())]", "2000 [update job set n = ?]"]
+      == ["10000 [insert into line values (?, now ())]", "2000 [update job set n = ?]"]
   })
 }
 

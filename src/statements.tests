@@ -398,12 +398,17 @@ data Run { form: u8, first: Value, others: List<Value> }
 type Runs = List<Run> where 1 <= it.size <= 4
 
 // A list's items as they're sent, and what should be left of them, which is one for each run.
-fn listed(item_forms: [Str], runs: [Run], separator: Str = ", ") -> Written {
+fn listed(
+  item_forms: [Str],
+  runs: [Run],
+  separator: Str = ", ",
+  default_shape: Str = "default",
+) -> Written {
   var sent = List<Text>(), shaped = List<Text>()
   for run in runs {
     form = pick(item_forms, run.form)
     for value in [run.first] + run.others { sent.push(form.replace("#", value.sent())) }
-    shaped.push(form.replace("#", "?"))
+    shaped.push(form.replace("#", "?").replace("default", default_shape).replace("?, ?", "?"))
   }
 
   shaped.dedup()
@@ -415,15 +420,20 @@ fn expect_shape(form: Str, list: Written) {
 }
 
 test "neighboring rows that differ only in values are one, and all others stay" (runs: Runs) {
+  after_values = listed(row_forms, runs, default_shape: "?")
   for form in [
     "insert into t (a, b) values #",
     "insert into t values # on conflict do nothing returning a, a",
     "update t set a = v.a from (values #) v, (values #) w",
     "with v as (values #), w as (select a) table v",
-    "select a from t where (a, b) in (#) or (a, b) in (values #)",
   ] {
-    expect_shape(form, listed(row_forms, runs))
+    expect_shape(form, after_values)
   }
+
+  both = "select a from t where (a, b) in (#) or (a, b) in (values %)"
+  in_list = listed(row_forms, runs)
+  expect shape(both.replace("#", in_list.sent).replace("%", after_values.sent))
+    == both.replace("#", in_list.shaped).replace("%", after_values.shaped)
 }
 
 test "so are the items of an IN list or an array" (runs: Runs) {
@@ -443,6 +453,61 @@ test "what's repeated outside a list of values stays" {
     "select a in (select b, c + ?, c + ?, d from t)",
     "select array[a, a]",
     "select values, (a), (a) from t",
+  ] {
+    expect shape(kept.replace("?", "1")) == kept
+  }
+}
+
+// ## Drawn DEFAULTs
+
+// A row, with a # for each whole item that's a value, and its shape.
+const item_rows: List<(Str, Str)> = [
+  ("(#)", "(?)"),
+  ("(#, #, #, #)", "(?)"),
+  ("(#, now(), #, #)", "(?, now (), ?)"),
+  ("(f(1, a), #, array[1], #)", "(f (?, a), ?, array[?], ?)"),
+  (
+    "(#, case when a then 1 end, #, (values (#)), #)",
+    "(?, case when a then ? end, ?, (values (?)), ?)",
+  ),
+]
+
+// Has DEFAULT for each value that's missing.
+fn row_with(form: Str, values: [Value?], gap: Gap) -> Text {
+  var row = Text(form)
+  for value in values {
+    row = row.replace_first("#", value.map(each => each.sent()) else "DEFAULT{gap.sent()}")
+  }
+
+  row
+}
+
+type Batch = List<[Value?; 4]> where 1 <= it.size <= 4
+
+test "a batch has one shape, whichever items are DEFAULT and wherever it's cut after a row" (
+  batch: Batch,
+  form: u8,
+  gap: Gap,
+) {
+  (row, shaped) = item_rows[Int(form) % item_rows.size]
+  rows = batch.map(values => row_with(row, values, gap))
+  sent = rows.join(", ")
+  for size in rows[0].size..=sent.size {
+    expect shape("insert into t values {sent.first_bytes(size)}") == "insert into t values {shaped}"
+  }
+}
+
+test "any other DEFAULT stays" {
+  for kept in [
+    "update t set (a, b) = (default, ?), c = default",
+    "insert into t default values returning (default)",
+    "insert into t values (?) on conflict (a) do update set (a, b) = (?, default)",
+    "insert into t values (f (default), f (a, default, b), (default), array[a, default, b])",
+    "insert into t values (a in (default, b), default + a, a + default, - default, default::int)",
+    `insert into t values (t.default, is_default, default_a, "default")`,
+    "insert into t values (?, default",
+    "select (a, b) in ((?, default))",
+    "create table t (a int default ?, b text collate default)",
   ] {
     expect shape(kept.replace("?", "1")) == kept
   }
