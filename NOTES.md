@@ -1,11 +1,9 @@
 # Notes
 
 ## Open questions
-1. Should more of a batch's repeats count as one? Today a bulk insert has an entry for each pattern of
-   `DEFAULT`s, so it can rank too low.
-2. Should `SET n = -$1` be ranked apart from `SET n = $1`? Today they're one entry, as `-5` and `5`
+1. Should `SET n = -$1` be ranked apart from `SET n = $1`? Today they're one entry, as `-5` and `5`
    are. Rule 8 could be read to keep them apart.
-3. Should a ranking's pages all be of one moment? Today each is worked out when it's asked for, so a
+2. Should a ranking's pages all be of one moment? Today each is worked out when it's asked for, so a
    culprit that climbs past `next` in between is on none of them. A period that has ended avoids that,
    unless a late snapshot comes.
 

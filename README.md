@@ -78,12 +78,13 @@ A session's `state` is `active`, `idle` or `idle_in_transaction`. A culprit's `k
 ## Which statements are ranked as one
 Statements are one entry if they differ only in values, how many values or rows they list, comments,
 spacing or case. A ranking shows each value, and each list of values, as a `?`. In a `VALUES` list, an
-`IN` list or an `ARRAY`, neighbors that differ only in values count as one, even if they hold a call
-or `DEFAULT`. So do neighboring `WHEN … THEN …` branches of one `CASE`, of either form.
+`IN` list or an `ARRAY`, neighbors that differ only in values count as one, even if they hold a call.
+So do neighboring `WHEN … THEN …` branches of one `CASE`, of either form.
 
 A value is a string, a number with its sign, a parameter such as `$1`, or `true`, `false` or `null`,
 along with any `::` casts. After `IS`, `IS NOT` or `NOT` those three words are part of the statement,
-and after a dot or `AS` they're names.
+and after a dot or `AS` they're names. `DEFAULT` is a value just where it's a whole item of a row after
+`VALUES`.
 
 The name of a savepoint, a cursor or a prepared statement is a value if it has a digit in it, quoted
 or not, since drivers make such names up. That goes for the name in `SAVEPOINT`, `RELEASE`,
@@ -101,12 +102,13 @@ The limits:
 - A statement that's cut anywhere else is ranked as far as it goes, so it may have an entry for each
   place of the cut. That includes a cut in the first row, in an `ARRAY`, in a `CASE`, or in an `IN`
   list that has a column, a call or a subquery for an item.
-- Nothing else is a value. So `DEFAULT`, `now()`, `DATE '…'`, `CAST(1 AS int)`, `(1)::int` and
-  `ARRAY[1]` each make another statement than a plain value would.
-- Only neighbors count as one. So if a batch's rows switch between `DEFAULT` and a value, each
-  pattern of switches has an entry. So has each length of a chain of `OR`s, or of statements that
-  were sent together, and each pattern of a `CASE`'s branches, if they switch between `THEN 1` and
-  `THEN n + 1`.
+- Nothing else is a value. So `now()`, `DATE '…'`, `CAST(1 AS int)`, `(1)::int`, `ARRAY[1]` and the
+  `DEFAULT` in `SET a = DEFAULT` each make another statement than a plain value would.
+- Only neighbors count as one. So if a batch's rows or branches switch between `now()` and a value,
+  each pattern of switches has an entry. So has each length of a chain of `OR`s, or of commands that
+  were sent together.
+- Repeats count as one even if they were written by hand. So a `CASE` with two price bands is ranked
+  with one that has three, and `VALUES (DEFAULT, 1)` with `VALUES (1, DEFAULT)`.
 - A `+` or `-` after a word that could be a column is taken for adding or subtracting. So
   `MINVALUE -1` and `MINVALUE 1` are two entries.
 - A sign goes with any value, so `SET n = -$1` and `SET n = $1` are one entry.

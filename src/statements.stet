@@ -50,6 +50,7 @@ type OpenList {
 fn Shaper.add(edit self, take token: Token) {
   if token.kind == :half_mark and @cut_list() is not none { return }
   if token.text == "?" and @signs_start is some(start) { @shaped.truncate(start) }
+  if @last.text == "default" and token.text is "," | ")" { @take_default_for_value() }
   @advance_lists(token.text)
   @signs_start = if token.kind == :sign { @signs_start else @shaped.size } else { none }
 
@@ -163,6 +164,16 @@ fn Shaper.drop_repeat(edit self, list: OpenList) -> Bool {
 }
 
 fn is_row(item: Str) -> Bool { item.starts_with("(") and not item.starts_with("(select ") }
+
+// The shape ends in a DEFAULT, which is a value if it's a whole item of a row after VALUES.
+fn Shaper.take_default_for_value(edit self) {
+  is_in_row = @lists.last() is some(list) and list.kind == :rows and @depth == list.depth + 1
+  before = @shaped.trim_suffix("default").trim_end()
+  if is_in_row and before.last_bytes(1) is "(" | "," {
+    @shaped.truncate(before.size)
+    @write("?")
+  }
+}
 
 // ## The end of the statement
 

@@ -10,6 +10,7 @@ PIECES = {
     "signs": "+-",
     "names": ";declare c1 no scroll",
     "branches": "case when a=1 then 2 when a=3 then 4 else ",
+    "defaults": "(default,1,a),(1,default,b),",
 }
 
 with running_server():
