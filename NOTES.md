@@ -1,11 +1,7 @@
 # Notes
 
 ## Open questions
-1. Should `SET n = -$1` be ranked apart from `SET n = $1`? Today they're one entry, as `-5` and `5`
-   are. Rule 8 could be read to keep them apart.
-2. Should a ranking's pages all be of one moment? Today each is worked out when it's asked for, so a
-   culprit that climbs past `next` in between is on none of them. A period that has ended avoids that,
-   unless a late snapshot comes.
+None.
 
 ## Rules that must always hold
 1. The milliseconds blamed on culprits and circular waits add up exactly to the waiting observed.
@@ -18,7 +14,7 @@
 7. Runs of one statement that differ only in their values, or in how many values, rows or alike
    neighboring branches they list, are one entry in a ranking. README.md gives the limits.
 8. Statements that differ in a table, a column, a function or an operator, before any cut, are never
-   one entry.
+   one entry. A sign is part of its value, and not an operator.
 
 ## Other rules
 - Each session that a snapshot shows waiting is taken to have waited since the snapshot before. If one

@@ -65,6 +65,11 @@ A client's three lists take a period, as `?from=2027-01-04T12:00:00Z&to=2027-01-
 leaves out its end. Every list and ranking takes a `limit`, and an `after` that's the last page's
 `next`. A ranking's totals are of all its pages, and `waited_ms` is `culprit_ms` plus `circular_ms`.
 
+Each page of a ranking is worked out when it's asked for. So if snapshots arrive while you read, the
+pages' totals may differ, a culprit that climbs past the place you've reached is on none of them, and
+one that a late snapshot lowers may be on two. For pages that agree, ask for a period that has ended
+and whose snapshots have all arrived.
+
 A session's `state` is `active`, `idle` or `idle_in_transaction`. A culprit's `kind` is one of:
 
 | Kind | The chain ended at | Its `statements` |

@@ -392,6 +392,19 @@ test "a ranking's pages have each culprit once, even with ties, and the totals o
   })
 }
 
+test "each page of a ranking is worked out when it's asked for" {
+  with_server(() => {
+    acme = add_client("acme")
+    for i, statement in ["a", "b", "c"] { _ = acme.upload(i * 1000, jam(statement, 3 - i)) }
+
+    first = acme.get("/culprits?limit=1")
+    _ = acme.upload(3000, jam("c", 5))
+    second = acme.get("/culprits?after={first.text_at("next")}")
+    expect ranked(first) == ["3000 running [a]"] and first.int_at("waited_ms") == 6000
+    expect ranked(second) == ["2000 running [b]"] and second.int_at("waited_ms") == 11_000
+  })
+}
+
 test "a ranking is for its client's readers and the consultant" {
   with_server(() => {
     (acme, bolt) = (add_client("acme"), add_client("bolt"))
