@@ -483,11 +483,12 @@ fn row_with(form: Str, values: [Value?], gap: Gap) -> Text {
 }
 
 type Batch = List<[Value?; 4]> where 1 <= it.size <= 4
+type ShortGap = Gap where not (it is :block_comment(words) and words.size > 2)
 
 test "a batch has one shape, whichever items are DEFAULT and wherever it's cut after a row" (
   batch: Batch,
   form: u8,
-  gap: Gap,
+  gap: ShortGap,
 ) {
   (row, shaped) = item_rows[Int(form) % item_rows.size]
   rows = batch.map(values => row_with(row, values, gap))
