@@ -618,6 +618,13 @@ test "a list in the first row is closed if that row isn't whole" {
   expect shape("insert into t values (a in (1, 2, tr") == "insert into t values (a in (?)"
 }
 
+test "a last branch is a repeat even if the cut leaves another list open in it" {
+  expect shape("select case when a then b in (1) when a then b in (2, 3")
+    == "select case when a then b in (?)"
+  expect shape("select case when values = 0 then values when values = 0 then values")
+    == "select case when values = ? then values"
+}
+
 test "other cuts keep all that came before them" {
   for (sent, shaped) in [
     ("insert into t values (1, fal", "insert into t values (?, fal"),
