@@ -607,11 +607,13 @@ test "a list of rows that's cut short is closed after its last whole one" (rows:
   // An IN list can't have a row that's just DEFAULT.
   in_list = ["(1, 2)"] + sent.filter(row => row != "(default)")
   expect_closed_at_each_cut("select a from t where (a, b) in (", in_list, ")")
+  expect_closed_at_each_cut("select case when a then b in ((1)) when a then b in (", in_list, ")")
 }
 
 test "an IN list that's cut short is closed, whatever value the cut is in" {
   values = bare_values() + casts.flat_map(cast => ["-1{cast}", "NULL{cast}"])
   expect_closed_at_each_cut("delete from t where a in (select b where c not in (", values, ")")
+  expect_closed_at_each_cut("select case when a then b in (1) when a then b in (", values, ")")
 }
 
 test "a list in the first row is closed if that row isn't whole" {
