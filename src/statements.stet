@@ -177,6 +177,14 @@ fn Shaper.take_default_for_value(edit self) {
 
 // ## The end of the statement
 
+fn Shaper.finish(edit self) {
+  @close_cut_list()
+
+  // That list may have been the end of a branch. Any CASE in the item that it lost is gone.
+  open_case = @lists.last_where(list => list.kind == :branches and list.item_start <= @shaped.size)
+  if open_case is some(list) { _ = @drop_repeat(list) }
+}
+
 // The VALUES list or IN list of values that could be closed if the statement ended here. If there's
 // a choice it's the outermost, whose last item has the others in it.
 fn Shaper.cut_list(self) -> OpenList? {
@@ -184,7 +192,7 @@ fn Shaper.cut_list(self) -> OpenList? {
 }
 
 // Closes that list after its last whole item.
-fn Shaper.finish(edit self) {
+fn Shaper.close_cut_list(edit self) {
   list = @cut_list() else {
     if @own_list() is some(innermost) { _ = @drop_repeat(innermost) }
     return
