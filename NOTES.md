@@ -15,6 +15,12 @@ None.
    neighboring branches they list, are one entry in a ranking. README.md gives the limits.
 8. Statements that differ in a table, a column, a function or an operator, before any cut, are never
    one entry. A sign is part of its value, and not an operator.
+9. In every breakdown, the parts of all its pages add up exactly to the culprit's `blamed_ms` in the
+   same period's ranking.
+10. A user, application or host is only blamed for a session of its own that was a head, or in a
+    circle, in that very snapshot.
+11. A breakdown is the same however late, often or out of order the snapshots were uploaded, and never
+    depends on another client's.
 
 ## Other rules
 - Each session that a snapshot shows waiting is taken to have waited since the snapshot before. If one
@@ -48,16 +54,24 @@ None.
   may then not be the ranking's.
 - A circle is ranked by the set of its members' statements. A ranking shows up to 16 of them, and up
   to 2,000 bytes of each statement.
+- Waiters whose statements only differ after the 2,000 bytes that are shown are two parts with the
+  same name. If they also tie, their order is arbitrary, but always the same.
+- A waiter is known by its statement alone, whatever its state. One with no statement is named `""`,
+  as in a ranking, and not null.
+- A zone's name is compared exactly, case and all. One that's unknown or empty gets 400 whatever `by`
+  is. An hour that comes twice, as the clocks go back, is one part.
 - Only sessions that wait or are waited for are kept. Their statements are kept as they were sent,
   values and all, and a snapshot shows them so.
 - A snapshot is known by its time, to the millisecond. Sending it again gets 200, and sending one with
-  other waits or another interval for that time gets 409.
+  other waits, other names or another interval for that time gets 409. So names can't be added to a
+  snapshot that was saved without them.
 - A snapshot is refused with 400 if it lists a session twice, is from before 1970, has an interval
-  outside 1 ms to an hour, or has a NUL in a statement that would be kept.
+  outside 1 ms to an hour, or has a NUL in a statement that would be kept. A name that's over 255
+  bytes or has a NUL is refused even on a session that wouldn't be kept.
 - A client's uploads take turns. One that isn't done within 30 s gets 503, and is safe to send again.
 - Once the consultant has a collector's new token, the old one saves nothing more, and its uploads
   that were still waiting get 401. A reader's request that had already begun is still answered.
-- On the last page, a ranking's `next` is null, and a list has no `next`.
+- On the last page, a ranking's or a breakdown's `next` is null, and a list has no `next`.
 - The server won't start on an older database in which two of a client's snapshots stand for the same
   time. It logs that the migration `check_saved_time_counts_once` was rejected.
 - Clients' names are unique. Asking about another client gets 404, and using the wrong kind of token
