@@ -43,6 +43,7 @@ user who can see everyone's statements:
     psql "$WATCHED_URL" -Atc "
       select json_build_object('taken_at', now(), 'interval_ms', 1000, 'sessions', json_agg(
         json_build_object('id', pid, 'statement', coalesce(query, ''), 'waits_for', pg_blocking_pids(pid),
+          'user', usename, 'application', application_name, 'host', host(client_addr),
           'state', case when state like 'idle in%' then 'idle_in_transaction'
             when state = 'idle' then 'idle' else 'active' end)))
       from pg_stat_activity" | api $COLLECTOR /snapshots --json @-
@@ -70,7 +71,11 @@ pages' totals may differ, a culprit that climbs past the place you've reached is
 one that a late snapshot lowers may be on two. For pages that agree, ask for a period that has ended
 and whose snapshots have all arrived.
 
-A session's `state` is `active`, `idle` or `idle_in_transaction`. A culprit's `kind` is one of:
+A session's `state` is `active`, `idle` or `idle_in_transaction`. It may have a `user`, an `application`
+and a `host`, each of up to 255 bytes and with no NUL. Missing, null and empty all mean unknown. Names
+are compared exactly, and never change a ranking.
+
+A culprit's `kind` is one of:
 
 | Kind | The chain ended at | Its `statements` |
 |-|-|-|
@@ -138,7 +143,7 @@ The numbers are those of the rules in NOTES.md.
 
 ### Proved
 **Keeping a snapshot.** Exactly the sessions that wait or are waited for are kept, each with the state,
-the statement and the waits that were uploaded.
+the statement, the names and the waits that were uploaded.
 
 **Blaming its waiting,** for any snapshot:
 - The milliseconds that are blamed add up exactly to its waiting sessions times the time that it

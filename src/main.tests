@@ -11,7 +11,7 @@ import server/scenarios { Reply, TestClient, anonymous, as_user, checkpoint, kil
 import server/test_db
 import server/two_worlds
 import ./plain { Worked }
-import ./sessions { Session, State }
+import ./sessions { Name, Session, State }
 
 with scenarios
 
@@ -293,6 +293,70 @@ test "the first and the last times that can be written have incidents like any o
     expect acme.collector.post("/snapshots", body.finish()).status() == 201
     expect acme.get("/incidents").int_at("items.size") == 2
     expect acme.get("/incidents/{time}").int_at("ranking.culprit_ms") == 3_600_000
+  })
+}
+
+// ## Names
+
+// One session waits for a head that runs LOCK t, and that also has these fields.
+fn Client.upload_head(self, fields: Str) -> Reply {
+  head = `{"id":1,"state":"active","statement":"LOCK t",#}`.replace("#", fields)
+  listed = "[{head},{json.encode(waiting(2, 1))}]"
+  @collector.post(
+    "/snapshots",
+    "\{\"taken_at\":\"{at(0)}\",\"interval_ms\":1000,\"sessions\":{listed}}",
+  )
+}
+
+test "a snapshot shows the names that are known, and can't be sent again with others" {
+  with_server(() => {
+    acme = add_client("acme")
+    expect acme.upload_head(`"application":"x","user":""`).status() == 201
+    expect acme.upload_head(`"application":"x"`).status() == 200
+    expect acme.upload_head(`"application":"x","host":"","user":null`).status() == 200
+    for fields in [
+      `"application":"X"`,
+      `"application":null`,
+      `"application":"x","user":"app"`,
+      `"application":"x","host":"web1"`,
+    ] {
+      expect acme.upload_head(fields).status() == 409
+    }
+
+    expect acme.get("/snapshots/{at(0)}").json_at("sessions.0")
+      == `{"id":1,"state":"active","statement":"LOCK t","waits_for":[],"application":"x"}`
+  })
+}
+
+test "a name that's too long or has a NUL is refused, and the reply says which" {
+  field = each("user", "application", "host")
+  with_server(() => {
+    acme = add_client("acme")
+    for name in ["é".repeat(128), "a\u{0}b"] {
+      refusal = acme.upload_head("{json.quote(field)}:{json.quote(name)}")
+      expect refusal.status() == 400 and refusal.body.contains("sessions[0].{field}")
+    }
+
+    expect stored("select count(*) from snapshot") == ["0"]
+
+    longest = "a{"é".repeat(127)}"
+    expect acme.upload_head("{json.quote(field)}:{json.quote(longest)}").status() == 201
+    expect acme.get("/snapshots/{at(0)}").text_at("sessions.0.{field}") == longest
+  })
+}
+
+test "names change no ranking, and a bystander's change nothing at all" {
+  with_server(() => {
+    (acme, bolt) = (add_client("acme"), add_client("bolt"))
+    for ms in [0, 1000] {
+      name: Name = "n{ms}"
+      named = jam("a").map(each => Session { ..each, user: name, application: name, host: name })
+      _ = acme.upload(ms, named)
+      _ = bolt.upload(ms, jam("a"))
+      expect acme.upload(ms, named + [Session { ..running(9, "b"), user: name }]).status() == 200
+    }
+
+    expect acme.get("/culprits").body == bolt.get("/culprits").body
   })
 }
 
@@ -1137,8 +1201,16 @@ fn set_up_customer(name: Str) -> Customer {
 
   // A page's `next` is made of a time, so each needs its own, or one's would look like the other's.
   first_ms = Int(name.bytes[0]) * 60_000
+  own = Name.of(name)
   for i, state in State.all {
-    head = Session { ..running(0, "lock table {name}"), state }
+    head = Session {
+      ..running(0, "lock table {name}"),
+      state,
+      user: own,
+      application: own,
+      host: own,
+    }
+
     _ = client.upload(first_ms + [0, 1000, 5000][i], [head, waiting(1, 0)])
   }
 

@@ -5,8 +5,20 @@ pub const max_sessions = 20_000
 
 pub type State = active | idle | idle_in_transaction
 
+pub type Name = Text
+  where it.size <= 255 and not it.has(0), "must be at most 255 bytes, with no NUL"
+
 // `statement` is the one that's running, or the last that an idle session ran.
-pub data Session { id: Int, state: State, statement: Text = "", waits_for: List<Int> = [] }
+pub data Session {
+  id: Int,
+  state: State,
+  statement: Text = "",
+  waits_for: List<Int> = [],
+  user: Name? = none,
+  application: Name? = none,
+  host: Name? = none,
+}
+
 pub Session is Json
 
 pub fn Session.is_waiting(self) -> Bool {
@@ -51,22 +63,28 @@ pub spec fn lists_one_twice(listed: [Session]) -> Bool {
   }
 }
 
-// They differ at most in the order of their waits, and in how often each is named.
+// They differ at most in the order of their waits, in how often each is named, and in whether an
+// unknown name is empty or left out.
 pub spec fn says_the_same(a: Session, b: Session) -> Bool {
   a.id == b.id
     and a.state == b.state
     and a.statement == b.statement
+    and is_same_name(a.user, b.user)
+    and is_same_name(a.application, b.application)
+    and is_same_name(a.host, b.host)
     and (a.waits_for.size > 0) == (b.waits_for.size > 0)
     and (every id in a.waits_for { b.waits_for.has(id) })
     and (every id in b.waits_for { a.waits_for.has(id) })
 }
 
+spec fn is_same_name(a: Name?, b: Name?) -> Bool { (a else "") == (b else "") }
+
 pub spec fn is_among(session: Session, others: [Session]) -> Bool {
   any other in others { says_the_same(session, other) }
 }
 
-// It has each listed session that waits or is waited for, with its state, its statement and its
-// waits. It has nothing else.
+// It has each listed session that waits or is waited for, with its state, its statement, its names
+// and its waits. It has nothing else.
 pub spec fn Waits.is_from(self, listed: [Session]) -> Bool {
   (every session in listed {
     if is_involved(session, listed) { is_among(session, @sessions) }
@@ -112,13 +130,23 @@ fn blocker_ids(listed: SessionList) -> Set<Int> {
   ids
 }
 
-// Postgres may name a blocker more than once.
+// Postgres may name a blocker more than once, and gives an empty name for an unknown application.
 fn tidied(session: Session) -> Session {
   claim says_the_same(result, session) and is_rising(result.waits_for)
 
   var waits_for = session.waits_for.sorted()
   waits_for.dedup()
-  Session { ..session, waits_for }
+  Session {
+    ..session,
+    waits_for,
+    user: known(session.user),
+    application: known(session.application),
+    host: known(session.host),
+  }
+}
+
+fn known(name: Name?) -> Name? {
+  if name == "" { none } else { name }
 }
 
 pub fn Waits.waiting_count(self) -> Int { @sessions.count(session => session.is_waiting()) }

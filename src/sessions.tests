@@ -17,3 +17,9 @@ test "a session keeps its state and its statement" {
   waiter = Session { id: 3, state: :idle, statement: "lock t", waits_for: [2] }
   expect Waits.of([waiter, head]).sessions == [head, waiter]
 }
+
+test "a session keeps its names exactly, and an empty one is unknown" {
+  named = Session { ..session(1, [2]), user: "App ", application: " ", host: "é" }
+  blank = Session { ..session(2, []), user: "", application: "", host: "" }
+  expect Waits.of([named, blank]).sessions == [named, session(2, [])]
+}
