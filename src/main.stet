@@ -12,6 +12,7 @@ import server/db { Db }
 import server/http
 import server/tables
 import ./access { Bearer, Role }
+import ./breakdowns
 import ./clients
 import ./database
 import ./incidents
@@ -56,6 +57,7 @@ fn add_routes(edit router: http.Router<Bearer>) {
   clients.add_routes(edit router)
   uploads.add_routes(edit router)
   rankings.add_routes(edit router)
+  breakdowns.add_routes(edit router)
   incidents.add_routes(edit router)
   snapshots.add_routes(edit router)
   router.health("/healthz", () => true)

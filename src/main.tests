@@ -743,6 +743,85 @@ test "blame that was saved under an earlier shape keeps its entry, and still add
   })
 }
 
+// ## Breakdowns
+
+// The path of the entry at that place in the client's ranking.
+fn Client.culprit_path(self, place: Int = 0) -> Text {
+  "/culprits/{@get("/culprits").text_at("culprits.{place}.fingerprint")}"
+}
+
+fn Client.break_down(self, query: Str, place: Int = 0) -> Reply {
+  @get("{@culprit_path(place)}?{query}")
+}
+
+const part_fields: List<Str> = ["name", "blamed_ms", "snapshots", "worst_at"]
+
+fn parts(reply: Reply) -> List<Text> { columns(reply, "parts", ["name", "blamed_ms"]) }
+
+fn Client.upload_at(self, time: Str, listed: [Session]) -> Reply {
+  body = json.object().text("taken_at", time).put("interval_ms", 1000).put("sessions", listed)
+  @collector.post("/snapshots", body.finish())
+}
+
+test "a culprit's time goes to the hours of the client's day, and summer time counts" {
+  with_server(() => {
+    acme = add_client("acme")
+    for time in ["2027-03-27T13:30:00Z", "2027-03-28T12:30:00Z"] {
+      _ = acme.upload_at(time, jam("LOCK t"))
+    }
+
+    expect parts(acme.break_down("by=hour")) == ["12 1000", "13 1000"]
+    expect parts(acme.break_down("by=hour&zone=Asia/Kolkata")) == ["18 1000", "19 1000"]
+    for zone in ["Europe/Berlin", "CET"] {
+      expect acme.break_down("by=hour&zone={zone}").json_at("parts")
+        == `[{"name":"14","blamed_ms":2000,"snapshots":2,"worst_at":"2027-03-27T13:30:00.000Z"}]`
+    }
+  })
+}
+
+test "an hour ends to the millisecond, also as the clocks change and at either end of time" {
+  with_server(() => {
+    acme = add_client("acme")
+    for time in [
+      "1970-01-01T00:00:00Z",
+      "2027-03-14T06:59:59.999Z",
+      "2027-03-14T07:00:00Z",
+      "2027-11-07T05:30:00Z",
+      "2027-11-07T06:30:00Z",
+      "9999-07-01T04:00:00Z",
+      "9999-12-31T23:59:59.999-23:00",
+    ] {
+      _ = acme.upload_at(time, jam("LOCK t"))
+    }
+
+    expect parts(acme.break_down("by=hour&zone=America/New_York"))
+      == ["01 3000", "00 1000", "17 1000", "19 1000", "03 1"]
+    expect parts(acme.break_down("by=hour&zone=America/New_York&to=2027-04-01T00:00:00Z"))
+      == ["01 1000", "19 1000", "03 1"]
+  })
+}
+
+test "a breakdown needs a known by and zone, and a culprit that has blame in the period" {
+  with_server(() => {
+    acme = add_client("acme")
+    _ = acme.upload(0, jam("LOCK t"))
+    for query in ["", "by=", "by=colour", "by=hour&limit=0", "by=hour&after=x"] {
+      expect acme.break_down(query).status() == 400
+    }
+
+    for zone in ["Mars/Base", "europe/berlin", "UTC%2B3", "", "%00"] {
+      expect acme.break_down("by=hour&zone={zone}").status() == 400
+    }
+
+    expect acme.break_down("by=hour&from={at(1)}&to={at(0)}").status() == 400
+    expect acme.break_down("by=hour&from={at(1)}").status() == 404
+    expect acme.get("/culprits/nobody?by=hour").status() == 404
+
+    // As on every route, a NUL in the path is refused before it gets to the database.
+    expect acme.get("/culprits/no%00body?by=hour").text_at("code") == "odd_path"
+  })
+}
+
 // ## Incidents
 
 fn spans(reply: Reply) -> List<Text> { columns(reply, "items", ["first_seen_at", "last_seen_at"]) }
@@ -1215,6 +1294,7 @@ fn set_up_customer(name: Str) -> Customer {
   }
 
   _ = client.get("/snapshots/{at(first_ms)}")
+  _ = client.break_down("by=hour&zone=Europe/Berlin")
   page = "/incidents/{at(first_ms)}?limit=1"
   _ = client.get("{page}&after={client.get(page).text_at("ranking.next")}")
 

@@ -39,12 +39,10 @@ pub data Culprit is Json, Row {
   fingerprint: Text,
 }
 
-data Blamed is Row { culprit_ms: Int, circular_ms: Int }
-
-pub fn rank(edit tx: Tx, viewer: Viewer, period: Period, wanted: PageRequest) -> Ranking {
+pub fn entries(viewer: Viewer, period: Period) -> sql.Rows<Culprit> {
   // The `limit 1` makes Postgres look each cause up by its key. With a plain join, it compares
   // every total with every cause if the client is newer than its statistics.
-  culprits: sql.Rows<Culprit> = """
+  """
     select kind, statements, blamed_ms, snapshots, first_seen_at, last_seen_at, fingerprint
     from (
       select fingerprint, sum(ms)::bigint as blamed_ms, count(*) as snapshots,
@@ -54,6 +52,12 @@ pub fn rank(edit tx: Tx, viewer: Viewer, period: Period, wanted: PageRequest) ->
       select kind, statements from {viewer.causes()} where fingerprint = total.fingerprint limit 1
     ) found
     """
+}
+
+data Blamed is Row { culprit_ms: Int, circular_ms: Int }
+
+pub fn rank(edit tx: Tx, viewer: Viewer, period: Period, wanted: PageRequest) -> Ranking {
+  culprits = entries(viewer, period)
   page = tx.page<Culprit>(culprits, "blamed_ms desc, fingerprint desc", wanted)
 
   blamed = row.required(tx.one<Blamed>("""

@@ -1,0 +1,94 @@
+// One culprit's time in parts, with the costliest first.
+import error
+import json { Json }
+import sql { Row }
+import tzdata
+import zone { Zone }
+import server/db { Tx }
+import server/http
+import server/owned
+import server/verbs { Verbs }
+import ./access { Bearer, Blames, Viewer }
+import ./periods { Period }
+import ./rankings { Culprit }
+
+pub fn add_routes(edit router: http.Router<Bearer>) {
+  router.query("GET /clients/:client_id/culprits/:fingerprint", show_breakdown)
+}
+
+type By = | hour
+
+data Asked is http.Query { by: By, zone: Text = "UTC" }
+
+// The culprit is as the period's ranking shows it, whichever page this is.
+data Breakdown { culprit: Culprit, parts: List<Part>, next: Text? }
+Breakdown is Json { writes_null = true }
+
+data Part { name: Text?, blamed_ms: Int, snapshots: Int, worst_at: Moment }
+Part is Json { writes_null = true }
+
+// A page sorts all of its columns in one direction, so `rank` is minus the time.
+data PartRow is Row { rank: Int, name: Text?, snapshots: Int, worst_ms: Int }
+
+fn show_breakdown(
+  viewer: Viewer,
+  edit tx: Tx,
+  fingerprint: Str,
+  asked: Asked,
+  period: Period,
+  paging: owned.Wanted<100>,
+) -> Breakdown {
+  local = error.check_field("zone", tzdata.load(asked.zone), "isn't the IANA name of a time zone")
+  culprit = error.found(
+    tx.one<Culprit>(
+      "select * from {rankings.entries(viewer, period)} where fingerprint = {fingerprint}"
+    )
+  )
+
+  blames = period.narrow(viewer.blames()).where("fingerprint = {fingerprint}")
+  rows = match asked.by {
+    :hour => hourly_parts(blames, culprit, local)
+  }
+
+  page = tx.page<PartRow>(rows, "rank, name", paging.page())
+  parts = page.items.map(row => Part {
+    name: row.name,
+    blamed_ms: -row.rank,
+    snapshots: row.snapshots,
+    worst_at: Moment.from_ms(row.worst_ms),
+  })
+
+  Breakdown { culprit, parts, next: page.next }
+}
+
+// All the time that one snapshot gives to one part.
+data Piece is Row { key: Int?, ms: Int, taken_ms: Int }
+data Tally is Row { key: Int?, rank: Int, snapshots: Int, worst_ms: Int }
+
+// Arrays compare item by item, so the largest has the most time, and then the earliest snapshot.
+fn tallied(pieces: sql.Rows<Piece>) -> sql.Rows<Tally> {
+  """
+    select key, -sum(ms)::bigint as rank, count(*) as snapshots,
+      -(max(array[ms, -taken_ms]))[2] as worst_ms
+    from {pieces} group by key
+    """
+}
+
+// Postgres is given the zone's offsets and not its name, since it takes a name such as CET for an
+// abbreviation, which has no summer time.
+fn hourly_parts(blames: sql.Rows<Blames>, culprit: Culprit, local: Zone) -> sql.Rows<PartRow> {
+  var starts: List<Moment> = [culprit.first_seen_at]
+  while local.next_change(starts[starts.size - 1]) is some(change)
+      and change <= culprit.last_seen_at {
+    starts.push(change)
+  }
+
+  offsets = starts.map(start => Int(local.offset_at(start).seconds))
+  pieces: sql.Rows<Piece> = """
+    select extract(hour from taken_at at time zone 'UTC' + interval '1 second'
+        * ({offsets}::bigint[])[width_bucket(taken_at, {starts}::timestamptz[])])::bigint as key,
+      ms, (extract(epoch from taken_at) * 1000)::bigint as taken_ms
+    from {blames}
+    """
+  "select rank, to_char(key, 'FM00') as name, snapshots, worst_ms from {tallied(pieces)}"
+}
