@@ -148,6 +148,20 @@ Blames is tables.OfMember {
   member_column = "client_id"
 }
 
+pub type Labels {}
+
+Labels is tables.OfMember {
+  name = "label"
+  member_column = "client_id"
+}
+
+pub type Splits {}
+
+Splits is tables.OfMember {
+  name = "split"
+  member_column = "client_id"
+}
+
 pub fn all_clients(consultant: Staff<Bearer>) -> sql.Writable<Clients, sql.Everyone> {
   Clients.whole().for_staff(consultant)
 }
@@ -166,7 +180,11 @@ pub fn tokens_of(consultant: Staff<Bearer>, client_id: Int) -> sql.Writable<Toke
 pub fn Collector.snapshots(self) -> sql.Writable<Snapshots> { Snapshots.writable(@client) }
 pub fn Collector.causes(self) -> sql.Writable<Causes> { Causes.writable(@client) }
 pub fn Collector.blames(self) -> sql.Writable<Blames> { Blames.writable(@client) }
+pub fn Collector.labels(self) -> sql.Writable<Labels> { Labels.writable(@client) }
+pub fn Collector.splits(self) -> sql.Writable<Splits> { Splits.writable(@client) }
 
 pub fn Viewer.snapshots(self) -> sql.Rows<Snapshots> { Snapshots.readable(@client) }
 pub fn Viewer.causes(self) -> sql.Rows<Causes> { Causes.readable(@client) }
 pub fn Viewer.blames(self) -> sql.Rows<Blames> { Blames.readable(@client) }
+pub fn Viewer.labels(self) -> sql.Rows<Labels> { Labels.readable(@client) }
+pub fn Viewer.splits(self) -> sql.Rows<Splits> { Splits.readable(@client) }

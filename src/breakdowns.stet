@@ -11,12 +11,13 @@ import server/verbs { Verbs }
 import ./access { Bearer, Blames, Viewer }
 import ./periods { Period }
 import ./rankings { Culprit }
+import ./splits { Aspect }
 
 pub fn add_routes(edit router: http.Router<Bearer>) {
   router.query("GET /clients/:client_id/culprits/:fingerprint", show_breakdown)
 }
 
-type By = | hour
+type By = user | application | host | hour
 
 data Asked is http.Query { by: By, zone: Text = "UTC" }
 
@@ -47,6 +48,9 @@ fn show_breakdown(
 
   blames = period.narrow(viewer.blames()).where("fingerprint = {fingerprint}")
   rows = match asked.by {
+    :user => named_parts(viewer, blames, :user)
+    :application => named_parts(viewer, blames, :application)
+    :host => named_parts(viewer, blames, :host)
     :hour => hourly_parts(blames, culprit, local)
   }
 
@@ -71,6 +75,28 @@ fn tallied(pieces: sql.Rows<Piece>) -> sql.Rows<Tally> {
     select key, -sum(ms)::bigint as rank, count(*) as snapshots,
       -(max(array[ms, -taken_ms]))[2] as worst_ms
     from {pieces} group by key
+    """
+}
+
+// This starts from the blame, as a ranking does, and only takes a split that's of just that much
+// time, so the parts always add up. Blame that has no split, as in older snapshots, has no name.
+// Each `limit 1` makes Postgres look a row up by its key.
+fn named_parts(viewer: Viewer, blames: sql.Rows<Blames>, aspect: Aspect) -> sql.Rows<PartRow> {
+  pieces: sql.Rows<Piece> = """
+    select unnest(found.label_ids) as key, unnest(coalesce(found.label_ms, array[whole.ms])) as ms,
+      (extract(epoch from whole.taken_at) * 1000)::bigint as taken_ms
+    from {blames} whole left join lateral (
+      select label_ids, label_ms from {viewer.splits()}
+      where taken_at = whole.taken_at and fingerprint = whole.fingerprint and aspect = {aspect}
+        and ms = whole.ms
+      limit 1
+    ) found on true
+    """
+  """
+    select rank, name, snapshots, worst_ms
+    from {tallied(pieces)} tally left join lateral (
+      select name from {viewer.labels()} where id = tally.key limit 1
+    ) found on true
     """
 }
 

@@ -4,7 +4,7 @@ import codec
 import json { Json }
 import sha256
 import sql { Row }
-import ./chains { Blame, End }
+import ./chains { Blame, End, Share }
 import ./sessions { Session }
 import ./statements
 
@@ -55,7 +55,7 @@ fn shortened(shape: Str) -> Text {
   if shape.size <= max_shown_bytes { shape } else { "{shape.first_bytes(max_shown_bytes)}…" }
 }
 
-pub data Total { cause: Cause, ms: Int }
+pub data Total { cause: Cause, ms: Int = 0, holders: List<Share> = [] }
 
 // A proof can only use this in a sum if it's optional.
 fn fingerprint_of(end: End) -> Text? { of(end).fingerprint }
@@ -81,8 +81,9 @@ pub fn totals(blames: [Blame]) -> List<Total> {
     }
 
     cause = of(blame.end)
-    edit total = by_fingerprint.get_or_insert(cause.fingerprint, Total { cause, ms: 0 })
+    edit total = by_fingerprint.get_or_insert(cause.fingerprint, Total { cause })
     total.ms += blame.ms
+    total.holders.extend(blame.holders)
   }
 
   by_fingerprint.values()

@@ -1,10 +1,11 @@
 fn running(id: Int, statement: Str) -> Session { Session { id, state: :active, statement } }
+fn blamed(end: End, ms: Int) -> Blame { Blame { end, ms, holders: [] } }
 
 test "heads that ran one statement with different values have one total" {
   found = totals([
-    Blame { end: :head(running(1, "delete from t where id = 1")), ms: 10 },
-    Blame { end: :head(running(2, "vacuum full t")), ms: 5 },
-    Blame { end: :head(running(3, "DELETE FROM t WHERE id = 2")), ms: 1 },
+    blamed(:head(running(1, "delete from t where id = 1")), 10),
+    blamed(:head(running(2, "vacuum full t")), 5),
+    blamed(:head(running(3, "DELETE FROM t WHERE id = 2")), 1),
   ])
   expect found.map(total => "{total.cause.statements.join("|")}: {total.ms}")
     == ["delete from t where id = ?: 11", "vacuum full t: 5"]
@@ -19,7 +20,7 @@ test "a statement that's running is another cause than one that was left in an o
     :circle([session]),
     :unlisted,
   ]
-  expect totals(ends.map(end => Blame { end, ms: 1 })).map(total => total.cause.kind) == Kind.all
+  expect totals(ends.map(end => blamed(end, 1))).map(total => total.cause.kind) == Kind.all
 }
 
 test "a circle is known by its statements, in any order and number" {

@@ -18,7 +18,12 @@ pub type End =
   // The sessions that are waited for and that the snapshot doesn't list. They may be waiting too.
   | unlisted
 
-pub data Blame { end: End, ms: Int }
+// Some time, and whose it is. A session's node is its position, and one more node, the last, stands
+// for all of the sessions that aren't listed.
+pub data Share { node: Int, ms: Int }
+
+// `holders` splits the time by where it stopped: at the head, or at each member of the circle.
+pub data Blame { end: End, ms: Int, holders: List<Share> }
 
 pub fn follow(waits: Waits, covered_ms: CoveredMs) -> List<Blame> {
   claim never panics
@@ -136,8 +141,7 @@ pub spec fn is_behind_within(waiter: Session, id: Int, listed: [Session], steps:
   }
 }
 
-// For each node, the nodes that it waits for. A session's node is its position, and one more node,
-// the last, stands for all of the sessions that aren't listed.
+// For each node, the nodes that it waits for.
 fn blockers_of(listed: [Session]) -> List<List<Int>> {
   proved require is_in_order(listed)
   claim are_links_of(listed, result)
@@ -255,7 +259,7 @@ fn pass_on(edit held: [Int], node: Size, blockers: [Int]) {
   }
 }
 
-data Circle { members: List<Session> = [], ms: Int = 0 }
+data Circle { members: List<Session> = [], ms: Int = 0, holders: List<Share> = [] }
 
 // Says where the time is, once it has all been passed on.
 fn gather(listed: [Session], held: [Int], circle_of: [Int?]) -> List<Blame> {
@@ -317,17 +321,20 @@ fn gather(listed: [Session], held: [Int], circle_of: [Int?]) -> List<Blame> {
     }
 
     if ms == 0 { continue }
+    holder = Share { node, ms }
     if node == listed.size {
-      blames.push(Blame { end: :unlisted, ms })
+      blames.push(Blame { end: :unlisted, ms, holders: [holder] })
     } else if not listed[node].is_waiting() {
-      blames.push(Blame { end: :head(listed[node]), ms })
+      blames.push(Blame { end: :head(listed[node]), ms, holders: [holder] })
     } else {
       number = circle_of[node] else panic("time was left partway along a chain")
       edit circle = circles.get_or_insert(number, Circle {})
       circle.members.push(listed[node])
       circle.ms += ms
+      circle.holders.push(holder)
     }
   }
 
-  blames + circles.values().map(circle => Blame { end: :circle(circle.members), ms: circle.ms })
+  blames + circles.values()
+    .map(circle => Blame { end: :circle(circle.members), ms: circle.ms, holders: circle.holders })
 }

@@ -93,6 +93,37 @@ pub Migrations is db.Schema {
         end $$
         """,
     ).ignorable(),
+    // A label's keys have the client last. Otherwise Postgres may search the wrong one for all of a
+    // client's labels, if the client is newer than its statistics.
+    db.step(
+      "create_split",
+      """
+        create table label (
+          client_id bigint not null references client,
+          id bigserial,
+          fingerprint text collate "C" not null,
+          name text collate "C" not null,
+          primary key (id, client_id),
+          unique (fingerprint, client_id));
+        create table split (
+          client_id bigint not null,
+          taken_at timestamptz not null,
+          fingerprint text not null,
+          aspect text not null,
+          ms bigint not null,
+          label_ids bigint[] not null,
+          label_ms bigint[] not null check (0 < all(label_ms)),
+          check (cardinality(label_ids) = cardinality(label_ms)),
+          primary key (client_id, taken_at, fingerprint, aspect),
+          foreign key (client_id, taken_at) references snapshot)
+        """,
+    ),
+    db_rules.on_insert(
+      "split_adds_up",
+      "split",
+      "new.ms = (select sum(each) from unnest(new.label_ms) each)",
+    ),
+    db_rules.on_update("split_is_final", "split", "false"),
   ]
 }
 

@@ -758,6 +758,192 @@ const part_fields: List<Str> = ["name", "blamed_ms", "snapshots", "worst_at"]
 
 fn parts(reply: Reply) -> List<Text> { columns(reply, "parts", ["name", "blamed_ms"]) }
 
+fn Session.from(self, application: Name?) -> Session { Session { ..self, application } }
+
+test "a head's blame goes under its own names, and never its waiters'" {
+  with_server(() => {
+    acme = add_client("acme")
+    head = Session { ..running(1, "SELECT 1"), state: :idle_in_transaction, user: "app" }
+    waiters = List.filled_by(3, i => waiting(i + 2, 1).from("shop"))
+    _ = acme.upload(0, [head.from("billing")] + waiters[..1])
+    _ = acme.upload(1000, [head.from("billing")] + waiters)
+    _ = acme.upload(2000, [head] + waiters[..2])
+
+    ranking = acme.get("/culprits")
+    expect ranked(ranking) == ["6000 idle_in_transaction [select ?]"]
+    whole = acme.break_down("by=application")
+    expect whole.json_at("culprit") == ranking.json_at("culprits.0")
+    expect columns(whole, "parts", part_fields)
+      == ["billing 4000 2 {at(1000)}", "null 2000 1 {at(2000)}"]
+    expect whole.json_at("parts.1.name") == "null" and whole.json_at("next") == "null"
+    expect parts(acme.break_down("by=user")) == ["app 6000"]
+    expect parts(acme.break_down("by=host")) == ["null 6000"]
+
+    last = acme.break_down("by=application&from={at(2000)}")
+    expect last.int_at("culprit.blamed_ms") == 2000 and parts(last) == ["null 2000"]
+    expect acme.break_down("by=application&to={at(0)}").status() == 404
+
+    expect acme.break_down("by=application&zone=Asia/Kolkata").body == whole.body
+    expect acme.break_down("by=application&zone=Mars/Base").status() == 400
+  })
+}
+
+const three_heads: List<Session> = [
+  running(1, "LOCK a").from("x"),
+  running(2, "LOCK a").from("Y"),
+  running(3, "LOCK b"),
+  Session { ..running(4, "TRUNCATE a, b"), waits_for: [1, 2, 3] },
+  waiting(5, 4),
+]
+
+const circle_and_head: List<Session> = [
+  waiting(1, 2, "LOCK a").from("x"),
+  Session { ..running(2, "LOCK b"), waits_for: [1, 9], application: "y" },
+  Session { ..running(3, "SELECT 1"), waits_for: [1, 9], application: "z" },
+  running(9, "VACUUM"),
+]
+
+const two_unlisted: List<Session> = [
+  Session { ..running(1, "DELETE FROM t"), waits_for: [98, 99], application: "x" },
+]
+
+test "heads that are one entry each have their own share, and every page has the whole culprit" {
+  with_server(() => {
+    acme = add_client("acme")
+    _ = acme.upload(0, three_heads)
+    expect parts(acme.break_down("by=application")) == ["Y 667", "x 667"]
+
+    first = acme.break_down("by=application&limit=1")
+    second = acme.break_down("by=application&limit=1&after={first.text_at("next")}")
+    expect parts(first) == ["Y 667"] and parts(second) == ["x 667"]
+    expect second.json_at("next") == "null"
+    for page in [first, second] { expect page.int_at("culprit.blamed_ms") == 1334 }
+  })
+}
+
+test "a circle's member has its own waiting and what was passed to it from outside" {
+  with_server(() => {
+    acme = add_client("acme")
+    _ = acme.upload(0, circle_and_head)
+    expect ranked(acme.get("/culprits"))
+      == ["2500 circular_wait [lock a,lock b]", "500 running [vacuum]"]
+    expect parts(acme.break_down("by=application")) == ["x 1500", "y 1000"]
+  })
+}
+
+test "unlisted sessions have no names" {
+  with_server(() => {
+    acme = add_client("acme")
+    _ = acme.upload(0, two_unlisted)
+    expect parts(acme.break_down("by=application")) == ["null 1000"]
+  })
+}
+
+test "a late snapshot takes its time from the names in the one after it" {
+  with_server(() => {
+    acme = add_client("acme")
+    heads: List<(Int, Name)> = [(0, "x"), (1000, "y"), (600, "z")]
+    for (ms, name) in heads {
+      _ = acme.upload(ms, [running(1, "LOCK t").from(name), waiting(2, 1)])
+    }
+
+    expect acme.upload_head(`"application":"x","host":"","user":null`).status() == 200
+    expect acme.upload_head(`"application":"X"`).status() == 409
+    expect parts(acme.break_down("by=application")) == ["x 1000", "z 600", "y 400"]
+  })
+}
+
+test "names are kept whole, and ties go by their bytes with the unknown last, on pages of any size" {
+  limit = each(1, 4, 100)
+  with_server(() => {
+    acme = add_client("acme")
+    longest = Name.of("h".repeat(255))
+    hosts: List<Name?> = [" ", `"\`, "NULL", "Z", "a", "a ", longest, "null", `{a,b}`, "é", none]
+    for i, host in hosts {
+      _ = acme.upload(-i * 1000, [Session { ..running(1, "a"), host }, waiting(2, 1)])
+    }
+
+    var shown = List<Text>(), after = ""
+    while after != "null" {
+      page = acme.break_down("by=host&limit={limit}&after={after}")
+      shown += List.filled_by(page.int_at("parts.size"), i => page.json_at("parts.{i}.name"))
+      after = page.json_at("next").replace(`"`, "")
+    }
+
+    expect shown == hosts.map(host => json.encode(host))
+  })
+}
+
+test "blame that was saved before there were names keeps its entry, and has none" {
+  inserts: List<sql.Sql> = [
+    "insert into client (name) values ('acme')",
+    "insert into cause values (1, 'old', 'running', array['update t set a = true'])",
+    """
+      with taken as (
+        insert into snapshot (client_id, taken_at, covered_ms, interval_ms, sessions,
+          waiting_sessions, has_circular_wait, part)
+        values (1, '2027-02-28T15:00:00Z', 1000, 1000,
+          '[\{"id":0,"state":"active","statement":"update t set a = true","waits_for":[]},
+            \{"id":1,"state":"active","statement":"select * from t","waits_for":[0]}]',
+          1, false, 'opens')
+        returning taken_at)
+      insert into blame select 1, taken_at, 'old', 1000 from taken
+      """,
+  ]
+  test_db.run(main, database.Migrations.steps[..10], inserts: inserts, () => {
+    acme = Client {
+      id: 1,
+      reader: new_token("acme", 1, "reader"),
+      collector: new_token("acme-collector", 1, "collector"),
+    }
+
+    expect acme.upload(0, jam("update t set a = true")).status() == 200
+    for by in ["user", "application", "host"] {
+      expect columns(acme.get("/culprits/old?by={by}"), "parts", part_fields)
+        == ["null 1000 1 {at(0)}"]
+    }
+
+    expect parts(acme.get("/culprits/old?by=hour")) == ["15 1000"]
+  })
+}
+
+// Saves a split of each blame by host, as a faulty route might.
+fn insert_split(ms: Int, label_ms: [Int]) -> Int {
+  db.execute(db.unchecked("""
+    insert into split
+    select client_id, taken_at, fingerprint, 'host', {ms}, array[1, null], {label_ms}::bigint[] from blame
+    """))
+}
+
+test "a split that doesn't add up is refused, and one of another time than its blame isn't used" {
+  with_server(() => {
+    acme = add_client("acme")
+    _ = acme.upload_head(`"user":"app"`)
+    with db.Pool = db.new_pool(), Db = test_db.of_scene() {
+      expect insert_split(1000, [500, 501]) fails error.Error { .. }
+      expect insert_split(1000, [1000, 0]) fails error.Error { .. }
+      expect insert_split(1000, [1000]) fails error.Error { .. }
+      expect insert_split(1001, [500, 501]) == 1
+      expect db.execute(db.unchecked("update split set ms = 1000")) fails error.Error { .. }
+    }
+
+    expect parts(acme.break_down("by=host")) == ["null 1000"]
+  })
+}
+
+test "a breakdown is for its client's readers and the consultant" {
+  with_server(() => {
+    (acme, bolt) = (add_client("acme"), add_client("bolt"))
+    _ = acme.upload_head(`"host":"web1"`)
+    page = "{acme.culprit_path()}?by=host"
+    path = "/clients/{acme.id}{page}"
+    expect parts(consultant().get(path)) == ["web1 1000"]
+    expect bolt.reader.get(path).status() == 404 and bolt.get(page).status() == 404
+    expect acme.collector.get(path).status() == 403
+    expect anonymous().get(path).status() == 401
+  })
+}
+
 fn Client.upload_at(self, time: Str, listed: [Session]) -> Reply {
   body = json.object().text("taken_at", time).put("interval_ms", 1000).put("sessions", listed)
   @collector.post("/snapshots", body.finish())

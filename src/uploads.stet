@@ -10,6 +10,7 @@ import ./causes
 import ./chains
 import ./sessions { ListedTwice, SessionList, Waits }
 import ./snapshots { Snapshot, SnapshotRow }
+import ./splits
 import ./timeline { IntervalMs, Place, Sample }
 
 pub fn add_routes(edit router: http.Router<Bearer>) {
@@ -81,6 +82,7 @@ fn upload(collector: Collector, edit tx: Tx, new: NewSnapshot) -> http.Response 
     if place != follower.place {
       moved = load(edit tx, collector, follower)
       tx.execute("delete from {collector.blames()} where taken_at = {moved.taken_at}")
+      tx.execute("delete from {collector.splits()} where taken_at = {moved.taken_at}")
       save(edit tx, collector, moved, place)
     }
   }
@@ -94,7 +96,12 @@ spec fn was_found(taken_at: Moment) -> Bool {
   }
 }
 
-spec fn has_statement_failed() -> Bool { db.Tx.one failed _ or db.Tx.insert_all failed _ }
+spec fn has_statement_failed() -> Bool {
+  db.Tx.one failed _
+    or db.Tx.all failed _
+    or db.Tx.execute_all failed _
+    or db.Tx.insert_all failed _
+}
 
 spec fn is_as_uploaded(snapshot: Snapshot, new: NewSnapshot) -> Bool {
   snapshot.taken_at == new.taken_at.round_down(1ms)
@@ -148,4 +155,5 @@ fn save(edit tx: Tx, collector: Collector, snapshot: Snapshot, place: Place) {
     on_conflict: "(fingerprint) do nothing",
   )
   _ = tx.insert_all(collector.blames(), blames)
+  splits.save(edit tx, collector, snapshot, totals)
 }
