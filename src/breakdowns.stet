@@ -17,7 +17,7 @@ pub fn add_routes(edit router: http.Router<Bearer>) {
   router.query("GET /clients/:client_id/culprits/:fingerprint", show_breakdown)
 }
 
-type By = user | application | host | hour
+type By = user | application | host | waiter | hour
 
 data Asked is http.Query { by: By, zone: Text = "UTC" }
 
@@ -28,8 +28,9 @@ Breakdown is Json { writes_null = true }
 data Part { name: Text?, blamed_ms: Int, snapshots: Int, worst_at: Moment }
 Part is Json { writes_null = true }
 
-// A page sorts all of its columns in one direction, so `rank` is minus the time.
-data PartRow is Row { rank: Int, name: Text?, snapshots: Int, worst_ms: Int }
+// A page sorts all of its columns in one direction, so `rank` is minus the time. The fingerprint
+// orders long statements that are shown alike.
+data PartRow is Row { rank: Int, name: Text?, fingerprint: Text?, snapshots: Int, worst_ms: Int }
 
 fn show_breakdown(
   viewer: Viewer,
@@ -51,10 +52,11 @@ fn show_breakdown(
     :user => named_parts(viewer, blames, :user)
     :application => named_parts(viewer, blames, :application)
     :host => named_parts(viewer, blames, :host)
+    :waiter => named_parts(viewer, blames, :waiter)
     :hour => hourly_parts(blames, culprit, local)
   }
 
-  page = tx.page<PartRow>(rows, "rank, name", paging.page())
+  page = tx.page<PartRow>(rows, "rank, name, fingerprint", paging.page())
   parts = page.items.map(row => Part {
     name: row.name,
     blamed_ms: -row.rank,
@@ -93,9 +95,9 @@ fn named_parts(viewer: Viewer, blames: sql.Rows<Blames>, aspect: Aspect) -> sql.
     ) found on true
     """
   """
-    select rank, name, snapshots, worst_ms
+    select rank, name, fingerprint, snapshots, worst_ms
     from {tallied(pieces)} tally left join lateral (
-      select name from {viewer.labels()} where id = tally.key limit 1
+      select name, fingerprint from {viewer.labels()} where id = tally.key limit 1
     ) found on true
     """
 }
@@ -116,5 +118,8 @@ fn hourly_parts(blames: sql.Rows<Blames>, culprit: Culprit, local: Zone) -> sql.
       ms, (extract(epoch from taken_at) * 1000)::bigint as taken_ms
     from {blames}
     """
-  "select rank, to_char(key, 'FM00') as name, snapshots, worst_ms from {tallied(pieces)}"
+  """
+    select rank, to_char(key, 'FM00') as name, '' as fingerprint, snapshots, worst_ms
+    from {tallied(pieces)}
+    """
 }

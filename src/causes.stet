@@ -51,11 +51,11 @@ fn kind_of(end: End) -> Kind {
   }
 }
 
-fn shortened(shape: Str) -> Text {
+pub fn shortened(shape: Str) -> Text {
   if shape.size <= max_shown_bytes { shape } else { "{shape.first_bytes(max_shown_bytes)}…" }
 }
 
-pub data Total { cause: Cause, ms: Int = 0, holders: List<Share> = [] }
+pub data Total { cause: Cause, ms: Int = 0, holders: List<Share> = [], waiters: List<Share> = [] }
 
 // A proof can only use this in a sum if it's optional.
 fn fingerprint_of(end: End) -> Text? { of(end).fingerprint }
@@ -84,6 +84,7 @@ pub fn totals(blames: [Blame]) -> List<Total> {
     edit total = by_fingerprint.get_or_insert(cause.fingerprint, Total { cause })
     total.ms += blame.ms
     total.holders.extend(blame.holders)
+    total.waiters.extend(blame.waiters)
   }
 
   by_fingerprint.values()

@@ -1,5 +1,5 @@
 fn running(id: Int, statement: Str) -> Session { Session { id, state: :active, statement } }
-fn blamed(end: End, ms: Int) -> Blame { Blame { end, ms, holders: [] } }
+fn blamed(end: End, ms: Int) -> Blame { Blame { end, ms, holders: [], waiters: [] } }
 
 test "heads that ran one statement with different values have one total" {
   found = totals([

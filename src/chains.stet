@@ -23,7 +23,8 @@ pub type End =
 pub data Share { node: Int, ms: Int }
 
 // `holders` splits the time by where it stopped: at the head, or at each member of the circle.
-pub data Blame { end: End, ms: Int, holders: List<Share> }
+// `waiters` splits it by who brought it there: the sessions that wait directly, and the members.
+pub data Blame { end: End, ms: Int, holders: List<Share>, waiters: List<Share> }
 
 pub fn follow(waits: Waits, covered_ms: CoveredMs) -> List<Blame> {
   claim never panics
@@ -56,9 +57,10 @@ pub fn follow(waits: Waits, covered_ms: CoveredMs) -> List<Blame> {
 
   var held = own_time(listed, covered_ms)
   spec own = held
-  settle(edit held, blockers, grouped, circle_of)
+  var brought = List.filled_by(held.size, node => own_shares(node, held[node]))
+  settle(edit held, edit brought, blockers, grouped, circle_of)
 
-  blames = gather(listed, held, circle_of)
+  blames = gather(listed, held, brought, circle_of)
   prove every blame in blames {
     every node in 0..held.size {
       if is_blame_at(node, blame, listed, held, circle_of) {
@@ -182,8 +184,18 @@ fn own_time(listed: [Session], covered_ms: CoveredMs) -> List<Int> {
   held
 }
 
-// Passes time on until it's all where it stops.
-fn settle(edit held: [Int], blockers: [List<Int>], grouped: Groups, circle_of: [Int?]) {
+fn own_shares(node: Int, ms: Int) -> List<Share> {
+  if ms > 0 { [Share { node, ms }] } else { [] }
+}
+
+// Passes time on until it's all where it stops. `brought` says who brought each node what it holds.
+fn settle(
+  edit held: [Int],
+  edit brought: [List<Share>],
+  blockers: [List<Int>],
+  grouped: Groups,
+  circle_of: [Int?],
+) {
   proved require numbers_circles(circle_of, blockers, grouped), held.size == blockers.size
   proved require held.sum() <= Int.max_value(), every ms in held { ms >= 0 }
   claim never panics
@@ -227,7 +239,7 @@ fn settle(edit held: [Int], blockers: [List<Int>], grouped: Groups, circle_of: [
       // Its blockers are in earlier groups, so none of them has had its turn.
       prove every blocker in blockers[node] { grouped.number_of[blocker] < grouped.number_of[node] }
       spec before = held
-      pass_on(edit held, node, blockers[node])
+      pass_on(edit held, edit brought, node, blockers[node])
       prove every goal in 0..held.size {
         time_behind(goal, held, blockers) <= time_behind(goal, before, blockers)
       } by {
@@ -238,7 +250,7 @@ fn settle(edit held: [Int], blockers: [List<Int>], grouped: Groups, circle_of: [
 }
 
 // Moves all that a node holds to its blockers. The first of them get the odd milliseconds.
-fn pass_on(edit held: [Int], node: Size, blockers: [Int]) {
+fn pass_on(edit held: [Int], edit brought: [List<Share>], node: Size, blockers: [Int]) {
   proved require not blockers.is_empty(), every ms in held { ms >= 0 }
   proved require node < held.size, every blocker in blockers { 0 <= blocker < held.size }
   proved require not blockers.has(node), held.sum() <= Int.max_value()
@@ -250,19 +262,32 @@ fn pass_on(edit held: [Int], node: Size, blockers: [Int]) {
   }
 
   total = replace(edit held[node], 0)
+  brought[node] = []
   (share, odd) = (total / blockers.size, total % blockers.size)
   for at, blocker in blockers {
     invariant held.sum() == (old held).sum() - total + at * share + min(at, odd)
     invariant held[node] == 0 and every ms in held { ms >= 0 }
 
-    held[blocker] += if at < odd { share + 1 } else { share }
+    ms = if at < odd { share + 1 } else { share }
+    held[blocker] += ms
+    if ms > 0 { brought[blocker].push(Share { node, ms }) }
   }
 }
 
-data Circle { members: List<Session> = [], ms: Int = 0, holders: List<Share> = [] }
+data Circle {
+  members: List<Session> = [],
+  ms: Int = 0,
+  holders: List<Share> = [],
+  waiters: List<Share> = [],
+}
 
 // Says where the time is, once it has all been passed on.
-fn gather(listed: [Session], held: [Int], circle_of: [Int?]) -> List<Blame> {
+fn gather(
+  listed: [Session],
+  held: [Int],
+  brought: [List<Share>],
+  circle_of: [Int?],
+) -> List<Blame> {
   proved require held.size == listed.size + 1, every ms in held { ms >= 0 }
   proved require held.sum() <= Int.max_value()
   proved require is_in_order(listed), are_circles_of(listed, circle_of)
@@ -323,18 +348,23 @@ fn gather(listed: [Session], held: [Int], circle_of: [Int?]) -> List<Blame> {
     if ms == 0 { continue }
     holder = Share { node, ms }
     if node == listed.size {
-      blames.push(Blame { end: :unlisted, ms, holders: [holder] })
+      blames.push(Blame { end: :unlisted, ms, holders: [holder], waiters: brought[node] })
     } else if not listed[node].is_waiting() {
-      blames.push(Blame { end: :head(listed[node]), ms, holders: [holder] })
+      blames.push(Blame { end: :head(listed[node]), ms, holders: [holder], waiters: brought[node] })
     } else {
       number = circle_of[node] else panic("time was left partway along a chain")
       edit circle = circles.get_or_insert(number, Circle {})
       circle.members.push(listed[node])
       circle.ms += ms
       circle.holders.push(holder)
+      circle.waiters.extend(brought[node])
     }
   }
 
-  blames + circles.values()
-    .map(circle => Blame { end: :circle(circle.members), ms: circle.ms, holders: circle.holders })
+  blames + circles.values().map(circle => Blame {
+    end: :circle(circle.members),
+    ms: circle.ms,
+    holders: circle.holders,
+    waiters: circle.waiters,
+  })
 }

@@ -839,6 +839,72 @@ test "unlisted sessions have no names" {
   })
 }
 
+test "a waiter brings the time of those behind it, who aren't named" {
+  with_server(() => {
+    acme = add_client("acme")
+    _ = acme.upload(0, [
+      running(1, "LOCK t"),
+      waiting(2, 1, "ALTER TABLE t ADD c int"),
+      waiting(3, 2, "SELECT * FROM t"),
+      waiting(4, 2, "SELECT * FROM t"),
+      waiting(5, 1, "UPDATE t SET n = 1"),
+      waiting(6, 1, "update t set n=2"),
+    ])
+    expect columns(acme.break_down("by=waiter"), "parts", part_fields)
+      == ["alter table t add c int 3000 1 {at(0)}", "update t set n = ? 2000 1 {at(0)}"]
+  })
+}
+
+test "a waiter brings each entry the shares that it passed to that entry's sessions" {
+  with_server(() => {
+    (acme, bolt) = (add_client("acme"), add_client("bolt"))
+    _ = acme.upload(0, three_heads)
+    expect columns(acme.break_down("by=waiter"), "parts", part_fields)
+      == ["truncate a, b 1334 1 {at(0)}"]
+    expect parts(acme.break_down("by=waiter", place: 1)) == ["truncate a, b 666"]
+
+    _ = bolt.upload(0, two_unlisted)
+    expect parts(bolt.break_down("by=waiter")) == ["delete from t 1000"]
+  })
+}
+
+test "a circle's members bring their own waiting to it, and nothing to anyone else" {
+  with_server(() => {
+    acme = add_client("acme")
+    _ = acme.upload(0, circle_and_head)
+    expect parts(acme.break_down("by=waiter")) == ["lock a 1000", "lock b 1000", "select ? 500"]
+    expect parts(acme.break_down("by=waiter", place: 1)) == ["select ? 500"]
+  })
+}
+
+test "a waiter whose share comes to nothing is left out" {
+  with_server(() => {
+    acme = add_client("acme")
+    both = Session { ..running(3, "c"), waits_for: [1, 2] }
+    _ = acme.upload(
+      0,
+      [running(1, "a"), running(2, "b"), both, waiting(4, 2, "d"), waiting(5, 4)],
+      interval_ms: 1,
+    )
+    expect parts(acme.break_down("by=waiter")) == ["d 2"]
+  })
+}
+
+test "waiters that are shown alike stay apart across pages, and an empty statement is a name" {
+  letter = each("é", "\u{1}\u{1}")
+  with_server(() => {
+    acme = add_client("acme")
+    long = "\"a{letter.repeat(999)}"
+    waiters = [waiting(1, 0, "{long}a\""), waiting(2, 0, "{long}b\""), waiting(3, 0, "")]
+    _ = acme.upload(0, [running(0, "lock t")] + waiters)
+
+    first = acme.break_down("by=waiter&limit=2")
+    second = acme.break_down("by=waiter&after={first.text_at("next")}")
+    expect first.json_at("parts.0.name") == `""` and first.text_at("parts.1.name") == "{long}…"
+    expect parts(second) == parts(first)[1..]
+  })
+}
+
 test "a late snapshot takes its time from the names in the one after it" {
   with_server(() => {
     acme = add_client("acme")
@@ -898,12 +964,16 @@ test "blame that was saved before there were names keeps its entry, and has none
     }
 
     expect acme.upload(0, jam("update t set a = true")).status() == 200
-    for by in ["user", "application", "host"] {
+    for by in ["user", "application", "host", "waiter"] {
       expect columns(acme.get("/culprits/old?by={by}"), "parts", part_fields)
         == ["null 1000 1 {at(0)}"]
     }
 
     expect parts(acme.get("/culprits/old?by=hour")) == ["15 1000"]
+
+    // A late snapshot has it worked out again, and then its waiters are known.
+    _ = acme.upload(-400, [])
+    expect parts(acme.break_down("by=waiter")) == ["select * from t 400"]
   })
 }
 

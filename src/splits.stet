@@ -12,10 +12,19 @@ import ./causes { Total }
 import ./chains { Share }
 import ./sessions { Session }
 import ./snapshots { Snapshot }
+import ./statements
 
-pub type Aspect = user | application | host
+pub type Aspect = user | application | host | waiter
 pub Aspect is Row
 
+fn Aspect.shares(self, total: Total) -> [Share] {
+  match self {
+    :user | :application | :host => total.holders
+    :waiter => total.waiters
+  }
+}
+
+// A long statement is shortened, as in a ranking, but its fingerprint is made from all of it.
 data Label is Row { fingerprint: Text, name: Text }
 
 // It's none if the name is unknown.
@@ -24,16 +33,17 @@ fn Label.of(session: Session, aspect: Aspect) -> Label? {
     :user => try session.user
     :application => try session.application
     :host => try session.host
+    :waiter => statements.shape(session.statement)
   }
 
-  Label { fingerprint: codec.hex(sha256.sha256(name)), name }
+  Label { fingerprint: codec.hex(sha256.sha256(name)), name: causes.shortened(name) }
 }
 
 // For each node that has a share, its label. The unlisted sessions have none.
 fn labels_by_node(listed: [Session], totals: [Total], aspect: Aspect) -> List<Label?> {
   var has_share = List.filled(listed.size + 1, false)
   for total in totals {
-    for share in total.holders { has_share[share.node] = true }
+    for share in aspect.shares(total) { has_share[share.node] = true }
   }
 
   List.filled_by(has_share.size, node => {
@@ -71,7 +81,7 @@ pub fn save(edit tx: Tx, collector: Collector, snapshot: Snapshot, totals: [Tota
   for at, aspect in Aspect.all {
     id_of = labels[at].map(label => label.map(known => ids[known.fingerprint]))
     for total in totals {
-      parts = add_up(total.holders, id_of)
+      parts = add_up(aspect.shares(total), id_of)
       if parts.all((id, _) => id is none) { continue }
       rows.push(SplitRow {
         taken_at: snapshot.taken_at,
