@@ -94,7 +94,8 @@ pub Migrations is db.Schema {
         """,
     ).ignorable(),
     // A label's keys have the client last. Otherwise Postgres may search the wrong one for all of a
-    // client's labels, if the client is newer than its statistics.
+    // client's labels, if the client is newer than its statistics. A split's arrays aren't
+    // compressed, or checked by db_rules, since either takes seconds for the largest snapshots.
     db.step(
       "create_split",
       """
@@ -105,6 +106,8 @@ pub Migrations is db.Schema {
           name text collate "C" not null,
           primary key (id, client_id),
           unique (fingerprint, client_id));
+        create function array_sum(items bigint[]) returns numeric language sql immutable
+          as 'select coalesce(sum(item), 0) from (select unnest(items) as item) each';
         create table split (
           client_id bigint not null,
           taken_at timestamptz not null,
@@ -114,16 +117,12 @@ pub Migrations is db.Schema {
           label_ids bigint[] not null,
           label_ms bigint[] not null check (0 < all(label_ms)),
           check (cardinality(label_ids) = cardinality(label_ms)),
+          constraint split_adds_up check (array_sum(label_ms) = ms),
           primary key (client_id, taken_at, fingerprint, aspect),
-          foreign key (client_id, taken_at) references snapshot)
+          foreign key (client_id, taken_at) references snapshot);
+        alter table split alter label_ids set storage external, alter label_ms set storage external
         """,
     ),
-    db_rules.on_insert(
-      "split_adds_up",
-      "split",
-      "new.ms = (select sum(each) from unnest(new.label_ms) each)",
-    ),
-    db_rules.on_update("split_is_final", "split", "false"),
   ]
 }
 

@@ -15,7 +15,8 @@ import ./timeline { IntervalMs, Place, Sample }
 
 pub fn add_routes(edit router: http.Router<Bearer>) {
   // The worst freezes make the largest snapshots, and those are the ones that matter most.
-  router.with(http.Options { max_body: 16 << 20, cpu: 10s }, group => {
+  // One can have over four million waits, each with its own share of the time.
+  router.with(http.Options { max_body: 16 << 20, cpu: 10s, memory: 1 << 30 }, group => {
     group.change("POST /snapshots", upload)
   })
 }

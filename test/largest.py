@@ -13,11 +13,16 @@ def largest_snapshots():
     def long(i):
         return f"select {'a, ' * 240}b from t{i}"
 
+    def names(i):
+        return {field: f"{field} {i}".ljust(240, "x") for field in ["user", "application", "host"]}
+
     n = MAX_SESSIONS
     yield "chain", [session(i, [i - 1] if i else [], long(i)) for i in range(n)]
     yield "circle", [session(i, [(i + 1) % n], long(i)) for i in range(n)]
     yield "circles", [session(i, [i], long(i)) for i in range(n)]
     yield "heads", [session(i, [] if i % 2 else [i + 1], long(i)) for i in range(n)]
+    yield "star", [session(i, [0] if i else [], long(i)) for i in range(n)]
+    yield "names", [{**session(i, [i], f"t{i}"), **names(i)} for i in range(n)]
     yield "queue", [session(i, range(i)) for i in range(2700)]
     yield "repeats", [session(0), session(1, [0] * (MAX_BODY // 2 - 200))]
 
@@ -43,7 +48,7 @@ def check_backlog():
 
 def gather_statistics():
     """Postgres then expects any later client to have next to no rows, and plans for that."""
-    subprocess.run(["psql", os.environ["DATABASE_URL"], "-qc", "analyze snapshot, cause, blame"], check=True)
+    subprocess.run(["psql", os.environ["DATABASE_URL"], "-qc", "analyze snapshot, cause, blame, label, split"], check=True)
 
 
 with running_server():

@@ -12,6 +12,7 @@ import urllib.request
 CONSULTANT = "a token for the consultant"
 MAX_SESSIONS = 20_000
 MAX_BODY = 16 << 20
+BREAKDOWNS = ["user", "application", "host", "waiter", "hour"]
 
 
 def call(token, path, body=None):
@@ -39,8 +40,8 @@ def session(id, waits_for=(), statement=""):
     return {"id": id, "state": "active", "statement": statement, "waits_for": list(waits_for)}
 
 
-def snapshot(second, sessions):
-    return {"taken_at": at(second), "interval_ms": 1000, "sessions": sessions}
+def snapshot(second, sessions, interval_ms):
+    return {"taken_at": at(second), "interval_ms": interval_ms, "sessions": sessions}
 
 
 class Client:
@@ -49,8 +50,8 @@ class Client:
         self.collector = ask(CONSULTANT, f"{self.path}/tokens/collector", {})["token"]
         self.reader = ask(CONSULTANT, f"{self.path}/tokens/reader", {})["token"]
 
-    def upload(self, second, sessions):
-        return call(self.collector, "/snapshots", snapshot(second, sessions))[0]
+    def upload(self, second, sessions, interval_ms=1000):
+        return call(self.collector, "/snapshots", snapshot(second, sessions, interval_ms))[0]
 
     def get(self, path):
         return ask(self.reader, self.path + path)
@@ -68,6 +69,12 @@ def check_largest(name, sessions):
     assert ranking["waited_ms"] == ranking["culprit_ms"] + ranking["circular_ms"] == waiting * 1500
     shown = client.get(f"/snapshots/{at(0.5)}")
     assert sum(each["blamed_ms"] for each in shown["culprits"]) == waiting * 500
+
+    worst = ranking["culprits"][0]
+    for by in BREAKDOWNS:
+        page = client.get(f"/culprits/{worst['fingerprint']}?by={by}")
+        rest_ms = worst["blamed_ms"] - sum(part["blamed_ms"] for part in page["parts"])
+        assert page["culprit"] == worst and (rest_ms > 0 if page["next"] else rest_ms == 0)
     print(f"{name}: {time.monotonic() - started:.1f} s", flush=True)
 
 

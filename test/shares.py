@@ -1,0 +1,29 @@
+#!/usr/bin/env python3
+"""Runs the built server on snapshots in which each of many statements waits for each of many others."""
+from service import MAX_SESSIONS, Client, running_server, session
+
+# This is long enough that no share comes to nothing.
+INTERVAL_MS = 2_940_000
+
+
+def check_shares(head_count, waiter_count):
+    client = Client(f"{head_count} heads")
+    sessions = [
+        session(i, [] if i < head_count else range(head_count), f"t{i}") for i in range(head_count + waiter_count)
+    ]
+
+    # The second is late, so both of them are worked out in one request.
+    assert client.upload(INTERVAL_MS / 2000, sessions, INTERVAL_MS) == 201
+    assert client.upload(0, sessions, INTERVAL_MS) == 201
+
+    worst = client.get("/culprits")["culprits"][0]
+    share_ms = INTERVAL_MS * 3 // 2 // head_count
+    assert worst["blamed_ms"] == waiter_count * share_ms
+    parts = client.get(f"/culprits/{worst['fingerprint']}?by=waiter")["parts"]
+    waiters = sorted(each["statement"] for each in sessions[head_count:])
+    assert [(part["name"], part["blamed_ms"]) for part in parts] == [(name, share_ms) for name in waiters[:100]]
+
+
+with running_server():
+    check_shares(1400, 1400)
+    check_shares(210, MAX_SESSIONS - 210)  # That's about as many waits as fit in an upload.
