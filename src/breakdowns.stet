@@ -8,7 +8,7 @@ import server/db { Tx }
 import server/http
 import server/owned
 import server/verbs { Verbs }
-import ./access { Bearer, Blames, Viewer }
+import ./access { Bearer, Viewer }
 import ./periods { Period }
 import ./rankings { Culprit }
 import ./splits { Aspect }
@@ -47,7 +47,7 @@ fn show_breakdown(
     )
   )
 
-  blames = period.narrow(viewer.blames()).where("fingerprint = {fingerprint}")
+  blames = blames_of(viewer, period, fingerprint)
   rows = match asked.by {
     :user => named_parts(viewer, blames, :user)
     :application => named_parts(viewer, blames, :application)
@@ -56,6 +56,8 @@ fn show_breakdown(
     :hour => hourly_parts(blames, culprit, local)
   }
 
+  // With many snapshots, Postgres would spend longer compiling this than it saves.
+  _ = tx.one<Text>("select set_config('jit', 'off', true)")
   page = tx.page<PartRow>(rows, "rank, name, fingerprint", paging.page())
   parts = page.items.map(row => Part {
     name: row.name,
@@ -65,6 +67,16 @@ fn show_breakdown(
   })
 
   Breakdown { culprit, parts, next: page.next }
+}
+
+data Blame is Row { taken_at: Moment, taken_ms: Int, fingerprint: Text, ms: Int }
+
+// The `offset 0` makes Postgres work `taken_ms` out once for each snapshot, and not for each piece.
+fn blames_of(viewer: Viewer, period: Period, fingerprint: Str) -> sql.Rows<Blame> {
+  """
+    select taken_at, (extract(epoch from taken_at) * 1000)::bigint as taken_ms, fingerprint, ms
+    from {period.narrow(viewer.blames())} where fingerprint = {fingerprint} offset 0
+    """
 }
 
 // All the time that one snapshot gives to one part.
@@ -83,10 +95,10 @@ fn tallied(pieces: sql.Rows<Piece>) -> sql.Rows<Tally> {
 // This starts from the blame, as a ranking does, and only takes a split that's of just that much
 // time, so the parts always add up. Blame that has no split, as in older snapshots, has no name.
 // Each `limit 1` makes Postgres look a row up by its key.
-fn named_parts(viewer: Viewer, blames: sql.Rows<Blames>, aspect: Aspect) -> sql.Rows<PartRow> {
+fn named_parts(viewer: Viewer, blames: sql.Rows<Blame>, aspect: Aspect) -> sql.Rows<PartRow> {
   pieces: sql.Rows<Piece> = """
     select unnest(found.label_ids) as key, unnest(coalesce(found.label_ms, array[whole.ms])) as ms,
-      (extract(epoch from whole.taken_at) * 1000)::bigint as taken_ms
+      whole.taken_ms
     from {blames} whole left join lateral (
       select label_ids, label_ms from {viewer.splits()}
       where taken_at = whole.taken_at and fingerprint = whole.fingerprint and aspect = {aspect}
@@ -94,9 +106,11 @@ fn named_parts(viewer: Viewer, blames: sql.Rows<Blames>, aspect: Aspect) -> sql.
       limit 1
     ) found on true
     """
+
+  // Looking many names up is several times as fast in order of their ids.
   """
     select rank, name, fingerprint, snapshots, worst_ms
-    from {tallied(pieces)} tally left join lateral (
+    from (select * from {tallied(pieces)} order by key) tally left join lateral (
       select name, fingerprint from {viewer.labels()} where id = tally.key limit 1
     ) found on true
     """
@@ -104,7 +118,7 @@ fn named_parts(viewer: Viewer, blames: sql.Rows<Blames>, aspect: Aspect) -> sql.
 
 // Postgres is given the zone's offsets and not its name, since it takes a name such as CET for an
 // abbreviation, which has no summer time.
-fn hourly_parts(blames: sql.Rows<Blames>, culprit: Culprit, local: Zone) -> sql.Rows<PartRow> {
+fn hourly_parts(blames: sql.Rows<Blame>, culprit: Culprit, local: Zone) -> sql.Rows<PartRow> {
   var starts: List<Moment> = [culprit.first_seen_at]
   while local.next_change(starts[starts.size - 1]) is some(change)
       and change <= culprit.last_seen_at {
@@ -115,7 +129,7 @@ fn hourly_parts(blames: sql.Rows<Blames>, culprit: Culprit, local: Zone) -> sql.
   pieces: sql.Rows<Piece> = """
     select extract(hour from taken_at at time zone 'UTC' + interval '1 second'
         * ({offsets}::bigint[])[width_bucket(taken_at, {starts}::timestamptz[])])::bigint as key,
-      ms, (extract(epoch from taken_at) * 1000)::bigint as taken_ms
+      ms, taken_ms
     from {blames}
     """
   """
