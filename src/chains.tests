@@ -154,6 +154,29 @@ test "up to sixty sessions are blamed as the plain version does, to the millisec
     == plain.shares(listed, covered_ms).map(share => ids_and_ms(share.members, share.ms)).sorted()
 }
 
+fn added_up(pairs: [(Int?, Int)]) -> Map<Int?, Int> {
+  var by_id = Map<Int?, Int>()
+  for (id, ms) in pairs { by_id.get_or_insert(id, 0) += ms }
+  by_id
+}
+
+test "each holder and each waiter has the share that the plain version gives it" (
+  seed: u64,
+  covered_ms: CoveredMs,
+) {
+  var rng = random.new(seed)
+  listed = plain.draw_sessions(edit rng, 30)
+  waits = Waits.of(listed)
+  for blame in follow(waits, covered_ms) {
+    end = plain.Share { members: causes.members(blame.end), ms: blame.ms }
+    arrivals = end.arrivals(listed, covered_ms)
+    expect added_up(blame.waiters.map(share => (waits.sessions.get(share.node)?.id, share.ms)))
+      == added_up(arrivals.map(each => (some(each.waiter.id), each.ms)))
+    expect added_up(blame.holders.map(share => (waits.sessions.get(share.node)?.id, share.ms)))
+      == added_up(arrivals.map(each => (listed.first_where(to => to.id == each.to)?.id, each.ms)))
+  }
+}
+
 test "the drawn snapshots have heads, several circles, large ones and odd shares" {
   var rng = random.new(1)
   drawn = List.filled_by(50, _ => follow(Waits.of(plain.draw_sessions(edit rng, 60)), 1000))

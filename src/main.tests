@@ -1001,6 +1001,22 @@ test "a split that doesn't add up is refused, and one of another time than its b
   })
 }
 
+test "a breakdown's pages are the same, byte for byte, in whatever order its names were first seen" {
+  with_server(() => {
+    (acme, bolt) = (add_client("acme"), add_client("bolt"))
+    names: List<Name> = ["x", "y", "z"]
+    taken = names.map(name => [running(0, "a").from(name), waiting(1, 0, name)])
+    for i in 0..3 {
+      _ = acme.upload(i * 1000, taken[i])
+      _ = bolt.upload((2 - i) * 1000, taken[2 - i])
+    }
+
+    for query in ["by=application&limit=1", "by=waiter&limit=1"] {
+      expect acme.break_down(query).body == bolt.break_down(query).body
+    }
+  })
+}
+
 test "a breakdown is for its client's readers and the consultant" {
   with_server(() => {
     (acme, bolt) = (add_client("acme"), add_client("bolt"))
@@ -1291,11 +1307,11 @@ test "the service agrees with its plain version, whatever is sent and in any ord
 // sessions' ids, so joining links from two of them would change the answers.
 
 // Some fields of each item in a list, which is read a few items at a time.
-fn Client.read_all(self, path: Str, list: Str, fields: [Str]) -> List<Text> {
-  var page = @get("{path}&limit=4")
+fn Client.read_all(self, path: Str, list: Str, fields: [Str], limit: Int = 4) -> List<Text> {
+  var page = @get("{path}&limit={limit}")
   var rows = columns(page, list, fields)
   while page.body.contains(`"next":"`) {
-    page = @get("{path}&limit=4&after={page.text_at("next")}")
+    page = @get("{path}&limit={limit}&after={page.text_at("next")}")
     rows.append(columns(page, list, fields))
   }
 
@@ -1373,6 +1389,34 @@ fn expect_snapshot_page(client: Client, snapshot: Worked) {
     == expected.sorted()
 }
 
+// Each breakdown of one of the entries in the period's ranking.
+fn expect_breakdowns(
+  edit rng: random.Rng,
+  client: Client,
+  worked: [Worked],
+  from_ms: Int,
+  to_ms: Int,
+) {
+  period = "from={at(from_ms)}&to={at(to_ms)}"
+  within = worked.filter(each => from_ms <= each.ms < to_ms)
+  ranking = client.get("/culprits?{period}")
+  count = ranking.int_at("culprits.size")
+  if count == 0 { return }
+
+  // The first entries are likelier, since they have the most parts.
+  entry = "culprits.{min(rng.below(count), rng.below(count))}"
+  cause = fields_at(ranking, entry, ["kind", "statements"])
+  path = "/culprits/{ranking.text_at("{entry}.fingerprint")}?{period}"
+  expect client.get("{path}&by=user").json_at("culprit") == ranking.json_at(entry)
+  for by in ["user", "application", "host", "waiter", "hour"] {
+    expected = plain.breakdown(within, cause, by)
+    expect expected.sum(part => part.ms) == ranking.int_at("{entry}.blamed_ms")
+    expect client.read_all("{path}&by={by}", "parts", part_fields, limit: 2) == expected.map(
+      part => "{part.name else "null"} {part.ms} {part.snapshots} {at(part.worst_ms)}"
+    )
+  }
+}
+
 test "two clients' drawn histories get the plain version's answers, on every page" (seed: u64) {
   set_time_limit(5m)
   with_server(() => {
@@ -1392,9 +1436,11 @@ test "two clients' drawn histories get the plain version's answers, on every pag
       worked = plain.work_out(histories[i])
       for snapshot in worked { expect_snapshot_page(client, snapshot) }
       expect_period(client, worked, 0, 60_000)
+      expect_breakdowns(edit rng, client, worked, 0, 60_000)
 
       (a, b) = (plain.draw_time(edit rng, worked), plain.draw_time(edit rng, worked))
       expect_period(client, worked, min(a, b), max(a, b))
+      expect_breakdowns(edit rng, client, worked, min(a, b), max(a, b))
       for ms in [a, b] { expect_incident_at(client, worked, ms) }
     }
   })
@@ -1454,6 +1500,33 @@ test "snapshots that are sent at once, each twice, count once and add up all the
   })
 }
 
+test "a breakdown that's read during uploads has all of its culprit's time, under its names" {
+  set_time_limit(120s)
+  with_server(() => {
+    acme = add_client("acme")
+    _ = acme.upload(1000, jam("a"))
+    path = "{acme.culprit_path()}?by=waiter"
+
+    // Both uploads are late, and have the same new statement.
+    replies = simulate(only: [], () => tasks.map_index(4, i => {
+      if i < 2 {
+        acme.upload(i * 600, [running(0, "a"), waiting(1, 0, "b")])
+      } else {
+        acme.get(path)
+      }
+    }))
+
+    for reply in replies[..2] { expect reply.status() == 201 }
+    for reply in replies[2..] {
+      times = columns(reply, "parts", ["blamed_ms"]).filter_map(ms => ms.to_int())
+      expect times.sum() == reply.int_at("culprit.blamed_ms")
+      expect not columns(reply, "parts", ["name"]).has("null")
+    }
+
+    expect parts(acme.get(path)) == ["b 1600", "select * from t 400"]
+  })
+}
+
 test "in any order of events, nothing is saved with a token once it's known to be replaced" {
   set_time_limit(120s)
   with_server(() => {
@@ -1486,6 +1559,7 @@ test "whatever fails during a late upload, it's saved whole or not at all, and a
     is_saved = acme.get("/snapshots").int_at("items.size") == 3
     if reply.end is :status(201) { expect is_saved }
     expect_plain_answers(acme, if is_saved { backlog[..] } else { backlog[..2] })
+    expect columns(acme.break_down("by=waiter"), "parts", ["name"]) == ["select * from t"]
 
     expect acme.send(backlog[2]).status() == if is_saved { 200 } else { 201 }
     expect_plain_answers(acme, backlog)
@@ -1507,7 +1581,7 @@ test "two clients' snapshots don't mix, even at the same times and with the same
 
 // Bolt's secret snapshot is between two of Acme's, at the time of a third, and has their statement.
 test "nothing that a client is sent depends on another's snapshots, even a refusal" {
-  set_time_limit(5m)
+  set_time_limit(10m)
   two_worlds.run(with_server, worlds => {
     (acme, bolt) = (add_client("acme"), add_client("bolt"))
     _ = acme.upload(0, jam("lock t"))
@@ -1524,8 +1598,14 @@ test "nothing that a client is sent depends on another's snapshots, even a refus
     }
 
     _ = acme.upload(500, jam("lock payroll"))
+    breakdown = "culprits/{acme.get("/culprits").text_at("culprits.0.fingerprint")}?by=waiter"
     for client in [acme, bolt] {
-      pages: List<Text> = ["snapshots/{at(500)}", "incidents/{at(500)}", "culprits?limit=1"]
+      pages: List<Text> = [
+        "snapshots/{at(500)}",
+        "incidents/{at(500)}",
+        "culprits?limit=1",
+        breakdown,
+      ]
       worlds.also_get(pages.map(page => "/clients/{client.id}/{page}"))
     }
   })

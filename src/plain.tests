@@ -1,7 +1,7 @@
 // A slow, plain way to work out the service's answers, and snapshots to try it on. It's written
 // from NOTES.md, and calls none of the service's code.
 import random
-import ./sessions { Session, State }
+import ./sessions { Name, Session, State }
 
 // ## One snapshot
 
@@ -64,12 +64,54 @@ pub fn Share.kind(self) -> Str {
   if first.state == :active { "running" } else { first.state.name }
 }
 
+// A link that carried some time, and the id that it led to.
+pub data Passed { waiter: Session, to: Int, ms: Int }
+
+// What came to this head, circle or set of unlisted sessions. A circle's member keeps its own time.
+pub fn Share.arrivals(self, listed: [Session], covered_ms: Int) -> List<Passed> {
+  ahead = Map.of(listed, session => (session.id, ahead_of(session, listed)))
+  through = time_through(listed, ahead, covered_ms)
+  var passed = List<Passed>()
+  for waiter in listed {
+    if ahead[waiter.id].has(waiter.id) {
+      passed.push(Passed { waiter, to: waiter.id, ms: covered_ms })
+      continue
+    }
+
+    ids = blockers(waiter)
+    for rank, to in ids {
+      passed.push(Passed { waiter, to, ms: (through[waiter.id] - rank).ceil_div(ids.size) })
+    }
+  }
+
+  passed.filter(
+    each => each.ms > 0
+      and if @members.is_empty() {
+        not ahead.has(each.to)
+      } else {
+        @members.any(member => member.id == each.to)
+      }
+  )
+}
+
+// By kind and statements. A drawn statement is its own shape.
+fn Share.cause(self) -> Text {
+  "{@kind()} [{Set.of(@members.map(member => member.statement)).keys().sorted().join(",")}]"
+}
+
 // ## A client's snapshots
 
 pub data Taken { ms: Int, interval_ms: Int, sessions: List<Session> }
 
 // If it shows waiting, `opened_ms` is the time of its incident's first snapshot.
-pub data Worked { ms: Int, covered_ms: Int, waiting: Int, shares: List<Share>, opened_ms: Int? }
+pub data Worked {
+  ms: Int,
+  sessions: List<Session>,
+  covered_ms: Int,
+  waiting: Int,
+  shares: List<Share>,
+  opened_ms: Int?,
+}
 
 pub fn work_out(sent: [Taken]) -> List<Worked> {
   var worked = List<Worked>()
@@ -83,6 +125,7 @@ pub fn work_out(sent: [Taken]) -> List<Worked> {
     waiting = taken.sessions.count(session => session.waits_for.size > 0)
     worked.push(Worked {
       ms: taken.ms,
+      sessions: taken.sessions,
       covered_ms,
       waiting,
       shares: shares(taken.sessions, covered_ms),
@@ -101,19 +144,56 @@ pub fn Worked.circular_ms(self) -> Int {
 
 pub data Entry { ms: Int = 0, seen_ms: List<Int> = [] }
 
-// By kind and statements. A drawn statement is its own shape.
 pub fn ranking(worked: [Worked]) -> Map<Text, Entry> {
   var entries = Map<Text, Entry>()
   for snapshot in worked {
     for share in snapshot.shares {
-      statements = Set.of(share.members.map(member => member.statement)).keys().sorted()
-      edit entry = entries.get_or_insert("{share.kind()} [{statements.join(",")}]", Entry {})
+      edit entry = entries.get_or_insert(share.cause(), Entry {})
       entry.ms += share.ms
       entry.seen_ms.push_unique(snapshot.ms)
     }
   }
 
   entries
+}
+
+fn name_by(by: Str, passed: Passed, listed: [Session]) -> Text? {
+  if by == "waiter" { return passed.waiter.statement }
+  if by == "hour" { return "15" }  // A drawn history only lasts a few seconds.
+  holder = try listed.first_where(session => session.id == passed.to)
+  name = match by {
+    "user" => holder.user
+    "application" => holder.application
+    else => holder.host
+  }
+
+  if name is some(known) and known != "" { known } else { none }
+}
+
+pub data Part { name: Text?, ms: Int = 0, snapshots: Int = 0, most_ms: Int = 0, worst_ms: Int = 0 }
+
+pub fn breakdown(worked: [Worked], cause: Str, by: Str) -> List<Part> {
+  var parts = Map<Text?, Part>()
+  for snapshot in worked {
+    var given = Map<Text?, Int>()
+    for share in snapshot.shares.filter(each => each.cause() == cause) {
+      for passed in share.arrivals(snapshot.sessions, snapshot.covered_ms) {
+        given.get_or_insert(name_by(by, passed, snapshot.sessions), 0) += passed.ms
+      }
+    }
+
+    for name, ms in given {
+      edit part = parts.get_or_insert(name, Part { name })
+      part.ms += ms
+      part.snapshots += 1
+      if ms > part.most_ms {
+        part.most_ms = ms
+        part.worst_ms = snapshot.ms
+      }
+    }
+  }
+
+  parts.values().sorted_by(part => (-part.ms, part.name is none, part.name else ""))
 }
 
 // ## Drawing snapshots
@@ -123,7 +203,13 @@ pub fn draw_history(edit rng: random.Rng, count: Size) -> List<Taken> {
   var history = List<Taken>(), ms = 0
   for _ in 0..count {
     interval_ms = [1000, 1000, 333][rng.below(3)]
-    sessions = if rng.below(6) == 0 { [] } else { draw_sessions(edit rng, 12) }
+    var sessions = if rng.below(6) == 0 { [] } else { draw_sessions(edit rng, 12) }
+    for edit session in sessions {
+      session.user = draw_name(edit rng)
+      session.application = draw_name(edit rng)
+      session.host = draw_name(edit rng)
+    }
+
     latest_ms = interval_ms * 3 / 2
     ms += [1, interval_ms, interval_ms, latest_ms, latest_ms + 1][rng.below(5)]
     history.push(Taken { ms, interval_ms, sessions })
@@ -131,6 +217,12 @@ pub fn draw_history(edit rng: random.Rng, count: Size) -> List<Taken> {
 
   rng.shuffle(edit history)
   history
+}
+
+// One of these is also a drawn statement.
+fn draw_name(edit rng: random.Rng) -> Name? {
+  names: List<Name?> = [none, "", "a", "A", "x"]
+  names[rng.below(5)]
 }
 
 // Either end of the time that one of the snapshots stands for, or a millisecond to one side.
