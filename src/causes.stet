@@ -4,7 +4,7 @@ import codec
 import json { Json }
 import sha256
 import sql { Row }
-import ./chains { Blame, End, Share }
+import ./chains { Blame, End, Share, time_in }
 import ./sessions { Session }
 import ./statements
 
@@ -64,6 +64,16 @@ spec fn time_of(fingerprint: Str, blames: [Blame]) -> Int {
   blames.sum(blame => if fingerprint_of(blame.end) == fingerprint { blame.ms } else { 0 })
 }
 
+spec fn Total.adds_up(self) -> Bool { time_in(@holders) == @ms and time_in(@waiters) == @ms }
+
+spec fn Total.has_own_holders(self, blames: [Blame]) -> Bool {
+  every holder in @holders {
+    any blame in blames {
+      fingerprint_of(blame.end) == @cause.fingerprint and blame.holders.has(holder)
+    }
+  }
+}
+
 // One total for each cause.
 pub fn totals(blames: [Blame]) -> List<Total> {
   claim result.sum(total => total.ms) == blames.sum(blame => blame.ms)
@@ -72,12 +82,22 @@ pub fn totals(blames: [Blame]) -> List<Total> {
     every i in 0..j { result[i].cause.fingerprint != result[j].cause.fingerprint }
   }
 
+  claim every total in result { total.has_own_holders(blames) }
+  claim if every blame in blames { blame.adds_up() } {
+    every total in result { total.adds_up() }
+  }
+
   var by_fingerprint = Map<Text, Total>()
   for at, blame in blames {
     invariant by_fingerprint.values().sum(total => total.ms) == blames[..at].sum(each => each.ms)
     invariant every fingerprint, total in by_fingerprint { total.cause.fingerprint == fingerprint }
     invariant every fingerprint: Text {
       (by_fingerprint.get(fingerprint)?.ms else 0) == time_of(fingerprint, blames[..at])
+    }
+
+    invariant every _, total in by_fingerprint { total.has_own_holders(blames) }
+    invariant if every each in blames { each.adds_up() } {
+      every _, total in by_fingerprint { total.adds_up() }
     }
 
     cause = of(blame.end)

@@ -5,7 +5,7 @@
 part proofs/chains
 
 import ./groups { Groups, Steps, is_graph, reaches, reaches_within }
-import ./sessions { Session, SessionList, Waits, is_in_order, is_involved, is_waited_for }
+import ./sessions { Session, SessionList, Waits, is_among, is_in_order, is_involved, is_waited_for }
 
 // The time that one snapshot stands for. A day is far more than any does.
 pub type CoveredMs = Int where 1 <= it <= 86_400_000
@@ -25,6 +25,10 @@ pub data Share { node: Int, ms: Int }
 // `holders` splits the time by where it stopped: at the head, or at each member of the circle.
 // `waiters` splits it by who brought it there: the sessions that wait directly, and the members.
 pub data Blame { end: End, ms: Int, holders: List<Share>, waiters: List<Share> }
+
+pub spec fn time_in(shares: [Share]) -> Int { shares.sum(share => share.ms) }
+
+pub spec fn Blame.adds_up(self) -> Bool { time_in(@holders) == @ms and time_in(@waiters) == @ms }
 
 pub fn follow(waits: Waits, covered_ms: CoveredMs) -> List<Blame> {
   claim never panics
@@ -49,6 +53,11 @@ pub fn follow(waits: Waits, covered_ms: CoveredMs) -> List<Blame> {
     blame.ms <= held_up_count(blame.end, waits.sessions) * covered_ms
   }
 
+  // Either split has all of the time, and only a head or a circle's member holds any of it.
+  claim every blame in result {
+    blame.adds_up() and is_held_by_its_end(blame, waits.sessions)
+  }
+
   listed = waits.sessions
   blockers = blockers_of(listed)
   grouped = groups.of(blockers)
@@ -57,7 +66,7 @@ pub fn follow(waits: Waits, covered_ms: CoveredMs) -> List<Blame> {
 
   var held = own_time(listed, covered_ms)
   spec own = held
-  var brought = List.filled_by(held.size, node => own_shares(node, held[node]))
+  var brought = own_shares(held)
   settle(edit held, edit brought, blockers, grouped, circle_of)
 
   blames = gather(listed, held, brought, circle_of)
@@ -77,18 +86,20 @@ pub fn follow(waits: Waits, covered_ms: CoveredMs) -> List<Blame> {
 
 // A head is a session of this snapshot that isn't waiting, and that another is waiting for.
 pub spec fn is_fair_head(head: Session, listed: [Session]) -> Bool {
-  listed.has(head)
-    and (every session in listed {
-      if session.id == head.id { session.waits_for.size == 0 }
-    })
-    and is_waited_for(head.id, listed)
+  listed.has(head) and ends_a_chain(head.id, listed)
 }
 
-// So a head is also fair by the snapshot as it was uploaded, and has that state and statement.
+pub spec fn ends_a_chain(id: Int, listed: [Session]) -> Bool {
+  is_waited_for(id, listed) and every session in listed {
+    if session.id == id { session.waits_for.size == 0 }
+  }
+}
+
+// So a head is also fair by the snapshot as it was uploaded, with that state, statement and names.
 pub proof fn heads_are_as_uploaded(uploaded: SessionList, covered_ms: CoveredMs) {
   claim if Waits.of(uploaded) returns waits {
     every blame in follow(waits, covered_ms) {
-      if blame.end is :head(head) { is_fair_head(head, uploaded) }
+      if blame.end is :head(head) { is_among(head, uploaded) and ends_a_chain(head.id, uploaded) }
     }
   }
 }
@@ -105,6 +116,16 @@ pub spec fn is_whole_circle(members: [Session], listed: [Session]) -> Bool {
 
 pub spec fn is_in_a_circle(session: Session, blames: [Blame]) -> Bool {
   any blame in blames { blame.end is :circle(members) and members.has(session) }
+}
+
+pub spec fn is_held_by_its_end(blame: Blame, listed: [Session]) -> Bool {
+  every holder in blame.holders {
+    match blame.end {
+      :head(head) => listed.get(holder.node) == head
+      :circle(members) => listed.get(holder.node) is some(member) and members.has(member)
+      :unlisted => holder.node == listed.size
+    }
+  }
 }
 
 pub spec fn held_up_count(end: End, listed: [Session]) -> Int {
@@ -184,8 +205,17 @@ fn own_time(listed: [Session], covered_ms: CoveredMs) -> List<Int> {
   held
 }
 
-fn own_shares(node: Int, ms: Int) -> List<Share> {
-  if ms > 0 { [Share { node, ms }] } else { [] }
+fn own_shares(held: [Int]) -> List<List<Share>> {
+  proved require every ms in held { ms >= 0 }
+  claim never panics
+  claim accounts_for(result, held)
+
+  var brought = List<List<Share>>()
+  for node, ms in held {
+    brought.push(if ms > 0 { [Share { node, ms }] } else { [] })
+  }
+
+  brought
 }
 
 // Passes time on until it's all where it stops. `brought` says who brought each node what it holds.
@@ -198,7 +228,9 @@ fn settle(
 ) {
   proved require numbers_circles(circle_of, blockers, grouped), held.size == blockers.size
   proved require held.sum() <= Int.max_value(), every ms in held { ms >= 0 }
+  proved require accounts_for(brought, held)
   claim never panics
+  claim accounts_for(brought, held)
   claim held.sum() == (old held).sum() and every ms in held { ms >= 0 }
   claim every node in 0..held.size {
     if passes_on(node, blockers, circle_of) {
@@ -221,6 +253,7 @@ fn settle(
 
   // In this order, a session comes after all that wait for it, unless they're in a circle.
   for at, node in reverse grouped.order {
+    invariant accounts_for(brought, held)
     invariant every i in 0..held.size {
       if held[i] > (old held)[i] {
         any targets in blockers { targets.has(i) }
@@ -254,7 +287,9 @@ fn pass_on(edit held: [Int], edit brought: [List<Share>], node: Size, blockers: 
   proved require not blockers.is_empty(), every ms in held { ms >= 0 }
   proved require node < held.size, every blocker in blockers { 0 <= blocker < held.size }
   proved require not blockers.has(node), held.sum() <= Int.max_value()
+  proved require accounts_for(brought, held)
   claim never panics
+  claim accounts_for(brought, held)
   claim held.sum() == (old held).sum() and held[node] == 0
   claim every ms in held { ms >= 0 }
   claim every i in 0..held.size {
@@ -267,6 +302,7 @@ fn pass_on(edit held: [Int], edit brought: [List<Share>], node: Size, blockers: 
   for at, blocker in blockers {
     invariant held.sum() == (old held).sum() - total + at * share + min(at, odd)
     invariant held[node] == 0 and every ms in held { ms >= 0 }
+    invariant accounts_for(brought, held)
 
     ms = if at < odd { share + 1 } else { share }
     held[blocker] += ms
@@ -289,7 +325,7 @@ fn gather(
   circle_of: [Int?],
 ) -> List<Blame> {
   proved require held.size == listed.size + 1, every ms in held { ms >= 0 }
-  proved require held.sum() <= Int.max_value()
+  proved require held.sum() <= Int.max_value(), accounts_for(brought, held)
   proved require is_in_order(listed), are_circles_of(listed, circle_of)
 
   // No time is left partway along a chain, and none has left a circle.
@@ -315,6 +351,8 @@ fn gather(
   claim every blame in result {
     any node in 0..held.size { is_blame_at(node, blame, listed, held, circle_of) }
   }
+
+  claim every blame in result { blame.adds_up() and is_held_by_its_end(blame, listed) }
 
   var blames = List<Blame>(), circles = Map<Int, Circle>()
   for node, ms in held {
@@ -345,6 +383,17 @@ fn gather(
       (circles.get(number)?.ms else 0) == circle_time_before(node, number, held, circle_of)
     }
 
+    invariant every blame in blames { blame.adds_up() and is_held_by_its_end(blame, listed) }
+    invariant every _, circle in circles {
+      time_in(circle.holders) == circle.ms and time_in(circle.waiters) == circle.ms
+    }
+
+    invariant every _, circle in circles {
+      every holder in circle.holders {
+        listed.get(holder.node) is some(member) and circle.members.has(member)
+      }
+    }
+
     if ms == 0 { continue }
     holder = Share { node, ms }
     if node == listed.size {
@@ -353,6 +402,7 @@ fn gather(
       blames.push(Blame { end: :head(listed[node]), ms, holders: [holder], waiters: brought[node] })
     } else {
       number = circle_of[node] else panic("time was left partway along a chain")
+      prove (circles.get(number)?.ms else 0) <= held[..node].sum() <= held.sum() - ms
       edit circle = circles.get_or_insert(number, Circle {})
       circle.members.push(listed[node])
       circle.ms += ms

@@ -9,7 +9,7 @@ import sql { Row }
 import server/db { Tx }
 import ./access { Collector }
 import ./causes { Total }
-import ./chains { Share }
+import ./chains { Share, time_in }
 import ./sessions { Session }
 import ./snapshots { Snapshot }
 import ./statements
@@ -53,6 +53,12 @@ fn labels_by_node(listed: [Session], totals: [Total], aspect: Aspect) -> List<La
 
 // The time of each label, given each node's.
 fn add_up(shares: [Share], id_of: [Int?]) -> Map<Int?, Int> {
+  claim result.values().sum() == time_in(shares)
+  claim every id: Int? {
+    (result.get(id) else 0)
+      == shares.sum(share => if id_of.get(share.node) == some(id) { share.ms } else { 0 })
+  }
+
   var parts = Map<Int?, Int>()
   for share in shares { parts.get_or_insert(id_of[share.node], 0) += share.ms }
 

@@ -168,6 +168,11 @@ spec fn is_own_time(held: [Int], listed: [Session], covered_ms: Int) -> Bool {
   }
 }
 
+// Someone brought each node all of the time that it holds.
+spec fn accounts_for(brought: [List<Share>], held: [Int]) -> Bool {
+  brought.size == held.size and every node in 0..held.size { time_in(brought[node]) == held[node] }
+}
+
 // The time that's held by a node and by all that reach it.
 spec fn time_behind(goal: Int, held: [Int], links: [List<Int>]) -> Int {
   range_list(0, held.size).sum(node => if reaches(links, node, goal) { held[node] } else { 0 })
