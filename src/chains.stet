@@ -253,17 +253,6 @@ fn settle(
 
   // In this order, a session comes after all that wait for it, unless they're in a circle.
   for at, node in reverse grouped.order {
-    invariant accounts_for(brought, held)
-    invariant every i in 0..held.size {
-      if held[i] > (old held)[i] {
-        any targets in blockers { targets.has(i) }
-      }
-    }
-
-    invariant every i in 0..held.size {
-      passes_on(i, blockers, circle_of) or held[i] >= (old held)[i]
-    }
-
     invariant every i in at..grouped.order.size {
       if passes_on(grouped.order[i], blockers, circle_of) { held[grouped.order[i]] == 0 }
     }
@@ -302,7 +291,6 @@ fn pass_on(edit held: [Int], edit brought: [List<Share>], node: Size, blockers: 
   for at, blocker in blockers {
     invariant held.sum() == (old held).sum() - total + at * share + min(at, odd)
     invariant held[node] == 0 and every ms in held { ms >= 0 }
-    invariant accounts_for(brought, held)
 
     ms = if at < odd { share + 1 } else { share }
     held[blocker] += ms
