@@ -52,6 +52,7 @@ with running_server() as server:
         lambda: call(CONSULTANT, f"{late.path}/tokens/reader", {})[0],
     ]
     pages = ["culprits", "incidents", f"incidents/{at(0.5)}", "snapshots", f"snapshots/{at(0.5)}"]
+    pages.append(f"culprits/{late.get('/culprits')['culprits'][0]['fingerprint']}?by=waiter")
     reads = [lambda page=page: call(CONSULTANT, f"{late.path}/{page}")[0] for page in pages]
     statuses = statuses_after_pause(server, writes + reads)
     assert statuses == [201] * len(writes) + [200] * len(reads), statuses
