@@ -5,7 +5,8 @@ ranks the statements that cost everyone else the most time.
 
 A consultant adds clients. Each client's collector uploads regular snapshots of its database's
 sessions. The service blames the waiting in each on the heads of chains and on circular waits, joins
-consecutive snapshots into incidents, and shows each client its own ranking.
+consecutive snapshots into incidents, and shows each client its own ranking. Each culprit can be broken
+down by who it was, what it stopped, and when.
 
 ## Running it
 Build it with `stet build`, and give it a Postgres database (14 or later) in `DATABASE_URL`. It makes
@@ -56,6 +57,7 @@ user who can see everyone's statements:
 | `POST /snapshots` | collector | Saves a snapshot, of up to 20,000 sessions and 16 MiB |
 | `GET /clients` | consultant, reader | Every client, or the reader's own |
 | `GET /clients/:id/culprits` | consultant, reader | The ranking, with the costliest first |
+| `GET /clients/:id/culprits/:fingerprint?by=…` | consultant, reader | One culprit's time, in parts |
 | `GET /clients/:id/incidents` | consultant, reader | The incidents, with the latest first |
 | `GET /clients/:id/incidents/:time` | consultant, reader | The incident that was going on then, and its own ranking |
 | `GET /clients/:id/snapshots` | consultant, reader | The snapshots, with the earliest first |
@@ -84,6 +86,40 @@ A culprit's `kind` is one of:
 | `idle` | An idle session that held a lock outside a transaction | The last that it ran |
 | `circular_wait` | Sessions that were waiting for each other | Theirs |
 | `unlisted` | A session that the snapshot doesn't list | None |
+
+## Breaking a culprit down
+Take an entry's `fingerprint` from the ranking. A breakdown takes a period, `limit` and `after` as a
+ranking does, and its pages too are each worked out when they're asked for.
+
+    api $READER "/clients/1/culprits/$FINGERPRINT?by=waiter"
+
+```json
+{"culprit": {"kind": "idle_in_transaction", "blamed_ms": 2000, …}, "next": null, "parts": [
+  {"name": "alter table stock add note text", "blamed_ms": 2000, "snapshots": 1,
+   "worst_at": "2027-01-04T15:00:00.000Z"}]}
+```
+
+`culprit` is the entry as the period's ranking shows it, and the parts of all the pages add up to its
+`blamed_ms`. A part's `name` is null if it's unknown. `snapshots` is how many gave it any time, and
+`worst_at` is the one that gave it the most, or the earliest of several. The costliest part comes
+first, and ties go by the name's bytes, with null last.
+
+| `by` | The time goes to |
+|-|-|
+| `user`, `application`, `host` | The head's own name. In a circle, each member's name takes its own waiting and what was passed to it from outside. Unlisted sessions have no names |
+| `waiter` | The statement of each session that waits directly for the culprit, which brings the time of those behind it too. A circle's members bring their own waiting. Statements count as one, and are shown, as in a ranking |
+| `hour` | The hour of the day in which the snapshot was taken, from `"00"` to `"23"`. That's in UTC, unless you give an IANA name as in `&zone=Europe/Berlin`. Summer time counts |
+
+A missing or unknown `by` gets 400, and so does an unknown `zone`. A fingerprint that has no blame in
+the period gets 404.
+
+The limits:
+- Snapshots that were saved before there were breakdowns still count, but their users, applications
+  and hosts are unknown. So are their waiters, until a late snapshot has one worked out again.
+- A breakdown over 50,000 snapshots of 30 waiting sessions takes about a second, with up to 150,000
+  different parts. If all 1,500,000 waiters' statements are different, `by=waiter` takes 6 s.
+- The zones' rules are built into the program. If a country changes its own, it has to be built again
+  with a Stet that knows them.
 
 ## Which statements are ranked as one
 Statements are one entry if they differ only in values, how many values or rows they list, comments,
@@ -148,7 +184,7 @@ the statement, the names and the waits that were uploaded.
 **Blaming its waiting,** for any snapshot:
 - The milliseconds that are blamed add up exactly to its waiting sessions times the time that it
   stands for (1). They still do once they're grouped by fingerprint, and each has just its own blame.
-- A head is a session as it was uploaded, with that state and statement. It isn't waiting, and
+- A head is a session as it was uploaded, with that state, statement and names. It isn't waiting, and
   another session in that upload is waiting for it (2, 4).
 - Each member of a reported circle waits, directly or not, for itself and for all the others. No
   member is left out, and no circle is missed.
@@ -156,6 +192,13 @@ the statement, the names and the waits that were uploaded.
   own members, and nor are the unlisted sessions (4). That's only a ceiling. The exact shares are
   only tested.
 - An upload works blame out from its own sessions alone, or from those of one saved snapshot (3).
+
+**Splitting its blame,** for any snapshot:
+- A blame's time is split exactly among the sessions that hold it, and also among those that brought
+  it (9). Both still add up once they're grouped by fingerprint, and then by name.
+- Only that blame's head, or a member of its circle, holds any of it, and no listed session holds the
+  unlisted sessions' time. An entry only has the holders of its own heads or circles (10). Giving each
+  holder its own name is only tested, and so is who brought what.
 
 **Placing it in time.** Given the snapshot before it, it never stands for time from before that one
 (5), nor for as much as two of the collector's intervals. It continues an incident exactly when both
@@ -168,7 +211,8 @@ lists a session twice, if its time is taken, if its token fails a second check, 
 fails. It touches no snapshot until that check has passed. If it succeeds and its time was free, it
 went through the step that saves it. Keeping, following and placing it never panic, so no time is ever
 left partway along a chain. That the rest doesn't panic is only tested, which is chiefly shaping
-statements and reading a saved snapshot back. So is staying within a request's time and memory.
+statements, saving splits and reading a saved snapshot back. So is staying within a request's time and
+memory. An upload may use up to 1 GiB, and the largest take about 450 MB.
 
 **Keeping clients apart (6).** On every route, a request is only given the rows of its own caller, unless
 that's the consultant or it's looking up a token to sign in. Only a collector uploads, and only a
@@ -178,6 +222,7 @@ the right client and role, or that a statement keeps to the rows that it was giv
 
 ### Checked by the database at every commit
 - Each snapshot's saved blame adds up to its waiting (1).
+- Each saved split's parts add up to the time that it's a split of (9).
 - No two of a client's snapshots stand for the same millisecond (5). Those that were saved before
   this check existed are checked once, when it's added.
 
@@ -188,6 +233,8 @@ the right client and role, or that a statement keeps to the rows that it was giv
   snapshots' pages are compared with a plain version, on drawn histories of two clients. Those have
   chains, circles, idle heads, unlisted blockers and reused ids, and are uploaded out of order and with
   repeats. Simpler histories are tried under simultaneous uploads, crashes and lost connections.
+- Breakdowns (9 to 11). Their parts, order, pages and periods are compared with the plain version on
+  those drawn histories, and one is read during uploads. Time zones and older data are tried on examples.
 - That no route shows or changes another client's data, and that no reply or refusal to one client
   depends on another's snapshots (6). How long a reply takes isn't compared.
 - That nothing is saved with a token once it has been replaced, even by an upload that was under way.
@@ -195,5 +242,6 @@ the right client and role, or that a statement keeps to the rows that it was giv
   lists, branches, names, operators and comments, each with the shape that it should have, and on lists
   cut at every byte. A culprit's kind and fingerprint are tried on examples.
 - That any statement has a shape, on drawn text and on every short run of some awkward pieces.
-- The largest snapshots, the longest statements, a backlog behind a large snapshot, and requests that
-  are held up for 10 s, on the built server. The scripts in test/ need Python and psql.
+- The largest snapshots, the longest statements, a backlog behind a large snapshot, breakdowns of 50,000
+  snapshots, and requests that are held up for 10 s, on the built server. The scripts in test/ need
+  Python and psql.
