@@ -1,7 +1,8 @@
 # Notes
 
 ## Open questions
-None.
+- Do the two seconds for a breakdown of 50,000 snapshots have to hold even if next to no two waiters'
+  statements are alike? They hold for 150,000 different ones, but 1,500,000 take 6 s.
 
 ## Rules that must always hold
 1. The milliseconds blamed on culprits and circular waits add up exactly to the waiting observed.
