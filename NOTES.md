@@ -1,12 +1,12 @@
 # Notes
 
 ## Open questions
-- Do the two seconds for a breakdown of 50,000 snapshots have to hold even if next to no two waiters'
-  statements are alike? They hold for 150,000 different ones, but 1,500,000 take 6 s.
+- Should a circle of background sessions that holds no ordinary one up set `has_circular_wait`? It
+  doesn't, so that a snapshot or an incident only says so if it has a circle among its culprits.
 
 ## Rules that must always hold
 1. The milliseconds blamed on culprits and circular waits add up exactly to the waiting observed.
-2. A session that is itself waiting is never named as the head of a chain.
+2. A session that is itself waiting is never named as the head of a chain, even a background one.
 3. Links from different snapshots are never joined into one chain.
 4. A session is never blamed if nobody was waiting for it.
 5. No millisecond is counted twice, and the answers are the same however late, often or out of order
@@ -22,10 +22,12 @@
     circle, in that very snapshot.
 11. A breakdown is the same however late, often or out of order the snapshots were uploaded, and never
     depends on another client's.
+12. No millisecond of a background session's own waiting is counted or blamed on anyone.
+13. Uploads with no background session get the same answers as they did before there was such a mark.
 
 ## Other rules
-- Each session that a snapshot shows waiting is taken to have waited since the snapshot before. If one
-  was missed, it's taken to have waited for one interval of the collector's.
+- Each ordinary session that a snapshot shows waiting is taken to have waited since the snapshot
+  before. If one was missed, it's taken to have waited for one interval of the collector's.
 - When a session waits for several, they get equal shares of the blame.
 - A circle that also waits for a session outside it takes the blame alone, since it would be just as
   stuck without that session.
@@ -35,8 +37,9 @@
   collectors that the consultant has let in can upload.
 - A snapshot follows the one before it if it's at most one and a half of its own intervals later.
   Otherwise one was missed.
-- An incident is a run of snapshots that follow each other and all show waiting, whoever is to blame.
-  A late snapshot can join two incidents or split one, and changes the blame for the next snapshot.
+- An incident is a run of snapshots that follow each other and all show an ordinary session waiting,
+  whoever is to blame. A late snapshot can join two incidents or split one, and changes the blame for
+  the next snapshot.
 - An incident's duration includes the time that its first snapshot stands for, so it begins a little
   before `first_seen_at`.
 - A period has the snapshots that were taken in it, each with all of its time. It lists the whole of
@@ -45,6 +48,11 @@
   the blockers with the lowest ids, and a head whose share comes to nothing isn't named.
 - Whether a session is waiting goes by its `waits_for` alone, whatever its state. One that waits for
   itself is a circle of one, and circles that share a session are one circle.
+- A background session's waits are links like any others. Partway along a chain it passes on the time
+  of the ordinary sessions behind it, and by waiter that time goes under its statement if it waits
+  directly for the culprit.
+- A background session in a circle is one of its members, in the ranking's entry and on the snapshot's
+  page. Its names only get what was passed to it from outside. A circle that gets no time isn't named.
 - A blocker that isn't listed is never named as a head, since it may be waiting too. Its time counts
   in `culprit_ms`, as `unlisted`.
 - Strings and comments are read as Postgres reads them, so a backslash only escapes in `E'…'`, and
@@ -64,11 +72,11 @@
 - Only sessions that wait or are waited for are kept. Their statements are kept as they were sent,
   values and all, and a snapshot shows them so.
 - A snapshot is known by its time, to the millisecond. Sending it again gets 200, and sending one with
-  other waits, other names or another interval for that time gets 409. So names can't be added to a
-  snapshot that was saved without them.
+  other waits, names or background marks, or another interval, for that time gets 409. So names and
+  marks can't be added to a snapshot that was saved without them.
 - A snapshot is refused with 400 if it lists a session twice, is from before 1970, has an interval
   outside 1 ms to an hour, or has a NUL in a statement that would be kept. A name that's over 255
-  bytes or has a NUL is refused even on a session that wouldn't be kept.
+  bytes or has a NUL is refused even on a session that wouldn't be kept, and so is a bad `background`.
 - A client's uploads take turns. One that isn't done within 30 s gets 503, and is safe to send again.
 - Once the consultant has a collector's new token, the old one saves nothing more, and its uploads
   that were still waiting get 401. A reader's request that had already begun is still answered.
