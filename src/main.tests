@@ -1222,6 +1222,64 @@ test "wherever a time is given, what's finer than a millisecond makes no differe
   })
 }
 
+// ## Background sessions
+
+fn Session.in_background(self) -> Session { Session { ..self, background: true } }
+
+const lock_t = running(1, "LOCK t")
+const select_1 = waiting(2, 1, "SELECT 1")
+const vacuum = waiting(3, 1, "VACUUM")
+const mixed_jam: List<Session> = [lock_t, select_1, vacuum.in_background()]
+
+// Uploads that jam, with this JSON as each session's `background`.
+fn Client.upload_marks(self, ms: Int, marks: [Str; 3]) -> Reply {
+  var listed = List<Text>()
+  for i, session in [lock_t, select_1, vacuum] {
+    listed.push(json.encode(session).replace("}", ",\"background\":{marks[i]}}"))
+  }
+
+  @collector.post(
+    "/snapshots",
+    "\{\"taken_at\":\"{at(ms)}\",\"interval_ms\":1000,\"sessions\":[{listed.join(",")}]}",
+  )
+}
+
+test "a snapshot shows the mark on its background sessions, and no such field on the rest" {
+  with_server(() => {
+    acme = add_client("acme")
+    expect acme.upload_marks(0, ["false", "null", "true"]).status() == 201
+    shown = acme.get("/snapshots/{at(0)}")
+    expect List.filled_by(shown.int_at("sessions.size"), i => shown.json_at("sessions.{i}")) == [
+      `{"id":1,"state":"active","statement":"LOCK t","waits_for":[]}`,
+      `{"id":2,"state":"active","statement":"SELECT 1","waits_for":[1]}`,
+      `{"id":3,"state":"active","statement":"VACUUM","waits_for":[1],"background":true}`,
+    ]
+  })
+}
+
+test "a snapshot can't be sent again with a kept session marked otherwise" {
+  with_server(() => {
+    acme = add_client("acme")
+    expect acme.upload(0, mixed_jam).status() == 201
+    expect acme.upload_marks(0, ["false", "null", "true"]).status() == 200
+    expect acme.upload(0, mixed_jam + [running(9, "a bystander").in_background()]).status() == 200
+    expect acme.upload(0, [lock_t, select_1, vacuum]).status() == 409
+    expect acme.upload_marks(0, ["true", "null", "true"]).status() == 409
+  })
+}
+
+test "a mark that isn't true, false or null is refused, and the reply says which" {
+  with_server(() => {
+    acme = add_client("acme")
+    for mark in [`"yes"`, `"true"`, `""`, "1", "0", "[]", `{}`] {
+      refusal = acme.upload_marks(1000, ["false", "null", mark])
+      expect refusal.status() == 400 and refusal.body.contains("sessions[2].background")
+    }
+
+    expect stored("select count(*) from snapshot") == ["0"]
+  })
+}
+
 // ## A plain version of the whole service
 // It keeps the first snapshot that was sent for each time, and works everything out from those.
 
@@ -1624,6 +1682,7 @@ fn set_up_customer(name: Str) -> Customer {
       user: own,
       application: own,
       host: own,
+      background: true,
     }
 
     _ = client.upload(first_ms + [0, 1000, 5000][i], [head, waiting(1, 0)])

@@ -17,6 +17,7 @@ pub data Session {
   user: Name? = none,
   application: Name? = none,
   host: Name? = none,
+  background: Bool? = none,
 }
 
 pub Session is Json
@@ -26,6 +27,8 @@ pub fn Session.is_waiting(self) -> Bool {
 
   not @waits_for.is_empty()
 }
+
+pub fn Session.is_background(self) -> Bool { @background == true }
 
 pub type SessionList = List<Session> where it.size <= max_sessions
 
@@ -63,8 +66,8 @@ pub spec fn lists_one_twice(listed: [Session]) -> Bool {
   }
 }
 
-// They differ at most in the order of their waits, in how often each is named, and in whether an
-// unknown name is empty or left out.
+// They differ at most in the order of their waits, in how often each is named, in whether an
+// unknown name is empty or left out, and in whether `background` is false or left out.
 pub spec fn says_the_same(a: Session, b: Session) -> Bool {
   a.id == b.id
     and a.state == b.state
@@ -72,6 +75,7 @@ pub spec fn says_the_same(a: Session, b: Session) -> Bool {
     and is_same_name(a.user, b.user)
     and is_same_name(a.application, b.application)
     and is_same_name(a.host, b.host)
+    and (a.background else false) == (b.background else false)
     and (a.waits_for.size > 0) == (b.waits_for.size > 0)
     and (every id in a.waits_for { b.waits_for.has(id) })
     and (every id in b.waits_for { a.waits_for.has(id) })
@@ -83,8 +87,8 @@ pub spec fn is_among(session: Session, others: [Session]) -> Bool {
   any other in others { says_the_same(session, other) }
 }
 
-// It has each listed session that waits or is waited for, with its state, its statement, its names
-// and its waits. It has nothing else.
+// It has each listed session that waits or is waited for, with its state, its statement, its names,
+// its mark and its waits. It has nothing else.
 pub spec fn Waits.is_from(self, listed: [Session]) -> Bool {
   (every session in listed {
     if is_involved(session, listed) { is_among(session, @sessions) }
@@ -131,6 +135,7 @@ fn blocker_ids(listed: SessionList) -> Set<Int> {
 }
 
 // Postgres may name a blocker more than once, and gives an empty name for an unknown application.
+// An ordinary session is saved and shown with no `background` field.
 fn tidied(session: Session) -> Session {
   claim says_the_same(result, session) and is_rising(result.waits_for)
 
@@ -142,6 +147,7 @@ fn tidied(session: Session) -> Session {
     user: known(session.user),
     application: known(session.application),
     host: known(session.host),
+    background: if session.is_background() { true } else { none },
   }
 }
 

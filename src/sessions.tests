@@ -23,3 +23,10 @@ test "a session keeps its names exactly, and an empty one is unknown" {
   blank = Session { ..session(2, []), user: "", application: "", host: "" }
   expect Waits.of([named, blank]).sessions == [named, session(2, [])]
 }
+
+test "background sessions are kept as any others are, and only they keep a mark" {
+  waiter = Session { ..session(1, [2]), background: true }
+  head = Session { ..session(2, []), background: false }
+  bystander = Session { ..session(3, []), background: true }
+  expect Waits.of([waiter, head, bystander]).sessions == [waiter, session(2, [])]
+}
