@@ -2,6 +2,7 @@
 //
 // Each waiting session passes its own time, and all that was passed to it, in equal shares to the
 // sessions that it waits for. Time stops at a head, at a circle, or at a session that isn't listed.
+// A background session has no time of its own, and is otherwise like any other.
 part proofs/chains
 
 import ./groups { Groups, Steps, is_graph, reaches, reaches_within }
@@ -196,11 +197,11 @@ fn circles_of(blockers: [List<Int>], grouped: Groups) -> List<Int?> {
 
 // The time that each node holds before any is passed on.
 fn own_time(listed: [Session], covered_ms: CoveredMs) -> List<Int> {
-  claim result.sum() == listed.count(session => session.is_waiting()) * covered_ms
+  claim result.sum() == listed.count(session => session.counts_as_waiting()) * covered_ms
   claim every ms in result { ms >= 0 }
   claim is_own_time(result, listed, covered_ms)
 
-  var held = listed.map(session => if session.is_waiting() { Int(covered_ms) } else { 0 })
+  var held = listed.map(session => if session.counts_as_waiting() { Int(covered_ms) } else { 0 })
   held.push(0)
   held
 }
@@ -382,7 +383,8 @@ fn gather(
       }
     }
 
-    if ms == 0 { continue }
+    // A background session may hold no time, and still be a member of its circle.
+    if ms == 0 and circle_of[node] is none { continue }
     holder = Share { node, ms }
     if node == listed.size {
       blames.push(Blame { end: :unlisted, ms, holders: [holder], waiters: brought[node] })
@@ -394,12 +396,12 @@ fn gather(
       edit circle = circles.get_or_insert(number, Circle {})
       circle.members.push(listed[node])
       circle.ms += ms
-      circle.holders.push(holder)
+      if ms > 0 { circle.holders.push(holder) }
       circle.waiters.extend(brought[node])
     }
   }
 
-  blames + circles.values().map(circle => Blame {
+  blames + circles.values().filter(circle => circle.ms > 0).map(circle => Blame {
     end: :circle(circle.members),
     ms: circle.ms,
     holders: circle.holders,

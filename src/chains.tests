@@ -11,8 +11,18 @@ fn label(end: End) -> Text {
 }
 
 // Each link is a session's id and the ids that it waits for.
-fn blamed(links: [(Int, List<Int>)], covered_ms: CoveredMs = 1000) -> List<Text> {
-  listed = links.map(((id, waits_for)) => Session { id, state: :active, waits_for })
+fn blamed(
+  links: [(Int, List<Int>)],
+  covered_ms: CoveredMs = 1000,
+  background: [Int] = [],
+) -> List<Text> {
+  listed = links.map(((id, waits_for)) => Session {
+    id,
+    state: :active,
+    waits_for,
+    background: background.has(id),
+  })
+
   follow(Waits.of(listed), covered_ms).map(blame => "{label(blame.end)}: {blame.ms}")
 }
 
@@ -50,6 +60,22 @@ test "time stops at a circle, even one that also waits for others" {
 test "a blocker that isn't listed keeps its share, and makes no head of its waiter" {
   expect blamed([(1, [2]), (2, [9])]) == ["unlisted: 2000"]
   expect blamed([(1, [2, 8, 9]), (2, [])], 900) == ["head 2: 300", "unlisted: 600"]
+}
+
+test "a background session partway along a chain passes time on, and is no head" {
+  expect blamed([(1, []), (2, [1]), (3, [2])], background: [2]) == ["head 1: 1000"]
+  expect blamed([(2, [9]), (3, [2])], background: [2]) == ["unlisted: 1000"]
+}
+
+test "nobody is blamed for holding up background sessions alone" {
+  expect blamed([(1, []), (2, [1, 9]), (3, []), (4, [3])], background: [2]) == ["head 3: 1000"]
+  expect blamed([(1, [2]), (2, [1]), (3, [1]), (4, [4])], background: [1, 2, 3, 4]) == []
+}
+
+test "a circle keeps its background members, and time still stops at it" {
+  expect blamed([(1, [2]), (2, [1])], background: [each(1, 2)]) == ["circle [1, 2]: 1000"]
+  expect blamed([(1, [2]), (2, [1, 4]), (3, [2]), (4, [])], background: [1, 2])
+    == ["circle [1, 2]: 1000"]
 }
 
 test "the longest chain and the longest circle" {
@@ -148,10 +174,12 @@ test "up to sixty sessions are blamed as the plain version does, to the millisec
   covered_ms: CoveredMs,
 ) {
   var rng = random.new(seed)
-  listed = plain.draw_sessions(edit rng, 60)
-  found = follow(Waits.of(listed), covered_ms)
-  expect found.map(blame => ids_and_ms(causes.members(blame.end), blame.ms)).sorted()
-    == plain.shares(listed, covered_ms).map(share => ids_and_ms(share.members, share.ms)).sorted()
+  ordinary = plain.draw_sessions(edit rng, 60)
+  for listed in [ordinary, plain.draw_marks(edit rng, ordinary)] {
+    found = follow(Waits.of(listed), covered_ms)
+    expect found.map(blame => ids_and_ms(causes.members(blame.end), blame.ms)).sorted()
+      == plain.shares(listed, covered_ms).map(share => ids_and_ms(share.members, share.ms)).sorted()
+  }
 }
 
 fn added_up(pairs: [(Int?, Int)]) -> Map<Int?, Int> {
@@ -160,12 +188,7 @@ fn added_up(pairs: [(Int?, Int)]) -> Map<Int?, Int> {
   by_id
 }
 
-test "each holder and each waiter has the share that the plain version gives it" (
-  seed: u64,
-  covered_ms: CoveredMs,
-) {
-  var rng = random.new(seed)
-  listed = plain.draw_sessions(edit rng, 30)
+fn expect_plain_shares(listed: SessionList, covered_ms: CoveredMs) {
   waits = Waits.of(listed)
   for blame in follow(waits, covered_ms) {
     end = plain.Share { members: causes.members(blame.end), ms: blame.ms }
@@ -175,6 +198,16 @@ test "each holder and each waiter has the share that the plain version gives it"
     expect added_up(blame.holders.map(share => (waits.sessions.get(share.node)?.id, share.ms)))
       == added_up(arrivals.map(each => (listed.first_where(to => to.id == each.to)?.id, each.ms)))
   }
+}
+
+test "each holder and each waiter has the share that the plain version gives it" (
+  seed: u64,
+  covered_ms: CoveredMs,
+) {
+  var rng = random.new(seed)
+  listed = plain.draw_sessions(edit rng, 30)
+  expect_plain_shares(listed, covered_ms)
+  expect_plain_shares(plain.draw_marks(edit rng, listed), covered_ms)
 }
 
 test "the drawn snapshots have heads, several circles, large ones and odd shares" {

@@ -10,6 +10,10 @@ pub data Share { members: List<Session>, ms: Int }
 
 fn blockers(session: Session) -> List<Int> { Set.of(session.waits_for).keys().sorted() }
 
+fn is_counted(session: Session) -> Bool {
+  session.waits_for.size > 0 and not (session.background else false)
+}
+
 // All the ids that a session waits for, directly or not.
 fn ahead_of(session: Session, listed: [Session]) -> Set<Int> {
   var found = Set.of(session.waits_for), size = 0
@@ -30,7 +34,7 @@ fn time_through(listed: [Session], ahead: Map<Int, Set<Int>>, covered_ms: Int) -
     var next = Map<Int, Int>()
     for session in listed {
       ids = blockers(session)
-      if not ids.is_empty() { next.get_or_insert(session.id, 0) += covered_ms }
+      next.get_or_insert(session.id, 0) += if is_counted(session) { covered_ms } else { 0 }
       if ahead[session.id].has(session.id) { continue }
 
       ms = through.get(session.id) else 0
@@ -74,7 +78,10 @@ pub fn Share.arrivals(self, listed: [Session], covered_ms: Int) -> List<Passed> 
   var passed = List<Passed>()
   for waiter in listed {
     if ahead[waiter.id].has(waiter.id) {
-      passed.push(Passed { waiter, to: waiter.id, ms: covered_ms })
+      if is_counted(waiter) {
+        passed.push(Passed { waiter, to: waiter.id, ms: covered_ms })
+      }
+
       continue
     }
 
@@ -122,7 +129,7 @@ pub fn work_out(sent: [Taken]) -> List<Worked> {
       opened_ms = last.opened_ms else taken.ms
     }
 
-    waiting = taken.sessions.count(session => session.waits_for.size > 0)
+    waiting = taken.sessions.count(session => is_counted(session))
     worked.push(Worked {
       ms: taken.ms,
       sessions: taken.sessions,
@@ -210,6 +217,8 @@ pub fn draw_history(edit rng: random.Rng, count: Size) -> List<Taken> {
       session.host = draw_name(edit rng)
     }
 
+    if rng.below(2) == 0 { sessions = draw_marks(edit rng, sessions) }
+
     latest_ms = interval_ms * 3 / 2
     ms += [1, interval_ms, interval_ms, latest_ms, latest_ms + 1][rng.below(5)]
     history.push(Taken { ms, interval_ms, sessions })
@@ -217,6 +226,12 @@ pub fn draw_history(edit rng: random.Rng, count: Size) -> List<Taken> {
 
   rng.shuffle(edit history)
   history
+}
+
+// The same sessions, with a few, most or all of them in the background.
+pub fn draw_marks(edit rng: random.Rng, listed: [Session]) -> List<Session> {
+  percent = [20, 50, 80, 100][rng.below(4)]
+  listed.map(session => Session { ..session, background: rng.below(100) < percent })
 }
 
 // One of these is also a drawn statement.
