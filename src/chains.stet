@@ -40,16 +40,18 @@ pub fn follow(waits: Waits, covered_ms: CoveredMs) -> List<Blame> {
     if blame.end is :head(head) { is_fair_head(head, waits.sessions) }
   }
 
-  // Each circle that's reported is real and whole, and none is missed.
+  // Each circle that's reported is real and whole, and none that has an ordinary member is missed.
   claim every blame in result {
     if blame.end is :circle(members) { is_whole_circle(members, waits.sessions) }
   }
 
   claim every session in waits.sessions {
-    if is_behind(session, session.id, waits.sessions) { is_in_a_circle(session, result) }
+    if session.background != true and is_behind(session, session.id, waits.sessions) {
+      is_in_a_circle(session, result)
+    }
   }
 
-  // Nobody is blamed for more time than the sessions behind them have waited.
+  // Nobody is blamed for more time than the ordinary sessions behind them have waited.
   claim every blame in result {
     blame.ms <= held_up_count(blame.end, waits.sessions) * covered_ms
   }
@@ -121,7 +123,7 @@ pub spec fn is_in_a_circle(session: Session, blames: [Blame]) -> Bool {
 
 pub spec fn is_held_by_its_end(blame: Blame, listed: [Session]) -> Bool {
   every holder in blame.holders {
-    match blame.end {
+    holder.ms > 0 and match blame.end {
       :head(head) => listed.get(holder.node) == head
       :circle(members) => listed.get(holder.node) is some(member) and members.has(member)
       :unlisted => holder.node == listed.size
@@ -130,7 +132,7 @@ pub spec fn is_held_by_its_end(blame: Blame, listed: [Session]) -> Bool {
 }
 
 pub spec fn held_up_count(end: End, listed: [Session]) -> Int {
-  listed.count(session => is_held_up_by(end, session, listed))
+  listed.count(session => session.background != true and is_held_up_by(end, session, listed))
 }
 
 pub spec fn is_held_up_by(end: End, session: Session, listed: [Session]) -> Bool {
@@ -317,9 +319,13 @@ fn gather(
   proved require held.sum() <= Int.max_value(), accounts_for(brought, held)
   proved require is_in_order(listed), are_circles_of(listed, circle_of)
 
-  // No time is left partway along a chain, and none has left a circle.
+  // No time is left partway along a chain.
   proved require every node, session in listed {
-    (held[node] > 0 and session.waits_for.size > 0) == (circle_of[node] is not none)
+    if circle_of[node] is none {
+      held[node] == 0 or session.waits_for.size == 0
+    } else {
+      session.waits_for.size > 0
+    }
   }
 
   claim never panics
@@ -334,7 +340,7 @@ fn gather(
   }
 
   claim every node, session in listed {
-    if circle_of[node] is not none { is_in_a_circle(session, result) }
+    if circle_of[node] is not none and held[node] > 0 { is_in_a_circle(session, result) }
   }
 
   claim every blame in result {
@@ -348,7 +354,7 @@ fn gather(
     invariant blames.sum(blame => blame.ms) + circles.values().sum(circle => circle.ms)
       == held[..node].sum()
     invariant (every blame in blames { blame.ms > 0 })
-      and (every _, circle in circles { circle.ms > 0 })
+      and (every _, circle in circles { circle.ms >= 0 })
 
     // Heads are reported as they're met, and circles only once all their members have been.
     invariant every blame in blames {
@@ -361,7 +367,9 @@ fn gather(
     }
 
     invariant every i in 0..min(node, listed.size) {
-      if circle_of[i] is some(number) { circles.has(number) }
+      if circle_of[i] is some(number) {
+        circles.get(number) is some(circle) and circle.ms >= held[i]
+      }
     }
 
     invariant every blame in blames {
@@ -379,7 +387,7 @@ fn gather(
 
     invariant every _, circle in circles {
       every holder in circle.holders {
-        listed.get(holder.node) is some(member) and circle.members.has(member)
+        holder.ms > 0 and listed.get(holder.node) is some(member) and circle.members.has(member)
       }
     }
 
@@ -401,10 +409,21 @@ fn gather(
     }
   }
 
-  blames + circles.values().filter(circle => circle.ms > 0).map(circle => Blame {
+  blames + with_time(circles.values().map(circle => Blame {
     end: :circle(circle.members),
     ms: circle.ms,
     holders: circle.holders,
     waiters: circle.waiters,
-  })
+  }))
+}
+
+// A circle of background sessions may have held no ordinary one up.
+fn with_time(take blames: List<Blame>) -> List<Blame> {
+  claim result.sum(blame => blame.ms) == blames.sum(blame => blame.ms)
+  claim every blame in result { blame.ms != 0 and blames.has(blame) }
+  claim every blame in blames { blame.ms == 0 or result.has(blame) }
+
+  var kept = blames
+  kept.retain(blame => blame.ms != 0)
+  kept
 }

@@ -164,7 +164,8 @@ proof fn circles_are_found(
 
 spec fn is_own_time(held: [Int], listed: [Session], covered_ms: Int) -> Bool {
   held.size == listed.size + 1 and held[listed.size] == 0 and every node, session in listed {
-    held[node] == if session.waits_for.size > 0 { covered_ms } else { 0 }
+    held[node]
+      == if session.waits_for.size > 0 and session.background != true { covered_ms } else { 0 }
   }
 }
 
@@ -279,7 +280,11 @@ proof fn own_time_behind(
   }
 
   prove time_behind(node, own, links)
-    <= listed.sum(session => if is_held_up_by(end, session, listed) { covered_ms } else { 0 })
+    <= listed.sum(session => if session.background != true and is_held_up_by(end, session, listed) {
+      covered_ms
+    } else {
+      0
+    })
 }
 
 proof fn reaching_is_being_held_up(
