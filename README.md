@@ -45,6 +45,7 @@ user who can see everyone's statements:
       select json_build_object('taken_at', now(), 'interval_ms', 1000, 'sessions', json_agg(
         json_build_object('id', pid, 'statement', coalesce(query, ''), 'waits_for', pg_blocking_pids(pid),
           'user', usename, 'application', application_name, 'host', host(client_addr),
+          'background', backend_type = 'autovacuum worker' or application_name = 'pg_dump',
           'state', case when state like 'idle in%' then 'idle_in_transaction'
             when state = 'idle' then 'idle' else 'active' end)))
       from pg_stat_activity" | api $COLLECTOR /snapshots --json @-
@@ -86,6 +87,25 @@ A culprit's `kind` is one of:
 | `idle` | An idle session that held a lock outside a transaction | The last that it ran |
 | `circular_wait` | Sessions that were waiting for each other | Theirs |
 | `unlisted` | A session that the snapshot doesn't list | None |
+
+## Background sessions
+Give a session `"background": true` if nobody minds that it waits. The collector above marks autovacuum
+workers and `pg_dump`. Missing, null and false all mean an ordinary session, and any other value gets
+400. The mark is for that snapshot alone, whose page shows it on just the sessions that have it.
+
+A background session adds nothing to `waiting_sessions`, `peak_waiting_sessions` or `waited_ms`, and
+nobody is blamed for its time. A snapshot in which only background sessions wait is part of no incident.
+
+The mark is no excuse for holding ordinary sessions up:
+
+| A background session that's | Then |
+|-|-|
+| A head | It's blamed for their time, under the same entry as an ordinary one |
+| Partway along a chain | It passes their time on to those it waits for, so it can be a part in `by=waiter` |
+| In a circle | It's still a member, and the circle has the same entry |
+
+A circle of background sessions that gets no ordinary session's time isn't a culprit, and doesn't set
+`has_circular_wait`. Snapshots that were saved before there was a mark have no background sessions.
 
 ## Breaking a culprit down
 Take an entry's `fingerprint` from the ranking. A breakdown takes a period, `limit` and `after` as a
@@ -179,18 +199,20 @@ The numbers are those of the rules in NOTES.md.
 
 ### Proved
 **Keeping a snapshot.** Exactly the sessions that wait or are waited for are kept, each with the state,
-the statement, the names and the waits that were uploaded.
+the statement, the names, the background mark and the waits that were uploaded.
 
 **Blaming its waiting,** for any snapshot:
-- The milliseconds that are blamed add up exactly to its waiting sessions times the time that it
-  stands for (1). They still do once they're grouped by fingerprint, and each has just its own blame.
-- A head is a session as it was uploaded, with that state, statement and names. It isn't waiting, and
-  another session in that upload is waiting for it (2, 4).
+- The milliseconds that are blamed add up exactly to its ordinary waiting sessions times the time that
+  it stands for (1, 12). They still do once they're grouped by fingerprint, and each has just its own
+  blame.
+- A head is a session as it was uploaded, with that state, statement and names. It waits for nobody,
+  and another session in that upload is waiting for it (2, 4).
 - Each member of a reported circle waits, directly or not, for itself and for all the others. No
-  member is left out, and no circle is missed.
-- No head or circle is blamed for more time than the sessions behind it waited, counting a circle's
-  own members, and nor are the unlisted sessions (4). That's only a ceiling. The exact shares are
-  only tested.
+  member is left out, even a background one, and no circle that has an ordinary member is missed.
+  Finding a circle of background sessions that holds ordinary ones up is only tested.
+- No head or circle is blamed for more time than the ordinary sessions behind it waited, counting a
+  circle's own ordinary members, and nor are the unlisted sessions (4, 12). So nobody is blamed for
+  holding up background sessions alone. That's only a ceiling. The exact shares are only tested.
 - An upload works blame out from its own sessions alone, or from those of one saved snapshot (3).
 
 **Splitting its blame,** for any snapshot:
@@ -231,8 +253,9 @@ the right client and role, or that a statement keeps to the rows that it was giv
   in which four sessions can wait for each other, and to the millisecond on drawn snapshots of up to 60.
 - All that's done in SQL, and all that a page shows (1 to 5). Rankings, incidents, periods and
   snapshots' pages are compared with a plain version, on drawn histories of two clients. Those have
-  chains, circles, idle heads, unlisted blockers and reused ids, and are uploaded out of order and with
-  repeats. Simpler histories are tried under simultaneous uploads, crashes and lost connections.
+  chains, circles, idle heads, unlisted blockers, reused ids, and snapshots with and without background
+  sessions (12, 13). They're uploaded out of order and with repeats. Simpler histories are tried under
+  simultaneous uploads, crashes and lost connections.
 - Breakdowns (9 to 11). Their parts, order, pages and periods are compared with the plain version on
   those drawn histories, and one is read during uploads. Time zones and older data are tried on examples.
 - That no route shows or changes another client's data, and that no reply or refusal to one client
