@@ -16,6 +16,9 @@ def largest_snapshots():
     def names(i):
         return {field: f"{field} {i}".ljust(240, "x") for field in ["user", "application", "host"]}
 
+    def mostly_background(sessions):
+        return [{**each, "background": each["id"] % 3 > 0} for each in sessions]
+
     n = MAX_SESSIONS
     yield "chain", [session(i, [i - 1] if i else [], long(i)) for i in range(n)]
     yield "circle", [session(i, [(i + 1) % n], long(i)) for i in range(n)]
@@ -23,6 +26,8 @@ def largest_snapshots():
     yield "heads", [session(i, [] if i % 2 else [i + 1], long(i)) for i in range(n)]
     yield "star", [session(i, [0] if i else [], long(i)) for i in range(n)]
     yield "names", [{**session(i, [i], f"t{i}"), **names(i)} for i in range(n)]
+    yield "background chain", mostly_background(session(i, [i - 1] if i else [], long(i)) for i in range(n))
+    yield "background circles", mostly_background(session(i, [i ^ 1], long(i)) for i in range(n))
     yield "queue", [session(i, range(i)) for i in range(2700)]
     yield "repeats", [session(0), session(1, [0] * (MAX_BODY // 2 - 200))]
 

@@ -60,7 +60,7 @@ class Client:
 def check_largest(name, sessions):
     started = time.monotonic()
     client = Client(name)
-    waiting = sum(1 for each in sessions if each["waits_for"])
+    waiting = sum(1 for each in sessions if each["waits_for"] and not each.get("background"))
 
     # The second is late, so both of them are worked out in one request.
     assert client.upload(0.5, sessions) == 201
