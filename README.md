@@ -234,7 +234,7 @@ fails. It touches no snapshot until that check has passed. If it succeeds and it
 went through the step that saves it. Keeping, following and placing it never panic, so no time is ever
 left partway along a chain. That the rest doesn't panic is only tested, which is chiefly shaping
 statements, saving splits and reading a saved snapshot back. So is staying within a request's time and
-memory. An upload may use up to 1 GiB, and the largest take about 450 MB.
+memory. An upload or a snapshot's page may use up to 1 GiB, and the largest take about 450 MB.
 
 **Keeping clients apart (6).** On every route, a request is only given the rows of its own caller, unless
 that's the consultant or it's looking up a token to sign in. Only a collector uploads, and only a

@@ -15,7 +15,9 @@ import ./timeline { IntervalMs, Part, Sample }
 
 pub fn add_routes(edit router: http.Router<Bearer>) {
   router.query("GET /clients/:client_id/snapshots", list_snapshots)
-  router.with(http.Options { cpu: 10s }, group => {
+
+  // A snapshot's page follows its waits again, so it needs as much room as its upload.
+  router.with(http.Options { cpu: 10s, memory: 1 << 30 }, group => {
     group.query("GET /clients/:client_id/snapshots/:taken_at", show_snapshot)
   })
 }

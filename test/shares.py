@@ -1,6 +1,6 @@
 #!/usr/bin/env python3
 """Runs the built server on snapshots in which each of many statements waits for each of many others."""
-from service import MAX_SESSIONS, Client, running_server, session
+from service import MAX_SESSIONS, Client, at, running_server, session
 
 # This is long enough that no share comes to nothing.
 INTERVAL_MS = 2_940_000
@@ -22,6 +22,9 @@ def check_shares(head_count, waiter_count):
     parts = client.get(f"/culprits/{worst['fingerprint']}?by=waiter")["parts"]
     waiters = sorted(each["statement"] for each in sessions[head_count:])
     assert [(part["name"], part["blamed_ms"]) for part in parts] == [(name, share_ms) for name in waiters[:100]]
+
+    shown = client.get(f"/snapshots/{at(0)}")["culprits"]
+    assert [each["blamed_ms"] for each in shown] == [waiter_count * INTERVAL_MS // head_count] * head_count
 
 
 with running_server():
