@@ -37,7 +37,7 @@ def seconds_for(client, path):
     return time.monotonic() - started
 
 
-with running_server():
+with running_server(alone=True):
     client = Client("many")
     for second in range(UPLOADS):
         assert client.upload(second, freeze(second)) == 201
@@ -45,7 +45,7 @@ with running_server():
 
     path = f"/culprits/{client.get('/culprits')['culprits'][0]['fingerprint']}"
     for by in BREAKDOWNS:
-        # It gets several tries, since the other scripts are running too.
+        # It gets several tries, since Postgres may still be busy with what was just written.
         for _ in range(10):
             seconds = seconds_for(client, f"{path}?by={by}&zone=Europe/Berlin")
             print(f"{by}: {seconds:.2f} s", flush=True)

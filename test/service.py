@@ -1,6 +1,7 @@
 """What the scripts share: starting the built server, and calling it as a client."""
 import contextlib
 import datetime
+import fcntl
 import json
 import os
 import signal
@@ -91,7 +92,10 @@ def wait_for_start(server):
 
 
 @contextlib.contextmanager
-def running_server():
+def running_server(alone=False):
+    """Scripts run side by side. With `alone`, no other script's server runs while this one does."""
+    turn = open(__file__)
+    fcntl.flock(turn, fcntl.LOCK_EX if alone else fcntl.LOCK_SH)
     server = subprocess.Popen([os.environ["PROGRAM"]], env={**os.environ, "CONSULTANT_TOKEN": CONSULTANT})
     try:
         wait_for_start(server)
@@ -100,3 +104,4 @@ def running_server():
         server.terminate()
         server.send_signal(signal.SIGCONT)  # in case a script failed while it was stopped
         server.wait()
+        turn.close()
