@@ -8,26 +8,22 @@ import subprocess
 from service import MAX_BODY, MAX_SESSIONS, Client, check_largest, running_server, session
 
 
+def long(i):
+    return f"select {'a, ' * 240}b from t{i}"
+
+
+def mostly_background(sessions):
+    return [{**each, "background": each["id"] % 3 > 0} for each in sessions]
+
+
 def largest_snapshots():
-    """Each is about as large as is allowed, in a different way."""
-    def long(i):
-        return f"select {'a, ' * 240}b from t{i}"
-
-    def names(i):
-        return {field: f"{field} {i}".ljust(240, "x") for field in ["user", "application", "host"]}
-
-    def mostly_background(sessions):
-        return [{**each, "background": each["id"] % 3 > 0} for each in sessions]
-
+    """Each is about as large as is allowed, in a different way. most_circles.py has the rest."""
     n = MAX_SESSIONS
     yield "chain", [session(i, [i - 1] if i else [], long(i)) for i in range(n)]
     yield "circle", [session(i, [(i + 1) % n], long(i)) for i in range(n)]
-    yield "circles", [session(i, [i], long(i)) for i in range(n)]
     yield "heads", [session(i, [] if i % 2 else [i + 1], long(i)) for i in range(n)]
     yield "star", [session(i, [0] if i else [], long(i)) for i in range(n)]
-    yield "names", [{**session(i, [i], f"t{i}"), **names(i)} for i in range(n)]
     yield "background chain", mostly_background(session(i, [i - 1] if i else [], long(i)) for i in range(n))
-    yield "background circles", mostly_background(session(i, [i ^ 1], long(i)) for i in range(n))
     yield "queue", [session(i, range(i)) for i in range(2700)]
     yield "repeats", [session(0), session(1, [0] * (MAX_BODY // 2 - 200))]
 
@@ -56,9 +52,10 @@ def gather_statistics():
     subprocess.run(["psql", os.environ["DATABASE_URL"], "-qc", "analyze snapshot, cause, blame, label, split"], check=True)
 
 
-with running_server():
-    check_backlog()
-    gather_statistics()
-    for name, sessions in largest_snapshots():
-        check_largest(name, sessions)
-    check_too_large()
+if __name__ == "__main__":
+    with running_server():
+        check_backlog()
+        gather_statistics()
+        for name, sessions in largest_snapshots():
+            check_largest(name, sessions)
+        check_too_large()
