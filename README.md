@@ -198,49 +198,53 @@ The limits:
 The numbers are those of the rules in NOTES.md.
 
 ### Proved
+These proofs are about what's worked out from a snapshot. Saving the results, reading them back and
+showing them are only tested. So is `has_circular_wait`, and so are the totals over several snapshots.
+
 **Keeping a snapshot.** Exactly the sessions that wait or are waited for are kept, each with the state,
 the statement, the names, the background mark and the waits that were uploaded.
 
 **Blaming its waiting,** for any snapshot:
-- The milliseconds that are blamed add up exactly to its ordinary waiting sessions times the time that
-  it stands for (1, 12). They still do once they're grouped by fingerprint, and each has just its own
-  blame.
+- The blame adds up exactly to the waiting, which is the time that the snapshot stands for, once for each
+  ordinary session that waits (1, 12). Grouping it into a ranking's entries loses none, and gives each
+  entry just its own.
 - A head is a session as it was uploaded, with that state, statement and names. It waits for nobody,
   and another session in that upload is waiting for it (2, 4).
 - Each member of a reported circle waits, directly or not, for itself and for all the others. No
   member is left out, even a background one, and no circle that has an ordinary member is missed.
   Finding a circle of background sessions that holds ordinary ones up is only tested.
-- No head or circle is blamed for more time than the ordinary sessions behind it waited, counting a
-  circle's own ordinary members, and nor are the unlisted sessions (4, 12). So nobody is blamed for
-  holding up background sessions alone. That's only a ceiling. The exact shares are only tested.
+- No culprit is blamed for more time than the ordinary sessions behind it waited, counting a circle's own
+  ordinary members (4, 12). So nobody is blamed for holding up background sessions alone. The exact
+  shares are only tested.
 - An upload works blame out from its own sessions alone, or from those of one saved snapshot (3).
 
-**Splitting its blame,** for any snapshot:
-- A blame's time is split exactly among the sessions that hold it, and also among those that brought
-  it (9). Both still add up once they're grouped by fingerprint, and then by name.
-- Only that blame's head, or a member of its circle, holds any of it, and no listed session holds the
-  unlisted sessions' time. An entry only has the holders of its own heads or circles (10). Giving each
-  holder its own name is only tested, and so is who brought what.
+**Breaking its blame down,** for any snapshot:
+- A culprit's parts add up exactly to its blame, by user, application, host or waiter (9).
+- By user, application or host, the time only goes to that culprit's own heads or circles' members, and
+  the unlisted sessions' time goes to no listed one (10).
+- The rest is only tested: how much each of those sessions gets, that it's under the right name, who the
+  waiters are, and that a background session's part has only what was passed to it (12).
 
-**Placing it in time.** Given the snapshot before it, it never stands for time from before that one
-(5), nor for as much as two of the collector's intervals. It continues an incident exactly when both
-show waiting and it came within one and a half intervals. An upload takes its client's lock before it
-reads or writes any snapshot. Finding the snapshot before it is only tested, and so is correcting the
-one after a late snapshot.
+**Placing it in time,** given the snapshot before it and whether each shows an ordinary session waiting:
+- It never stands for time from before that one (5), nor for as much as two of the collector's intervals.
+- It continues an incident exactly when both show such waiting and it came within one and a half intervals.
+- The rest is only tested: finding the snapshot before it, leaving out of incidents one in which only
+  background sessions wait, and correcting the one after a late snapshot.
 
-**Accepting it.** Once its body has been read and its turn has come, an upload is only refused if it
-lists a session twice, if its time is taken, if its token fails a second check, or if a SQL statement
-fails. It touches no snapshot until that check has passed. If it succeeds and its time was free, it
-went through the step that saves it. Keeping, following and placing it never panic, so no time is ever
-left partway along a chain. That the rest doesn't panic is only tested, which is chiefly shaping
-statements, saving splits and reading a saved snapshot back. So is staying within a request's time and
-memory. An upload or a snapshot's page may use up to 1 GiB, and the largest take about 450 MB.
+**Accepting it,** once its body has been read and its turn has come:
+- An upload is only refused if it lists a session twice, its time is taken, its token fails a second
+  check, or a SQL statement fails. When its time is taken, the choice between 200 and 409 is only tested.
+- It reads or writes no snapshot until it has its client's lock and its token has passed that check.
+- If it succeeds and its time was free, the snapshot was handed on to be saved, as it was uploaded.
+- Keeping, following and placing it never crash. That the rest doesn't is only tested, which is chiefly
+  reading statements, saving breakdowns and reading a saved snapshot back.
 
-**Keeping clients apart (6).** On every route, a request is only given the rows of its own caller, unless
-that's the consultant or it's looking up a token to sign in. Only a collector uploads, and only a
-reader or the consultant looks at a client. Nothing writes but an upload, adding a client and
-replacing a token. The proof stops at the library and the database: it doesn't show that a token finds
-the right client and role, or that a statement keeps to the rows that it was given.
+**Keeping clients apart (6),** on every route:
+- Once it has signed in, a client's request is only given that client's rows.
+- Only a collector uploads, and only a reader or the consultant looks at a client.
+- Nothing writes but an upload, adding a client and replacing a token.
+- The rest is only tested: that a token finds the right client and role, and that a SQL statement keeps to
+  the rows that it was given.
 
 ### Checked by the database at every commit
 - Each snapshot's saved blame adds up to its waiting (1).
@@ -268,3 +272,5 @@ the right client and role, or that a statement keeps to the rows that it was giv
 - The largest snapshots, the longest statements, a backlog behind a large snapshot, breakdowns of 50,000
   snapshots, and requests that are held up for 10 s, on the built server. The scripts in test/ need
   Python and psql.
+- That a request stays within its time and memory. An upload or a snapshot's page may use up to 1 GiB,
+  and the largest take about 450 MB.
