@@ -1,5 +1,65 @@
 # Reviews
 
+## 2027-01-08, a second look (at 6a529c4)
+
+I found no new bug in the server. Both of these are in README.md's collector, which I ran as it's written,
+once a second, on Postgres 15. The watched table was `stock (id int primary key, n int)`, with one row.
+The two bugs of the review below are still open, since no code has changed.
+
+### Bugs
+**1. The collector misses a freeze once that has used up the database's connections.** `max_connections`
+is 100, the default. The collector's user can see all of the statements, and isn't a superuser. A session
+runs `BEGIN; UPDATE stock SET n = 0`, and stays idle for 30 s. Each second for six seconds, 20 new sessions
+try `UPDATE stock SET n = n + 1 WHERE id = 1`. Of those, 96 get in and wait.
+
+- Right: an incident of 30 s, with a peak of 96 and about 2,700,000 ms. Requests that pile up behind a lock
+  are the freeze that SPEC.md is about, and README.md asks nothing more of the collector's user.
+- Seen: an incident of 4 s, with a peak of 80 and 198,800 ms. The other 26 runs printed "remaining
+  connection slots are reserved", and uploaded an empty body. So over nine tenths of the waiting is lost
+  for good, and the incident looks like a short one that ended.
+
+**2. A busy row is reported as a circular wait.** Put `UPDATE stock SET n = n + 1 WHERE id = 1;` in a file,
+and collect while `pgbench -n -c 80 -j 2 -T 122 -f FILE` runs.
+
+- Right: `circular_ms` is 0, `has_circular_wait` is false, and no culprit is `idle`. Each transaction locks
+  just that row, so they can't deadlock, and none holds a lock once it's over. Postgres counted no
+  deadlock, and no transaction failed.
+- Seen: 17 of the 120 snapshots had circles. The ranking's second entry was a `circular_wait` of 210,800 ms,
+  out of 3,369,713, and the incident had `has_circular_wait`. The third was `idle`, with 23,663 ms.
+
+All five runs had circles, with 20 to 80 sessions, and with or without `BEGIN` and `COMMIT`. The circles
+are in what the collector uploads, and some have a member that's `idle_in_transaction` and yet waiting.
+The consultant would go looking for a deadlock that isn't there.
+
+### For the owner to decide
+- **A queue of about 2,000 for one row is too large to upload,** though README.md allows 20,000 sessions.
+  Postgres has each waiter wait for those ahead of it, so 60 real ones had 1,771 waits. I built longer
+  queues of that form, with ids of seven digits. One of 2,000 was saved, and one of 2,050 got 413.
+- **A slow upload splits a freeze and shrinks it.** I sent a queue of 1,500 in a loop that slept for a
+  second after each upload. A freeze of 24 s became 12 incidents of 1 s. That's NOTES.md's rule for a
+  missed snapshot, but it takes the most from the worst freezes, and README.md doesn't warn of such a loop.
+- **A parallel query waits once for each worker.** One real query with two workers called a function that
+  read a locked table. In 3 s it cost the culprit 8,976 ms, since the collector lists all three as waiting.
+- **A mistyped query parameter is ignored.** `&tz=Asia/Tokyo` gives hours in UTC, and `?form=…` or an empty
+  `?from=` gives all of history. The reply doesn't say which zone or period it used. In an upload, an
+  unknown field gets 400.
+- **More of README.md's limits on statements can mislead.** Sixty runs of `INSERT … SELECT * FROM
+  unnest(ARRAY[…], ARRAY[…])`, cut at 1,023 bytes, made five entries. `DO $$ BEGIN EXECUTE 'LOCK a'; END $$`
+  is one entry with the same for `b`, and names neither table.
+
+### Tried, with nothing else found
+- Upgrading a database that the first version (194cf5b) had filled, while that still took uploads. Then two
+  copies of today's shared a shuffled backlog with repeats, while their connections were cut 19 times. The
+  ranking, incidents and snapshots matched those of 600 uploads in order, and the breakdowns added up.
+- One client's backlog, up to 600 uploads at once, beside another's collector. That lost nothing, and
+  waited 3 s at most.
+- 1,300,000 snapshots with 130,000 incidents, and then a day of a client that's newer than Postgres's
+  statistics, both copied in by SQL. No page that I asked for took a second, and late uploads took 11 ms.
+- `by=hour` in 598 zones, against Python on 400 times. Thirteen differed. This machine's zone rules are
+  older than the program's, and the one that I looked into, Havana, only differs from November 2026.
+- Paging through waiters with 2,000-byte names, 16 kinds of batch cut at 1,023 bytes, 31 pairs of
+  statements, and odd JSON, paths and cursors.
+
 ## 2027-01-08, after background sessions (at 0381a8d)
 
 ### Bugs
