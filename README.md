@@ -38,17 +38,11 @@ Upload a snapshot in which 9 waits for 8, which waits for 7, and ask who is to b
    "last_seen_at": "2027-01-04T15:00:00.000Z", "fingerprint": "…"}]}
 ```
 
-To watch a real Postgres database, whose address is in `WATCHED_URL`, run this every second as a
-user who can see everyone's statements:
+## The collector
+To watch a real Postgres database, whose address is in `WATCHED_URL`, start this once, as a user who
+can see everyone's statements. It needs Python 3 and psql.
 
-    psql "$WATCHED_URL" -Atc "
-      select json_build_object('taken_at', now(), 'interval_ms', 1000, 'sessions', json_agg(
-        json_build_object('id', pid, 'statement', coalesce(query, ''), 'waits_for', pg_blocking_pids(pid),
-          'user', usename, 'application', application_name, 'host', host(client_addr),
-          'background', backend_type = 'autovacuum worker' or application_name = 'pg_dump',
-          'state', case when state like 'idle in%' then 'idle_in_transaction'
-            when state = 'idle' then 'idle' else 'active' end)))
-      from pg_stat_activity" | api $COLLECTOR /snapshots --json @-
+    COLLECTOR=$COLLECTOR ./collector.py "$WATCHED_URL" http://127.0.0.1:8080
 
 ## Routes
 | Route | Who | What |
