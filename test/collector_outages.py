@@ -1,0 +1,85 @@
+#!/usr/bin/env python3
+"""Whatever goes wrong on either side, each second that the collector could see gets a snapshot, and no other."""
+import contextlib
+import os
+import select
+import socket
+import threading
+import time
+import urllib.parse
+
+from watched import collecting, next_snapshot, real_time_scene, snapshots, wait_until
+
+TROUBLE_SECONDS = 3
+
+
+class Link:
+    """Stands between the collector and a server, and has one trouble at a time."""
+
+    def __init__(self, url):
+        port = urllib.parse.urlsplit(url).port
+        self.target, self.trouble = ("127.0.0.1", port), None
+        listener = socket.create_server(("127.0.0.1", 0))
+        self.url = url.replace(f":{port}", f":{listener.getsockname()[1]}")
+        threading.Thread(target=self.accept, args=[listener], daemon=True).start()
+
+    def accept(self, listener):
+        while True:
+            threading.Thread(target=self.relay, args=[listener.accept()[0]], daemon=True).start()
+
+    def relay(self, near):
+        with contextlib.suppress(OSError), near, socket.create_connection(self.target) as far:
+            if self.trouble == "full":
+                return
+            if self.trouble == "busy":
+                time.sleep(0.1)
+                near.recv(1 << 20)
+                return near.sendall(b"HTTP/1.1 503 Service Unavailable\r\ncontent-length: 0\r\n\r\n")
+            while self.trouble == "slow":
+                time.sleep(0.05)
+
+            is_silent = False  # Like a connection that a firewall has forgotten, it never recovers.
+            while self.trouble != "down":
+                is_silent |= self.trouble == "silent"
+                for sender in select.select([near, far], [], [], 0.05)[0]:
+                    data = sender.recv(1 << 16)
+                    if not data or (sender is far and self.trouble == "reply lost"):
+                        return
+                    if not is_silent:
+                        (far if sender is near else near).sendall(data)
+
+    def suffer(self, trouble):
+        """Returns when it began and ended."""
+        self.trouble, began = trouble, time.time()
+        time.sleep(TROUBLE_SECONDS)
+        self.trouble = None
+        return began, time.time()
+
+
+def check_nothing_is_missed(client, troubles):
+    for link, trouble in troubles:
+        began, ended = link.suffer(trouble)
+        next_snapshot(client)
+        times = [each["at"] for each in snapshots(client) if each["at"] > began - 1.5]
+        gaps = [later - earlier for earlier, later in zip(times, times[1:])]
+        assert times[0] < began + 0.5 and all(0.5 < gap < 1.5 for gap in gaps), (trouble, gaps)
+
+
+def check_blind_spell(client, link, trouble, recovery_seconds):
+    began, ended = link.suffer(trouble)
+    next_snapshot(client, recovery_seconds)
+    assert not [each for each in snapshots(client) if began + 0.5 < each["at"] < ended], trouble
+
+
+with real_time_scene() as database:
+    database.connect().run("BEGIN; LOCK stock")
+    database.connect().send("SELECT n FROM stock")
+    wait_until(database.waiting_count)
+
+    to_database, to_service = Link(database.url), Link(os.environ["URL"])
+    with collecting("outages", to_database.url, to_service.url) as client:
+        upload_troubles = [(to_service, trouble) for trouble in ["down", "busy", "slow", "reply lost"]]
+        check_nothing_is_missed(client, upload_troubles + [(to_database, "full")])
+        check_blind_spell(client, to_database, "down", recovery_seconds=5)
+        check_blind_spell(client, to_database, "silent", recovery_seconds=15)
+        assert {each["waiting_sessions"] for each in snapshots(client)} == {1}
