@@ -24,6 +24,8 @@
     depends on another client's.
 12. No millisecond of a background session's own waiting is counted or blamed on anyone.
 13. Uploads with no background session get the same answers as they did before there was such a mark.
+14. A running collector keeps recording through a freeze, and uploads nothing for a time that it
+    couldn't see.
 
 ## Other rules
 - Each ordinary session that a snapshot shows waiting is taken to have waited since the snapshot

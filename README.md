@@ -39,10 +39,29 @@ Upload a snapshot in which 9 waits for 8, which waits for 7, and ask who is to b
 ```
 
 ## The collector
-To watch a real Postgres database, whose address is in `WATCHED_URL`, start this once, as a user who
-can see everyone's statements. It needs Python 3 and psql.
+To watch a real Postgres database (14 or later), whose address is in `WATCHED_URL`, start this once and
+leave it running. It needs Python 3.8 or later, and psql.
 
     COLLECTOR=$COLLECTOR ./collector.py "$WATCHED_URL" http://127.0.0.1:8080
+
+Its user needn't be a superuser, but has to see everyone's statements, as after
+`GRANT pg_read_all_stats TO watcher`. Connect it to Postgres itself, and not through a pooler.
+
+It keeps one connection open, named `who-blocked-collector`, and takes a snapshot on it each second, so it
+goes on while the database lets nobody new in. If that's lost, it tries each second to connect again. It
+uploads nothing for a time that it couldn't see. Uploads never hold up a snapshot, and one that gets no
+answer, or a 408, 429, 502, 503 or 504, is sent again until it's saved. It prints whatever goes wrong.
+
+What it can still miss:
+- Whatever happens while it has no connection. If it's started, or loses its connection, while the database
+  is full, it sees nothing until one is free. A connection that goes silent takes 10 s to give up on.
+- Whatever happens while its own query is held up, as by a lock on `pg_authid`. It tries again after 8 s.
+  Any gap of over 1.5 s splits an incident.
+- Requests that the database turned away, waits that begin and end between two snapshots, and waits for
+  anything but a lock in `pg_locks`.
+- Snapshots that hadn't been uploaded when it was stopped. It keeps up to 256 MiB of those in memory, and
+  then drops the oldest.
+- A snapshot that gets any other refusal, as when it's too large or the token has been replaced.
 
 ## Routes
 | Route | Who | What |

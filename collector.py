@@ -1,16 +1,31 @@
 #!/usr/bin/env python3
 """Uploads a snapshot of a Postgres server's sessions each second. README.md says how to run it."""
+import collections
+import contextlib
+import http.client
+import json
 import os
+import signal
 import subprocess
 import sys
+import threading
 import time
+import urllib.error
 import urllib.request
 
 INTERVAL_SECONDS = 1
+MAX_BACKLOG_BYTES = 256 << 20
+
+# Postgres gives up on a query first, so a connection that's silent for longer has been lost.
+QUERY_SECONDS, SILENCE_SECONDS = 8, 10
+
+# The service answers within 30 s. These are its answers, or a proxy's, that mean "try again".
+UPLOAD_SECONDS = 40
+PASSING_STATUSES = {408, 429, 502, 503, 504}
 
 QUERY = """
-    select json_build_object('taken_at', now(), 'interval_ms', 1000, 'sessions', json_agg(
-      json_build_object('id', pid, 'statement', coalesce(query, ''), 'waits_for', pg_blocking_pids(pid),
+    select jsonb_build_object('taken_at', clock_timestamp(), 'interval_ms', 1000, 'sessions', jsonb_agg(
+      jsonb_build_object('id', pid, 'statement', coalesce(query, ''), 'waits_for', pg_blocking_pids(pid),
         'user', usename, 'application', application_name, 'host', host(client_addr),
         'background', backend_type = 'autovacuum worker' or application_name = 'pg_dump',
         'state', case when state like 'idle in%' then 'idle_in_transaction'
@@ -22,12 +37,101 @@ def log(message):
     print(time.strftime("%Y-%m-%d %H:%M:%S"), message, file=sys.stderr, flush=True)
 
 
-def upload(body, service_url, token):
-    headers = {"authorization": f"Bearer {token}", "content-type": "application/json"}
+# ## The database
+
+
+class Connection:
+    """It's kept open, even after a query fails, since a frozen database may let nobody new in."""
+
+    def __init__(self, url):
+        self.psql = subprocess.Popen(
+            ["psql", "-XqAtw", "-c", f"set statement_timeout = '{QUERY_SECONDS}s'", "-f", "-", url],
+            env={"PGAPPNAME": "who-blocked-collector", **os.environ},
+            stdin=subprocess.PIPE, stdout=subprocess.PIPE,
+        )
+
+    def ask(self, query):
+        """Returns the query's JSON, or None if it failed. Then psql says why."""
+        watchdog = threading.Timer(SILENCE_SECONDS, self.give_up)
+        watchdog.start()
+        with contextlib.suppress(BrokenPipeError):
+            os.write(self.psql.stdin.fileno(), f"{query};\n\\echo\n".encode())
+
+        # An empty line ends the answer. Without one, psql has lost its connection and ended.
+        answer = b""
+        while (line := self.psql.stdout.readline()) not in (b"\n", b""):
+            answer += line
+        watchdog.cancel()
+        if not line:
+            self.psql.communicate()
+            raise ConnectionError
+        return json.loads(answer.decode(errors="replace")) if answer else None
+
+    def give_up(self):
+        log(f"The database has been silent for {SILENCE_SECONDS} s.")
+        self.psql.kill()
+
+
+def readings(url):
+    """One each interval, and none while the database can't be seen."""
+    connection = None
+    while True:
+        started = time.monotonic()
+        connection = connection or Connection(url)
+        try:
+            if reading := connection.ask(QUERY):
+                yield reading
+        except ConnectionError:
+            connection = None
+        time.sleep(max(0, started + INTERVAL_SECONDS - time.monotonic()))
+
+
+# ## The service
+
+
+class Backlog:
+    """Snapshots wait here, so that no upload holds up the next reading."""
+
+    def __init__(self, max_bytes):
+        self.bodies, self.room, self.changed = collections.deque(), max_bytes, threading.Condition()
+
+    def add(self, body):
+        with self.changed:
+            self.bodies.append(body)
+            self.room -= len(body)
+            while self.room < 0:
+                self.take()
+                log("The backlog is full, so its oldest snapshot was dropped.")
+            self.changed.notify()
+
+    def take(self):
+        with self.changed:
+            self.changed.wait_for(lambda: self.bodies)
+            self.room += len(self.bodies[0])
+            return self.bodies.popleft()
+
+
+def try_upload(request):
+    """Returns False if it's worth sending again. That's safe, since the service saves it only once."""
     try:
-        urllib.request.urlopen(urllib.request.Request(f"{service_url}/snapshots", body, headers)).close()
-    except OSError as failure:
-        log(f"An upload failed: {failure}")
+        try:
+            urllib.request.urlopen(request, timeout=UPLOAD_SECONDS).close()
+        except urllib.error.HTTPError as refusal:
+            if refusal.code in PASSING_STATUSES:
+                raise
+            log(f"A snapshot got {refusal.code}, and was dropped: {refusal.read(300).decode(errors='replace')}")
+    except (OSError, http.client.HTTPException) as failure:
+        log(f"An upload failed, and will be tried again: {failure}")
+        return False
+    return True
+
+
+def upload_all(backlog, service_url, token):
+    headers = {"authorization": f"Bearer {token}", "content-type": "application/json"}
+    while True:
+        body = backlog.take()
+        while not try_upload(urllib.request.Request(f"{service_url}/snapshots", body, headers)):
+            time.sleep(INTERVAL_SECONDS)
 
 
 def main():
@@ -35,11 +139,15 @@ def main():
     if len(sys.argv) != 3 or not token:
         sys.exit("usage: COLLECTOR=TOKEN collector.py WATCHED_URL SERVICE_URL")
 
+    # Ctrl-C ends it at once, and so does a fault in the uploads' thread, which mustn't go unnoticed.
+    signal.signal(signal.SIGINT, signal.SIG_DFL)
+    threading.excepthook = lambda fault: (log(repr(fault.exc_value)), os._exit(1))
+
     watched_url, service_url = sys.argv[1:]
-    while True:
-        started = time.monotonic()
-        upload(subprocess.run(["psql", watched_url, "-Atc", QUERY], stdout=subprocess.PIPE).stdout, service_url, token)
-        time.sleep(max(0, started + INTERVAL_SECONDS - time.monotonic()))
+    backlog = Backlog(MAX_BACKLOG_BYTES)
+    threading.Thread(target=upload_all, args=[backlog, service_url, token], daemon=True).start()
+    for reading in readings(watched_url):
+        backlog.add(json.dumps(reading, ensure_ascii=False, separators=(",", ":")).encode())
 
 
 if __name__ == "__main__":

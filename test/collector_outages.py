@@ -4,11 +4,15 @@ import contextlib
 import os
 import select
 import socket
+import sys
 import threading
 import time
 import urllib.parse
 
-from watched import collecting, next_snapshot, real_time_scene, snapshots, wait_until
+from watched import TOP, collecting, next_snapshot, real_time_scene, snapshots, wait_until
+
+sys.path.append(str(TOP))
+import collector
 
 TROUBLE_SECONDS = 3
 
@@ -31,10 +35,10 @@ class Link:
         with contextlib.suppress(OSError), near, socket.create_connection(self.target) as far:
             if self.trouble == "full":
                 return
-            if self.trouble == "busy":
+            if status := {"busy": 503, "refusing": 413}.get(self.trouble):
                 time.sleep(0.1)
                 near.recv(1 << 20)
-                return near.sendall(b"HTTP/1.1 503 Service Unavailable\r\ncontent-length: 0\r\n\r\n")
+                return near.sendall(b"HTTP/1.1 %d No\r\ncontent-length: 0\r\n\r\n" % status)
             while self.trouble == "slow":
                 time.sleep(0.05)
 
@@ -71,7 +75,30 @@ def check_blind_spell(client, link, trouble, recovery_seconds):
     assert not [each for each in snapshots(client) if began + 0.5 < each["at"] < ended], trouble
 
 
+def check_refusal_is_final(client, link):
+    """If such a snapshot were sent again, it would hold up all the rest for good."""
+    began, _ = link.suffer("refusing")
+    next_snapshot(client, seconds=5)
+    assert not [each for each in snapshots(client) if began + 0.5 < each["at"] < began + 2]
+
+
+def check_failed_query_keeps_connection(database):
+    connection = collector.Connection(database.url)
+    pid = connection.ask("select pg_backend_pid()")
+    assert connection.ask("select 1 / 0") is None and connection.ask("select pg_backend_pid()") == pid
+    connection.psql.communicate()
+
+
+def check_full_backlog_keeps_latest():
+    backlog = collector.Backlog(max_bytes=5)
+    for body in [b"a", b"bb", b"cc", b"ddd"]:
+        backlog.add(body)
+    assert [backlog.take(), backlog.take()] == [b"cc", b"ddd"] and backlog.room == 5
+
+
+check_full_backlog_keeps_latest()
 with real_time_scene() as database:
+    check_failed_query_keeps_connection(database)
     database.connect().run("BEGIN; LOCK stock")
     database.connect().send("SELECT n FROM stock")
     wait_until(database.waiting_count)
@@ -82,4 +109,5 @@ with real_time_scene() as database:
         check_nothing_is_missed(client, upload_troubles + [(to_database, "full")])
         check_blind_spell(client, to_database, "down", recovery_seconds=5)
         check_blind_spell(client, to_database, "silent", recovery_seconds=15)
+        check_refusal_is_final(client, to_service)
         assert {each["waiting_sessions"] for each in snapshots(client)} == {1}
