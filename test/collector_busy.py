@@ -9,6 +9,21 @@ from watched import collecting, next_snapshot, ranked, real_time_scene, snapshot
 # It's how the collector used to find waiters, which is right for each of them taken alone.
 WAITING_COUNT = "select count(*) from pg_stat_activity where pg_blocking_pids(pid) <> '{}'"
 
+# Postgres never has a circle in any of these, not even one that it could undo by reordering a queue.
+LOADS = {
+    "rows in order": ["BEGIN; UPDATE stock SET n = n + 1 WHERE id = 1; UPDATE stock SET n = 0 WHERE id = 2; COMMIT"],
+    "readers and writers": [
+        f"BEGIN; LOCK stock IN {mode} MODE; COMMIT"
+        for mode in ["ACCESS SHARE", "ROW EXCLUSIVE", "SHARE", "ACCESS EXCLUSIVE"]
+    ],
+    "jumping the queue": [
+        "BEGIN; LOCK stock IN ACCESS SHARE MODE; LOCK stock IN ROW EXCLUSIVE MODE; COMMIT",
+        "BEGIN; LOCK stock IN SHARE MODE; COMMIT",
+        "BEGIN; LOCK stock; COMMIT",
+    ],
+    "advisory locks": ["SELECT pg_advisory_xact_lock(1)", "SELECT pg_advisory_xact_lock_shared(1)"],
+}
+
 
 def check_load(database, name, transactions, seconds):
     """Eighty sessions run the transactions over and over. Returns the ranking."""
@@ -32,15 +47,20 @@ def check_load(database, name, transactions, seconds):
     assert ranking["circular_ms"] == 0, found
     assert not any(each["has_circular_wait"] for each in snapshots(client) + client.get("/incidents")["items"])
     assert 2 * ranking["waited_ms"] >= expected_ms > 0
+
+    # No session keeps a lock once its transaction is over.
+    assert "idle" not in [kind for kind, _, _ in found], found
     return ranked(client)
 
 
 def check_busy_row(database, seconds):
     ranking = check_load(database, "busy row", ["UPDATE stock SET n = n + 1 WHERE id = 1"], seconds)
     assert ranking[0] == ("running", ["update stock set n = n + ? where id = ?"]), ranking
-    assert "idle" not in [kind for kind, _ in ranking], ranking
 
 
 if __name__ == "__main__":
     with real_time_scene() as database:
+        database.admin.run("insert into stock values (2, 0)")
+        for name, transactions in LOADS.items():
+            check_load(database, name, transactions, seconds=6)
         check_busy_row(database, seconds=20)
