@@ -26,6 +26,7 @@
 13. Uploads with no background session get the same answers as they did before there was such a mark.
 14. A running collector keeps recording through a freeze, and uploads nothing for a time that it
     couldn't see.
+15. The collector reports no circle whose members weren't all waiting for each other at one moment.
 
 ## Other rules
 - Each ordinary session that a snapshot shows waiting is taken to have waited since the snapshot

@@ -63,6 +63,18 @@ What it can still miss:
   then drops the oldest.
 - A snapshot that gets any other refusal, as when it's too large or the token has been replaced.
 
+A snapshot's waits are all of one moment, so a circle's members really were waiting for each other.
+Postgres can't show everything for that moment, so the rest is read a few milliseconds later:
+- **States and statements.** A session whose state has changed by then is sent as `active`, with the
+  statement that it has by then. So `idle` and `idle_in_transaction` are always true of that moment. But
+  where transactions only last milliseconds, a pause in one can count as `running`, and the blame can go
+  to a later statement of the same session, such as `COMMIT` or the next `BEGIN`. A session that has
+  ended by then isn't listed.
+- **Who is ahead in a queue.** That's only sent for two sessions that are both still in the same waits
+  afterward. If that leaves a waiter with no blocker, it's sent as waiting for the holders that its queue
+  waits for. Any that are waiting too are left out, and if that's all of them its time is `unlisted`. If
+  Postgres reorders a queue just then, as it may to undo a real circle, the new order is sent.
+
 ## Routes
 | Route | Who | What |
 |-|-|-|
@@ -284,6 +296,10 @@ the statement, the names, the background mark and the waits that were uploaded.
 - That any statement has a shape, on drawn text and on every short run of some awkward pieces.
 - The largest snapshots, the longest statements, a backlog behind a large snapshot, breakdowns of 50,000
   snapshots, and requests that are held up for 10 s, on the built server. The scripts in test/ need
-  Python and psql.
+  Python 3.11, psql, pgbench and pg_dump.
+- The collector (14, 15), as it's shown above, on a real Postgres and without a superuser. It's tried on a
+  freeze that uses up the connections, with either side failing, on real deadlocks, and on five busy loads
+  that have no circle. In drawn queues that stand still, its waits are compared with `pg_blocking_pids`.
+  Marking autovacuum, prepared transactions and other users' sessions aren't tried.
 - That a request stays within its time and memory. An upload or a snapshot's page may use up to 1 GiB,
   and the largest take about 450 MB.

@@ -23,14 +23,45 @@ QUERY_SECONDS, SILENCE_SECONDS = 8, 10
 UPLOAD_SECONDS = 40
 PASSING_STATUSES = {408, 429, 502, 503, 504}
 
+# Postgres works the answer's fields out in the order they're written, so `locks` is read before the
+# fields below it. A session that has changed state since the query began is taken for active.
+# A lock that anyone waits for is never on the fast path, which pg_locks reads at other moments.
+# A prepared transaction has no pid, so it gets 0, which is never listed.
 QUERY = """
-    select jsonb_build_object('taken_at', clock_timestamp(), 'interval_ms', 1000, 'sessions', jsonb_agg(
-      jsonb_build_object('id', pid, 'statement', coalesce(query, ''), 'waits_for', pg_blocking_pids(pid),
-        'user', usename, 'application', application_name, 'host', host(client_addr),
-        'background', backend_type = 'autovacuum worker' or application_name = 'pg_dump',
-        'state', case when state like 'idle in%' then 'idle_in_transaction'
-          when state = 'idle' then 'idle' else 'active' end)))
-    from pg_stat_activity"""
+    with locks as materialized (
+      select coalesce(pid, 0) as pid, mode, granted, waitstart, row(locktype, database, relation, page,
+        tuple, virtualxid, transactionid, classid, objid, objsubid)::text as target
+      from pg_locks where not fastpath and mode <> 'SIReadLock')
+    select jsonb_build_object(
+      'taken_at', clock_timestamp(),
+      'locks', array(select locks from locks where target in (select target from locks where not granted)),
+      'sessions', array(
+        select jsonb_build_object('id', pid, 'statement', coalesce(query, ''),
+          'user', usename, 'application', application_name, 'host', host(client_addr),
+          'background', backend_type = 'autovacuum worker' or application_name = 'pg_dump',
+          'state', case when state_change >= statement_timestamp() then 'active'
+            when state like 'idle in%' then 'idle_in_transaction'
+            when state = 'idle' then 'idle' else 'active' end,
+          'leader', case when backend_type = 'parallel worker' then leader_pid end)
+        from pg_stat_activity),
+      'blockers', array(select jsonb_build_array(pid, pg_blocking_pids(pid)) from locks where not granted),
+      'still_waiting', array(select jsonb_build_array(pid, waitstart) from pg_locks where waitstart is not null))"""
+
+# Postgres's table of conflicting lock modes. Its columns are in the same order as its rows.
+CONFLICT_TABLE = {
+    "AccessShareLock":          ".......X",
+    "RowShareLock":             "......XX",
+    "RowExclusiveLock":         "....XXXX",
+    "ShareUpdateExclusiveLock": "...XXXXX",
+    "ShareLock":                "..XX.XXX",
+    "ShareRowExclusiveLock":    "..XXXXXX",
+    "ExclusiveLock":            ".XXXXXXX",
+    "AccessExclusiveLock":      "XXXXXXXX",
+}
+CONFLICTS = {
+    mode: [other for other, mark in zip(CONFLICT_TABLE, row) if mark == "X"] for mode, row in CONFLICT_TABLE.items()
+}
+UNLISTED = 0
 
 
 def log(message):
@@ -84,6 +115,49 @@ def readings(url):
         except ConnectionError:
             connection = None
         time.sleep(max(0, started + INTERVAL_SECONDS - time.monotonic()))
+
+
+# ## Who waits for whom
+
+
+def find_waits(reading, leader_of):
+    """The blockers of each session that waits, all as they were at the moment of `locks`.
+
+    pg_blocking_pids can't give that, since each call is about another moment. As in its answers, a
+    parallel query is one session here, which goes by its leader's pid.
+    """
+    holders, queues = collections.defaultdict(set), collections.defaultdict(list)
+    for lock in reading["locks"]:
+        lock["owner"] = leader_of.get(lock["pid"], lock["pid"])
+        if lock["granted"]:
+            for wanted_mode in CONFLICTS[lock["mode"]]:
+                holders[lock["target"], wanted_mode].add(lock["owner"])
+        else:
+            queues[lock["target"]].append(lock)
+
+    waits = {waiter["owner"]: set() for queue in queues.values() for waiter in queue}
+    later_blockers, still_waiting = dict(reading["blockers"]), set(map(tuple, reading["still_waiting"]))
+    for target, queue in queues.items():
+        # `locks` doesn't say who is ahead in a queue. pg_blocking_pids does, and what it said later
+        # holds for any two sessions that were in the same waits before and after it.
+        steady = {waiter["owner"] for waiter in queue if (waiter["pid"], waiter["waitstart"]) in still_waiting}
+        heads = set().union(*(holders[target, mode] for mode in {waiter["mode"] for waiter in queue})) - waits.keys()
+        for waiter in queue:
+            ahead = steady.intersection(later_blockers[waiter["pid"]]) if waiter["owner"] in steady else set()
+            known = (holders[target, waiter["mode"]] | ahead) - {waiter["owner"]}
+
+            # If its place isn't known, it still waits. These wait for nobody, so they close no circle.
+            waits[waiter["owner"]] |= known or heads or {UNLISTED}
+    return waits
+
+
+def snapshot_of(reading):
+    sessions = reading["sessions"]
+    leader_of = {session["id"]: session.pop("leader") or session["id"] for session in sessions}
+    waits = find_waits(reading, leader_of)
+    for session in sessions:
+        session["waits_for"] = list(waits.get(leader_of[session["id"]], []))
+    return {"taken_at": reading["taken_at"], "interval_ms": 1000 * INTERVAL_SECONDS, "sessions": sessions}
 
 
 # ## The service
@@ -147,7 +221,7 @@ def main():
     backlog = Backlog(MAX_BACKLOG_BYTES)
     threading.Thread(target=upload_all, args=[backlog, service_url, token], daemon=True).start()
     for reading in readings(watched_url):
-        backlog.add(json.dumps(reading, ensure_ascii=False, separators=(",", ":")).encode())
+        backlog.add(json.dumps(snapshot_of(reading), ensure_ascii=False, separators=(",", ":")).encode())
 
 
 if __name__ == "__main__":

@@ -4,15 +4,11 @@ import contextlib
 import os
 import select
 import socket
-import sys
 import threading
 import time
 import urllib.parse
 
-from watched import TOP, collecting, next_snapshot, real_time_scene, snapshots, wait_until
-
-sys.path.append(str(TOP))
-import collector
+from watched import collecting, collector, next_snapshot, real_time_scene, snapshots, wait_until
 
 TROUBLE_SECONDS = 3
 

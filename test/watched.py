@@ -5,19 +5,22 @@ import os
 import pathlib
 import signal
 import subprocess
+import sys
 import tempfile
 import time
 
 from service import Client, running_server
 
 TOP = pathlib.Path(__file__).resolve().parent.parent
+sys.path.append(str(TOP))
+import collector
 
 
-def wait_until(find, seconds=20):
+def wait_until(find, seconds=20, pause_seconds=0.05):
     deadline = time.monotonic() + seconds
     while not (found := find()):
         assert time.monotonic() < deadline, f"it didn't happen within {seconds} s"
-        time.sleep(0.05)
+        time.sleep(pause_seconds)
     return found
 
 
@@ -111,13 +114,18 @@ def collecting(name, watched_url, service_url=None):
     [command] = [line for line in (TOP / "README.md").read_text().splitlines() if '"$WATCHED_URL"' in line]
     command = command.replace("http://127.0.0.1:8080", service_url or os.environ["URL"])
     settings = f"WATCHED_URL='{watched_url}' COLLECTOR='{client.collector}'"
-    with subprocess.Popen(["sh", "-c", f"{settings}\n{command}"], cwd=TOP, process_group=0) as collector:
+    with subprocess.Popen(["sh", "-c", f"{settings}\n{command}"], cwd=TOP, process_group=0) as shell:
         try:
             next_snapshot(client)
             yield client
         finally:
-            os.killpg(collector.pid, signal.SIGTERM)
+            os.killpg(shell.pid, signal.SIGTERM)
 
 
 def ranked(client):
     return [(each["kind"], each["statements"]) for each in client.get("/culprits")["culprits"]]
+
+
+def waits_in(reading):
+    sessions = collector.snapshot_of(reading)["sessions"]
+    return {each["id"]: set(each["waits_for"]) for each in sessions if each["waits_for"]}
