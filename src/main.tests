@@ -1222,6 +1222,41 @@ test "wherever a time is given, what's finer than a millisecond makes no differe
   })
 }
 
+// ## Query parameters
+
+// The parameter that a 400 names.
+fn refused(reply: Reply) -> Text? {
+  if reply.status() == 400 { reply.text_at("field") } else { none }
+}
+
+test "a mistyped question is refused, and doesn't get another question's answer" {
+  with_server(() => {
+    (acme, bolt) = (add_client("acme"), add_client("bolt"))
+    for time in ["2027-01-04T15:00:00Z", "2027-01-05T15:00:00Z"] {
+      _ = acme.upload_at(time, jam("LOCK t"))
+    }
+
+    expect acme.get("/culprits?from=2027-01-05T00:00:00Z").int_at("waited_ms") == 1000
+    expect acme.get("/culprits?after=").int_at("waited_ms") == 2000
+    for list in ["culprits", "incidents", "snapshots"] {
+      expect refused(acme.get("/{list}?form=2027-01-05T00:00:00Z")) == "form"
+      expect refused(acme.get("/{list}?from=")) == "from"
+    }
+
+    expect refused(acme.break_down("by=hour&tz=Asia/Tokyo")) == "tz"
+    expect refused(acme.break_down("bye=hour")) == "bye"
+    expect parts(acme.break_down("by=hour&zone=Asia/Tokyo")) == ["00 2000"]
+
+    incident = "/incidents/2027-01-04T15:00:00Z"
+    expect acme.get("{incident}?limit=1").status() == 200
+    expect refused(acme.get("{incident}?from=2027-01-04T00:00:00Z")) == "from"
+
+    mistyped = "/clients/{acme.id}/culprits?form=x"
+    expect anonymous().get(mistyped).status() == 401
+    expect bolt.reader.get(mistyped).status() == 404
+  })
+}
+
 // ## Background sessions
 
 fn Session.in_background(self) -> Session { Session { ..self, background: true } }
