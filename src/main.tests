@@ -1257,6 +1257,63 @@ test "a mistyped question is refused, and doesn't get another question's answer"
   })
 }
 
+// A target that works on each GET route but /healthz, and that's ready for one more parameter.
+fn Client.targets(self) -> List<Text> {
+  _ = @upload(0, jam("a"))
+  pages: List<Text> = [
+    "/culprits?",
+    "{@culprit_path()}?by=hour&",
+    "/incidents?",
+    "/incidents/{at(0)}?",
+    "/snapshots?",
+    "/snapshots/{at(0)}?",
+  ]
+  ["/clients?"] + pages.map(page => "/clients/{@id}{page}")
+}
+
+const parameter_names: List<Str> = ["from", "to", "limit", "after", "by", "zone"]
+
+// No parameter can be "!". So whether a route takes this one or not, any other reply has ignored
+// it.
+test "no route ignores a parameter, whatever its name and however that's written" (drawn: Text) {
+  set_time_limit(120s)
+  with_server(() => {
+    acme = add_client("acme")
+    for target in acme.targets() {
+      expect acme.reader.get(target).status() == 200
+      for name in parameter_names + ["From", "from[]", " to", "", drawn.first_bytes(40)] {
+        all_escaped = name.bytes.map(byte => "%{byte.hex(2)}").join("")
+        for written in [name.percent_encode(), all_escaped] {
+          expect refused(acme.reader.get("{target}{written}=!")) == name
+        }
+      }
+
+      for name in ["from", "to", "form"] {
+        for ending in ["", "=", "=&limit=1"] {
+          expect acme.reader.get("{target}{name}{ending}").status() == 400
+        }
+
+        expect refused(acme.reader.get("{target}{name}=")) == name
+      }
+    }
+
+    expect anonymous().get("/healthz?form=x").status() == 200
+  })
+}
+
+test "a caller who's refused for their token gets the same, whatever the query" {
+  with_server(() => {
+    (acme, bolt) = (add_client("acme"), add_client("bolt"))
+    for target in acme.targets() {
+      for query in ["form=x", "from="] {
+        expect anonymous().get("{target}{query}").status() == 401
+        expect acme.collector.get("{target}{query}").status() == 403
+        if target != "/clients?" { expect bolt.reader.get("{target}{query}").status() == 404 }
+      }
+    }
+  })
+}
+
 // ## Background sessions
 
 fn Session.in_background(self) -> Session { Session { ..self, background: true } }
