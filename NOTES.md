@@ -27,6 +27,7 @@
 14. A running collector keeps recording through a freeze, and uploads nothing for a time that it
     couldn't see.
 15. The collector reports no circle whose members weren't all waiting for each other at one moment.
+16. A mistyped query parameter is never silently ignored, on any `GET` route but `/healthz`.
 
 ## Other rules
 - Each ordinary session that a snapshot shows waiting is taken to have waited since the snapshot
@@ -83,6 +84,8 @@
 - A client's uploads take turns. One that isn't done within 30 s gets 503, and is safe to send again.
 - Once the consultant has a collector's new token, the old one saves nothing more, and its uploads
   that were still waiting get 401. A reader's request that had already begun is still answered.
+- A parameter that a route doesn't take gets its 400 even if it's empty, and even if the snapshot, incident
+  or culprit isn't there. Only the first is named. An empty `limit` is the default, and a `POST` ignores its query.
 - On the last page, a ranking's or a breakdown's `next` is null, and a list has no `next`.
 - The server won't start on an older database in which two of a client's snapshots stand for the same
   time. It logs that the migration `check_saved_time_counts_once` was rejected.

@@ -94,6 +94,10 @@ A client's three lists take a period, as `?from=2027-01-04T12:00:00Z&to=2027-01-
 leaves out its end. Every list and ranking takes a `limit`, and an `after` that's the last page's
 `next`. A ranking's totals are of all its pages, and `waited_ms` is `culprit_ms` plus `circular_ms`.
 
+On every `GET` route but `/healthz`, a query parameter that the route doesn't take gets 400, with its name
+in `field`. So does an empty `from` or `to`. An empty `after` is the first page. A 401, 403 or 404 for the
+token comes before either.
+
 Each page of a ranking is worked out when it's asked for. So if snapshots arrive while you read, the
 pages' totals may differ, a culprit that climbs past the place you've reached is on none of them, and
 one that a late snapshot lowers may be on two. For pages that agree, ask for a period that has ended
@@ -270,6 +274,10 @@ the statement, the names, the background mark and the waits that were uploaded.
 - Nothing writes but an upload, adding a client and replacing a token.
 - The rest is only tested: that a token finds the right client and role, and that a SQL statement keeps to
   the rows that it was given.
+
+**Mistyped questions (16).** No route that only reads, apart from `/healthz`, gives an answer until it has
+checked the query against a list of parameters. That the check works, and that each list has just those that
+its route takes, is only tested.
 
 ### Checked by the database at every commit
 - Each snapshot's saved blame adds up to its waiting (1).

@@ -9,6 +9,7 @@ import server/http
 import server/owned
 import server/verbs { Verbs }
 import ./access { Bearer, Viewer }
+import ./parameters
 import ./periods { Period }
 import ./rankings { Culprit }
 import ./splits { Aspect }
@@ -35,11 +36,15 @@ data PartRow is Row { rank: Int, name: Text?, fingerprint: Text?, snapshots: Int
 fn show_breakdown(
   viewer: Viewer,
   edit tx: Tx,
+  request: http.Request,
   fingerprint: Str,
-  asked: Asked,
+  question: http.Later<Asked>,
   period: Period,
   paging: owned.Wanted<100>,
 ) -> Breakdown {
+  // If `by` was mistyped, the reply names what was sent, and not just what's missing.
+  parameters.allow_only(request, ["by", "zone", "from", "to", "limit", "after"])
+  asked = question.read()
   local = error.check_field("zone", tzdata.load(asked.zone), "isn't the IANA name of a time zone")
   culprit = error.found(
     tx.one<Culprit>(

@@ -8,6 +8,7 @@ import server/http { Created, MaybeStaff, Staff }
 import server/owned
 import server/verbs { Verbs }
 import ./access { Bearer, TokenKind }
+import ./parameters
 
 pub fn add_routes(edit router: http.Router<Bearer>) {
   router.change("POST /clients", add_client)
@@ -28,8 +29,14 @@ fn add_client(consultant: Staff<Bearer>, edit tx: Tx, new: NewClient) -> Created
   Created(added else fail error.conflict("Another client has that name.", code: "name_taken"))
 }
 
-fn list_clients(user: MaybeStaff<Bearer>, paging: owned.Wanted<100>) -> Page<Client> {
-  db.page<Client>(access.visible_clients(user), "id", paging.page())
+fn list_clients(
+  user: MaybeStaff<Bearer>,
+  request: http.Request,
+  paging: owned.Wanted<100>,
+) -> Page<Client> {
+  visible = access.visible_clients(user)
+  parameters.allow_only(request, ["limit", "after"])
+  db.page<Client>(visible, "id", paging.page())
 }
 
 // The client's last token of this kind stops working.

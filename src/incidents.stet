@@ -10,6 +10,7 @@ import server/owned
 import server/row
 import server/verbs { Verbs }
 import ./access { Bearer, Snapshots, Viewer }
+import ./parameters
 import ./periods { Period }
 import ./rankings { Ranking }
 import ./timeline { Part }
@@ -70,7 +71,14 @@ fn opening_time(edit tx: Tx, viewer: Viewer, snapshot: Placed) -> Moment {
 }
 
 // Those that have a snapshot in the period, with the latest first.
-fn list_incidents(viewer: Viewer, edit tx: Tx, period: Period, paging: Paging) -> Page<Incident> {
+fn list_incidents(
+  viewer: Viewer,
+  edit tx: Tx,
+  request: http.Request,
+  period: Period,
+  paging: Paging,
+) -> Page<Incident> {
+  parameters.allow_only(request, ["from", "to", "limit", "after"])
   var opened_in = period
   if first_snapshot(edit tx, viewer, period) is some(first) and first.part == :continues {
     opened_in.from = opening_time(edit tx, viewer, first)
@@ -83,7 +91,14 @@ fn list_incidents(viewer: Viewer, edit tx: Tx, period: Period, paging: Paging) -
 data Report is Json { incident: Incident, ranking: Ranking }
 
 // The incident that was going on at a given time.
-fn show_incident(viewer: Viewer, edit tx: Tx, at: Moment, paging: Paging) -> Report {
+fn show_incident(
+  viewer: Viewer,
+  edit tx: Tx,
+  request: http.Request,
+  at: Moment,
+  paging: Paging,
+) -> Report {
+  parameters.allow_only(request, ["limit", "after"])
   wanted = at.round_down(1ms)
   snapshot = error.found(first_snapshot(edit tx, viewer, Period { from: wanted }))
   if snapshot.part == :quiet

@@ -16,6 +16,7 @@ import ./breakdowns
 import ./clients
 import ./database
 import ./incidents
+import ./parameters
 import ./rankings
 import ./snapshots
 import ./uploads
@@ -50,6 +51,11 @@ claim before access.Collector.snapshots(collector) inside db.change {
 }
 
 claim never uses Db.write except [uploads.upload, clients.add_client, clients.replace_token]
+
+// A route that only reads never answers without having looked for parameters that it doesn't take.
+claim before http.route_answers(_, _, answer) inside http.run_route {
+  answer is :refused(_) or db.change called or parameters.allow_only returned _
+}
 
 fn add_routes(edit router: http.Router<Bearer>) {
   // A client is known by its name and a snapshot by its time, so a retry can't add a second one.

@@ -1284,7 +1284,11 @@ test "no route ignores a parameter, whatever its name and however that's written
       for name in parameter_names + ["From", "from[]", " to", "", drawn.first_bytes(40)] {
         all_escaped = name.bytes.map(byte => "%{byte.hex(2)}").join("")
         for written in [name.percent_encode(), all_escaped] {
-          expect refused(acme.reader.get("{target}{written}=!")) == name
+          reply = acme.reader.get("{target}{written}=!")
+          expect reply.status() == 400 and reply.text_at("error").starts_with(name)
+
+          // A bad `after` is only named in the message, and an empty name is no field.
+          if name is not "after" | "" { expect refused(reply) == name }
         }
       }
 

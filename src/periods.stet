@@ -6,7 +6,7 @@ import server/http
 // It has the snapshots that were taken at `from` or later, and before `to`. Like a snapshot's time,
 // those only count to the millisecond.
 pub data Period { from: Moment? = none, to: Moment? = none }
-pub Period is http.Query
+pub Period is http.Query { null_is_none = false }  // An empty end is a mistake, and not all time.
 
 // The rows that are in this period. They have to have a taken_at column.
 pub fn Period.narrow<T: sql.Named>(self, take rows: sql.Rows<T>) -> sql.Rows<T> {

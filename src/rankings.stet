@@ -8,13 +8,21 @@ import server/row
 import server/verbs { Verbs }
 import ./access { Bearer, Viewer }
 import ./causes { Kind }
+import ./parameters
 import ./periods { Period }
 
 pub fn add_routes(edit router: http.Router<Bearer>) {
   router.query("GET /clients/:client_id/culprits", show_ranking)
 }
 
-fn show_ranking(viewer: Viewer, edit tx: Tx, period: Period, paging: owned.Wanted<100>) -> Ranking {
+fn show_ranking(
+  viewer: Viewer,
+  edit tx: Tx,
+  request: http.Request,
+  period: Period,
+  paging: owned.Wanted<100>,
+) -> Ranking {
+  parameters.allow_only(request, ["from", "to", "limit", "after"])
   rank(edit tx, viewer, period, paging.page())
 }
 

@@ -9,6 +9,7 @@ import server/verbs { Verbs }
 import ./access { Bearer, Viewer }
 import ./causes { Kind }
 import ./chains { Blame, CoveredMs }
+import ./parameters
 import ./periods { Period }
 import ./sessions { Session, SessionList, Waits }
 import ./timeline { IntervalMs, Part, Sample }
@@ -55,9 +56,11 @@ data Summary is Json, Row {
 fn list_snapshots(
   viewer: Viewer,
   edit tx: Tx,
+  request: http.Request,
   period: Period,
   paging: owned.Wanted<1000>,
 ) -> Page<Summary> {
+  parameters.allow_only(request, ["from", "to", "limit", "after"])
   tx.page<Summary>(period.narrow(viewer.snapshots()), "taken_at", paging.page())
 }
 
@@ -83,7 +86,8 @@ fn Culprit.of(blame: Blame) -> Culprit {
   }
 }
 
-fn show_snapshot(viewer: Viewer, edit tx: Tx, taken_at: Moment) -> Detail {
+fn show_snapshot(viewer: Viewer, edit tx: Tx, request: http.Request, taken_at: Moment) -> Detail {
+  parameters.allow_only(request, [])
   row = error.found(
     tx.one<SnapshotRow>(
       "select * from {viewer.snapshots()} where taken_at = {taken_at.round_down(1ms)}"
