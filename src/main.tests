@@ -1507,6 +1507,57 @@ test "a circle of background sessions that holds no ordinary one up isn't report
   })
 }
 
+// Session 2004 waits for some heads, and last of all for a circle of background sessions.
+fn heads_and_background_circle(head_count: Size) -> List<Session> {
+  heads = List.filled_by(head_count, i => running(i + 1, "LOCK t"))
+  heads + [
+    waiting(2002, 2003).in_background(),
+    waiting(2003, 2002).in_background(),
+    Session { ..running(2004, "SELECT 1"), waits_for: heads.map(head => head.id) + [2002] },
+  ]
+}
+
+fn Client.circle_flags(self, list: Str) -> List<Text> {
+  columns(@get("/{list}"), "items", ["has_circular_wait"])
+}
+
+test "a circle whose time a late snapshot takes away no longer sets has_circular_wait" {
+  is_late = each(true, false)
+  with_server(() => {
+    acme = add_client("acme")
+    if not is_late { _ = acme.upload(999, []) }
+    _ = acme.upload(1000, heads_and_background_circle(1))
+    if is_late {
+      expect acme.circle_flags("snapshots") == ["true"]
+      expect acme.get("/culprits").int_at("circular_ms") == 500
+      _ = acme.upload(999, [])
+    }
+
+    ranking = acme.get("/culprits")
+    expect ranked(ranking) == ["1 running [lock t]"] and ranking.int_at("circular_ms") == 0
+    expect acme.circle_flags("snapshots") == ["false", "false"]
+    expect acme.circle_flags("incidents") == ["false"]
+  })
+}
+
+test "a circle that a late snapshot gives some time sets has_circular_wait" {
+  is_late = each(true, false)
+  with_server(() => {
+    acme = add_client("acme")
+    if not is_late { _ = acme.upload(0, []) }
+    _ = acme.upload(1050, heads_and_background_circle(1000))
+    if is_late {
+      expect acme.circle_flags("snapshots") == ["false"]
+      _ = acme.upload(0, [])
+    }
+
+    ranking = acme.get("/culprits")
+    expect ranking.int_at("waited_ms") == 1050 and ranking.int_at("circular_ms") == 1
+    expect acme.circle_flags("snapshots") == ["false", "true"]
+    expect acme.circle_flags("incidents") == ["true"]
+  })
+}
+
 // ## A plain version of the whole service
 // It keeps the first snapshot that was sent for each time, and works everything out from those.
 
