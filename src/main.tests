@@ -1697,6 +1697,8 @@ fn expect_period(client: Client, worked: [Worked], from_ms: Int, to_ms: Int) {
   expect_ranking(client, period, within)
   expect client.read_all("/snapshots?{period}", "items", ["taken_at", "covered_ms", "waited_ms"])
     == within.map(each => "{at(each.ms)} {each.covered_ms} {each.waited_ms()}")
+  expect client.read_all("/snapshots?{period}", "items", ["has_circular_wait"])
+    == within.map(each => "{each.circular_ms() > 0}")
 
   openings = Set.of(within.filter_map(each => each.opened_ms)).keys().reversed()
   expect client.read_all("/incidents?{period}", "items", incident_fields)
@@ -1779,6 +1781,35 @@ test "two clients' drawn histories get the plain version's answers, on every pag
       expect_breakdowns(edit rng, client, worked, min(a, b), max(a, b))
       for ms in [a, b] { expect_incident_at(client, worked, ms) }
     }
+  })
+}
+
+// Whole rows, so that a column which is added later is compared too.
+fn saved_rows(client: Client) -> List<Text> {
+  stored("""
+    select client_id, to_jsonb(snapshot) - 'client_id' from snapshot
+    union all select client_id, to_jsonb(blame) - 'client_id' from blame
+    union all select client_id, to_jsonb(split) - 'client_id' - 'label_ids' from split
+    order by 2
+    """)
+    .filter_map(row => row.strip_prefix("{client.id} ").map(rest => Text(rest)))
+}
+
+test "the same is saved in any order, even where a millisecond decides who's named" (seed: u64) {
+  set_time_limit(120s)
+  with_server(() => {
+    var rng = random.new(seed)
+    (shuffled, in_order) = (add_client("acme"), add_client("bolt"))
+    history = plain.draw_brief_history(edit rng, 8)
+    for new in history { _ = shuffled.upload(new.ms, new.sessions, new.interval_ms) }
+    for new in history.sorted_by(each => each.ms) {
+      _ = in_order.upload(new.ms, new.sessions, new.interval_ms)
+    }
+
+    worked = plain.work_out(history)
+    for snapshot in worked { expect_snapshot_page(shuffled, snapshot) }
+    expect_period(shuffled, worked, 0, 60_000)
+    expect saved_rows(shuffled) == saved_rows(in_order)
   })
 }
 

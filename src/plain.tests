@@ -228,6 +228,31 @@ pub fn draw_history(edit rng: random.Rng, count: Size) -> List<Taken> {
   history
 }
 
+// Each stands for a few milliseconds, and has one ordinary session, which waits for several of the
+// others. So whether a head or a circle gets any time often depends on the snapshot before.
+pub fn draw_brief_history(edit rng: random.Rng, count: Size) -> List<Taken> {
+  var history = List<Taken>(), ms = 0
+  for _ in 0..count {
+    var sessions = draw_sessions(edit rng, 6).map(each => Session { ..each, background: true })
+    sessions.push(Session {
+      id: 50,
+      state: :active,
+      statement: "a",
+      waits_for: [50],
+      background: true,
+    })
+
+    waits_for = sessions.map(each => each.id).filter(_ => rng.below(3) > 0)
+    sessions.push(Session { id: 51, state: :active, statement: "b", waits_for })
+
+    ms += 1 + rng.below(6)
+    history.push(Taken { ms, interval_ms: 1 + rng.below(6), sessions })
+  }
+
+  rng.shuffle(edit history)
+  history
+}
+
 // The same sessions, with a few, most or all of them in the background.
 pub fn draw_marks(edit rng: random.Rng, listed: [Session]) -> List<Session> {
   percent = [20, 50, 80, 100][rng.below(4)]
