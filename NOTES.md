@@ -1,8 +1,7 @@
 # Notes
 
 ## Open questions
-- Should a circle of background sessions that holds no ordinary one up set `has_circular_wait`? It
-  doesn't, so that a snapshot or an incident only says so if it has a circle among its culprits.
+None.
 
 ## Rules that must always hold
 1. The milliseconds blamed on culprits and circular waits add up exactly to the waiting observed.
@@ -28,6 +27,9 @@
     couldn't see.
 15. The collector reports no circle whose members weren't all waiting for each other at one moment.
 16. A mistyped query parameter is never silently ignored, on any `GET` route but `/healthz`.
+17. A snapshot has `has_circular_wait` exactly when its page has a circle among its culprits, and an
+    incident exactly when one of its snapshots has it. One that an older version saved wrongly stays so,
+    until a late snapshot has it worked out again.
 
 ## Other rules
 - Each ordinary session that a snapshot shows waiting is taken to have waited since the snapshot

@@ -228,7 +228,7 @@ The numbers are those of the rules in NOTES.md.
 
 ### Proved
 These proofs are about what's worked out from a snapshot. Saving the results, reading them back and
-showing them are only tested. So is `has_circular_wait`, and so are the totals over several snapshots.
+showing them are only tested. So is `has_circular_wait` (17), and so are the totals over several snapshots.
 
 **Keeping a snapshot.** Exactly the sessions that wait or are waited for are kept, each with the state,
 the statement, the names, the background mark and the waits that were uploaded.
@@ -292,7 +292,8 @@ its route takes, is only tested.
   snapshots' pages are compared with a plain version, on drawn histories of two clients. Those have
   chains, circles, idle heads, unlisted blockers, reused ids, and snapshots with and without background
   sessions (12, 13). They're uploaded out of order and with repeats. Simpler histories are tried under
-  simultaneous uploads, crashes and lost connections.
+  simultaneous uploads, crashes and lost connections. Others, of snapshots that stand for a few
+  milliseconds, have their saved rows compared with those of the same uploads in order (5, 17).
 - Breakdowns (9 to 11). Their parts, order, pages and periods are compared with the plain version on
   those drawn histories, and one is read during uploads. Time zones and older data are tried on examples.
 - That no route shows or changes another client's data, and that no reply or refusal to one client

@@ -24,7 +24,7 @@ pub Migrations is db.Schema {
           primary key (client_id, kind))
         """,
     ),
-    // The columns from covered_ms on are worked out again if the snapshot before this one changes.
+    // The columns from has_circular_wait on are worked out again if the snapshot before changes.
     db.step(
       "create_snapshot",
       """

@@ -145,11 +145,10 @@ fn save(edit tx: Tx, collector: Collector, snapshot: Snapshot, place: Place) {
     ms: total.ms,
   })
 
-  _ = tx.insert_all(
-    collector.snapshots(),
-    [row],
-    on_conflict: "(taken_at) do update set covered_ms = excluded.covered_ms, part = excluded.part",
-  )
+  _ = tx.insert_all(collector.snapshots(), [row], on_conflict: """
+    (taken_at) do update set has_circular_wait = excluded.has_circular_wait,
+      covered_ms = excluded.covered_ms, part = excluded.part
+    """)
   _ = tx.insert_all(
     collector.causes(),
     totals.map(total => total.cause),
