@@ -719,6 +719,49 @@ test "a DEFAULT outside a row stays, and so does a name beside a column called c
   })
 }
 
+const autovacuum_jobs: List<Text> = [
+  "autovacuum: VACUUM public.2024_orders (to prevent wraparound)",
+  "autovacuum: VACUUM public.2025_orders (to prevent wraparound)",
+  "autovacuum: VACUUM ANALYZE public.Orders",
+  "autovacuum: VACUUM ANALYZE public.orders",
+  "autovacuum: ANALYZE public.o'brien",
+]
+
+test "autovacuum's work on each table has an entry, which is shown as it was sent" {
+  with_server(() => {
+    expect ranking_of(autovacuum_jobs).sorted()
+      == autovacuum_jobs.map(job => "1000 [{job}]").sorted()
+  })
+}
+
+test "autovacuum is shown as it was sent as a waiter and in a circle too, up to 2,000 bytes" {
+  with_server(() => {
+    acme = add_client("acme")
+    long = "autovacuum: VACUUM public.{"T".repeat(2000)}"
+    _ = acme.upload(0, [
+      waiting(1, 2, autovacuum_jobs[0]),
+      waiting(2, 1, autovacuum_jobs[1]),
+      waiting(3, 1, long),
+    ])
+
+    expect ranked(acme.get("/culprits"))
+      == ["3000 circular_wait [{autovacuum_jobs[..2].join(",")}]"]
+    expect columns(acme.break_down("by=waiter"), "parts", ["name"])
+      == [autovacuum_jobs[0], autovacuum_jobs[1], "{long.first_bytes(2000)}…"]
+  })
+}
+
+test "a VACUUM that someone ran, and autovacuum's other work, are ranked like any statement" {
+  with_server(() => {
+    expect ranking_of([
+      "VACUUM Orders",
+      "vacuum orders",
+      "autovacuum: BRIN summarize public.idx 128",
+      "autovacuum: BRIN summarize public.idx 256",
+    ]).sorted() == ["2000 [autovacuum : brin summarize public.idx ?]", "2000 [vacuum orders]"]
+  })
+}
+
 test "blame that was saved under an earlier shape keeps its entry, and still adds up" {
   with_server(() => {
     acme = add_client("acme")
