@@ -45,6 +45,25 @@ test "any text has a shape, which isn't much longer" (text: Text) {
   expect shape(text).size <= 2 * text.size
 }
 
+// A table can have any name, and Postgres doesn't quote it here.
+test "autovacuum's work on any table is its own shape" (name: Text, is_analyze: Bool) {
+  job = "autovacuum: {if is_analyze { "ANALYZE" } else { "VACUUM" }} {name}"
+  expect shape(job) == job
+}
+
+test "what only looks like autovacuum's work is shaped as SQL" {
+  start = each(
+    " autovacuum: VACUUM ",
+    "Autovacuum: VACUUM ",
+    "autovacuum: vacuum ",
+    "autovacuum:VACUUM ",
+    "autovacuum: VACUUM\t",
+    "/* autovacuum: VACUUM */ autovacuum: VACUUM ",
+  )
+  expect shape("{start}T 1") == "autovacuum : vacuum t ?"
+  expect shape("autovacuum: ANALYZE") == "autovacuum : analyze"
+}
+
 // ## Drawn statements
 // Each is built along with the shape that it should have, which has a ? for each value and keeps
 // all the rest. So a value can't split a statement, and no name or operator can go missing.
