@@ -186,6 +186,10 @@ or not, since drivers make such names up. That goes for the name in `SAVEPOINT`,
 `ROLLBACK TO`, `DECLARE … CURSOR`, `FETCH`, `MOVE`, `CLOSE`, `WHERE CURRENT OF`, `PREPARE` and
 `DEALLOCATE`, also where several commands were sent together. Every other name stays.
 
+A statement that begins with exactly `autovacuum: VACUUM ` or `autovacuum: ANALYZE ` isn't SQL, and none
+of this applies to it. It's ranked and shown just as it was sent, up to the usual 2,000 bytes, also as a
+waiter or a circle's member. So a table's `(to prevent wraparound)` runs have an entry of their own.
+
 Postgres shows only a statement's first 1,023 bytes, unless `track_activity_query_size` is raised. A
 statement that ends partway through a `VALUES` list, or an `IN` list of values or rows, after at least
 one whole row or value, is ranked as if that list had been closed after its last whole one.
@@ -300,8 +304,8 @@ its route takes, is only tested.
   depends on another's snapshots (6). How long a reply takes isn't compared.
 - That nothing is saved with a token once it has been replaced, even by an upload that was under way.
 - Which statements are ranked as one, and which never are (7, 8). That's tried on drawn statements,
-  lists, branches, names, operators and comments, each with the shape that it should have, and on lists
-  cut at every byte. A culprit's kind and fingerprint are tried on examples.
+  lists, branches, names, operators, comments and autovacuum's tables, each with the shape that it should
+  have, and on lists cut at every byte. A culprit's kind and fingerprint are tried on examples.
 - That any statement has a shape, on drawn text and on every short run of some awkward pieces.
 - The largest snapshots, the longest statements, a backlog behind a large snapshot, breakdowns of 50,000
   snapshots, and requests that are held up for 10 s, on the built server. The scripts in test/ need

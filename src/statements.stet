@@ -8,12 +8,19 @@ const closers = ascii_set(",)[].;")
 // then alike become one. Comments go, words are in lower case, and the spacing is always the same.
 // Any text has a shape, since databases cut long statements short wherever they like.
 pub fn shape(statement: Str) -> Text {
+  if is_autovacuum_job(statement) { return statement }
+
   lowered = statement.lower_ascii()
   var shaper = Shaper {}
   for token in tokens.read(statement, lowered) { shaper.add(token) }
   shaper.finish()
 
   shaper.shaped.trim_suffix(";")
+}
+
+// That isn't SQL. It has no values, and its table isn't quoted, whatever the name.
+fn is_autovacuum_job(statement: Str) -> Bool {
+  statement.starts_with("autovacuum: VACUUM ") or statement.starts_with("autovacuum: ANALYZE ")
 }
 
 type Shaper {

@@ -17,3 +17,4 @@ with running_server():
     for name, piece in PIECES.items():
         statement = "values " + piece * ((MAX_BODY - 400) // len(piece))
         check_largest(name, [session(0, [], statement), session(1, [0])])
+    check_largest("autovacuum", [session(0, [], "autovacuum: VACUUM " + "T" * (MAX_BODY - 400)), session(1, [0])])
