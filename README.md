@@ -56,7 +56,7 @@ What it can still miss:
 - Whatever happens while it has no connection. If it's started, or loses its connection, while the database
   is full, it sees nothing until one is free. A connection that goes silent takes 10 s to give up on.
 - Whatever happens while its own query is held up, as by a lock on `pg_authid`. It tries again after 8 s.
-  Any gap of over 1.5 s splits an incident.
+  Thousands of sessions in one queue may slow it down too. Any gap of over 1.5 s splits an incident.
 - Requests that the database turned away, waits that begin and end between two snapshots, and waits for
   anything but a lock in `pg_locks`.
 - Snapshots that hadn't been uploaded when it was stopped. It keeps up to 256 MiB of those in memory, and
