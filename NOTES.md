@@ -87,7 +87,7 @@ None.
 - Once the consultant has a collector's new token, the old one saves nothing more, and its uploads
   that were still waiting get 401. A reader's request that had already begun is still answered.
 - A parameter that a route doesn't take gets its 400 even if it's empty, and even if the snapshot, incident
-  or culprit isn't there. Only the first is named. An empty `limit` is the default, and a `POST` ignores its query.
+  or culprit isn't there. Only the first is named. A `POST` ignores its query.
 - On the last page, a ranking's or a breakdown's `next` is null, and a list has no `next`.
 - The server won't start on an older database in which two of a client's snapshots stand for the same
   time. It logs that the migration `check_saved_time_counts_once` was rejected.
