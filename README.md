@@ -232,14 +232,14 @@ The numbers are those of the rules in NOTES.md.
 
 ### Proved
 These proofs are about what's worked out from a snapshot. Saving the results, reading them back and
-showing them are only tested. So is `has_circular_wait` (17), and so are the totals over several snapshots.
+showing them are only tested. So is `has_circular_wait` (11), and so are the totals over several snapshots.
 
 **Keeping a snapshot.** Exactly the sessions that wait or are waited for are kept, each with the state,
 the statement, the names, the background mark and the waits that were uploaded.
 
 **Blaming its waiting,** for any snapshot:
 - The blame adds up exactly to the waiting, which is the time that the snapshot stands for, once for each
-  ordinary session that waits (1, 12). Grouping it into a ranking's entries loses none, and gives each
+  ordinary session that waits (1, 10). Grouping it into a ranking's entries loses none, and gives each
   entry just its own.
 - A head is a session as it was uploaded, with that state, statement and names. It waits for nobody,
   and another session in that upload is waiting for it (2, 4).
@@ -247,16 +247,16 @@ the statement, the names, the background mark and the waits that were uploaded.
   member is left out, even a background one, and no circle that has an ordinary member is missed.
   Finding a circle of background sessions that holds ordinary ones up is only tested.
 - No culprit is blamed for more time than the ordinary sessions behind it waited, counting a circle's own
-  ordinary members (4, 12). So nobody is blamed for holding up background sessions alone. The exact
+  ordinary members (4, 10). So nobody is blamed for holding up background sessions alone. The exact
   shares are only tested.
 - An upload works blame out from its own sessions alone, or from those of one saved snapshot (3).
 
 **Breaking its blame down,** for any snapshot:
 - A culprit's parts add up exactly to its blame, by user, application, host or waiter (9).
 - By user, application or host, the time only goes to that culprit's own heads or circles' members, and
-  the unlisted sessions' time goes to no listed one (10).
+  the unlisted sessions' time goes to no listed one (4).
 - The rest is only tested: how much each of those sessions gets, that it's under the right name, who the
-  waiters are, and that a background session's part has only what was passed to it (12).
+  waiters are, and that a background session's part has only what was passed to it (10).
 
 **Placing it in time,** given the snapshot before it and whether each shows an ordinary session waiting:
 - It never stands for time from before that one (5), nor for as much as two of the collector's intervals.
@@ -279,7 +279,7 @@ the statement, the names, the background mark and the waits that were uploaded.
 - The rest is only tested: that a token finds the right client and role, and that a SQL statement keeps to
   the rows that it was given.
 
-**Mistyped questions (16).** No route that only reads, apart from `/healthz`, gives an answer until it has
+**Mistyped questions (12).** No route that only reads, apart from `/healthz`, gives an answer until it has
 checked the query against a list of parameters. That the check works, and that each list has just those that
 its route takes, is only tested.
 
@@ -295,10 +295,10 @@ its route takes, is only tested.
 - All that's done in SQL, and all that a page shows (1 to 5). Rankings, incidents, periods and
   snapshots' pages are compared with a plain version, on drawn histories of two clients. Those have
   chains, circles, idle heads, unlisted blockers, reused ids, and snapshots with and without background
-  sessions (12, 13). They're uploaded out of order and with repeats. Simpler histories are tried under
+  sessions (10). They're uploaded out of order and with repeats. Simpler histories are tried under
   simultaneous uploads, crashes and lost connections. Others, of snapshots that stand for a few
-  milliseconds, have their saved rows compared with those of the same uploads in order (5, 17).
-- Breakdowns (9 to 11). Their parts, order, pages and periods are compared with the plain version on
+  milliseconds, have their saved rows compared with those of the same uploads in order (5, 11).
+- Breakdowns (4 to 6, 9). Their parts, order, pages and periods are compared with the plain version on
   those drawn histories, and one is read during uploads. Time zones and older data are tried on examples.
 - That no route shows or changes another client's data, and that no reply or refusal to one client
   depends on another's snapshots (6). How long a reply takes isn't compared.
@@ -310,7 +310,7 @@ its route takes, is only tested.
 - The largest snapshots, the longest statements, a backlog behind a large snapshot, breakdowns of 50,000
   snapshots, and requests that are held up for 10 s, on the built server. The scripts in test/ need
   Python 3.11, psql, pgbench and pg_dump.
-- The collector (14, 15), as it's shown above, on a real Postgres and without a superuser. It's tried on a
+- The collector (13, 14), as it's shown above, on a real Postgres and without a superuser. It's tried on a
   freeze that uses up the connections, with either side failing, on real deadlocks, and on five busy loads
   that have no circle. In drawn queues that stand still, its waits are compared with `pg_blocking_pids`.
   Marking autovacuum, prepared transactions and other users' sessions aren't tried.
