@@ -11,77 +11,22 @@ import server/scenarios { Reply, TestClient, anonymous, as_user, checkpoint, kil
 import server/test_db
 import server/two_worlds
 import ./plain { Worked }
+import ./scenes/calls {
+  Client, add_client, columns, consultant, fields_at, new_token, part_fields, parts, post_client,
+  ranked, refused, sign_in_as, span, spans, stored, upload_body, with_token, write_directly,
+}
+import ./scenes/samples { at, in_background, jam, running, waiting }
 import ./sessions { Name, Session, State }
 
 with scenarios
 
-const consultant_token: Str = "the consultant's token for tests"
+pub const consultant_token: Str = "the consultant's token for tests"
 
 // The test database accepts any client, so its password is empty.
 with Keys, KeyChecks =
   FakeKeys.with_keys([("DATABASE_URL", "".bytes), ("CONSULTANT_TOKEN", consultant_token.bytes)])
 
 fn with_server(scene: fn()) { test_db.run(main, database.Migrations.steps, scene) }
-
-fn with_token(name: Str, token: Str) -> TestClient {
-  as_user(name).with_header("authorization", "Bearer {token}")
-}
-
-fn consultant() -> TestClient { with_token("consultant", consultant_token) }
-
-fn post_client(caller: TestClient, name: Str) -> Reply {
-  caller.post("/clients", json.object().text("name", name).finish())
-}
-
-fn new_token(name: Str, client_id: Int, kind: Str) -> TestClient {
-  with_token(name, consultant().post("/clients/{client_id}/tokens/{kind}", "").text_at("token"))
-}
-
-data Client { id: Int, reader: TestClient, collector: TestClient }
-
-fn add_client(name: Str) -> Client {
-  id = post_client(consultant(), name).int_at("id")
-  Client {
-    id,
-    reader: new_token(name, id, "reader"),
-    collector: new_token("{name}-collector", id, "collector"),
-  }
-}
-
-// The time that's `ms` after three in the afternoon.
-fn at(ms: Int) -> Moment { Moment.from_seconds(1_803_826_800) + Duration.from_ms(ms) }
-
-fn Client.upload(self, ms: Int, listed: [Session], interval_ms: Int = 1000) -> Reply {
-  body =
-    json.object().put("taken_at", at(ms)).put("interval_ms", interval_ms).put("sessions", listed)
-  @collector.post("/snapshots", body.finish())
-}
-
-fn Client.get(self, path: Str) -> Reply { @reader.get("/clients/{@id}{path}") }
-
-fn fields_at(reply: Reply, path: Str, fields: [Str]) -> Text {
-  fields.map(field => reply.json_at("{path}.{field}").replace(`"`, "")).join(" ")
-}
-
-// Some fields of each item in one of a reply's lists.
-fn columns(reply: Reply, list: Str, fields: [Str]) -> List<Text> {
-  List.filled_by(reply.int_at("{list}.size"), i => fields_at(reply, "{list}.{i}", fields))
-}
-
-fn ranked(reply: Reply) -> List<Text> {
-  columns(reply, "culprits", ["blamed_ms", "kind", "statements"])
-}
-
-fn running(id: Int, statement: Str) -> Session { Session { id, state: :active, statement } }
-
-fn waiting(id: Int, blocker: Int, statement: Str = "select * from t") -> Session {
-  Session { ..running(id, statement), waits_for: [blocker] }
-}
-
-// One session that runs `statement`, and some that wait for it.
-fn jam(statement: Str, waiters: Size = 1) -> List<Session> {
-  [running(0, statement)] + List.filled_by(waiters, i => waiting(i + 1, 0))
-}
 
 // ## Clients
 
@@ -125,10 +70,6 @@ test "only the consultant hands out tokens, and a new one ends the last of its k
 }
 
 // ## Uploads
-
-fn stored(query: sql.Sql) -> List<Text> {
-  test_db.rows(query).map(row => row.map(cell => cell else "null").join(" "))
-}
 
 test "a snapshot is saved once, however often it's sent" {
   with_server(() => {
@@ -194,7 +135,7 @@ test "a snapshot that makes no sense is refused" {
       `{"taken_at":"2027-02-28T15:00:00Z","interval_ms":1,"sessions":[{"id":1,"state":"asleep"}]}`,
       `{"taken_at":"2027-02-28T15:00:00Z","interval_ms":1,"sessions":[{"id":1,"state":"idle","wait_for":[2]}]}`,
     ] {
-      expect acme.collector.post("/snapshots", body).status() == 400
+      expect acme.post(body).status() == 400
     }
 
     expect stored("select count(*) from snapshot") == ["0"]
@@ -204,8 +145,7 @@ test "a snapshot that makes no sense is refused" {
 test "a snapshot's time is kept to the millisecond, in UTC" {
   with_server(() => {
     acme = add_client("acme")
-    body = `{"taken_at":"2027-02-28T16:00:00.000999+01:00","interval_ms":1000,"sessions":[]}`
-    expect acme.collector.post("/snapshots", body).status() == 201
+    expect acme.upload_at("2027-02-28T16:00:00.000999+01:00", []).status() == 201
     expect acme.upload(0, []).status() == 200
   })
 }
@@ -213,28 +153,24 @@ test "a snapshot's time is kept to the millisecond, in UTC" {
 test "the database refuses blame that doesn't add up" {
   with_server(() => {
     _ = add_client("acme").upload(0, jam("vacuum full t"))
-    with db.Pool = db.new_pool(), Db = test_db.of_scene() {
-      expect db.execute(db.unchecked("update blame set ms = ms + 1")) fails error.Error { .. }
-      expect db.execute(db.unchecked("delete from blame")) fails error.Error { .. }
-      expect db.execute(db.unchecked("update blame set ms = ms + 0")) == 1
-    }
+    expect write_directly("update blame set ms = ms + 1") fails error.Error { .. }
+    expect write_directly("delete from blame") fails error.Error { .. }
+    expect write_directly("update blame set ms = ms + 0") == 1
   })
 }
 
 // Saves a quiet snapshot, as a faulty route might.
 fn insert_quiet(client: Client, ms: Int, covered_ms: Int) -> Int {
-  db.execute(db.unchecked("""
+  write_directly("""
     insert into snapshot (client_id, taken_at, covered_ms, interval_ms, sessions, waiting_sessions,
       has_circular_wait, part)
     values ({client.id}, {at(ms)}, {covered_ms}, 1000, '[]', 0, false, 'quiet')
-    """))
+    """)
 }
 
 fn move_snapshot(ms: Int, to_ms: Int, covered_ms: Int) -> Int {
-  db.execute(
-    db.unchecked(
-      "update snapshot set taken_at = {at(to_ms)}, covered_ms = {covered_ms} where taken_at = {at(ms)}"
-    )
+  write_directly(
+    "update snapshot set taken_at = {at(to_ms)}, covered_ms = {covered_ms} where taken_at = {at(ms)}"
   )
 }
 
@@ -242,16 +178,14 @@ test "the database refuses to let two of a client's snapshots stand for the same
   with_server(() => {
     (acme, bolt) = (add_client("acme"), add_client("bolt"))
     for ms in [0, 3000] { _ = acme.upload(ms, []) }
-    with db.Pool = db.new_pool(), Db = test_db.of_scene() {
-      expect insert_quiet(acme, 2000, covered_ms: 2001) fails error.Error { .. }
-      expect insert_quiet(acme, 2001, covered_ms: 1) fails error.Error { .. }
-      expect insert_quiet(bolt, 2001, covered_ms: 1) == 1
-      expect insert_quiet(acme, 2000, covered_ms: 2000) == 1
+    expect insert_quiet(acme, 2000, covered_ms: 2001) fails error.Error { .. }
+    expect insert_quiet(acme, 2001, covered_ms: 1) fails error.Error { .. }
+    expect insert_quiet(bolt, 2001, covered_ms: 1) == 1
+    expect insert_quiet(acme, 2000, covered_ms: 2000) == 1
 
-      expect move_snapshot(3000, to_ms: 3000, covered_ms: 1001) fails error.Error { .. }
-      expect move_snapshot(0, to_ms: 1, covered_ms: 1000) fails error.Error { .. }
-      expect move_snapshot(3000, to_ms: 2999, covered_ms: 999) == 1
-    }
+    expect move_snapshot(3000, to_ms: 3000, covered_ms: 1001) fails error.Error { .. }
+    expect move_snapshot(0, to_ms: 1, covered_ms: 1000) fails error.Error { .. }
+    expect move_snapshot(3000, to_ms: 2999, covered_ms: 999) == 1
   })
 }
 
@@ -288,25 +222,13 @@ test "the first and the last times that can be written have incidents like any o
   with_server(() => {
     acme = add_client("acme")
     _ = acme.upload(0, jam("b"))
-    body =
-      json.object().text("taken_at", time).put("interval_ms", 3_600_000).put("sessions", jam("a"))
-    expect acme.collector.post("/snapshots", body.finish()).status() == 201
+    expect acme.upload_at(time, jam("a"), interval_ms: 3_600_000).status() == 201
     expect acme.get("/incidents").int_at("items.size") == 2
     expect acme.get("/incidents/{time}").int_at("ranking.culprit_ms") == 3_600_000
   })
 }
 
 // ## Names
-
-// One session waits for a head that runs LOCK t, and that also has these fields.
-fn Client.upload_head(self, fields: Str) -> Reply {
-  head = `{"id":1,"state":"active","statement":"LOCK t",#}`.replace("#", fields)
-  listed = "[{head},{json.encode(waiting(2, 1))}]"
-  @collector.post(
-    "/snapshots",
-    "\{\"taken_at\":\"{at(0)}\",\"interval_ms\":1000,\"sessions\":{listed}}",
-  )
-}
 
 test "a snapshot shows the names that are known, and can't be sent again with others" {
   with_server(() => {
@@ -437,8 +359,7 @@ test "a period has the snapshot whose time it starts at, as that was uploaded" {
   with_server(() => {
     acme = add_client("acme")
     time = "2027-02-28T15:00:00.123456Z"  // Postgres's now() has microseconds.
-    body = json.object().text("taken_at", time).put("interval_ms", 1000).put("sessions", jam("a"))
-    expect acme.collector.post("/snapshots", body.finish()).status() == 201
+    expect acme.upload_at(time, jam("a")).status() == 201
     expect ranked(acme.get("/culprits?from={time}")) == ["1000 running [a]"]
     expect ranked(acme.get("/culprits?to={time}")) == []
   })
@@ -766,14 +687,10 @@ test "blame that was saved under an earlier shape keeps its entry, and still add
   with_server(() => {
     acme = add_client("acme")
     for ms in [0, 2000] { _ = acme.upload(ms, jam("update t set a = true")) }
-    with db.Pool = db.new_pool(), Db = test_db.of_scene() {
-      _ = db.execute(
-        db.unchecked(
-          "insert into cause values (1, 'old', 'running', array['update t set a = true'])"
-        )
-      )
-      _ = db.execute(db.unchecked("update blame set fingerprint = 'old'"))
-    }
+    _ = write_directly(
+      "insert into cause values (1, 'old', 'running', array['update t set a = true'])"
+    )
+    _ = write_directly("update blame set fingerprint = 'old'")
 
     expect acme.upload(0, jam("update t set a = true")).status() == 200
 
@@ -788,28 +705,14 @@ test "blame that was saved under an earlier shape keeps its entry, and still add
 
 // ## Breakdowns
 
-// The path of the entry at that place in the client's ranking.
-fn Client.culprit_path(self, place: Int = 0) -> Text {
-  "/culprits/{@get("/culprits").text_at("culprits.{place}.fingerprint")}"
-}
-
-fn Client.break_down(self, query: Str, place: Int = 0) -> Reply {
-  @get("{@culprit_path(place)}?{query}")
-}
-
-const part_fields: List<Str> = ["name", "blamed_ms", "snapshots", "worst_at"]
-
-fn parts(reply: Reply) -> List<Text> { columns(reply, "parts", ["name", "blamed_ms"]) }
-
-fn Session.from(self, application: Name?) -> Session { Session { ..self, application } }
-
 test "a head's blame goes under its own names, and never its waiters'" {
   with_server(() => {
     acme = add_client("acme")
     head = Session { ..running(1, "SELECT 1"), state: :idle_in_transaction, user: "app" }
-    waiters = List.filled_by(3, i => waiting(i + 2, 1).from("shop"))
-    _ = acme.upload(0, [head.from("billing")] + waiters[..1])
-    _ = acme.upload(1000, [head.from("billing")] + waiters)
+    billing = Session { ..head, application: "billing" }
+    waiters = List.filled_by(3, i => waiting(i + 2, 1, application: "shop"))
+    _ = acme.upload(0, [billing] + waiters[..1])
+    _ = acme.upload(1000, [billing] + waiters)
     _ = acme.upload(2000, [head] + waiters[..2])
 
     ranking = acme.get("/culprits")
@@ -832,15 +735,15 @@ test "a head's blame goes under its own names, and never its waiters'" {
 }
 
 const three_heads: List<Session> = [
-  running(1, "LOCK a").from("x"),
-  running(2, "LOCK a").from("Y"),
+  running(1, "LOCK a", application: "x"),
+  running(2, "LOCK a", application: "Y"),
   running(3, "LOCK b"),
   Session { ..running(4, "TRUNCATE a, b"), waits_for: [1, 2, 3] },
   waiting(5, 4),
 ]
 
 const circle_and_head: List<Session> = [
-  waiting(1, 2, "LOCK a").from("x"),
+  waiting(1, 2, "LOCK a", application: "x"),
   Session { ..running(2, "LOCK b"), waits_for: [1, 9], application: "y" },
   Session { ..running(3, "SELECT 1"), waits_for: [1, 9], application: "z" },
   running(9, "VACUUM"),
@@ -953,7 +856,7 @@ test "a late snapshot takes its time from the names in the one after it" {
     acme = add_client("acme")
     heads: List<(Int, Name)> = [(0, "x"), (1000, "y"), (600, "z")]
     for (ms, name) in heads {
-      _ = acme.upload(ms, [running(1, "LOCK t").from(name), waiting(2, 1)])
+      _ = acme.upload(ms, [running(1, "LOCK t", application: name), waiting(2, 1)])
     }
 
     expect acme.upload_head(`"application":"x","host":"","user":null`).status() == 200
@@ -1000,12 +903,7 @@ test "blame that was saved before there were names keeps its entry, and has none
       """,
   ]
   test_db.run(main, database.Migrations.steps[..10], inserts: inserts, () => {
-    acme = Client {
-      id: 1,
-      reader: new_token("acme", 1, "reader"),
-      collector: new_token("acme-collector", 1, "collector"),
-    }
-
+    acme = sign_in_as("acme", 1)
     expect acme.upload(0, jam("update t set a = true")).status() == 200
     for by in ["user", "application", "host", "waiter"] {
       expect columns(acme.get("/culprits/old?by={by}"), "parts", part_fields)
@@ -1022,23 +920,21 @@ test "blame that was saved before there were names keeps its entry, and has none
 
 // Saves a split of each blame by host, as a faulty route might.
 fn insert_split(ms: Int, label_ms: [Int]) -> Int {
-  db.execute(db.unchecked("""
+  write_directly("""
     insert into split
     select client_id, taken_at, fingerprint, 'host', {ms}, array[1, null], {label_ms}::bigint[] from blame
-    """))
+    """)
 }
 
 test "a split that doesn't add up is refused, and one of another time than its blame isn't used" {
   with_server(() => {
     acme = add_client("acme")
     _ = acme.upload_head(`"user":"app"`)
-    with db.Pool = db.new_pool(), Db = test_db.of_scene() {
-      expect insert_split(1000, [500, 501]) fails error.Error { .. }
-      expect insert_split(1000, [1000, 0]) fails error.Error { .. }
-      expect insert_split(1000, [1000]) fails error.Error { .. }
-      expect insert_split(1001, [500, 501]) == 1
-      expect db.execute(db.unchecked("update split set ms = 1000")) fails error.Error { .. }
-    }
+    expect insert_split(1000, [500, 501]) fails error.Error { .. }
+    expect insert_split(1000, [1000, 0]) fails error.Error { .. }
+    expect insert_split(1000, [1000]) fails error.Error { .. }
+    expect insert_split(1001, [500, 501]) == 1
+    expect write_directly("update split set ms = 1000") fails error.Error { .. }
 
     expect parts(acme.break_down("by=host")) == ["null 1000"]
   })
@@ -1048,7 +944,7 @@ test "a breakdown's pages are the same, byte for byte, in whatever order its nam
   with_server(() => {
     (acme, bolt) = (add_client("acme"), add_client("bolt"))
     names: List<Name> = ["x", "y", "z"]
-    taken = names.map(name => [running(0, "a").from(name), waiting(1, 0, name)])
+    taken = names.map(name => [running(0, "a", application: name), waiting(1, 0, name)])
     for i in 0..3 {
       _ = acme.upload(i * 1000, taken[i])
       _ = bolt.upload((2 - i) * 1000, taken[2 - i])
@@ -1071,11 +967,6 @@ test "a breakdown is for its client's readers and the consultant" {
     expect acme.collector.get(path).status() == 403
     expect anonymous().get(path).status() == 401
   })
-}
-
-fn Client.upload_at(self, time: Str, listed: [Session]) -> Reply {
-  body = json.object().text("taken_at", time).put("interval_ms", 1000).put("sessions", listed)
-  @collector.post("/snapshots", body.finish())
 }
 
 test "a culprit's time goes to the hours of the client's day, and summer time counts" {
@@ -1138,10 +1029,6 @@ test "a breakdown needs a known by and zone, and a culprit that has blame in the
 }
 
 // ## Incidents
-
-fn spans(reply: Reply) -> List<Text> { columns(reply, "items", ["first_seen_at", "last_seen_at"]) }
-
-fn span(first_ms: Int, last_ms: Int) -> Text { "{at(first_ms)} {at(last_ms)}" }
 
 test "consecutive snapshots are one incident, until one is quiet or missed" {
   with_server(() => {
@@ -1267,11 +1154,6 @@ test "wherever a time is given, what's finer than a millisecond makes no differe
 
 // ## Query parameters
 
-// The parameter that a 400 names.
-fn refused(reply: Reply) -> Text? {
-  if reply.status() == 400 { reply.text_at("field") } else { none }
-}
-
 test "a mistyped question is refused, and doesn't get another question's answer" {
   with_server(() => {
     (acme, bolt) = (add_client("acme"), add_client("bolt"))
@@ -1363,12 +1245,10 @@ test "a caller who's refused for their token gets the same, whatever the query" 
 
 // ## Background sessions
 
-fn Session.in_background(self) -> Session { Session { ..self, background: true } }
-
 const lock_t = running(1, "LOCK t")
 const select_1 = waiting(2, 1, "SELECT 1")
 const vacuum = waiting(3, 1, "VACUUM")
-const mixed_jam: List<Session> = [lock_t, select_1, vacuum.in_background()]
+const mixed_jam: List<Session> = [lock_t, select_1, in_background(vacuum)]
 
 // Uploads that jam, with this JSON as each session's `background`.
 fn Client.upload_marks(self, ms: Int, marks: [Str; 3]) -> Reply {
@@ -1377,10 +1257,7 @@ fn Client.upload_marks(self, ms: Int, marks: [Str; 3]) -> Reply {
     listed.push(json.encode(session).replace("}", ",\"background\":{marks[i]}}"))
   }
 
-  @collector.post(
-    "/snapshots",
-    "\{\"taken_at\":\"{at(ms)}\",\"interval_ms\":1000,\"sessions\":[{listed.join(",")}]}",
-  )
+  @post(upload_body("{at(ms)}", "[{listed.join(",")}]"))
 }
 
 test "a snapshot shows the mark on its background sessions, and no such field on the rest" {
@@ -1401,7 +1278,7 @@ test "a snapshot can't be sent again with a kept session marked otherwise" {
     acme = add_client("acme")
     expect acme.upload(0, mixed_jam).status() == 201
     expect acme.upload_marks(0, ["false", "null", "true"]).status() == 200
-    expect acme.upload(0, mixed_jam + [running(9, "a bystander").in_background()]).status() == 200
+    expect acme.upload(0, mixed_jam + [in_background(running(9, "a bystander"))]).status() == 200
     expect acme.upload(0, [lock_t, select_1, vacuum]).status() == 409
     expect acme.upload_marks(0, ["true", "null", "true"]).status() == 409
   })
@@ -1436,7 +1313,7 @@ test "a background session's waiting isn't counted, and nobody is blamed for it"
   })
 }
 
-const background_jam: List<Session> = [lock_t, vacuum.in_background()]
+const background_jam: List<Session> = [lock_t, in_background(vacuum)]
 
 test "a snapshot in which only background sessions wait is kept, with no culprit or incident" {
   with_server(() => {
@@ -1456,8 +1333,8 @@ test "a snapshot in which only background sessions wait is kept, with no culprit
 test "a background head is blamed as any other is, under the same entry" {
   with_server(() => {
     acme = add_client("acme")
-    head = running(1, "VACUUM").from("cron")
-    _ = acme.upload(0, [head.in_background(), waiting(2, 1), waiting(3, 2)])
+    head = running(1, "VACUUM", application: "cron")
+    _ = acme.upload(0, [in_background(head), waiting(2, 1), waiting(3, 2)])
     _ = acme.upload(1000, [head, waiting(2, 1), waiting(3, 2)])
 
     ranking = acme.get("/culprits")
@@ -1479,8 +1356,8 @@ test "a late snapshot in which only background sessions wait joins no incidents"
   })
 }
 
-const lock_a = waiting(1, 2, "LOCK a").from("x")
-const lock_b = waiting(2, 1, "LOCK b").from("y")
+const lock_a = waiting(1, 2, "LOCK a", application: "x")
+const lock_b = waiting(2, 1, "LOCK b", application: "y")
 
 test "a background session brings nothing to a circle, or to a session that isn't listed" {
   with_server(() => {
@@ -1519,12 +1396,12 @@ test "a background waiter brings the time of those behind it, and none of its ow
 test "a circle has one entry however it's marked, and a member that has no time has no part" {
   with_server(() => {
     acme = add_client("acme")
-    _ = acme.upload(0, [lock_a.in_background(), lock_b])
+    _ = acme.upload(0, [in_background(lock_a), lock_b])
     expect columns(acme.get("/snapshots/{at(0)}"), "culprits", ["session_ids"]) == ["[1,2]"]
     expect parts(acme.break_down("by=application")) == ["y 1000"]
     expect parts(acme.break_down("by=waiter")) == ["lock b 1000"]
 
-    _ = acme.upload(500, [lock_a.in_background(), lock_b.in_background(), vacuum])
+    _ = acme.upload(500, [in_background(lock_a), in_background(lock_b), vacuum])
     expect parts(acme.break_down("by=application")) == ["y 1000", "x 500"]
     expect parts(acme.break_down("by=waiter")) == ["lock b 1000", "vacuum 500"]
 
@@ -1538,7 +1415,7 @@ test "a circle has one entry however it's marked, and a member that has no time 
 test "a circle of background sessions that holds no ordinary one up isn't reported" {
   with_server(() => {
     acme = add_client("acme")
-    circle: List<Session> = [lock_a.in_background(), lock_b.in_background()]
+    circle: List<Session> = [in_background(lock_a), in_background(lock_b)]
     _ = acme.upload(0, circle)
     _ = acme.upload(1000, circle + [running(8, "a"), waiting(9, 8)])
 
@@ -1554,8 +1431,8 @@ test "a circle of background sessions that holds no ordinary one up isn't report
 fn heads_and_background_circle(head_count: Size) -> List<Session> {
   heads = List.filled_by(head_count, i => running(i + 1, "LOCK t"))
   heads + [
-    waiting(2002, 2003).in_background(),
-    waiting(2003, 2002).in_background(),
+    in_background(waiting(2002, 2003)),
+    in_background(waiting(2003, 2002)),
     Session { ..running(2004, "SELECT 1"), waits_for: heads.map(head => head.id) + [2002] },
   ]
 }
