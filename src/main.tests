@@ -10,10 +10,13 @@ import server/db { Schema }
 import server/scenarios { Reply, TestClient, anonymous, as_user, checkpoint, kill, start, wait }
 import server/test_db
 import server/two_worlds
-import ./plain { Worked }
+import ./plain { Taken }
 import ./scenes/calls {
   Client, add_client, columns, consultant, fields_at, new_token, part_fields, parts, post_client,
   ranked, refused, sign_in_as, span, spans, stored, upload_body, with_token, write_directly,
+}
+import ./scenes/compare {
+  expect_breakdowns, expect_incident_at, expect_period, expect_plain_answers, expect_snapshot_page,
 }
 import ./scenes/samples { at, in_background, jam, running, waiting }
 import ./sessions { Name, Session, State }
@@ -1478,202 +1481,9 @@ test "a circle that a late snapshot gives some time sets has_circular_wait" {
   })
 }
 
-// ## A plain version of the whole service
-// It keeps the first snapshot that was sent for each time, and works everything out from those.
-
-type Tick = Int where 0 <= it <= 11
-type Step = upload(Sent) | crash
-type Steps = List<Step> where it.size <= 12
-
-// Some sessions wait for one, which runs "a" or "b". Ticks are half a second apart.
-data Sent { tick: Tick, waiters: Waiters, is_b: Bool, is_slow: Bool }
-type Waiters = Int where 0 <= it <= 2
-
-fn Sent.ms(self) -> Int { @tick * 500 }
-
-fn Sent.interval_ms(self) -> Int {
-  if @is_slow { 1000 } else { 400 }
-}
-
-fn Sent.statement(self) -> Str {
-  if @is_b { "b" } else { "a" }
-}
-
-fn Client.send(self, sent: Sent) -> Reply {
-  @upload(sent.ms(), jam(sent.statement(), sent.waiters), sent.interval_ms())
-}
-
-data PlainIncident { first_ms: Int, last_ms: Int, waited_ms: Int }
-
-fn expect_plain_answers(client: Client, kept: [Sent]) {
-  var blamed = Map<Text, Int>(), found = List<PlainIncident>()
-  in_order = kept.sorted_by(sent => sent.tick)
-  for i, sent in in_order {
-    if sent.waiters == 0 { continue }
-    follows = i > 0 and sent.ms() - in_order[i - 1].ms() <= sent.interval_ms() * 3 / 2
-    ms = sent.waiters * if follows { sent.ms() - in_order[i - 1].ms() } else { sent.interval_ms() }
-    blamed.get_or_insert(sent.statement(), 0) += ms
-    if not follows or in_order[i - 1].waiters == 0 {
-      found.push(PlainIncident { first_ms: sent.ms(), last_ms: sent.ms(), waited_ms: 0 })
-    }
-
-    edit incident = found[found.size - 1]
-    incident.last_ms = sent.ms()
-    incident.waited_ms += ms
-  }
-
-  ranking = client.get("/culprits")
-  expect ranked(ranking).sorted()
-    == blamed.map((statement, ms) => "{ms} running [{statement}]").sorted()
-  expect ranking.int_at("waited_ms") == blamed.values().sum()
-  expect ranking.int_at("culprit_ms") == blamed.values().sum()
-  expect columns(client.get("/incidents"), "items", ["first_seen_at", "last_seen_at", "waited_ms"])
-    == found.reversed().map(each => "{span(each.first_ms, each.last_ms)} {each.waited_ms}")
-}
-
-test "the service agrees with its plain version, whatever is sent and in any order" (steps: Steps) {
-  set_time_limit(120s)
-  with_server(() => {
-    acme = add_client("acme")
-    var kept = List<Sent>()
-    for step in steps {
-      match step {
-        :upload(sent) => if kept.first_where(each => each.tick == sent.tick) is some(first) {
-          is_same = first.waiters == sent.waiters
-            and first.is_slow == sent.is_slow
-            and (first.is_b == sent.is_b or sent.waiters == 0)
-          expect acme.send(sent).status() == if is_same { 200 } else { 409 }
-        } else {
-          expect acme.send(sent).status() == 201
-          kept.push(sent)
-        }
-        :crash => {
-          kill()
-          start([])
-        }
-      }
-    }
-
-    expect_plain_answers(acme, kept)
-  })
-}
-
 // ## Drawn histories
 // Their snapshots have chains, circles, idle heads and unlisted blockers. They share their
 // sessions' ids, so joining links from two of them would change the answers.
-
-// Some fields of each item in a list, which is read a few items at a time.
-fn Client.read_all(self, path: Str, list: Str, fields: [Str], limit: Int = 4) -> List<Text> {
-  var page = @get("{path}&limit={limit}")
-  var rows = columns(page, list, fields)
-  while page.body.contains(`"next":"`) {
-    page = @get("{path}&limit={limit}&after={page.text_at("next")}")
-    rows.append(columns(page, list, fields))
-  }
-
-  rows
-}
-
-const entry_fields: List<Str> = [
-  "blamed_ms", "kind", "statements", "snapshots", "first_seen_at", "last_seen_at",
-]
-
-fn expect_entries(shown: [Text], worked: [Worked]) {
-  expected = plain.ranking(worked).map((cause, entry) => {
-    seen = entry.seen_ms
-    "{entry.ms} {cause} {seen.size} {span(seen[0], seen[seen.size - 1])}"
-  })
-
-  expect shown.sorted() == expected.sorted()
-  expect shown.filter_map(row => row.cut(' ').0.to_int()).reversed().is_sorted()
-}
-
-fn expect_ranking(client: Client, period: Str, worked: [Worked]) {
-  expect_entries(client.read_all("/culprits?{period}", "culprits", entry_fields), worked)
-
-  totals = client.get("/culprits?{period}&limit=1")
-  waited_ms = worked.sum(each => each.waited_ms())
-  circular_ms = worked.sum(each => each.circular_ms())
-  expect totals.int_at("waited_ms") == waited_ms and totals.int_at("circular_ms") == circular_ms
-  expect totals.int_at("culprit_ms") == waited_ms - circular_ms
-}
-
-const incident_fields: List<Str> = [
-  "first_seen_at", "last_seen_at", "snapshots", "duration_ms", "waited_ms", "peak_waiting_sessions",
-  "has_circular_wait",
-]
-
-fn incident_row(run: [Worked]) -> Text {
-  [
-    span(run[0].ms, run[run.size - 1].ms),
-    "{run.size} {run.sum(each => each.covered_ms)} {run.sum(each => each.waited_ms())}",
-    "{run.map(each => each.waiting).max() else 0} {run.any(each => each.circular_ms() > 0)}",
-  ].join(" ")
-}
-
-fn expect_period(client: Client, worked: [Worked], from_ms: Int, to_ms: Int) {
-  period = "from={at(from_ms)}&to={at(to_ms)}"
-  within = worked.filter(each => from_ms <= each.ms < to_ms)
-  expect_ranking(client, period, within)
-  expect client.read_all("/snapshots?{period}", "items", ["taken_at", "covered_ms", "waited_ms"])
-    == within.map(each => "{at(each.ms)} {each.covered_ms} {each.waited_ms()}")
-  expect client.read_all("/snapshots?{period}", "items", ["has_circular_wait"])
-    == within.map(each => "{each.circular_ms() > 0}")
-
-  openings = Set.of(within.filter_map(each => each.opened_ms)).keys().reversed()
-  expect client.read_all("/incidents?{period}", "items", incident_fields)
-    == openings.map(ms => incident_row(worked.filter(each => each.opened_ms == ms)))
-}
-
-fn expect_incident_at(client: Client, worked: [Worked], ms: Int) {
-  found = client.get("/incidents/{at(ms)}")
-  covering = worked.first_where(each => each.ms - each.covered_ms < ms <= each.ms)
-  if covering?.opened_ms is some(opened_ms) {
-    run = worked.filter(each => each.opened_ms == opened_ms)
-    expect fields_at(found, "incident", incident_fields) == incident_row(run)
-    expect_entries(columns(found, "ranking.culprits", entry_fields), run)
-  } else {
-    expect found.status() == 404
-  }
-}
-
-fn expect_snapshot_page(client: Client, snapshot: Worked) {
-  shown = client.get("/snapshots/{at(snapshot.ms)}")
-  expected = snapshot.shares.map(share => {
-    "{share.ms} {share.kind()} {json.encode(share.members.map(member => member.id))}"
-  })
-
-  expect columns(shown, "culprits", ["blamed_ms", "kind", "session_ids"]).sorted()
-    == expected.sorted()
-}
-
-// Each breakdown of one of the entries in the period's ranking.
-fn expect_breakdowns(
-  edit rng: random.Rng,
-  client: Client,
-  worked: [Worked],
-  from_ms: Int,
-  to_ms: Int,
-) {
-  period = "from={at(from_ms)}&to={at(to_ms)}"
-  within = worked.filter(each => from_ms <= each.ms < to_ms)
-  ranking = client.get("/culprits?{period}")
-  count = ranking.int_at("culprits.size")
-  if count == 0 { return }
-
-  // The first entries are likelier, since they have the most parts.
-  entry = "culprits.{min(rng.below(count), rng.below(count))}"
-  cause = fields_at(ranking, entry, ["kind", "statements"])
-  path = "/culprits/{ranking.text_at("{entry}.fingerprint")}?{period}"
-  expect client.get("{path}&by=user").json_at("culprit") == ranking.json_at(entry)
-  for by in ["user", "application", "host", "waiter", "hour"] {
-    expected = plain.breakdown(within, cause, by)
-    expect expected.sum(part => part.ms) == ranking.int_at("{entry}.blamed_ms")
-    expect client.read_all("{path}&by={by}", "parts", part_fields, limit: 2) == expected.map(
-      part => "{part.name else "null"} {part.ms} {part.snapshots} {at(part.worst_ms)}"
-    )
-  }
-}
 
 test "two clients' drawn histories get the plain version's answers, on every page" (seed: u64) {
   set_time_limit(5m)
@@ -1684,9 +1494,8 @@ test "two clients' drawn histories get the plain version's answers, on every pag
     for turn in 0..7 {
       for i, client in clients {
         (new, repeat) = (histories[i][turn], histories[i][rng.below(turn + 1)])
-        expect client.upload(new.ms, new.sessions, new.interval_ms).status() == 201
-        expect client.upload(repeat.ms, repeat.sessions.reversed(), repeat.interval_ms).status()
-          == 200
+        expect client.send(new).status() == 201
+        expect client.send(Taken { ..repeat, sessions: repeat.sessions.reversed() }).status() == 200
       }
     }
 
@@ -1721,10 +1530,8 @@ test "the same is saved in any order, even where a millisecond decides who's nam
     var rng = random.new(seed)
     (shuffled, in_order) = (add_client("acme"), add_client("bolt"))
     history = plain.draw_brief_history(edit rng, 8)
-    for new in history { _ = shuffled.upload(new.ms, new.sessions, new.interval_ms) }
-    for new in history.sorted_by(each => each.ms) {
-      _ = in_order.upload(new.ms, new.sessions, new.interval_ms)
-    }
+    for new in history { _ = shuffled.send(new) }
+    for new in history.sorted_by(each => each.ms) { _ = in_order.send(new) }
 
     worked = plain.work_out(history)
     for snapshot in worked { expect_snapshot_page(shuffled, snapshot) }
@@ -1750,7 +1557,7 @@ test "an upload leaves alone each snapshot whose place in time it doesn't change
     acme = add_client("acme")
     for new in plain.draw_history(edit rng, 7) {
       before = writers_by_place()
-      expect acme.upload(new.ms, new.sessions, new.interval_ms).status() == 201
+      expect acme.send(new).status() == 201
       for place, writers in writers_by_place() {
         if before.has(place) { expect writers == before[place] }
       }
@@ -1760,11 +1567,55 @@ test "an upload leaves alone each snapshot whose place in time it doesn't change
 
 // ## Races and failures
 
+// Some sessions wait for one, which runs "a" or "b". Ticks are half a second apart. There are few
+// choices, so that two uploads are often for the same time.
+data Upload { tick: Tick, waiters: Waiters, is_b: Bool, is_slow: Bool }
+type Tick = Int where 0 <= it <= 11
+type Waiters = Int where 0 <= it <= 2
+
+fn Upload.taken(self) -> Taken {
+  Taken {
+    ms: @tick * 500,
+    interval_ms: if @is_slow { 1000 } else { 400 },
+    sessions: jam(if @is_b { "b" } else { "a" }, @waiters),
+  }
+}
+
+type Step = upload(Upload) | crash
+type Steps = List<Step> where it.size <= 12
+
+test "the service agrees with its plain version, whatever is sent and in any order" (steps: Steps) {
+  set_time_limit(120s)
+  with_server(() => {
+    acme = add_client("acme")
+    var kept = List<Upload>()
+    for step in steps {
+      match step {
+        :upload(sent) => if kept.first_where(each => each.tick == sent.tick) is some(first) {
+          is_same = first.waiters == sent.waiters
+            and first.is_slow == sent.is_slow
+            and (first.is_b == sent.is_b or sent.waiters == 0)
+          expect acme.send(sent.taken()).status() == if is_same { 200 } else { 409 }
+        } else {
+          expect acme.send(sent.taken()).status() == 201
+          kept.push(sent)
+        }
+        :crash => {
+          kill()
+          start([])
+        }
+      }
+    }
+
+    expect_plain_answers(acme, kept.map(sent => sent.taken()))
+  })
+}
+
 // Each of these changes how long the one after it stands for.
-const backlog = [
-  Sent { tick: 2, waiters: 2, is_b: true, is_slow: true },
-  Sent { tick: 0, waiters: 1, is_b: false, is_slow: true },
-  Sent { tick: 1, waiters: 1, is_b: false, is_slow: true },
+const backlog: List<Taken> = [
+  Taken { ms: 1000, interval_ms: 1000, sessions: jam("b", 2) },
+  Taken { ms: 0, interval_ms: 1000, sessions: jam("a") },
+  Taken { ms: 500, interval_ms: 1000, sessions: jam("a") },
 ]
 
 test "snapshots that are sent at once, each twice, count once and add up all the while" {
@@ -1858,7 +1709,10 @@ test "whatever fails during a late upload, it's saved whole or not at all, and a
 test "two clients' snapshots don't mix, even at the same times and with the same statements" {
   with_server(() => {
     (acme, bolt) = (add_client("acme"), add_client("bolt"))
-    others = [Sent { ..backlog[0], waiters: 1 }, Sent { ..backlog[2], waiters: 0 }]
+    others = [
+      Taken { ..backlog[0], sessions: jam("b") },
+      Taken { ..backlog[2], sessions: jam("a", 0) },
+    ]
     for sent in others { _ = bolt.send(sent) }
     for sent in backlog { _ = acme.send(sent) }
     expect_plain_answers(acme, backlog)

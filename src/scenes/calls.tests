@@ -5,6 +5,7 @@ import server/db { Db }
 import server/scenarios { Reply, TestClient, as_user }
 import server/test_db
 import ../main { consultant_token }
+import ../plain { Taken }
 import ../sessions { Session }
 import ./samples { at, waiting }
 
@@ -54,6 +55,10 @@ pub fn Client.upload_at(self, time: Str, listed: [Session], interval_ms: Int = 1
 
 pub fn Client.upload(self, ms: Int, listed: [Session], interval_ms: Int = 1000) -> Reply {
   @upload_at("{at(ms)}", listed, interval_ms)
+}
+
+pub fn Client.send(self, taken: Taken) -> Reply {
+  @upload(taken.ms, taken.sessions, taken.interval_ms)
 }
 
 // One session waits for a head that runs LOCK t, and that also has these fields.
