@@ -1,5 +1,4 @@
 // These tests run the real server beside an empty database, on a simulated network and clock.
-import error
 import json
 import keys { FakeKeys }
 import random
@@ -26,263 +25,23 @@ with scenarios
 pub const consultant_token: Str = "the consultant's token for tests"
 
 // The test database accepts any client, so its password is empty.
-with Keys, KeyChecks =
+pub fn fake_keys() -> FakeKeys {
   FakeKeys.with_keys([("DATABASE_URL", "".bytes), ("CONSULTANT_TOKEN", consultant_token.bytes)])
-
-fn with_server(scene: fn()) { test_db.run(main, database.Migrations.steps, scene) }
-
-// ## Clients
-
-test "only the consultant adds clients, and each name once" {
-  with_server(() => {
-    expect post_client(anonymous(), "acme").status() == 401
-    expect post_client(with_token("stranger", "a guess"), "acme").status() == 401
-    expect post_client(consultant(), "acme").body == `{"id":1,"name":"acme"}`
-    expect post_client(consultant(), "acme").text_at("code") == "name_taken"
-    expect post_client(consultant(), "").status() == 400
-  })
 }
 
-test "the consultant sees every client, a reader their own and a collector none" {
-  with_server(() => {
-    (acme, _) = (add_client("acme"), add_client("bolt"))
-    expect consultant().get("/clients").int_at("items.size") == 2
-    expect acme.reader.get("/clients").json_at("items") == `[{"id":1,"name":"acme"}]`
+with Keys, KeyChecks = fake_keys()
 
-    // A page's `next` is only a position, so the consultant's shows a reader nothing more.
-    after_acme = "/clients?after={consultant().get("/clients?limit=1").text_at("next")}"
-    expect consultant().get(after_acme).text_at("items.0.name") == "bolt"
-    expect not acme.reader.get(after_acme).contains("bolt")
-    expect acme.collector.get("/clients").status() == 403
-    expect post_client(acme.reader, "crux").status() == 403
-  })
-}
+pub fn with_server(scene: fn()) { test_db.run(main, database.Migrations.steps, scene) }
 
-test "only the consultant hands out tokens, and a new one ends the last of its kind" {
-  with_server(() => {
-    acme = add_client("acme")
-    expect acme.reader.post("/clients/1/tokens/reader", "").status() == 403
-    expect acme.collector.post("/clients/1/tokens/reader", "").status() == 403
-    expect consultant().post("/clients/2/tokens/reader", "").status() == 404
-    expect consultant().post("/clients/1/tokens/consultant", "").status() == 404
-
-    _ = new_token("acme-collector", acme.id, "collector")
-    expect acme.collector.get("/clients").status() == 401
-    expect acme.reader.get("/clients").status() == 200
-  })
-}
-
-// ## Uploads
-
-test "a snapshot is saved once, however often it's sent" {
-  with_server(() => {
-    acme = add_client("acme")
-    first = acme.upload(0, jam("vacuum full t", 2))
-    expect first.status() == 201
-    expect first.body == `{"taken_at":"2027-02-28T15:00:00.000Z","waiting_sessions":2}`
-
-    again = acme.upload(0, jam("vacuum full t", 2).reversed())
-    expect again.status() == 200 and again.body == first.body
-    expect acme.upload(0, jam("vacuum full t", 3)).text_at("code") == "time_taken"
-    expect acme.upload(0, jam("vacuum full t", 2), interval_ms: 999).status() == 409
-    expect stored("select ms from blame") == ["2000"]
-  })
-}
-
-test "a late snapshot takes its time from the one after it" {
-  with_server(() => {
-    acme = add_client("acme")
-    for ms in [0, 1200, 500] {
-      expect acme.upload(ms, jam("vacuum full t", 2)).status() == 201
-    }
-
-    expect stored("select ms from blame order by taken_at") == ["2000", "1000", "1400"]
-  })
-}
-
-test "only a collector uploads" {
-  with_server(() => {
-    acme = add_client("acme")
-    expect Client { ..acme, collector: acme.reader }.upload(0, []).status() == 403
-    expect Client { ..acme, collector: consultant() }.upload(0, []).status() == 403
-    expect Client { ..acme, collector: anonymous() }.upload(0, []).status() == 401
-  })
-}
-
-test "an upload is refused if its token is replaced before its turn comes" {
-  with_server(() => {
-    acme = add_client("acme")
-    slow = Client { ..acme, collector: acme.collector.with_slow_body(1s) }
-    statuses = tasks.map_index(2, i => {
-      if i == 0 { return slow.upload(0, jam("a")).status() }
-      wait(500ms)
-      consultant().post("/clients/{acme.id}/tokens/collector", "").status()
-    })
-
-    expect statuses == [401, 201]
-    expect stored("select count(*) from snapshot") == ["0"]
-  })
-}
-
-test "a snapshot that makes no sense is refused" {
-  with_server(() => {
-    acme = add_client("acme")
-    expect acme.upload(0, [running(1, "a"), waiting(1, 2)]).text_at("code") == "listed_twice"
-    expect acme.upload(0, jam("select \u{0}")).status() == 400
-    expect acme.upload(0, [running(1, "a"), waiting(2, 1, "select '\u{0}'")]).status() == 400
-    for interval_ms in [0, 3_600_001] { expect acme.upload(0, [], interval_ms).status() == 400 }
-    for body in [
-      `{"taken_at":"2027-02-28T15:00:00Z","interval_ms":1000}`,
-      `{"taken_at":"2027-02-28T15:00:00","interval_ms":1000,"sessions":[]}`,
-      `{"taken_at":"1969-12-31T23:59:59Z","interval_ms":1000,"sessions":[]}`,
-      `{"taken_at":"2027-02-28T15:00:00Z","interval_ms":1,"sessions":[{"id":1,"state":"asleep"}]}`,
-      `{"taken_at":"2027-02-28T15:00:00Z","interval_ms":1,"sessions":[{"id":1,"state":"idle","wait_for":[2]}]}`,
-    ] {
-      expect acme.post(body).status() == 400
-    }
-
-    expect stored("select count(*) from snapshot") == ["0"]
-  })
-}
-
-test "a snapshot's time is kept to the millisecond, in UTC" {
-  with_server(() => {
-    acme = add_client("acme")
-    expect acme.upload_at("2027-02-28T16:00:00.000999+01:00", []).status() == 201
-    expect acme.upload(0, []).status() == 200
-  })
-}
-
-test "the database refuses blame that doesn't add up" {
-  with_server(() => {
-    _ = add_client("acme").upload(0, jam("vacuum full t"))
-    expect write_directly("update blame set ms = ms + 1") fails error.Error { .. }
-    expect write_directly("delete from blame") fails error.Error { .. }
-    expect write_directly("update blame set ms = ms + 0") == 1
-  })
-}
-
-// Saves a quiet snapshot, as a faulty route might.
-fn insert_quiet(client: Client, ms: Int, covered_ms: Int) -> Int {
-  write_directly("""
-    insert into snapshot (client_id, taken_at, covered_ms, interval_ms, sessions, waiting_sessions,
-      has_circular_wait, part)
-    values ({client.id}, {at(ms)}, {covered_ms}, 1000, '[]', 0, false, 'quiet')
-    """)
-}
-
-fn move_snapshot(ms: Int, to_ms: Int, covered_ms: Int) -> Int {
-  write_directly(
-    "update snapshot set taken_at = {at(to_ms)}, covered_ms = {covered_ms} where taken_at = {at(ms)}"
-  )
-}
-
-test "the database refuses to let two of a client's snapshots stand for the same millisecond" {
-  with_server(() => {
-    (acme, bolt) = (add_client("acme"), add_client("bolt"))
-    for ms in [0, 3000] { _ = acme.upload(ms, []) }
-    expect insert_quiet(acme, 2000, covered_ms: 2001) fails error.Error { .. }
-    expect insert_quiet(acme, 2001, covered_ms: 1) fails error.Error { .. }
-    expect insert_quiet(bolt, 2001, covered_ms: 1) == 1
-    expect insert_quiet(acme, 2000, covered_ms: 2000) == 1
-
-    expect move_snapshot(3000, to_ms: 3000, covered_ms: 1001) fails error.Error { .. }
-    expect move_snapshot(0, to_ms: 1, covered_ms: 1000) fails error.Error { .. }
-    expect move_snapshot(3000, to_ms: 2999, covered_ms: 999) == 1
-  })
-}
-
-test "the server only starts on older snapshots if none of them overlap" {
-  has_overlap = each(false, true)
-  var inserts: List<sql.Sql> = [
-    "insert into client (name) values ('acme'), ('bolt')",
-    """
-      insert into snapshot (client_id, taken_at, covered_ms, interval_ms, sessions, waiting_sessions,
-        has_circular_wait, part)
-      select id, to_timestamp(second), 1000, 1000, '[]', 0, false, 'quiet'
-      from client, generate_series(1, 3) second
-      """,
-  ]
-  if has_overlap {
-    inserts.push("update snapshot set covered_ms = 1001 where client_id = 2")
-  }
-
-  test_db.run(main, database.Migrations.steps[..7], autostart: false, inserts: inserts, () => {
-    since = checkpoint()
-    start([])
-    wait(1m)  // It migrates before it listens.
-    if has_overlap {
-      expect since.exit_codes() == [2] and since.was_logged("check_saved_time_counts_once")
-    } else {
-      expect anonymous().get("/healthz").status() == 200
-    }
-  })
-}
-
-test "the first and the last times that can be written have incidents like any other" {
-  time =
-    each("1970-01-01T00:00:00.000Z", "9999-12-31T23:59:59.999Z", "9999-12-31T23:59:59.999-23:00")
-  with_server(() => {
-    acme = add_client("acme")
-    _ = acme.upload(0, jam("b"))
-    expect acme.upload_at(time, jam("a"), interval_ms: 3_600_000).status() == 201
-    expect acme.get("/incidents").int_at("items.size") == 2
-    expect acme.get("/incidents/{time}").int_at("ranking.culprit_ms") == 3_600_000
-  })
-}
-
-// ## Names
-
-test "a snapshot shows the names that are known, and can't be sent again with others" {
-  with_server(() => {
-    acme = add_client("acme")
-    expect acme.upload_head(`"application":"x","user":""`).status() == 201
-    expect acme.upload_head(`"application":"x"`).status() == 200
-    expect acme.upload_head(`"application":"x","host":"","user":null`).status() == 200
-    for fields in [
-      `"application":"X"`,
-      `"application":null`,
-      `"application":"x","user":"app"`,
-      `"application":"x","host":"web1"`,
-    ] {
-      expect acme.upload_head(fields).status() == 409
-    }
-
-    expect acme.get("/snapshots/{at(0)}").json_at("sessions.0")
-      == `{"id":1,"state":"active","statement":"LOCK t","waits_for":[],"application":"x"}`
-  })
-}
-
-test "a name that's too long or has a NUL is refused, and the reply says which" {
-  field = each("user", "application", "host")
-  with_server(() => {
-    acme = add_client("acme")
-    for name in ["é".repeat(128), "a\u{0}b"] {
-      refusal = acme.upload_head("{json.quote(field)}:{json.quote(name)}")
-      expect refusal.status() == 400 and refusal.body.contains("sessions[0].{field}")
-    }
-
-    expect stored("select count(*) from snapshot") == ["0"]
-
-    longest = "a{"é".repeat(127)}"
-    expect acme.upload_head("{json.quote(field)}:{json.quote(longest)}").status() == 201
-    expect acme.get("/snapshots/{at(0)}").text_at("sessions.0.{field}") == longest
-  })
-}
-
-test "names change no ranking, and a bystander's change nothing at all" {
-  with_server(() => {
-    (acme, bolt) = (add_client("acme"), add_client("bolt"))
-    for ms in [0, 1000] {
-      name: Name = "n{ms}"
-      named = jam("a").map(each => Session { ..each, user: name, application: name, host: name })
-      _ = acme.upload(ms, named)
-      _ = bolt.upload(ms, jam("a"))
-      expect acme.upload(ms, named + [Session { ..running(9, "b"), user: name }]).status() == 200
-    }
-
-    expect acme.get("/culprits").body == bolt.get("/culprits").body
-  })
+// The database has had only its first migrations, and then these inserts.
+pub fn with_older_database(
+  migrations: Size,
+  inserts: [sql.Sql],
+  autostart: Bool = true,
+  scene: fn(),
+) {
+  steps = database.Migrations.steps[..migrations]
+  test_db.run(main, steps, autostart: autostart, inserts: inserts, scene)
 }
 
 // ## Rankings
@@ -686,26 +445,6 @@ test "a VACUUM that someone ran, and autovacuum's other work, are ranked like an
   })
 }
 
-test "blame that was saved under an earlier shape keeps its entry, and still adds up" {
-  with_server(() => {
-    acme = add_client("acme")
-    for ms in [0, 2000] { _ = acme.upload(ms, jam("update t set a = true")) }
-    _ = write_directly(
-      "insert into cause values (1, 'old', 'running', array['update t set a = true'])"
-    )
-    _ = write_directly("update blame set fingerprint = 'old'")
-
-    expect acme.upload(0, jam("update t set a = true")).status() == 200
-
-    // The snapshot after this late one is worked out again.
-    expect acme.upload(1500, jam("update t set a = null")).status() == 201
-    ranking = acme.get("/culprits")
-    expect ranked(ranking)
-      == ["2000 running [update t set a = ?]", "1000 running [update t set a = true]"]
-    expect ranking.int_at("waited_ms") == 3000 and ranking.int_at("culprit_ms") == 3000
-  })
-}
-
 // ## Breakdowns
 
 test "a head's blame goes under its own names, and never its waiters'" {
@@ -889,60 +628,6 @@ test "names are kept whole, and ties go by their bytes with the unknown last, on
   })
 }
 
-test "blame that was saved before there were names keeps its entry, and has none" {
-  inserts: List<sql.Sql> = [
-    "insert into client (name) values ('acme')",
-    "insert into cause values (1, 'old', 'running', array['update t set a = true'])",
-    """
-      with taken as (
-        insert into snapshot (client_id, taken_at, covered_ms, interval_ms, sessions,
-          waiting_sessions, has_circular_wait, part)
-        values (1, '2027-02-28T15:00:00Z', 1000, 1000,
-          '[\{"id":0,"state":"active","statement":"update t set a = true","waits_for":[]},
-            \{"id":1,"state":"active","statement":"select * from t","waits_for":[0]}]',
-          1, false, 'opens')
-        returning taken_at)
-      insert into blame select 1, taken_at, 'old', 1000 from taken
-      """,
-  ]
-  test_db.run(main, database.Migrations.steps[..10], inserts: inserts, () => {
-    acme = sign_in_as("acme", 1)
-    expect acme.upload(0, jam("update t set a = true")).status() == 200
-    for by in ["user", "application", "host", "waiter"] {
-      expect columns(acme.get("/culprits/old?by={by}"), "parts", part_fields)
-        == ["null 1000 1 {at(0)}"]
-    }
-
-    expect parts(acme.get("/culprits/old?by=hour")) == ["15 1000"]
-
-    // A late snapshot has it worked out again, and then its waiters are known.
-    _ = acme.upload(-400, [])
-    expect parts(acme.break_down("by=waiter")) == ["select * from t 400"]
-  })
-}
-
-// Saves a split of each blame by host, as a faulty route might.
-fn insert_split(ms: Int, label_ms: [Int]) -> Int {
-  write_directly("""
-    insert into split
-    select client_id, taken_at, fingerprint, 'host', {ms}, array[1, null], {label_ms}::bigint[] from blame
-    """)
-}
-
-test "a split that doesn't add up is refused, and one of another time than its blame isn't used" {
-  with_server(() => {
-    acme = add_client("acme")
-    _ = acme.upload_head(`"user":"app"`)
-    expect insert_split(1000, [500, 501]) fails error.Error { .. }
-    expect insert_split(1000, [1000, 0]) fails error.Error { .. }
-    expect insert_split(1000, [1000]) fails error.Error { .. }
-    expect insert_split(1001, [500, 501]) == 1
-    expect write_directly("update split set ms = 1000") fails error.Error { .. }
-
-    expect parts(acme.break_down("by=host")) == ["null 1000"]
-  })
-}
-
 test "a breakdown's pages are the same, byte for byte, in whatever order its names were first seen" {
   with_server(() => {
     (acme, bolt) = (add_client("acme"), add_client("bolt"))
@@ -1097,6 +782,18 @@ test "an incident is found by any time that it covers, and has a ranking of its 
 
     for ms in [-1000, 1001, 2000, 3001] { expect acme.get("/incidents/{at(ms)}").status() == 404 }
     expect acme.get("/incidents/noon").status() == 404
+  })
+}
+
+test "the first and the last times that can be written have incidents like any other" {
+  time =
+    each("1970-01-01T00:00:00.000Z", "9999-12-31T23:59:59.999Z", "9999-12-31T23:59:59.999-23:00")
+  with_server(() => {
+    acme = add_client("acme")
+    _ = acme.upload(0, jam("b"))
+    expect acme.upload_at(time, jam("a"), interval_ms: 3_600_000).status() == 201
+    expect acme.get("/incidents").int_at("items.size") == 2
+    expect acme.get("/incidents/{time}").int_at("ranking.culprit_ms") == 3_600_000
   })
 }
 
