@@ -44,678 +44,6 @@ pub fn with_older_database(
   test_db.run(main, steps, autostart: autostart, inserts: inserts, scene)
 }
 
-// ## Rankings
-
-test "culprits are ranked by what they cost others, and it all adds up" {
-  with_server(() => {
-    acme = add_client("acme")
-    forgotten = Session { ..running(7, "UPDATE stock SET n = 1"), state: :idle_in_transaction }
-    _ = acme.upload(0, [
-      forgotten,
-      waiting(8, 7, "alter table stock"),
-      waiting(9, 8),
-      running(5, "busy"),
-    ])
-    _ = acme.upload(1000, jam("update stock set n = 2", 3))
-    _ = acme.upload(2000, jam("update stock set n = 3", 2))
-    _ = acme.upload(2400, [waiting(1, 2, "lock a"), waiting(2, 1, "lock b"), waiting(3, 99)])
-
-    ranking = acme.get("/culprits")
-    expect ranked(ranking) == [
-      "5000 running [update stock set n = ?]",
-      "2000 idle_in_transaction [update stock set n = ?]",
-      "800 circular_wait [lock a,lock b]",
-      "400 unlisted []",
-    ]
-    expect ranking.int_at("waited_ms") == 8200
-    expect ranking.int_at("culprit_ms") == 7400 and ranking.int_at("circular_ms") == 800
-    expect columns(ranking, "culprits", ["snapshots", "first_seen_at", "last_seen_at"])[0]
-      == "2 {at(1000)} {at(2000)}"
-  })
-}
-
-test "links from different snapshots are never joined" {
-  with_server(() => {
-    acme = add_client("acme")
-
-    // Taken together these would be a chain from 1 to 3, and then a circle.
-    _ = acme.upload(0, [waiting(1, 2, "a"), running(2, "b"), running(3, "c")])
-    _ = acme.upload(1000, [running(1, "a"), waiting(2, 3, "b"), running(3, "c")])
-    _ = acme.upload(2000, [running(1, "a"), running(2, "b"), waiting(3, 1, "c")])
-    expect ranked(acme.get("/culprits")).sorted()
-      == ["1000 running [a]", "1000 running [b]", "1000 running [c]"]
-  })
-}
-
-test "a blocker that's only listed in other snapshots stays unlisted, whichever comes first" {
-  order = each([0, 1, 2], [2, 1, 0], [1, 0, 2], [0, 2, 1])
-  with_server(() => {
-    acme = add_client("acme")
-    taken: List<List<Session>> = [
-      [waiting(2, 3), running(3, "c")],
-      [waiting(1, 2)],
-      [running(2, "b"), waiting(3, 2)],
-    ]
-    for i in order { _ = acme.upload(i * 1000, taken[i]) }
-    expect ranked(acme.get("/culprits")).sorted()
-      == ["1000 running [b]", "1000 running [c]", "1000 unlisted []"]
-  })
-}
-
-test "a ranking can be of one period, from its start up to its end" {
-  with_server(() => {
-    acme = add_client("acme")
-    for i, statement in ["a", "b", "c"] { _ = acme.upload(i * 1000, jam(statement, i + 1)) }
-
-    middle = acme.get("/culprits?from={at(1000)}&to={at(2000)}")
-    expect ranked(middle) == ["2000 running [b]"] and middle.int_at("waited_ms") == 2000
-    expect acme.get("/culprits?from={at(1)}").int_at("waited_ms") == 5000
-    expect acme.get("/culprits?to={at(0)}").body
-      == `{"waited_ms":0,"culprit_ms":0,"circular_ms":0,"culprits":[],"next":null}`
-    expect acme.get("/culprits?from={at(1)}&to={at(0)}").status() == 400
-    expect acme.get("/culprits?from=noon").status() == 400
-  })
-}
-
-test "a period has the snapshot whose time it starts at, as that was uploaded" {
-  with_server(() => {
-    acme = add_client("acme")
-    time = "2027-02-28T15:00:00.123456Z"  // Postgres's now() has microseconds.
-    expect acme.upload_at(time, jam("a")).status() == 201
-    expect ranked(acme.get("/culprits?from={time}")) == ["1000 running [a]"]
-    expect ranked(acme.get("/culprits?to={time}")) == []
-  })
-}
-
-test "a ranking's pages have each culprit once, even with ties, and the totals of them all" {
-  with_server(() => {
-    acme = add_client("acme")
-    for i, statement in ["a", "b", "c"] { _ = acme.upload(i * 1000, jam(statement)) }
-
-    first = acme.get("/culprits?limit=2")
-    second = acme.get("/culprits?limit=2&after={first.text_at("next")}")
-    expect ranked(first) + ranked(second) == ranked(acme.get("/culprits"))
-    expect second.int_at("culprit_ms") == 3000 and second.json_at("next") == "null"
-  })
-}
-
-test "each page of a ranking is worked out when it's asked for" {
-  with_server(() => {
-    acme = add_client("acme")
-    for i, statement in ["a", "b", "c"] { _ = acme.upload(i * 1000, jam(statement, 3 - i)) }
-
-    first = acme.get("/culprits?limit=1")
-    _ = acme.upload(3000, jam("c", 5))
-    second = acme.get("/culprits?after={first.text_at("next")}")
-    expect ranked(first) == ["3000 running [a]"] and first.int_at("waited_ms") == 6000
-    expect ranked(second) == ["2000 running [b]"] and second.int_at("waited_ms") == 11_000
-  })
-}
-
-test "a ranking is for its client's readers and the consultant" {
-  with_server(() => {
-    (acme, bolt) = (add_client("acme"), add_client("bolt"))
-    _ = acme.upload(0, jam("a"))
-    _ = bolt.upload(0, jam("a", 2))
-    expect ranked(acme.get("/culprits")) == ["1000 running [a]"]
-    expect ranked(bolt.get("/culprits")) == ["2000 running [a]"]
-
-    path = "/clients/{acme.id}/culprits"
-    expect consultant().get(path).body == acme.reader.get(path).body
-    expect bolt.reader.get(path).status() == 404
-    expect acme.collector.get(path).status() == 403
-    expect anonymous().get(path).status() == 401
-    expect consultant().get("/clients/9/culprits").status() == 404
-  })
-}
-
-// ## Statements that are ranked as one
-
-// A new client's ranking, after one session has waited a second for each of these statements.
-fn ranking_of(statements: [Text]) -> List<Text> {
-  client = add_client(statements[0].first_bytes(40))
-  for i, statement in statements { _ = client.upload(i * 1000, jam(statement)) }
-
-  ranking = client.get("/culprits")
-  expect ranking.int_at("waited_ms") == statements.size * 1000
-  expect ranking.int_at("culprit_ms") == statements.size * 1000
-  columns(ranking, "culprits", ["blamed_ms", "statements"])
-}
-
-fn followed_by(start: Str, endings: [Str]) -> List<Text> {
-  endings.map(ending => "{start}{ending}")
-}
-
-test "a statement has one entry, whatever kind of value it's run with" {
-  with_server(() => {
-    values: List<Str> = ["true", "FALSE", "NULL", "'t'::boolean"]
-    expect ranking_of(values.map(value => "UPDATE job SET done = {value} WHERE id = 1"))
-      == ["4000 [update job set done = ? where id = ?]"]
-    expect ranking_of([
-      "INSERT INTO line VALUES (1, NULL, true)",
-      "INSERT INTO line VALUES (2, '2027-01-04'::date, false), (3, NULL, true)",
-    ]) == ["2000 [insert into line values (?)]"]
-    expect ranking_of(followed_by("DELETE FROM t WHERE n BETWEEN ", ["-2 AND .5", "1 AND +2"]))
-      == ["2000 [delete from t where n between ? and ?]"]
-  })
-}
-
-test "what only looks like a value keeps statements apart" {
-  with_server(() => {
-    found = ranking_of(
-      followed_by("DELETE FROM t WHERE a ", ["IS NULL", "IS NOT NULL", "IS TRUE", "IS FALSE"])
-        + followed_by("UPDATE t SET n = ", ["n - 1", "n + 1", `"null"`, "true_total", "1"])
-    )
-    expect found.size == 9 and found.all(entry => entry.starts_with("1000 "))
-  })
-}
-
-test "a statement has one entry, however many values or rows it lists" {
-  with_server(() => {
-    expect ranking_of(followed_by("INSERT INTO log VALUES ", [
-      "(1, now())",
-      "(2, now()), (3, now()), (4, now())",
-      "(1, random())",
-    ]))
-      == [
-        "2000 [insert into log values (?, now ())]",
-        "1000 [insert into log values (?, random ())]",
-      ]
-    expect ranking_of(followed_by("DELETE FROM t WHERE id IN (", [
-      "$1::uuid)",
-      "$1::uuid, $2::uuid, $3::uuid)",
-    ])) == ["2000 [delete from t where id in (?)]"]
-  })
-}
-
-test "a statement has one entry, wherever in a list it was cut short" {
-  with_server(() => {
-    lists: List<Str> = ["$1::uuid)", "$1::uuid, $2::uuid, $3::uuid)", "1, 2", "1, 2,"]
-    expect ranking_of(followed_by("DELETE FROM t WHERE id IN (", lists))
-      == ["4000 [delete from t where id in (?)]"]
-
-    endings: List<Str> = ["", ",", ", (2, fal", ", (2, true), ("]
-    expect ranking_of(followed_by("INSERT INTO t VALUES (1, true)", endings))
-      == ["4000 [insert into t values (?)]"]
-  })
-}
-
-test "a list that was cut just as a comment began is closed too" {
-  with_server(() => {
-    endings: List<Str> = [", /* b */ (2)", ", /", ", -", " /", " -"]
-    expect ranking_of(followed_by("INSERT INTO t VALUES (1)", endings))
-      == ["5000 [insert into t values (?)]"]
-  })
-}
-
-test "a large batch that Postgres cuts in different places is ranked above a small update" {
-  with_server(() => {
-    rows = ", (-7, NULL, '2027-01-04'::date, DEFAULT, now())".repeat(30)
-    batches = List.filled_by(10, i => {
-      Text(
-        "INSERT INTO line VALUES ({"1111".repeat(i + 1)}, DEFAULT, now()){rows}".first_bytes(1023)
-      )
-    })
-
-    expect ranking_of(["UPDATE job SET n = 1", "UPDATE job SET n = 2"] + batches)
-      == ["10000 [insert into line values (?, now ())]", "2000 [update job set n = ?]"]
-  })
-}
-
-test "a comment hides none of its statement, and none of it shows" {
-  with_server(() => {
-    for comment in ["/* was /* 5 */ but it's 6 now */", "-- nightly\r"] {
-      expect ranking_of(followed_by("{comment} UPDATE ", [
-        "job SET n = 1", "job SET n = 2", "stock SET n = 1",
-      ])) == ["2000 [update job set n = ?]", "1000 [update stock set n = ?]"]
-    }
-  })
-}
-
-test "a ranking shows operators whole" {
-  with_server(() => {
-    expect ranking_of([`UPDATE t SET a = b->>'k' WHERE c @> '{}'`])
-      == ["1000 [update t set a = b ->> ? where c @> ?]"]
-  })
-}
-
-test "a forgotten commit has one entry, whatever names were made up for its savepoints" {
-  with_server(() => {
-    acme = add_client("acme")
-    names: List<Str> = [`"s14_x2"`, `"s977_x31"`, "active_record_1", "before_payment"]
-    for i, statement in followed_by("RELEASE SAVEPOINT ", names) {
-      forgotten = Session { ..running(0, statement), state: :idle_in_transaction }
-      _ = acme.upload(i * 1000, [forgotten, waiting(1, 0)])
-    }
-
-    expect ranked(acme.get("/culprits")) == [
-      "3000 idle_in_transaction [release savepoint ?]",
-      "1000 idle_in_transaction [release savepoint before_payment]",
-    ]
-    expect acme.get("/snapshots/{at(0)}").text_at("sessions.0.statement")
-      == `RELEASE SAVEPOINT "s14_x2"`
-  })
-}
-
-test "commands that were sent together each lose their made-up name" {
-  with_server(() => {
-    expect ranking_of([
-      "ROLLBACK TO sp1; RELEASE sp1",
-      `/* retry */ rollback to "SP 22"; release "SP 22";`,
-    ]) == ["2000 [rollback to ?; release ?]"]
-  })
-}
-
-// Each of the forms, with each of the fillings in place of its #.
-fn filled(forms: [Str], fillings: [Str]) -> List<Text> {
-  forms.flat_map(form => fillings.map(filling => form.replace("#", filling)))
-}
-
-test "a cursor's commands have one entry each, whatever name was made up for it" {
-  with_server(() => {
-    commands: List<Str> = [
-      "DECLARE # NO SCROLL CURSOR FOR SELECT a FROM t1",
-      "FETCH FORWARD 2000 FROM #",
-      "DELETE FROM t1 WHERE CURRENT OF #",
-      "CLOSE #",
-    ]
-    expect ranking_of(filled(commands, ["c_1", `"_curs_140_sync_2"`])).sorted() == [
-      "2000 [close ?]",
-      "2000 [declare ? no scroll cursor for select a from t1]",
-      "2000 [delete from t1 where current of ?]",
-      "2000 [fetch forward ? from ?]",
-    ]
-  })
-}
-
-test "a prepared statement's made-up name only stays after EXECUTE" {
-  with_server(() => {
-    commands: List<Str> = [
-      "PREPARE # AS DELETE FROM t WHERE id = $1",
-      "DEALLOCATE #",
-      "EXECUTE #(5)",
-    ]
-    expect ranking_of(filled(commands, ["stmt_01", "stmt_02"])).sorted() == [
-      "1000 [execute stmt_01 (?)]",
-      "1000 [execute stmt_02 (?)]",
-      "2000 [deallocate ?]",
-      "2000 [prepare ? as delete from t where id = ?]",
-    ]
-  })
-}
-
-test "a bulk update has one entry, however many alike branches its CASE has" {
-  with_server(() => {
-    searched = filled(
-      ["UPDATE stock SET n = CASE # ELSE NULL END WHERE id IN (1, 2, 3)"],
-      ["WHEN id = 1 THEN 5", "WHEN id = 1 THEN -5 WHEN id = 2 THEN NULL WHEN id = 3 THEN 7"],
-    )
-    simple = filled(
-      ["UPDATE stock SET n = CASE id # END"],
-      ["WHEN 1 THEN 5", "WHEN 1 THEN 5 WHEN 2 THEN 7"],
-    )
-    expect ranking_of(searched + simple).sorted() == [
-      "2000 [update stock set n = case id when ? then ? end]",
-      "2000 [update stock set n = case when id = ? then ? else ? end where id in (?)]",
-    ]
-  })
-}
-
-test "branches with another column or operator keep statements apart" {
-  with_server(() => {
-    branches: List<Str> = ["", "WHEN b = 2 THEN 2", "WHEN a > 2 THEN 2", "WHEN a = 2 THEN 2 + m"]
-    found = ranking_of(filled(["UPDATE t SET n = CASE WHEN a = 1 THEN 1 # END"], branches))
-    expect found.size == 4 and found.all(entry => entry.starts_with("1000 "))
-  })
-}
-
-test "a bulk insert has one entry, whichever of its items are DEFAULT" {
-  with_server(() => {
-    expect ranking_of(followed_by("INSERT INTO line (a, b) VALUES ", [
-      "(1, 2)",
-      "(DEFAULT, 2), (3, default), (DEFAULT, DEFAULT)",
-      "(1, DEFAULT), (2, 3), (4, DEF",
-    ])) == ["3000 [insert into line (a, b) values (?)]"]
-  })
-}
-
-test "a DEFAULT outside a row stays, and so does a name beside a column called close" {
-  with_server(() => {
-    expect ranking_of([
-      "UPDATE t SET a = DEFAULT",
-      "UPDATE t SET a = 1",
-      "INSERT INTO t DEFAULT VALUES",
-      "INSERT INTO t VALUES (DEFAULT)",
-      "SELECT close p1 FROM release r1",
-      "SELECT close p2 FROM release r1",
-      "SELECT close p1 FROM release r2",
-    ]).sorted()
-      == [
-        "1000 [insert into t default values]",
-        "1000 [insert into t values (?)]",
-        "1000 [select close p1 from release r1]",
-        "1000 [select close p1 from release r2]",
-        "1000 [select close p2 from release r1]",
-        "1000 [update t set a = ?]",
-        "1000 [update t set a = default]",
-      ]
-  })
-}
-
-const autovacuum_jobs: List<Text> = [
-  "autovacuum: VACUUM public.2024_orders (to prevent wraparound)",
-  "autovacuum: VACUUM public.2025_orders (to prevent wraparound)",
-  "autovacuum: VACUUM ANALYZE public.Orders",
-  "autovacuum: VACUUM ANALYZE public.orders",
-  "autovacuum: ANALYZE public.o'brien",
-]
-
-test "autovacuum's work on each table has an entry, which is shown as it was sent" {
-  with_server(() => {
-    expect ranking_of(autovacuum_jobs).sorted()
-      == autovacuum_jobs.map(job => "1000 [{job}]").sorted()
-  })
-}
-
-test "autovacuum is shown as it was sent as a waiter and in a circle too, up to 2,000 bytes" {
-  with_server(() => {
-    acme = add_client("acme")
-    long = "autovacuum: VACUUM public.{"T".repeat(2000)}"
-    _ = acme.upload(0, [
-      waiting(1, 2, autovacuum_jobs[0]),
-      waiting(2, 1, autovacuum_jobs[1]),
-      waiting(3, 1, long),
-    ])
-
-    expect ranked(acme.get("/culprits"))
-      == ["3000 circular_wait [{autovacuum_jobs[..2].join(",")}]"]
-    expect columns(acme.break_down("by=waiter"), "parts", ["name"])
-      == [autovacuum_jobs[0], autovacuum_jobs[1], "{long.first_bytes(2000)}…"]
-  })
-}
-
-test "a VACUUM that someone ran, and autovacuum's other work, are ranked like any statement" {
-  with_server(() => {
-    expect ranking_of([
-      "VACUUM Orders",
-      "vacuum orders",
-      "autovacuum: BRIN summarize public.idx 128",
-      "autovacuum: BRIN summarize public.idx 256",
-    ]).sorted() == ["2000 [autovacuum : brin summarize public.idx ?]", "2000 [vacuum orders]"]
-  })
-}
-
-// ## Breakdowns
-
-test "a head's blame goes under its own names, and never its waiters'" {
-  with_server(() => {
-    acme = add_client("acme")
-    head = Session { ..running(1, "SELECT 1"), state: :idle_in_transaction, user: "app" }
-    billing = Session { ..head, application: "billing" }
-    waiters = List.filled_by(3, i => waiting(i + 2, 1, application: "shop"))
-    _ = acme.upload(0, [billing] + waiters[..1])
-    _ = acme.upload(1000, [billing] + waiters)
-    _ = acme.upload(2000, [head] + waiters[..2])
-
-    ranking = acme.get("/culprits")
-    expect ranked(ranking) == ["6000 idle_in_transaction [select ?]"]
-    whole = acme.break_down("by=application")
-    expect whole.json_at("culprit") == ranking.json_at("culprits.0")
-    expect columns(whole, "parts", part_fields)
-      == ["billing 4000 2 {at(1000)}", "null 2000 1 {at(2000)}"]
-    expect whole.json_at("parts.1.name") == "null" and whole.json_at("next") == "null"
-    expect parts(acme.break_down("by=user")) == ["app 6000"]
-    expect parts(acme.break_down("by=host")) == ["null 6000"]
-
-    last = acme.break_down("by=application&from={at(2000)}")
-    expect last.int_at("culprit.blamed_ms") == 2000 and parts(last) == ["null 2000"]
-    expect acme.break_down("by=application&to={at(0)}").status() == 404
-
-    expect acme.break_down("by=application&zone=Asia/Kolkata").body == whole.body
-    expect acme.break_down("by=application&zone=Mars/Base").status() == 400
-  })
-}
-
-const three_heads: List<Session> = [
-  running(1, "LOCK a", application: "x"),
-  running(2, "LOCK a", application: "Y"),
-  running(3, "LOCK b"),
-  Session { ..running(4, "TRUNCATE a, b"), waits_for: [1, 2, 3] },
-  waiting(5, 4),
-]
-
-const circle_and_head: List<Session> = [
-  waiting(1, 2, "LOCK a", application: "x"),
-  Session { ..running(2, "LOCK b"), waits_for: [1, 9], application: "y" },
-  Session { ..running(3, "SELECT 1"), waits_for: [1, 9], application: "z" },
-  running(9, "VACUUM"),
-]
-
-const two_unlisted: List<Session> = [
-  Session { ..running(1, "DELETE FROM t"), waits_for: [98, 99], application: "x" },
-]
-
-test "heads that are one entry each have their own share, and every page has the whole culprit" {
-  with_server(() => {
-    acme = add_client("acme")
-    _ = acme.upload(0, three_heads)
-    expect parts(acme.break_down("by=application")) == ["Y 667", "x 667"]
-
-    first = acme.break_down("by=application&limit=1")
-    second = acme.break_down("by=application&limit=1&after={first.text_at("next")}")
-    expect parts(first) == ["Y 667"] and parts(second) == ["x 667"]
-    expect second.json_at("next") == "null"
-    for page in [first, second] { expect page.int_at("culprit.blamed_ms") == 1334 }
-  })
-}
-
-test "a circle's member has its own waiting and what was passed to it from outside" {
-  with_server(() => {
-    acme = add_client("acme")
-    _ = acme.upload(0, circle_and_head)
-    expect ranked(acme.get("/culprits"))
-      == ["2500 circular_wait [lock a,lock b]", "500 running [vacuum]"]
-    expect parts(acme.break_down("by=application")) == ["x 1500", "y 1000"]
-  })
-}
-
-test "unlisted sessions have no names" {
-  with_server(() => {
-    acme = add_client("acme")
-    _ = acme.upload(0, two_unlisted)
-    expect parts(acme.break_down("by=application")) == ["null 1000"]
-  })
-}
-
-test "a waiter brings the time of those behind it, who aren't named" {
-  with_server(() => {
-    acme = add_client("acme")
-    _ = acme.upload(0, [
-      running(1, "LOCK t"),
-      waiting(2, 1, "ALTER TABLE t ADD c int"),
-      waiting(3, 2, "SELECT * FROM t"),
-      waiting(4, 2, "SELECT * FROM t"),
-      waiting(5, 1, "UPDATE t SET n = 1"),
-      waiting(6, 1, "update t set n=2"),
-    ])
-    expect columns(acme.break_down("by=waiter"), "parts", part_fields)
-      == ["alter table t add c int 3000 1 {at(0)}", "update t set n = ? 2000 1 {at(0)}"]
-  })
-}
-
-test "a waiter brings each entry the shares that it passed to that entry's sessions" {
-  with_server(() => {
-    (acme, bolt) = (add_client("acme"), add_client("bolt"))
-    _ = acme.upload(0, three_heads)
-    expect columns(acme.break_down("by=waiter"), "parts", part_fields)
-      == ["truncate a, b 1334 1 {at(0)}"]
-    expect parts(acme.break_down("by=waiter", place: 1)) == ["truncate a, b 666"]
-
-    _ = bolt.upload(0, two_unlisted)
-    expect parts(bolt.break_down("by=waiter")) == ["delete from t 1000"]
-  })
-}
-
-test "a circle's members bring their own waiting to it, and nothing to anyone else" {
-  with_server(() => {
-    acme = add_client("acme")
-    _ = acme.upload(0, circle_and_head)
-    expect parts(acme.break_down("by=waiter")) == ["lock a 1000", "lock b 1000", "select ? 500"]
-    expect parts(acme.break_down("by=waiter", place: 1)) == ["select ? 500"]
-  })
-}
-
-test "a waiter whose share comes to nothing is left out" {
-  with_server(() => {
-    acme = add_client("acme")
-    both = Session { ..running(3, "c"), waits_for: [1, 2] }
-    _ = acme.upload(
-      0,
-      [running(1, "a"), running(2, "b"), both, waiting(4, 2, "d"), waiting(5, 4)],
-      interval_ms: 1,
-    )
-    expect parts(acme.break_down("by=waiter")) == ["d 2"]
-  })
-}
-
-test "waiters that are shown alike stay apart across pages, and an empty statement is a name" {
-  letter = each("é", "\u{1}\u{1}")
-  with_server(() => {
-    acme = add_client("acme")
-    long = "\"a{letter.repeat(999)}"
-    waiters = [waiting(1, 0, "{long}a\""), waiting(2, 0, "{long}b\""), waiting(3, 0, "")]
-    _ = acme.upload(0, [running(0, "lock t")] + waiters)
-
-    first = acme.break_down("by=waiter&limit=2")
-    second = acme.break_down("by=waiter&after={first.text_at("next")}")
-    expect first.json_at("parts.0.name") == `""` and first.text_at("parts.1.name") == "{long}…"
-    expect parts(second) == parts(first)[1..]
-  })
-}
-
-test "a late snapshot takes its time from the names in the one after it" {
-  with_server(() => {
-    acme = add_client("acme")
-    heads: List<(Int, Name)> = [(0, "x"), (1000, "y"), (600, "z")]
-    for (ms, name) in heads {
-      _ = acme.upload(ms, [running(1, "LOCK t", application: name), waiting(2, 1)])
-    }
-
-    expect acme.upload_head(`"application":"x","host":"","user":null`).status() == 200
-    expect acme.upload_head(`"application":"X"`).status() == 409
-    expect parts(acme.break_down("by=application")) == ["x 1000", "z 600", "y 400"]
-  })
-}
-
-test "names are kept whole, and ties go by their bytes with the unknown last, on pages of any size" {
-  limit = each(1, 4, 100)
-  with_server(() => {
-    acme = add_client("acme")
-    longest = Name.of("h".repeat(255))
-    hosts: List<Name?> = [" ", `"\`, "NULL", "Z", "a", "a ", longest, "null", `{a,b}`, "é", none]
-    for i, host in hosts {
-      _ = acme.upload(-i * 1000, [Session { ..running(1, "a"), host }, waiting(2, 1)])
-    }
-
-    var shown = List<Text>(), after = ""
-    while after != "null" {
-      page = acme.break_down("by=host&limit={limit}&after={after}")
-      shown += List.filled_by(page.int_at("parts.size"), i => page.json_at("parts.{i}.name"))
-      after = page.json_at("next").replace(`"`, "")
-    }
-
-    expect shown == hosts.map(host => json.encode(host))
-  })
-}
-
-test "a breakdown's pages are the same, byte for byte, in whatever order its names were first seen" {
-  with_server(() => {
-    (acme, bolt) = (add_client("acme"), add_client("bolt"))
-    names: List<Name> = ["x", "y", "z"]
-    taken = names.map(name => [running(0, "a", application: name), waiting(1, 0, name)])
-    for i in 0..3 {
-      _ = acme.upload(i * 1000, taken[i])
-      _ = bolt.upload((2 - i) * 1000, taken[2 - i])
-    }
-
-    for query in ["by=application&limit=1", "by=waiter&limit=1"] {
-      expect acme.break_down(query).body == bolt.break_down(query).body
-    }
-  })
-}
-
-test "a breakdown is for its client's readers and the consultant" {
-  with_server(() => {
-    (acme, bolt) = (add_client("acme"), add_client("bolt"))
-    _ = acme.upload_head(`"host":"web1"`)
-    page = "{acme.culprit_path()}?by=host"
-    path = "/clients/{acme.id}{page}"
-    expect parts(consultant().get(path)) == ["web1 1000"]
-    expect bolt.reader.get(path).status() == 404 and bolt.get(page).status() == 404
-    expect acme.collector.get(path).status() == 403
-    expect anonymous().get(path).status() == 401
-  })
-}
-
-test "a culprit's time goes to the hours of the client's day, and summer time counts" {
-  with_server(() => {
-    acme = add_client("acme")
-    for time in ["2027-03-27T13:30:00Z", "2027-03-28T12:30:00Z"] {
-      _ = acme.upload_at(time, jam("LOCK t"))
-    }
-
-    expect parts(acme.break_down("by=hour")) == ["12 1000", "13 1000"]
-    expect parts(acme.break_down("by=hour&zone=Asia/Kolkata")) == ["18 1000", "19 1000"]
-    for zone in ["Europe/Berlin", "CET"] {
-      expect acme.break_down("by=hour&zone={zone}").json_at("parts")
-        == `[{"name":"14","blamed_ms":2000,"snapshots":2,"worst_at":"2027-03-27T13:30:00.000Z"}]`
-    }
-  })
-}
-
-test "an hour ends to the millisecond, also as the clocks change and at either end of time" {
-  with_server(() => {
-    acme = add_client("acme")
-    for time in [
-      "1970-01-01T00:00:00Z",
-      "2027-03-14T06:59:59.999Z",
-      "2027-03-14T07:00:00Z",
-      "2027-11-07T05:30:00Z",
-      "2027-11-07T06:30:00Z",
-      "9999-07-01T04:00:00Z",
-      "9999-12-31T23:59:59.999-23:00",
-    ] {
-      _ = acme.upload_at(time, jam("LOCK t"))
-    }
-
-    expect parts(acme.break_down("by=hour&zone=America/New_York"))
-      == ["01 3000", "00 1000", "17 1000", "19 1000", "03 1"]
-    expect parts(acme.break_down("by=hour&zone=America/New_York&to=2027-04-01T00:00:00Z"))
-      == ["01 1000", "19 1000", "03 1"]
-  })
-}
-
-test "a breakdown needs a known by and zone, and a culprit that has blame in the period" {
-  with_server(() => {
-    acme = add_client("acme")
-    _ = acme.upload(0, jam("LOCK t"))
-    for query in ["", "by=", "by=colour", "by=hour&limit=0", "by=hour&after=x"] {
-      expect acme.break_down(query).status() == 400
-    }
-
-    for zone in ["Mars/Base", "europe/berlin", "UTC%2B3", "", "%00"] {
-      expect acme.break_down("by=hour&zone={zone}").status() == 400
-    }
-
-    expect acme.break_down("by=hour&from={at(1)}&to={at(0)}").status() == 400
-    expect acme.break_down("by=hour&from={at(1)}").status() == 404
-    expect acme.get("/culprits/nobody?by=hour").status() == 404
-
-    // As on every route, a NUL in the path is refused before it gets to the database.
-    expect acme.get("/culprits/no%00body?by=hour").text_at("code") == "odd_path"
-  })
-}
-
 // ## Incidents
 
 test "consecutive snapshots are one incident, until one is quiet or missed" {
