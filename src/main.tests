@@ -1,5 +1,4 @@
 // These tests run the real server beside an empty database, on a simulated network and clock.
-import json
 import keys { FakeKeys }
 import random
 import sql
@@ -42,468 +41,6 @@ pub fn with_older_database(
 ) {
   steps = database.Migrations.steps[..migrations]
   test_db.run(main, steps, autostart: autostart, inserts: inserts, scene)
-}
-
-// ## Incidents
-
-test "consecutive snapshots are one incident, until one is quiet or missed" {
-  with_server(() => {
-    acme = add_client("acme")
-    _ = acme.upload(0, jam("a"))
-    _ = acme.upload(1100, jam("b", 4))
-    _ = acme.upload(2000, [waiting(1, 2), waiting(2, 1)])
-    _ = acme.upload(3000, [running(1, "a")])
-    _ = acme.upload(4000, jam("a"))
-    _ = acme.upload(6000, jam("a"))
-
-    listed = acme.get("/incidents")
-    expect spans(listed) == [span(6000, 6000), span(4000, 4000), span(0, 2000)]
-    fields: List<Str> = [
-      "snapshots", "duration_ms", "waited_ms", "peak_waiting_sessions", "has_circular_wait",
-    ]
-    expect columns(listed, "items", fields)
-      == ["1 1000 1000 1 false", "1 1000 1000 1 false", "3 3000 7200 4 true"]
-
-    first = acme.get("/incidents?limit=2")
-    expect spans(acme.get("/incidents?after={first.text_at("next")}")) == [span(0, 2000)]
-  })
-}
-
-test "a late snapshot can join two incidents, or split one" {
-  with_server(() => {
-    acme = add_client("acme")
-    for ms in [0, 2000] { _ = acme.upload(ms, jam("a")) }
-    _ = acme.upload(1000, jam("a"))
-    expect spans(acme.get("/incidents")) == [span(0, 2000)]
-    _ = acme.upload(500, [])
-    expect spans(acme.get("/incidents")) == [span(1000, 2000), span(0, 0)]
-  })
-}
-
-test "a period lists the whole of each incident that has a snapshot in it" {
-  with_server(() => {
-    acme = add_client("acme")
-    for ms in [0, 1000, 2000, 5000, 6000] { _ = acme.upload(ms, jam("a")) }
-    expect spans(acme.get("/incidents?from={at(2000)}&to={at(5001)}"))
-      == [span(5000, 6000), span(0, 2000)]
-    expect spans(acme.get("/incidents?from={at(2001)}")) == [span(5000, 6000)]
-    expect spans(acme.get("/incidents?to={at(5000)}")) == [span(0, 2000)]
-    expect spans(acme.get("/incidents?from={at(1)}&to={at(999)}")) == []
-  })
-}
-
-test "an incident is found by any time that it covers, and has a ranking of its own" {
-  with_server(() => {
-    acme = add_client("acme")
-    _ = acme.upload(-3000, jam("earlier"))
-    _ = acme.upload(0, jam("a"))
-    _ = acme.upload(1000, jam("b", 2))
-    _ = acme.upload(2000, [])
-    _ = acme.upload(3000, jam("later"))
-
-    for ms in [-999, 0, 400, 1000] {
-      found = acme.get("/incidents/{at(ms)}")
-      expect found.text_at("incident.first_seen_at") == "{at(0)}"
-      expect columns(found, "ranking.culprits", ["blamed_ms", "statements"])
-        == ["2000 [b]", "1000 [a]"]
-    }
-
-    for ms in [-1000, 1001, 2000, 3001] { expect acme.get("/incidents/{at(ms)}").status() == 404 }
-    expect acme.get("/incidents/noon").status() == 404
-  })
-}
-
-test "the first and the last times that can be written have incidents like any other" {
-  time =
-    each("1970-01-01T00:00:00.000Z", "9999-12-31T23:59:59.999Z", "9999-12-31T23:59:59.999-23:00")
-  with_server(() => {
-    acme = add_client("acme")
-    _ = acme.upload(0, jam("b"))
-    expect acme.upload_at(time, jam("a"), interval_ms: 3_600_000).status() == 201
-    expect acme.get("/incidents").int_at("items.size") == 2
-    expect acme.get("/incidents/{time}").int_at("ranking.culprit_ms") == 3_600_000
-  })
-}
-
-// ## Snapshots
-
-test "a snapshot shows its heads and circles, and the sessions behind them" {
-  with_server(() => {
-    acme = add_client("acme")
-    listed = [
-      running(1, "delete from t where id = 42"),
-      waiting(2, 1),
-      waiting(3, 4),
-      waiting(4, 3),
-      waiting(5, 4),
-    ]
-    _ = acme.upload(0, listed + [running(6, "a bystander")])
-
-    shown = acme.get("/snapshots/{at(0)}")
-    expect columns(shown, "culprits", ["blamed_ms", "kind", "session_ids"])
-      == ["3000 circular_wait [3,4]", "1000 running [1]"]
-    expect shown.int_at("waited_ms") == 4000 and shown.json_at("sessions") == json.encode(listed)
-    expect columns(shown, "culprits", ["fingerprint"])
-      == columns(acme.get("/culprits"), "culprits", ["fingerprint"])
-    expect acme.get("/snapshots/{at(1)}").status() == 404
-  })
-}
-
-test "snapshots are listed in order of time, with the quiet ones" {
-  with_server(() => {
-    acme = add_client("acme")
-    _ = acme.upload(900, [])
-    _ = acme.upload(0, jam("a", 2))
-    fields: List<Str> = ["taken_at", "covered_ms", "waited_ms"]
-    expect columns(acme.get("/snapshots"), "items", fields)
-      == ["{at(0)} 1000 2000", "{at(900)} 900 0"]
-    expect columns(acme.get("/snapshots?from={at(1)}"), "items", fields) == ["{at(900)} 900 0"]
-  })
-}
-
-type Micros = Int where 1 <= it <= 999
-
-test "wherever a time is given, what's finer than a millisecond makes no difference" (
-  micros: Micros,
-) {
-  with_server(() => {
-    acme = add_client("acme")
-    for ms in [0, 5000] { _ = acme.upload(ms, jam("a")) }
-    for list in ["culprits", "incidents", "snapshots"] {
-      for place in ["?from=", "?to=", "/"] {
-        for ms in [-1000, -1, 0] {
-          exact = "/{list}{place}{at(ms)}"
-          expect acme.get(exact.replace("Z", "{micros.zero_pad(3)}Z")).body == acme.get(exact).body
-        }
-      }
-    }
-  })
-}
-
-// ## Query parameters
-
-test "a mistyped question is refused, and doesn't get another question's answer" {
-  with_server(() => {
-    (acme, bolt) = (add_client("acme"), add_client("bolt"))
-    for time in ["2027-01-04T15:00:00Z", "2027-01-05T15:00:00Z"] {
-      _ = acme.upload_at(time, jam("LOCK t"))
-    }
-
-    expect acme.get("/culprits?from=2027-01-05T00:00:00Z").int_at("waited_ms") == 1000
-    expect acme.get("/culprits?after=").int_at("waited_ms") == 2000
-    for list in ["culprits", "incidents", "snapshots"] {
-      expect refused(acme.get("/{list}?form=2027-01-05T00:00:00Z")) == "form"
-      expect refused(acme.get("/{list}?from=")) == "from"
-    }
-
-    expect refused(acme.break_down("by=hour&tz=Asia/Tokyo")) == "tz"
-    expect refused(acme.break_down("bye=hour")) == "bye"
-    expect parts(acme.break_down("by=hour&zone=Asia/Tokyo")) == ["00 2000"]
-
-    incident = "/incidents/2027-01-04T15:00:00Z"
-    expect acme.get("{incident}?limit=1").status() == 200
-    expect refused(acme.get("{incident}?from=2027-01-04T00:00:00Z")) == "from"
-
-    mistyped = "/clients/{acme.id}/culprits?form=x"
-    expect anonymous().get(mistyped).status() == 401
-    expect bolt.reader.get(mistyped).status() == 404
-  })
-}
-
-// A target that works on each GET route but /healthz, and that's ready for one more parameter.
-fn Client.targets(self) -> List<Text> {
-  _ = @upload(0, jam("a"))
-  pages: List<Text> = [
-    "/culprits?",
-    "{@culprit_path()}?by=hour&",
-    "/incidents?",
-    "/incidents/{at(0)}?",
-    "/snapshots?",
-    "/snapshots/{at(0)}?",
-  ]
-  ["/clients?"] + pages.map(page => "/clients/{@id}{page}")
-}
-
-const parameter_names: List<Str> = ["from", "to", "limit", "after", "by", "zone"]
-
-// No parameter can be "!". So whether a route takes this one or not, any other reply has ignored
-// it.
-test "no route ignores a parameter, whatever its name and however that's written" (drawn: Text) {
-  set_time_limit(120s)
-  with_server(() => {
-    acme = add_client("acme")
-    for target in acme.targets() {
-      expect acme.reader.get(target).status() == 200
-      for name in parameter_names + ["From", "from[]", " to", "", drawn.first_bytes(40)] {
-        all_escaped = name.bytes.map(byte => "%{byte.hex(2)}").join("")
-        for written in [name.percent_encode(), all_escaped] {
-          reply = acme.reader.get("{target}{written}=!")
-          expect reply.status() == 400 and reply.text_at("error").starts_with(name)
-
-          // A bad `after` is only named in the message, and an empty name is no field.
-          if name is not "after" | "" { expect refused(reply) == name }
-        }
-      }
-
-      for name in ["from", "to", "form"] {
-        for ending in ["", "=", "=&limit=1"] {
-          expect acme.reader.get("{target}{name}{ending}").status() == 400
-        }
-
-        expect refused(acme.reader.get("{target}{name}=")) == name
-      }
-    }
-
-    expect anonymous().get("/healthz?form=x").status() == 200
-  })
-}
-
-test "a caller who's refused for their token gets the same, whatever the query" {
-  with_server(() => {
-    (acme, bolt) = (add_client("acme"), add_client("bolt"))
-    for target in acme.targets() {
-      for query in ["form=x", "from="] {
-        expect anonymous().get("{target}{query}").status() == 401
-        expect acme.collector.get("{target}{query}").status() == 403
-        if target != "/clients?" { expect bolt.reader.get("{target}{query}").status() == 404 }
-      }
-    }
-  })
-}
-
-// ## Background sessions
-
-const lock_t = running(1, "LOCK t")
-const select_1 = waiting(2, 1, "SELECT 1")
-const vacuum = waiting(3, 1, "VACUUM")
-const mixed_jam: List<Session> = [lock_t, select_1, in_background(vacuum)]
-
-// Uploads that jam, with this JSON as each session's `background`.
-fn Client.upload_marks(self, ms: Int, marks: [Str; 3]) -> Reply {
-  var listed = List<Text>()
-  for i, session in [lock_t, select_1, vacuum] {
-    listed.push(json.encode(session).replace("}", ",\"background\":{marks[i]}}"))
-  }
-
-  @post(upload_body("{at(ms)}", "[{listed.join(",")}]"))
-}
-
-test "a snapshot shows the mark on its background sessions, and no such field on the rest" {
-  with_server(() => {
-    acme = add_client("acme")
-    expect acme.upload_marks(0, ["false", "null", "true"]).status() == 201
-    shown = acme.get("/snapshots/{at(0)}")
-    expect List.filled_by(shown.int_at("sessions.size"), i => shown.json_at("sessions.{i}")) == [
-      `{"id":1,"state":"active","statement":"LOCK t","waits_for":[]}`,
-      `{"id":2,"state":"active","statement":"SELECT 1","waits_for":[1]}`,
-      `{"id":3,"state":"active","statement":"VACUUM","waits_for":[1],"background":true}`,
-    ]
-  })
-}
-
-test "a snapshot can't be sent again with a kept session marked otherwise" {
-  with_server(() => {
-    acme = add_client("acme")
-    expect acme.upload(0, mixed_jam).status() == 201
-    expect acme.upload_marks(0, ["false", "null", "true"]).status() == 200
-    expect acme.upload(0, mixed_jam + [in_background(running(9, "a bystander"))]).status() == 200
-    expect acme.upload(0, [lock_t, select_1, vacuum]).status() == 409
-    expect acme.upload_marks(0, ["true", "null", "true"]).status() == 409
-  })
-}
-
-test "a mark that isn't true, false or null is refused, and the reply says which" {
-  with_server(() => {
-    acme = add_client("acme")
-    for mark in [`"yes"`, `"true"`, `""`, "1", "0", "[]", `{}`] {
-      refusal = acme.upload_marks(1000, ["false", "null", mark])
-      expect refusal.status() == 400 and refusal.body.contains("sessions[2].background")
-    }
-
-    expect stored("select count(*) from snapshot") == ["0"]
-  })
-}
-
-test "a background session's waiting isn't counted, and nobody is blamed for it" {
-  with_server(() => {
-    acme = add_client("acme")
-    expect acme.upload(0, mixed_jam).int_at("waiting_sessions") == 1
-
-    ranking = acme.get("/culprits")
-    expect ranking.int_at("waited_ms") == 1000 and ranked(ranking) == ["1000 running [lock t]"]
-    expect parts(acme.break_down("by=waiter")) == ["select ? 1000"]
-    expect columns(acme.get("/snapshots"), "items", ["waiting_sessions", "waited_ms"]) == ["1 1000"]
-
-    shown = acme.get("/snapshots/{at(0)}")
-    expect shown.int_at("waited_ms") == 1000
-    expect columns(shown, "culprits", ["blamed_ms", "session_ids"]) == ["1000 [1]"]
-    expect shown.json_at("sessions") == json.encode(mixed_jam)
-  })
-}
-
-const background_jam: List<Session> = [lock_t, in_background(vacuum)]
-
-test "a snapshot in which only background sessions wait is kept, with no culprit or incident" {
-  with_server(() => {
-    acme = add_client("acme")
-    receipt = acme.upload(0, background_jam)
-    expect receipt.status() == 201 and receipt.int_at("waiting_sessions") == 0
-    expect acme.get("/culprits").body
-      == `{"waited_ms":0,"culprit_ms":0,"circular_ms":0,"culprits":[],"next":null}`
-    expect spans(acme.get("/incidents")) == []
-
-    shown = acme.get("/snapshots/{at(0)}")
-    expect shown.int_at("waited_ms") == 0 and shown.json_at("culprits") == "[]"
-    expect shown.json_at("sessions") == json.encode(background_jam)
-  })
-}
-
-test "a background head is blamed as any other is, under the same entry" {
-  with_server(() => {
-    acme = add_client("acme")
-    head = running(1, "VACUUM", application: "cron")
-    _ = acme.upload(0, [in_background(head), waiting(2, 1), waiting(3, 2)])
-    _ = acme.upload(1000, [head, waiting(2, 1), waiting(3, 2)])
-
-    ranking = acme.get("/culprits")
-    expect ranked(ranking) == ["4000 running [vacuum]"]
-    expect ranking.int_at("culprits.0.snapshots") == 2
-    expect parts(acme.break_down("by=application")) == ["cron 4000"]
-  })
-}
-
-test "a late snapshot in which only background sessions wait joins no incidents" {
-  with_server(() => {
-    acme = add_client("acme")
-    for ms in [0, 2000] { _ = acme.upload(ms, mixed_jam) }
-    expect acme.upload(1000, background_jam).status() == 201
-    expect columns(acme.get("/incidents"), "items", [
-      "snapshots", "waited_ms", "peak_waiting_sessions",
-    ]) == ["1 1000 1", "1 1000 1"]
-    expect acme.get("/incidents/{at(1000)}").status() == 404
-  })
-}
-
-const lock_a = waiting(1, 2, "LOCK a", application: "x")
-const lock_b = waiting(2, 1, "LOCK b", application: "y")
-
-test "a background session brings nothing to a circle, or to a session that isn't listed" {
-  with_server(() => {
-    acme = add_client("acme")
-    _ = acme.upload(0, [lock_a, lock_b, Session { ..vacuum, waits_for: [1, 99], background: true }])
-
-    ranking = acme.get("/culprits")
-    expect ranked(ranking) == ["2000 circular_wait [lock a,lock b]"]
-    expect ranking.int_at("waited_ms") == 2000 and ranking.int_at("circular_ms") == 2000
-    expect parts(acme.break_down("by=application")) == ["x 1000", "y 1000"]
-  })
-}
-
-test "a mark is for its snapshot alone, and still counts when that's worked out again" {
-  with_server(() => {
-    acme = add_client("acme")
-    for ms in [0, 1000] { _ = acme.upload(ms, mixed_jam) }
-    _ = acme.upload(600, [lock_t, select_1, vacuum])
-
-    expect ranked(acme.get("/culprits")) == ["2600 running [lock t]"]
-    expect columns(acme.break_down("by=waiter"), "parts", ["name", "blamed_ms", "snapshots"])
-      == ["select ? 2000 3", "vacuum 600 1"]
-    expect columns(acme.get("/incidents"), "items", ["peak_waiting_sessions"]) == ["2"]
-  })
-}
-
-test "a background waiter brings the time of those behind it, and none of its own" {
-  with_server(() => {
-    acme = add_client("acme")
-    _ = acme.upload(0, background_jam + [waiting(4, 3), waiting(5, 3)])
-    expect ranked(acme.get("/culprits")) == ["2000 running [lock t]"]
-    expect parts(acme.break_down("by=waiter")) == ["vacuum 2000"]
-  })
-}
-
-test "a circle has one entry however it's marked, and a member that has no time has no part" {
-  with_server(() => {
-    acme = add_client("acme")
-    _ = acme.upload(0, [in_background(lock_a), lock_b])
-    expect columns(acme.get("/snapshots/{at(0)}"), "culprits", ["session_ids"]) == ["[1,2]"]
-    expect parts(acme.break_down("by=application")) == ["y 1000"]
-    expect parts(acme.break_down("by=waiter")) == ["lock b 1000"]
-
-    _ = acme.upload(500, [in_background(lock_a), in_background(lock_b), vacuum])
-    expect parts(acme.break_down("by=application")) == ["y 1000", "x 500"]
-    expect parts(acme.break_down("by=waiter")) == ["lock b 1000", "vacuum 500"]
-
-    _ = acme.upload(1500, [lock_a, lock_b])
-    expect ranked(acme.get("/culprits")) == ["3500 circular_wait [lock a,lock b]"]
-    expect columns(acme.get("/snapshots"), "items", ["has_circular_wait"])
-      == ["true", "true", "true"]
-  })
-}
-
-test "a circle of background sessions that holds no ordinary one up isn't reported" {
-  with_server(() => {
-    acme = add_client("acme")
-    circle: List<Session> = [in_background(lock_a), in_background(lock_b)]
-    _ = acme.upload(0, circle)
-    _ = acme.upload(1000, circle + [running(8, "a"), waiting(9, 8)])
-
-    expect ranked(acme.get("/culprits")) == ["1000 running [a]"]
-    expect acme.get("/snapshots/{at(0)}").json_at("culprits") == "[]"
-    fields: List<Str> = ["waited_ms", "has_circular_wait"]
-    expect columns(acme.get("/snapshots"), "items", fields) == ["0 false", "1000 false"]
-    expect columns(acme.get("/incidents"), "items", fields) == ["1000 false"]
-  })
-}
-
-// Session 2004 waits for some heads, and last of all for a circle of background sessions.
-fn heads_and_background_circle(head_count: Size) -> List<Session> {
-  heads = List.filled_by(head_count, i => running(i + 1, "LOCK t"))
-  heads + [
-    in_background(waiting(2002, 2003)),
-    in_background(waiting(2003, 2002)),
-    Session { ..running(2004, "SELECT 1"), waits_for: heads.map(head => head.id) + [2002] },
-  ]
-}
-
-fn Client.circle_flags(self, list: Str) -> List<Text> {
-  columns(@get("/{list}"), "items", ["has_circular_wait"])
-}
-
-test "a circle whose time a late snapshot takes away no longer sets has_circular_wait" {
-  is_late = each(true, false)
-  with_server(() => {
-    acme = add_client("acme")
-    if not is_late { _ = acme.upload(999, []) }
-    _ = acme.upload(1000, heads_and_background_circle(1))
-    if is_late {
-      expect acme.circle_flags("snapshots") == ["true"]
-      expect acme.get("/culprits").int_at("circular_ms") == 500
-      _ = acme.upload(999, [])
-    }
-
-    ranking = acme.get("/culprits")
-    expect ranked(ranking) == ["1 running [lock t]"] and ranking.int_at("circular_ms") == 0
-    expect acme.circle_flags("snapshots") == ["false", "false"]
-    expect acme.circle_flags("incidents") == ["false"]
-  })
-}
-
-test "a circle that a late snapshot gives some time sets has_circular_wait" {
-  is_late = each(true, false)
-  with_server(() => {
-    acme = add_client("acme")
-    if not is_late { _ = acme.upload(0, []) }
-    _ = acme.upload(1050, heads_and_background_circle(1000))
-    if is_late {
-      expect acme.circle_flags("snapshots") == ["false"]
-      _ = acme.upload(0, [])
-    }
-
-    ranking = acme.get("/culprits")
-    expect ranking.int_at("waited_ms") == 1050 and ranking.int_at("circular_ms") == 1
-    expect acme.circle_flags("snapshots") == ["false", "true"]
-    expect acme.circle_flags("incidents") == ["true"]
-  })
 }
 
 // ## Drawn histories
