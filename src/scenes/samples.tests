@@ -1,4 +1,5 @@
 // Sessions and times to build snapshots from.
+import ../plain { Taken }
 import ../sessions { Name, Session }
 
 // The time that's `ms` after three in the afternoon.
@@ -23,3 +24,10 @@ pub fn in_background(session: Session) -> Session { Session { ..session, backgro
 pub fn jam(statement: Str, waiters: Size = 1) -> List<Session> {
   [running(0, statement)] + List.filled_by(waiters, i => waiting(i + 1, 0))
 }
+
+// Each of these changes how long the one after it stands for.
+pub const backlog: List<Taken> = [
+  Taken { ms: 1000, interval_ms: 1000, sessions: jam("b", 2) },
+  Taken { ms: 0, interval_ms: 1000, sessions: jam("a") },
+  Taken { ms: 500, interval_ms: 1000, sessions: jam("a") },
+]
