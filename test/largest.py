@@ -5,7 +5,7 @@ import os
 import random
 import subprocess
 
-from service import MAX_BODY, MAX_SESSIONS, Client, check_largest, running_server, session
+from service import MAX_BODY, MAX_SESSIONS, Client, call, check_largest, encode, running_server, session, snapshot
 
 
 def long(i):
@@ -31,6 +31,10 @@ def largest_snapshots():
 def check_too_large():
     client = Client("too large")
     assert client.upload(0, [session(i) for i in range(MAX_SESSIONS + 1)]) == 400
+
+    empty = encode(snapshot(0, [], 1000))
+    assert call(client.collector, "/snapshots", empty.ljust(MAX_BODY))[0] == 201
+    assert call(client.collector, "/snapshots", empty.ljust(MAX_BODY + 1))[0] == 413
 
 
 def check_backlog():

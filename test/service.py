@@ -16,8 +16,13 @@ MAX_BODY = 16 << 20
 BREAKDOWNS = ["user", "application", "host", "waiter", "hour"]
 
 
+def encode(body):
+    return json.dumps(body, separators=(",", ":")).encode()
+
+
 def call(token, path, body=None):
-    data = None if body is None else json.dumps(body, separators=(",", ":")).encode()
+    """A body that isn't bytes is sent as JSON."""
+    data = body if body is None or isinstance(body, bytes) else encode(body)
     headers = {"authorization": f"Bearer {token}", "content-type": "application/json"}
     try:
         with urllib.request.urlopen(urllib.request.Request(os.environ["URL"] + path, data, headers)) as reply:

@@ -108,16 +108,17 @@ def next_snapshot(client, seconds=20):
 
 
 @contextlib.contextmanager
-def collecting(name, watched_url, service_url=None):
-    """Runs README.md's command for a new client."""
+def collecting(name, watched_url, service_url=None, errors=None):
+    """Runs README.md's command for a new client. It has to go on running, and prints to the file `errors`."""
     client = Client(name)
     [command] = [line for line in (TOP / "README.md").read_text().splitlines() if '"$WATCHED_URL"' in line]
     command = command.replace("http://127.0.0.1:8080", service_url or os.environ["URL"])
     settings = f"WATCHED_URL='{watched_url}' COLLECTOR='{client.collector}'"
-    with subprocess.Popen(["sh", "-c", f"{settings}\n{command}"], cwd=TOP, process_group=0) as shell:
+    with subprocess.Popen(["sh", "-c", f"{settings}\n{command}"], cwd=TOP, stderr=errors, process_group=0) as shell:
         try:
             next_snapshot(client)
             yield client
+            assert shell.poll() is None, "the collector stopped"
         finally:
             os.killpg(shell.pid, signal.SIGTERM)
 

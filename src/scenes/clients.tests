@@ -17,6 +17,14 @@ test "only the consultant adds clients, and each name once" {
   })
 }
 
+test "a client's name has up to 100 characters, and its case counts" {
+  with_server(() => {
+    expect post_client(consultant(), "é".repeat(100)).status() == 201
+    expect post_client(consultant(), "é".repeat(101)).status() == 400
+    expect add_client("Acme").id != add_client("acme").id
+  })
+}
+
 test "the consultant sees every client, a reader their own and a collector none" {
   with_server(() => {
     (acme, _) = (add_client("acme"), add_client("bolt"))

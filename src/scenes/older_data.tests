@@ -4,7 +4,7 @@ import sql
 import server/scenarios { anonymous, checkpoint, start, wait }
 import ../main { fake_keys, with_older_database, with_server }
 import ./calls { add_client, columns, part_fields, parts, ranked, sign_in_as, write_directly }
-import ./samples { at, jam }
+import ./samples { at, jam, running, waiting }
 
 with scenarios
 with Keys, keys.KeyChecks = fake_keys()
@@ -33,6 +33,19 @@ test "the server only starts on older snapshots if none of them overlap" {
     } else {
       expect anonymous().get("/healthz").status() == 200
     }
+  })
+}
+
+test "fingerprints never change, since saved entries are found by them" {
+  with_server(() => {
+    acme = add_client("acme")
+    _ = acme.upload(0, [running(1, "LOCK t"), waiting(2, 1)])
+    _ = acme.upload(1000, [waiting(1, 2, "LOCK b"), waiting(2, 1, "LOCK a"), waiting(3, 9)])
+    expect columns(acme.get("/culprits"), "culprits", ["kind", "blamed_ms", "fingerprint"]) == [
+      "circular_wait 2000 854e2835f64daefda9610e3932d7ec1d403b98b9994d6b50f4e32f831ddefc55",
+      "running 1000 c6af01082e92db23a568ede7b3e6efe5f4b8c944c8c1c9bf5654512c17f5c509",
+      "unlisted 1000 0152855ac44ea16c7ed449f96904eef7d8fbdd0e494af9207268abba219f6df7",
+    ]
   })
 }
 

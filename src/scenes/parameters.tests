@@ -1,8 +1,9 @@
 // What every route that reads does with its query.
+import json
 import keys
 import server/scenarios { anonymous }
 import ../main { fake_keys, with_server }
-import ./calls { Client, add_client, parts, refused }
+import ./calls { Client, add_client, parts, refused, upload_body }
 import ./samples { at, jam }
 
 with scenarios
@@ -33,6 +34,18 @@ test "a mistyped question is refused, and doesn't get another question's answer"
     mistyped = "/clients/{acme.id}/culprits?form=x"
     expect anonymous().get(mistyped).status() == 401
     expect bolt.reader.get(mistyped).status() == 404
+  })
+}
+
+test "the first parameter that's unknown or repeated is named, and a POST ignores its query" {
+  with_server(() => {
+    acme = add_client("acme")
+    body = upload_body("{at(0)}", json.encode(jam("LOCK t")))
+    expect acme.collector.post("/snapshots?form=x", body).status() == 201
+    expect refused(acme.get("/culprits?b=1&a=2")) == "b"
+    expect refused(acme.get("/culprits?from={at(0)}&from={at(0)}")) == "from"
+    expect acme.get("/snapshots/{at(5)}").status() == 404
+    expect refused(acme.get("/snapshots/{at(5)}?x=")) == "x"
   })
 }
 
@@ -94,6 +107,26 @@ test "a caller who's refused for their token gets the same, whatever the query" 
         if target != "/clients?" { expect bolt.reader.get("{target}{query}").status() == 404 }
       }
     }
+  })
+}
+
+test "a page has up to 100 entries or incidents, or 1,000 snapshots" {
+  set_time_limit(120s)
+  with_server(() => {
+    acme = add_client("acme")
+    for i in 0..120 { _ = acme.upload(i * 2000, jam("LOCK t{i}")) }
+
+    for (path, list) in [("/culprits", "culprits"), ("/incidents", "items")] {
+      page = acme.get(path)
+      expect page.int_at("{list}.size") == 100 and page.body.contains(`"next":"`)
+      expect refused(acme.get("{path}?limit=101")) == "limit"
+    }
+
+    all = acme.get("/snapshots")
+    expect all.int_at("items.size") == 120 and not all.body.contains(`"next"`)
+    expect acme.get("/snapshots?limit=101").int_at("items.size") == 101
+    expect acme.get("/snapshots?limit=1000").status() == 200
+    expect acme.get("/snapshots?limit=1001").status() == 400
   })
 }
 

@@ -240,6 +240,20 @@ test "a DEFAULT outside a row stays, and so does a name beside a column called c
   })
 }
 
+test "what's between dollar quotes is taken for code" {
+  with_server(() => {
+    expect ranking_of(
+      filled(["UPDATE t SET a = $$#$$"], ["red", "blue"])
+        + filled(["DO $$ BEGIN EXECUTE 'LOCK #'; END $$"], ["a", "b"])
+    ).sorted()
+      == [
+        "1000 [update t set a = $$blue$$]",
+        "1000 [update t set a = $$red$$]",
+        "2000 [do $$ begin execute ?; end $$]",
+      ]
+  })
+}
+
 const autovacuum_jobs: List<Text> = [
   "autovacuum: VACUUM public.2024_orders (to prevent wraparound)",
   "autovacuum: VACUUM public.2025_orders (to prevent wraparound)",

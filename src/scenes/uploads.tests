@@ -5,7 +5,7 @@ import tasks
 import server/scenarios { anonymous, wait }
 import ../main { fake_keys, with_server }
 import ../sessions { Name, Session }
-import ./calls { Client, add_client, consultant, stored }
+import ./calls { Client, add_client, consultant, ranked, refused, stored, upload_body }
 import ./samples { at, jam, running, waiting }
 
 with scenarios
@@ -79,6 +79,26 @@ test "a snapshot that makes no sense is refused" {
     }
 
     expect stored("select count(*) from snapshot") == ["0"]
+  })
+}
+
+test "a bystander's statement may have a NUL, but its names can't, and it all has to be UTF-8" {
+  with_server(() => {
+    acme = add_client("acme")
+    listed: List<Session> = [running(1, "LOCK t"), waiting(2, 1)]
+    expect acme.upload(0, listed + [running(3, "a\u{0}")]).status() == 201
+
+    named = json.encode(listed + [Session { ..running(3, "a"), user: "#" }])
+    expect refused(acme.post(upload_body("{at(1000)}", named.replace("#", `\u0000`))))
+      == "sessions[2].user"
+
+    body = upload_body("{at(2000)}", json.encode(listed + [running(3, "#")]))
+    latin_1 = body.bytes.map(byte => if byte == '#' { u8(0xE9) } else { byte })
+    expect acme.collector.call_with_bytes("POST", "/snapshots", latin_1).status() == 400
+    expect ranked(acme.get("/culprits")) == ["1000 running [lock t]"]
+
+    // It was refused for that byte alone.
+    expect acme.collector.call_with_bytes("POST", "/snapshots", body.bytes).status() == 201
   })
 }
 
