@@ -1,4 +1,4 @@
-// Saved snapshots, and the routes that show who was waiting for whom in each.
+// The routes that list a client's snapshots, and show who was waiting for whom in each.
 import error
 import json { Json }
 import sql { Row }
@@ -8,41 +8,17 @@ import server/owned
 import server/verbs { Verbs }
 import ./access { Bearer, Viewer }
 import ./causes { Kind }
-import ./chains { Blame, CoveredMs }
+import ./chains { Blame }
+import ./history { SnapshotRow }
 import ./parameters
 import ./periods { Period }
-import ./sessions { Session, SessionList, Waits }
-import ./timeline { IntervalMs, Part, Sample }
+import ./sessions { Session }
 
 pub fn add_routes(edit router: http.Router<Bearer>) {
   router.query("GET /clients/:client_id/snapshots", list_snapshots)
-
-  // A snapshot's page follows its waits again, so it needs as much room as its upload.
-  router.with(http.Options { cpu: 10s, memory: 1 << 30 }, group => {
+  router.with(history.room_to_follow, group => {
     group.query("GET /clients/:client_id/snapshots/:taken_at", show_snapshot)
   })
-}
-
-// What a snapshot says by itself.
-pub data Snapshot { taken_at: Moment, interval_ms: IntervalMs, waits: Waits }
-
-pub fn Snapshot.sample(self) -> Sample {
-  Sample { taken_at: @taken_at, interval_ms: @interval_ms, has_waiting: @waits.waiting_count() > 0 }
-}
-
-pub data SnapshotRow is Row {
-  taken_at: Moment,
-  interval_ms: IntervalMs,
-  sessions: json.AsText<SessionList>,
-  waiting_sessions: Int,
-  has_circular_wait: Bool,
-  covered_ms: CoveredMs,
-  part: Part,
-}
-
-pub fn SnapshotRow.snapshot(self) -> Snapshot {
-  waits = Waits.of(@sessions.value) catch _ { panic("a saved snapshot lists a session twice") }
-  Snapshot { taken_at: @taken_at, interval_ms: @interval_ms, waits }
 }
 
 data Summary is Json, Row {
@@ -94,11 +70,11 @@ fn show_snapshot(viewer: Viewer, edit tx: Tx, request: http.Request, taken_at: M
     )
   )
   waits = row.snapshot().waits
-  blames = chains.follow(waits, row.covered_ms).sorted_by(blame => -blame.ms)
+  blames = chains.follow(waits, row.place.covered_ms).sorted_by(blame => -blame.ms)
   Detail {
     taken_at: row.taken_at,
-    covered_ms: row.covered_ms,
-    waited_ms: row.waiting_sessions * row.covered_ms,
+    covered_ms: row.place.covered_ms,
+    waited_ms: row.waiting_sessions * row.place.covered_ms,
     culprits: blames.map(blame => Culprit.of(blame)),
     sessions: waits.sessions,
   }

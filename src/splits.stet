@@ -11,7 +11,6 @@ import ./access { Collector }
 import ./causes { Total }
 import ./chains { Share, time_in }
 import ./sessions { Session }
-import ./snapshots { Snapshot }
 import ./statements
 
 pub type Aspect = user | application | host | waiter
@@ -75,8 +74,14 @@ data SplitRow is Row {
 }
 
 // A split with no known name isn't saved, since that's what blame with no split is taken for.
-pub fn save(edit tx: Tx, collector: Collector, snapshot: Snapshot, totals: [Total]) {
-  labels = Aspect.all.map(aspect => labels_by_node(snapshot.waits.sessions, totals, aspect))
+pub fn save(
+  edit tx: Tx,
+  collector: Collector,
+  taken_at: Moment,
+  listed: [Session],
+  totals: [Total],
+) {
+  labels = Aspect.all.map(aspect => labels_by_node(listed, totals, aspect))
   ids = save_labels(
     edit tx,
     collector,
@@ -90,7 +95,7 @@ pub fn save(edit tx: Tx, collector: Collector, snapshot: Snapshot, totals: [Tota
       parts = add_up(aspect.shares(total), id_of)
       if parts.all((id, _) => id is none) { continue }
       rows.push(SplitRow {
-        taken_at: snapshot.taken_at,
+        taken_at,
         fingerprint: total.cause.fingerprint,
         aspect,
         ms: total.ms,

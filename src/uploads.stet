@@ -1,22 +1,17 @@
-// A collector uploads snapshots, in any order, and the blame for each is saved along with it.
+// The route by which a collector uploads snapshots.
 import error
 import json { Json }
-import sql { Row }
 import server/db { Tx }
 import server/http
 import server/verbs { Verbs }
 import ./access { Bearer, Collector }
-import ./causes
-import ./chains
+import ./history { Neighbor, Snapshot, SnapshotRow }
 import ./sessions { ListedTwice, SessionList, Waits }
-import ./snapshots { Snapshot, SnapshotRow }
-import ./splits
-import ./timeline { IntervalMs, Place, Sample }
+import ./timeline { IntervalMs }
 
 pub fn add_routes(edit router: http.Router<Bearer>) {
   // The worst freezes make the largest snapshots, and those are the ones that matter most.
-  // One can have over four million waits, each with its own share of the time.
-  router.with(http.Options { max_body: 16 << 20, cpu: 10s, memory: 1 << 30 }, group => {
+  router.with(http.Options { ..history.room_to_follow, max_body: 16 << 20 }, group => {
     group.change("POST /snapshots", upload)
   })
 }
@@ -25,11 +20,6 @@ type TakenAt = Moment where it >= Moment.epoch(), "can't be before 1970"
 
 data NewSnapshot is Json { taken_at: TakenAt, interval_ms: IntervalMs, sessions: SessionList }
 data Receipt is Json { taken_at: Moment, waiting_sessions: Int }
-
-// A saved snapshot without its sessions, which may be megabytes.
-data Neighbor is Row { sample: Sample, place: Place }
-
-data BlameRow is Row { taken_at: Moment, fingerprint: Text, ms: Int }
 
 fn upload(collector: Collector, edit tx: Tx, new: NewSnapshot) -> http.Response {
   // A valid snapshot is saved, unless its time is taken, its token was replaced or a statement
@@ -42,11 +32,12 @@ fn upload(collector: Collector, edit tx: Tx, new: NewSnapshot) -> http.Response 
   }
 
   claim if succeeds {
-    was_found(new.taken_at) or any save(_, _, saved, _) returned _ { is_as_uploaded(saved, new) }
+    was_found(new.taken_at)
+      or any history.save(_, _, saved, _, _) returned _ { is_as_uploaded(saved, new) }
   }
 
   // Blame is worked out from the upload's sessions alone, or from those of one saved snapshot.
-  claim before save(_, _, saved, _) {
+  claim before history.save(_, _, saved, _, _) {
     is_as_uploaded(saved, new) or any db.Tx.one<SnapshotRow>(_, _) returned found {
       found is some(row) and is_as_stored(saved, row)
     }
@@ -60,35 +51,12 @@ fn upload(collector: Collector, edit tx: Tx, new: NewSnapshot) -> http.Response 
   taken_at = new.taken_at.round_down(1ms)
   snapshot = Snapshot { taken_at, interval_ms: new.interval_ms, waits }
   receipt = json.encode(Receipt { taken_at, waiting_sessions: snapshot.waits.waiting_count() })
-
-  next = tx.one<Neighbor>("""
-    select taken_at, interval_ms, waiting_sessions > 0 as has_waiting, covered_ms, part
-    from {collector.snapshots()} where taken_at >= {taken_at} order by taken_at limit 1
-    """)
-  if next is some(found) and found.sample.taken_at == taken_at {
-    if load(edit tx, collector, found) == snapshot { return http.json(200, receipt) }
-    fail error.conflict("A different snapshot was taken at that time.", code: "time_taken")
+  match history.add(edit tx, collector, snapshot) {
+    :added => http.json(201, receipt)
+    :repeated => http.json(200, receipt)
+    :time_taken =>
+      fail error.conflict("A different snapshot was taken at that time.", code: "time_taken")
   }
-
-  previous = tx.one<Sample>("""
-    select taken_at, interval_ms, waiting_sessions > 0 as has_waiting from {collector.snapshots()}
-    where taken_at < {taken_at} order by taken_at desc limit 1
-    """)
-  save(edit tx, collector, snapshot, timeline.place(previous, snapshot.sample()))
-
-  // If this one is late, the one after it was placed without it. That one may be large, with a
-  // whole backlog to come before it, so it's only worked out again if its place has changed.
-  if next is some(follower) {
-    place = timeline.place(snapshot.sample(), follower.sample)
-    if place != follower.place {
-      moved = load(edit tx, collector, follower)
-      tx.execute("delete from {collector.blames()} where taken_at = {moved.taken_at}")
-      tx.execute("delete from {collector.splits()} where taken_at = {moved.taken_at}")
-      save(edit tx, collector, moved, place)
-    }
-  }
-
-  http.json(201, receipt)
 }
 
 spec fn was_found(taken_at: Moment) -> Bool {
@@ -114,46 +82,4 @@ spec fn is_as_stored(snapshot: Snapshot, row: SnapshotRow) -> Bool {
   snapshot.taken_at == row.taken_at
     and snapshot.interval_ms == row.interval_ms
     and snapshot.waits.is_from(row.sessions.value)
-}
-
-fn load(edit tx: Tx, collector: Collector, neighbor: Neighbor) -> Snapshot {
-  row = tx.one<SnapshotRow>(
-    "select * from {collector.snapshots()} where taken_at = {neighbor.sample.taken_at}"
-  ) else panic("a snapshot was deleted during its client's turn")
-  row.snapshot()
-}
-
-fn save(edit tx: Tx, collector: Collector, snapshot: Snapshot, place: Place) {
-  claim before chains.follow(waits, covered_ms) {
-    waits == snapshot.waits and covered_ms == place.covered_ms
-  }
-
-  totals = causes.totals(chains.follow(snapshot.waits, place.covered_ms))
-  row = SnapshotRow {
-    taken_at: snapshot.taken_at,
-    interval_ms: snapshot.interval_ms,
-    sessions: json.AsText(snapshot.waits.sessions),
-    waiting_sessions: snapshot.waits.waiting_count(),
-    has_circular_wait: totals.any(total => total.cause.kind == :circular_wait),
-    covered_ms: place.covered_ms,
-    part: place.part,
-  }
-
-  blames = totals.map(total => BlameRow {
-    taken_at: snapshot.taken_at,
-    fingerprint: total.cause.fingerprint,
-    ms: total.ms,
-  })
-
-  _ = tx.insert_all(collector.snapshots(), [row], on_conflict: """
-    (taken_at) do update set has_circular_wait = excluded.has_circular_wait,
-      covered_ms = excluded.covered_ms, part = excluded.part
-    """)
-  _ = tx.insert_all(
-    collector.causes(),
-    totals.map(total => total.cause),
-    on_conflict: "(fingerprint) do nothing",
-  )
-  _ = tx.insert_all(collector.blames(), blames)
-  splits.save(edit tx, collector, snapshot, totals)
 }
