@@ -4,9 +4,10 @@ import ./tokens { Token }
 const openers = ascii_set("([.")
 const closers = ascii_set(",)[].;")
 
-// Each value becomes a ?, and so does each list of values. Neighboring rows or branches that are
-// then alike become one. Comments go, words are in lower case, and the spacing is always the same.
-// Any text has a shape, since databases cut long statements short wherever they like.
+// In SQL, each value becomes a ?, and so does each list of values. Neighboring rows or branches
+// that are then alike become one. Comments go, words are in lower case, and the spacing is always
+// the same. Autovacuum's VACUUM or ANALYZE is its own shape. Any text has a shape, since databases
+// cut long statements short wherever they like.
 pub fn shape(statement: Str) -> Text {
   if is_autovacuum_job(statement) { return statement }
 
@@ -26,10 +27,18 @@ fn is_autovacuum_job(statement: Str) -> Bool {
 type Shaper {
   shaped: Text = "",
   last: Token = Token { kind: :other, text: "" },
-  signs_start: Size? = none,   // Where the signs begin, if `shaped` ends in some.
+  undecided: Undecided = :nothing,
   depth: Int = 0,              // How many brackets are open.
   lists: List<OpenList> = [],  // Each is inside the one before it.
 }
+
+// An ending of `shaped` that the next token may turn into a value, and the offset where it starts.
+type Undecided =
+  | nothing
+  // Signs are part of a value that follows them, and operators before anything else.
+  | signs(Size)
+  // A DEFAULT that begins an item of a row after VALUES is a value if it's all of that item.
+  | default_in_row(Size)
 
 // Postgres can't parse a statement that's nested this deep. Lists inside so many others are shaped
 // like any other text, since keeping track of millions would take all of a request's memory.
@@ -54,36 +63,61 @@ type OpenList {
   is_plain: Bool = true,  // Whether each of its whole items is a value or a row.
 }
 
+// A statement may have millions of tokens, which is why two of these steps are inline.
 fn Shaper.add(edit self, take token: Token) {
-  if token.kind == :half_mark and @cut_list() is not none { return }
-  if token.text == "?" and @signs_start is some(start) { @shaped.truncate(start) }
-  if @last.text == "default" and token.text is "," | ")" { @take_default_for_value() }
+  if @is_cut_comment(token) { return }
+
+  @decide(token.text)
   @advance_lists(token.text)
-  @signs_start = if token.kind == :sign { @signs_start else @shaped.size } else { none }
+  @undecided = @undecided_with(token)
+  @write(token)
+}
 
-  if token.text is "(" | "[" { @depth += 1 }
-  if token.text is ")" | "]" { @depth -= 1 }
-  @write(token.text)
+// In a list that can be closed, a last / or - is taken for a comment that was cut as it began. If
+// it were written, it would look like an operator, and keep the list open.
+fn Shaper.is_cut_comment(self, token: Token) -> Bool {
+  token.kind == :half_mark and @cut_list() is not none
+}
 
-  if list_opened_by(@last.text, token.text) is some(kind) and @lists.size < max_open_lists {
+fn Shaper.decide(edit self, next_token: Str) {
+  match @undecided {
+    :signs(start) => if next_token == "?" { @shaped.truncate(start) }
+    :default_in_row(start) => if next_token is "," | ")" {
+      @shaped.truncate(start)
+      @write(Token { kind: :value, text: "?" })
+    }
+    :nothing => {}
+  }
+}
+
+// What will be undecided once this token has been written.
+fn Shaper.undecided_with(self, token: Token) -> Undecided {
+  if token.kind == :sign {
+    return if @undecided is :signs(start) { :signs(start) } else { :signs(@shaped.size) }
+  }
+
+  if token.text == "default" and @is_at_item_of_row() { return :default_in_row(@shaped.size) }
+  :nothing
+}
+
+inline fn Shaper.write(edit self, take token: Token) {
+  if needs_space(@shaped, token.text) { @shaped.push(' ') }
+  @shaped.add(token.text)
+  match token.text {
+    "(" | "[" => @depth += 1
+    ")" | "]" => @depth -= 1
+    else => {}
+  }
+
+  if token.text is "?" | ")" {
+    // A list's repeats are dropped as its items end. Elsewhere, it's as a value or a row ends.
+    if @own_list() is none { _ = @drop_repeat(none) }
+  } else if list_opened_by(@last.text, token.text) is some(kind) and @lists.size < max_open_lists {
     start = @shaped.size
     @lists.push(OpenList { kind, depth: @depth, previous_start: start, item_start: start })
   }
 
   @last = token
-}
-
-fn Shaper.write(edit self, token: Str) {
-  // A list drops its own repeats. Anywhere else, only plain values are repeats.
-  if @own_list() is none {
-    if token == "?" and @shaped.ends_with("?,") { return @shaped.truncate(@shaped.size - ",".size) }
-    if token == ")" and @shaped.ends_with("(?), (?") {
-      return @shaped.truncate(@shaped.size - ", (?".size)
-    }
-  }
-
-  if needs_space(@shaped, token) { @shaped.push(' ') }
-  @shaped.add(token)
 }
 
 fn needs_space(shaped: Str, token: Str) -> Bool {
@@ -112,6 +146,12 @@ fn Shaper.own_list(self) -> OpenList? {
   if list.depth == @depth { list } else { none }
 }
 
+// Whether an item of a row after VALUES would begin here.
+fn Shaper.is_at_item_of_row(self) -> Bool {
+  list = @lists.last() else return false
+  list.kind == :rows and @depth == list.depth + 1 and @last.text is "(" | ","
+}
+
 fn Shaper.item(self, list: OpenList) -> Str { @shaped[list.item_start..].trim_start() }
 
 fn OpenList.previous_end(self) -> Int { @item_start - @kind.separator.size }
@@ -121,33 +161,40 @@ fn Shaper.previous_item(self, list: OpenList) -> Str? {
   @shaped[list.previous_start..list.previous_end()].trim_start()
 }
 
+// What a token does to the list that it's directly in. One that `leaves` a list is then directly in
+// whatever that list was in, but an END `closes` just its own CASE.
+type Effect = goes_on | ends_item | leaves | closes
+
+// A CASE has no END if it was only a column's label, as in (SELECT a case).
+table effect_of(kind: ListKind, token: Str, is_item_empty: Bool, is_name: Bool) -> Effect {
+  :rows              | "("                                | true  | _     => :goes_on
+  :rows              | ","                                | false | _     => :ends_item
+  :rows              | _                                  | _     | _     => :leaves
+  :in_list or :array | ","                                | _     | _     => :ends_item
+  :in_list or :array | ")" or "]" or "select" or "values" | _     | _     => :leaves
+  :branches          | "when" or "else"                   | _     | false => :ends_item
+  :branches          | "end"                              | _     | false => :closes
+  :branches          | ")" or "]" or "," or ";"           | _     | _     => :leaves
+  _                  | _                                  | _     | _     => :goes_on
+}
+
 // Ends the items and the lists that end at the token that's about to be written.
-fn Shaper.advance_lists(edit self, token: Str) {
+inline fn Shaper.advance_lists(edit self, token: Str) {
   while @own_list() is some(list) {
-    if list.kind == :branches and is_before_name(@last.text) and token is "when" | "else" | "end" {
-      return
+    match effect_of(list.kind, token, list.item_start == @shaped.size, is_before_name(@last.text)) {
+      :goes_on => return
+      :ends_item => return @end_item(list)
+      :leaves => @end_list(list, token)
+      :closes => return @end_list(list, token)
     }
-
-    if @goes_on(list, token) {
-      if token == "," or (list.kind == :branches and token is "when" | "else") { @end_item(list) }
-      return
-    }
-
-    if list.kind == :array and token == "]" and @last.text == "[" { @shaped.add("?") }
-    _ = @drop_repeat(list)
-    _ = @lists.pop()
-    if list.kind == :branches and token == "end" { return }  // An outer CASE has its own END.
   }
 }
 
-fn Shaper.goes_on(self, list: OpenList, token: Str) -> Bool {
-  match list.kind {
-    :rows => token == if list.item_start == @shaped.size { "(" } else { "," }
-    :in_list | :array => token is not ")" | "]" | "select" | "values"
-
-    // There's no END if the CASE was only a column's label, as in (SELECT a case).
-    :branches => token is not "end" | ")" | "]" | "," | ";"
-  }
+fn Shaper.end_list(edit self, list: OpenList, token: Str) {
+  // An empty array is ranked with a full one.
+  if list.kind == :array and token == "]" and @last.text == "[" { @shaped.add("?") }
+  _ = @drop_repeat(list)
+  _ = @lists.pop()
 }
 
 fn Shaper.end_item(edit self, list: OpenList) {
@@ -161,25 +208,31 @@ fn Shaper.end_item(edit self, list: OpenList) {
   }
 }
 
-// Drops the item if it's a branch or a row or holds a value, and the one before has the same shape.
-fn Shaper.drop_repeat(edit self, list: OpenList) -> Bool {
+fn is_row(item: Str) -> Bool { item.starts_with("(") and not item.starts_with("(select ") }
+
+// ## Repeats
+
+// Drops what was just written, along with its separator, if it repeats what's before it. That's an
+// item of the list, or else a value that isn't directly in any.
+fn Shaper.drop_repeat(edit self, list: OpenList?) -> Bool {
+  start = if list is some(open) { @repeated_item_start(open) } else { @repeated_value_start() }
+  @shaped.truncate(start else return false)
+  true
+}
+
+// An item can be a repeat if it's a branch or a row, or holds a value.
+fn Shaper.repeated_item_start(self, list: OpenList) -> Int? {
   item = @item(list)
   is_repeat =
     @previous_item(list) == item and (list.kind == :branches or is_row(item) or item.has('?'))
-  if is_repeat { @shaped.truncate(list.previous_end()) }
-  is_repeat
+  if is_repeat { list.previous_end() } else { none }
 }
 
-fn is_row(item: Str) -> Bool { item.starts_with("(") and not item.starts_with("(select ") }
-
-// The shape ends in a DEFAULT, which is a value if it's a whole item of a row after VALUES.
-fn Shaper.take_default_for_value(edit self) {
-  is_in_row = @lists.last() is some(list) and list.kind == :rows and @depth == list.depth + 1
-  before = @shaped.trim_suffix("default").trim_end()
-  if is_in_row and before.last_bytes(1) is "(" | "," {
-    @shaped.truncate(before.size)
-    @write("?")
-  }
+// Other commas may separate anything, so only a plain value, or a row of those, can be a repeat.
+fn Shaper.repeated_value_start(self) -> Int? {
+  if @shaped.ends_with("?, ?") { return @shaped.size - ", ?".size }
+  if @shaped.ends_with("(?), (?)") { return @shaped.size - ", (?)".size }
+  none
 }
 
 // ## The end of the statement
@@ -235,14 +288,14 @@ fn OpenList.can_close_after(self, item: Str) -> Bool {
   }
 }
 
-const sign_chars = ascii_set("+- ")
+const signs_and_spaces = ascii_set("+- ")
 const type_word_chars = ascii_set("abcdefghijklmnopqrstuvwxyz: ")
 const value_starts: List<Str> = ["true", "false", "null", "$", ".", "b", "e", "u &", "x"]
 
 // Whether this could be the shape of a value that was cut short. If it couldn't, the list has a
 // column or an operator in it that mustn't be dropped.
 fn could_begin_value(item: Str) -> Bool {
-  rest = item.trim_start_chars(sign_chars)
+  rest = item.trim_start_chars(signs_and_spaces)
   if rest.strip_prefix("?") is some(cast) {
     return cast.starts_with("::") or cast.trim_start_chars(type_word_chars).is_empty()
   }
