@@ -4,9 +4,10 @@ import codec
 import json { Json }
 import sha256
 import sql { Row }
-import ./chains { Blame, End, Share, time_in }
+import ./chains { Blame, End }
 import ./sessions { Session }
 import ./statements
+import ./tallies { Tally }
 
 pub type Kind = running | idle_in_transaction | idle | circular_wait | unlisted
 pub Kind is Json
@@ -55,56 +56,47 @@ pub fn shortened(shape: Str) -> Text {
   if shape.size <= max_shown_bytes { shape } else { "{shape.first_bytes(max_shown_bytes)}…" }
 }
 
-pub data Total { cause: Cause, ms: Int = 0, holders: List<Share> = [], waiters: List<Share> = [] }
+pub data Total { cause: Cause, time: Tally = Tally.empty() }
 
 // A proof can only use this in a sum if it's optional.
 fn fingerprint_of(end: End) -> Text? { of(end).fingerprint }
 
 spec fn time_of(fingerprint: Str, blames: [Blame]) -> Int {
-  blames.sum(blame => if fingerprint_of(blame.end) == fingerprint { blame.ms } else { 0 })
+  blames.sum(blame => if fingerprint_of(blame.end) == fingerprint { blame.time.ms } else { 0 })
 }
 
-spec fn Total.adds_up(self) -> Bool { time_in(@holders) == @ms and time_in(@waiters) == @ms }
-
 spec fn Total.has_own_holders(self, blames: [Blame]) -> Bool {
-  every holder in @holders {
+  every holder in @time.holders {
     any blame in blames {
-      fingerprint_of(blame.end) == @cause.fingerprint and blame.holders.has(holder)
+      fingerprint_of(blame.end) == @cause.fingerprint and blame.time.holders.has(holder)
     }
   }
 }
 
 // One total for each cause.
 pub fn totals(blames: [Blame]) -> List<Total> {
-  claim result.sum(total => total.ms) == blames.sum(blame => blame.ms)
-  claim every total in result { total.ms == time_of(total.cause.fingerprint, blames) }
+  claim result.sum(total => total.time.ms) == blames.sum(blame => blame.time.ms)
+  claim every total in result { total.time.ms == time_of(total.cause.fingerprint, blames) }
   claim every j in 0..result.size {
     every i in 0..j { result[i].cause.fingerprint != result[j].cause.fingerprint }
   }
 
   claim every total in result { total.has_own_holders(blames) }
-  claim if every blame in blames { blame.adds_up() } {
-    every total in result { total.adds_up() }
-  }
 
   var by_fingerprint = Map<Text, Total>()
   for at, blame in blames {
-    invariant by_fingerprint.values().sum(total => total.ms) == blames[..at].sum(each => each.ms)
+    invariant by_fingerprint.values().sum(total => total.time.ms)
+      == blames[..at].sum(each => each.time.ms)
     invariant every fingerprint, total in by_fingerprint { total.cause.fingerprint == fingerprint }
     invariant every fingerprint: Text {
-      (by_fingerprint.get(fingerprint)?.ms else 0) == time_of(fingerprint, blames[..at])
+      (by_fingerprint.get(fingerprint)?.time.ms else 0) == time_of(fingerprint, blames[..at])
     }
 
     invariant every _, total in by_fingerprint { total.has_own_holders(blames) }
-    invariant if every each in blames { each.adds_up() } {
-      every _, total in by_fingerprint { total.adds_up() }
-    }
 
     cause = of(blame.end)
     edit total = by_fingerprint.get_or_insert(cause.fingerprint, Total { cause })
-    total.ms += blame.ms
-    total.holders.extend(blame.holders)
-    total.waiters.extend(blame.waiters)
+    total.time.add(blame.time)
   }
 
   by_fingerprint.values()

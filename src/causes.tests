@@ -1,5 +1,10 @@
+import ./tallies { Share }
+
 fn running(id: Int, statement: Str) -> Session { Session { id, state: :active, statement } }
-fn blamed(end: End, ms: Int) -> Blame { Blame { end, ms, holders: [], waiters: [] } }
+
+fn blamed(end: End, ms: Int) -> Blame {
+  Blame { end, time: Tally.of(Share { node: 0, ms }, [Share { node: 1, ms }]) }
+}
 
 test "heads that ran one statement with different values have one total" {
   found = totals([
@@ -7,7 +12,7 @@ test "heads that ran one statement with different values have one total" {
     blamed(:head(running(2, "vacuum full t")), 5),
     blamed(:head(running(3, "DELETE FROM t WHERE id = 2")), 1),
   ])
-  expect found.map(total => "{total.cause.statements.join("|")}: {total.ms}")
+  expect found.map(total => "{total.cause.statements.join("|")}: {total.time.ms}")
     == ["delete from t where id = ?: 11", "vacuum full t: 5"]
 }
 

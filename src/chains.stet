@@ -7,6 +7,7 @@ part proofs/chains
 
 import ./groups { Groups, Steps, is_graph, reaches, reaches_within }
 import ./sessions { Session, SessionList, Waits, is_among, is_in_order, is_involved, is_waited_for }
+import ./tallies { Share, Tally, time_in }
 
 // The time that one snapshot stands for. A day is far more than any does.
 pub type CoveredMs = Int where 1 <= it <= 86_400_000
@@ -19,23 +20,13 @@ pub type End =
   // The sessions that are waited for and that the snapshot doesn't list. They may be waiting too.
   | unlisted
 
-// Some time, and whose it is. A session's node is its position, and one more node, the last, stands
-// for all of the sessions that aren't listed.
-pub data Share { node: Int, ms: Int }
-
-// `holders` splits the time by where it stopped: at the head, or at each member of the circle.
-// `waiters` splits it by who brought it there: the sessions that wait directly, and the members.
-pub data Blame { end: End, ms: Int, holders: List<Share>, waiters: List<Share> }
-
-pub spec fn time_in(shares: [Share]) -> Int { shares.sum(share => share.ms) }
-
-pub spec fn Blame.adds_up(self) -> Bool { time_in(@holders) == @ms and time_in(@waiters) == @ms }
+pub data Blame { end: End, time: Tally }
 
 pub fn follow(waits: Waits, covered_ms: CoveredMs) -> List<Blame> {
   claim never panics
   claim terminates
-  claim result.sum(blame => blame.ms) == waits.waiting_count() * covered_ms
-  claim every blame in result { blame.ms > 0 }
+  claim result.sum(blame => blame.time.ms) == waits.waiting_count() * covered_ms
+  claim every blame in result { blame.time.ms > 0 }
   claim every blame in result {
     if blame.end is :head(head) { is_fair_head(head, waits.sessions) }
   }
@@ -53,13 +44,11 @@ pub fn follow(waits: Waits, covered_ms: CoveredMs) -> List<Blame> {
 
   // Nobody is blamed for more time than the ordinary sessions behind them have waited.
   claim every blame in result {
-    blame.ms <= held_up_count(blame.end, waits.sessions) * covered_ms
+    blame.time.ms <= held_up_count(blame.end, waits.sessions) * covered_ms
   }
 
-  // Either split has all of the time, and only a head or a circle's member holds any of it.
-  claim every blame in result {
-    blame.adds_up() and is_held_by_its_end(blame, waits.sessions)
-  }
+  // Only a head or a circle's member holds any of the time.
+  claim every blame in result { is_held_by_its_end(blame, waits.sessions) }
 
   listed = waits.sessions
   blockers = blockers_of(listed)
@@ -76,7 +65,7 @@ pub fn follow(waits: Waits, covered_ms: CoveredMs) -> List<Blame> {
   prove every blame in blames {
     every node in 0..held.size {
       if is_blame_at(node, blame, listed, held, circle_of) {
-        blame.ms <= held_up_count(blame.end, listed) * covered_ms
+        blame.time.ms <= held_up_count(blame.end, listed) * covered_ms
       }
     }
   } by {
@@ -122,7 +111,7 @@ pub spec fn is_in_a_circle(session: Session, blames: [Blame]) -> Bool {
 }
 
 pub spec fn is_held_by_its_end(blame: Blame, listed: [Session]) -> Bool {
-  every holder in blame.holders {
+  every holder in blame.time.holders {
     holder.ms > 0 and match blame.end {
       :head(head) => listed.get(holder.node) == head
       :circle(members) => listed.get(holder.node) is some(member) and members.has(member)
@@ -301,13 +290,6 @@ fn pass_on(edit held: [Int], edit brought: [List<Share>], node: Size, blockers: 
   }
 }
 
-data Circle {
-  members: List<Session> = [],
-  ms: Int = 0,
-  holders: List<Share> = [],
-  waiters: List<Share> = [],
-}
-
 // Says where the time is, once it has all been passed on.
 fn gather(
   listed: [Session],
@@ -315,115 +297,137 @@ fn gather(
   brought: [List<Share>],
   circle_of: [Int?],
 ) -> List<Blame> {
-  proved require held.size == listed.size + 1, every ms in held { ms >= 0 }
-  proved require held.sum() <= Int.max_value(), accounts_for(brought, held)
-  proved require is_in_order(listed), are_circles_of(listed, circle_of)
-
-  // No time is left partway along a chain.
-  proved require every node, session in listed {
-    if circle_of[node] is none {
-      held[node] == 0 or session.waits_for.size == 0
-    } else {
-      session.waits_for.size > 0
-    }
-  }
-
+  proved require is_settled(listed, held, brought, circle_of)
   claim never panics
-  claim result.sum(blame => blame.ms) == held.sum()
-  claim every blame in result { blame.ms > 0 }
-  claim every blame in result {
-    if blame.end is :head(head) { is_final_holder(head, listed, held) }
-  }
-
-  claim every blame in result {
-    if blame.end is :circle(members) { is_whole_circle(members, listed) }
-  }
-
+  claim result.sum(blame => blame.time.ms) == held.sum()
+  claim every blame in result { is_gathered(blame, listed, held, circle_of) }
   claim every node, session in listed {
     if circle_of[node] is not none and held[node] > 0 { is_in_a_circle(session, result) }
   }
 
-  claim every blame in result {
-    any node in 0..held.size { is_blame_at(node, blame, listed, held, circle_of) }
+  outside_circles(listed, held, brought, circle_of) + in_circles(listed, held, brought, circle_of)
+}
+
+// The blame of each head, and of the unlisted sessions.
+fn outside_circles(
+  listed: [Session],
+  held: [Int],
+  brought: [List<Share>],
+  circle_of: [Int?],
+) -> List<Blame> {
+  proved require is_settled(listed, held, brought, circle_of)
+  claim never panics
+  claim result.sum(blame => blame.time.ms)
+    == held.sum() - time_in_circles(held.size, held, circle_of)
+  claim every blame in result { is_gathered(blame, listed, held, circle_of) }
+
+  var blames = List<Blame>()
+  for node, ms in held {
+    invariant blames.sum(blame => blame.time.ms)
+      == held[..node].sum() - time_in_circles(node, held, circle_of)
+    invariant every blame in blames { is_gathered(blame, listed, held, circle_of) }
+
+    if ms == 0 or circle_of[node] is not none { continue }
+    end: End = if node < listed.size { :head(listed[node]) } else { :unlisted }
+    blames.push(Blame { end, time: Tally.of(Share { node, ms }, brought[node]) })
   }
 
-  claim every blame in result { blame.adds_up() and is_held_by_its_end(blame, listed) }
+  blames
+}
 
-  var blames = List<Blame>(), circles = Map<Int, Circle>()
-  for node, ms in held {
-    invariant blames.sum(blame => blame.ms) + circles.values().sum(circle => circle.ms)
-      == held[..node].sum()
-    invariant (every blame in blames { blame.ms > 0 })
-      and (every _, circle in circles { circle.ms >= 0 })
+// The blame of each circle that holds any time. One of background sessions may hold none.
+fn in_circles(
+  listed: [Session],
+  held: [Int],
+  brought: [List<Share>],
+  circle_of: [Int?],
+) -> List<Blame> {
+  proved require is_settled(listed, held, brought, circle_of)
+  claim never panics
+  claim result.sum(blame => blame.time.ms) == time_in_circles(held.size, held, circle_of)
+  claim every blame in result { is_gathered(blame, listed, held, circle_of) }
+  claim every node, session in listed {
+    if circle_of[node] is not none and held[node] > 0 { is_in_a_circle(session, result) }
+  }
 
-    // Heads are reported as they're met, and circles only once all their members have been.
-    invariant every blame in blames {
-      if blame.end is :head(head) { is_final_holder(head, listed, held) }
-    }
-
-    invariant every blame in blames { blame.end is not :circle(_) }
-    invariant every number, circle in circles {
-      are_members_before(min(node, listed.size), circle.members, number, listed, circle_of)
-    }
-
-    invariant every i in 0..min(node, listed.size) {
-      if circle_of[i] is some(number) {
-        circles.get(number) is some(circle) and circle.ms >= held[i]
+  circles = members_by_circle(held, circle_of)
+  var blames = List<Blame>()
+  for at, members in circles {
+    invariant blames.sum(blame => blame.time.ms) == circles[..at].sum(each => time_in(each))
+    invariant every blame in blames { is_gathered(blame, listed, held, circle_of) }
+    invariant every earlier in circles[..at] {
+      every member in earlier {
+        if member.ms > 0 { is_in_a_circle(listed[member.node], blames) }
       }
     }
 
-    invariant every blame in blames {
-      any i in 0..node { is_blame_at(i, blame, listed, held, circle_of) }
+    if members.any(member => member.ms > 0) {
+      proof circle_is_within_all_time(members, held, circle_of)
+      blame = circle_blame(members, listed, brought)
+      proof circle_is_gathered(blame, members, listed, held, circle_of)
+      blames.push(blame)
+    }
+  }
+
+  blames
+}
+
+// Each circle's members, with the time that each holds. The circles are in order of lowest id.
+fn members_by_circle(held: [Int], circle_of: [Int?]) -> List<List<Share>> {
+  proved require circle_of.size == held.size
+  claim never panics
+  claim result.sum(members => time_in(members)) == time_in_circles(held.size, held, circle_of)
+  claim every members in result { is_circle(members, held, circle_of) }
+  claim every node, ms in held {
+    if circle_of[node] is not none {
+      any members in result { members.has(Share { node, ms }) }
+    }
+  }
+
+  var circles = Map<Int, List<Share>>()
+  for node, ms in held {
+    invariant circles.values().sum(members => time_in(members))
+      == time_in_circles(node, held, circle_of)
+    invariant every number, members in circles {
+      are_members_before(node, members, number, held, circle_of)
+    }
+
+    invariant every i in 0..node {
+      if circle_of[i] is some(number) { circles.has(number) }
     }
 
     invariant every number: Int {
-      (circles.get(number)?.ms else 0) == circle_time_before(node, number, held, circle_of)
+      time_in(circles.get(number) else []) == circle_time_before(node, number, held, circle_of)
     }
 
-    invariant every blame in blames { blame.adds_up() and is_held_by_its_end(blame, listed) }
-    invariant every _, circle in circles {
-      time_in(circle.holders) == circle.ms and time_in(circle.waiters) == circle.ms
-    }
-
-    invariant every _, circle in circles {
-      every holder in circle.holders {
-        holder.ms > 0 and listed.get(holder.node) is some(member) and circle.members.has(member)
-      }
-    }
-
-    // A background session may hold no time, and still be a member of its circle.
-    if ms == 0 and circle_of[node] is none { continue }
-    holder = Share { node, ms }
-    if node == listed.size {
-      blames.push(Blame { end: :unlisted, ms, holders: [holder], waiters: brought[node] })
-    } else if not listed[node].is_waiting() {
-      blames.push(Blame { end: :head(listed[node]), ms, holders: [holder], waiters: brought[node] })
-    } else {
-      number = circle_of[node] else panic("time was left partway along a chain")
-      prove (circles.get(number)?.ms else 0) <= held[..node].sum() <= held.sum() - ms
-      edit circle = circles.get_or_insert(number, Circle {})
-      circle.members.push(listed[node])
-      circle.ms += ms
-      if ms > 0 { circle.holders.push(holder) }
-      circle.waiters.extend(brought[node])
+    if circle_of[node] is some(number) {
+      circles.get_or_insert(number, []).push(Share { node, ms })
     }
   }
 
-  blames + with_time(circles.values().map(circle => Blame {
-    end: :circle(circle.members),
-    ms: circle.ms,
-    holders: circle.holders,
-    waiters: circle.waiters,
-  }))
+  circles.values()
 }
 
-// A circle of background sessions may have held no ordinary one up.
-fn with_time(take blames: List<Blame>) -> List<Blame> {
-  claim result.sum(blame => blame.ms) == blames.sum(blame => blame.ms)
-  claim every blame in result { blame.ms != 0 and blames.has(blame) }
-  claim every blame in blames { blame.ms == 0 or result.has(blame) }
+fn circle_blame(members: [Share], listed: [Session], brought: [List<Share>]) -> Blame {
+  proved require every member in members {
+    0 <= member.node < min(listed.size, brought.size)
+      and member.ms >= 0
+      and time_in(brought[member.node]) == member.ms
+  }
 
-  var kept = blames
-  kept.retain(blame => blame.ms != 0)
-  kept
+  proved require time_in(members) <= Int.max_value()
+  claim never panics
+  claim result.end is :circle(sessions) and are_sessions_of(members, sessions, listed)
+  claim result.time.ms == time_in(members)
+  claim every holder in result.time.holders { holder.ms > 0 and members.has(holder) }
+
+  var time = Tally.empty()
+  for at, member in members {
+    invariant time.ms == time_in(members[..at])
+    invariant every holder in time.holders { holder.ms > 0 and members.has(holder) }
+
+    if member.ms > 0 { time.add(Tally.of(member, brought[member.node])) }
+  }
+
+  Blame { end: :circle(members.map(member => listed[member.node])), time }
 }

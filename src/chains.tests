@@ -23,7 +23,7 @@ fn blamed(
     background: background.has(id),
   })
 
-  follow(Waits.of(listed), covered_ms).map(blame => "{label(blame.end)}: {blame.ms}")
+  follow(Waits.of(listed), covered_ms).map(blame => "{label(blame.end)}: {blame.time.ms}")
 }
 
 test "nobody is blamed when nobody waits" {
@@ -177,7 +177,7 @@ test "up to sixty sessions are blamed as the plain version does, to the millisec
   ordinary = plain.draw_sessions(edit rng, 60)
   for listed in [ordinary, plain.draw_marks(edit rng, ordinary)] {
     found = follow(Waits.of(listed), covered_ms)
-    expect found.map(blame => ids_and_ms(causes.members(blame.end), blame.ms)).sorted()
+    expect found.map(blame => ids_and_ms(causes.members(blame.end), blame.time.ms)).sorted()
       == plain.shares(listed, covered_ms).map(share => ids_and_ms(share.members, share.ms)).sorted()
   }
 }
@@ -191,11 +191,11 @@ fn added_up(pairs: [(Int?, Int)]) -> Map<Int?, Int> {
 fn expect_plain_shares(listed: SessionList, covered_ms: CoveredMs) {
   waits = Waits.of(listed)
   for blame in follow(waits, covered_ms) {
-    end = plain.Share { members: causes.members(blame.end), ms: blame.ms }
+    end = plain.Share { members: causes.members(blame.end), ms: blame.time.ms }
     arrivals = end.arrivals(listed, covered_ms)
-    expect added_up(blame.waiters.map(share => (waits.sessions.get(share.node)?.id, share.ms)))
+    expect added_up(blame.time.waiters.map(share => (waits.sessions.get(share.node)?.id, share.ms)))
       == added_up(arrivals.map(each => (some(each.waiter.id), each.ms)))
-    expect added_up(blame.holders.map(share => (waits.sessions.get(share.node)?.id, share.ms)))
+    expect added_up(blame.time.holders.map(share => (waits.sessions.get(share.node)?.id, share.ms)))
       == added_up(arrivals.map(each => (listed.first_where(to => to.id == each.to)?.id, each.ms)))
   }
 }
@@ -217,6 +217,8 @@ test "the drawn snapshots have heads, several circles, large ones and odd shares
 
   blames = drawn.flat_map(each => each)
   expect blames.any(blame => blame.end is :circle(members) and members.size >= 8)
-  expect blames.any(blame => blame.end is :head(_) and blame.ms > 10_000 and blame.ms % 2 == 1)
+  expect blames.any(
+    blame => blame.end is :head(_) and blame.time.ms > 10_000 and blame.time.ms % 2 == 1
+  )
   expect blames.any(blame => blame.end is :unlisted)
 }

@@ -133,6 +133,10 @@ fn save_blame(edit tx: Tx, collector: Collector, taken_at: Moment, totals: [Tota
   )
   _ = tx.insert_all(
     collector.blames(),
-    totals.map(total => BlameRow { taken_at, fingerprint: total.cause.fingerprint, ms: total.ms }),
+    totals.map(total => BlameRow {
+      taken_at,
+      fingerprint: total.cause.fingerprint,
+      ms: total.time.ms,
+    }),
   )
 }

@@ -57,7 +57,7 @@ fn Culprit.of(blame: Blame) -> Culprit {
   Culprit {
     kind: cause.kind,
     session_ids: causes.members(blame.end).map(member => member.id),
-    blamed_ms: blame.ms,
+    blamed_ms: blame.time.ms,
     fingerprint: cause.fingerprint,
   }
 }
@@ -70,7 +70,7 @@ fn show_snapshot(viewer: Viewer, edit tx: Tx, request: http.Request, taken_at: M
     )
   )
   waits = row.snapshot().waits
-  blames = chains.follow(waits, row.place.covered_ms).sorted_by(blame => -blame.ms)
+  blames = chains.follow(waits, row.place.covered_ms).sorted_by(blame => -blame.time.ms)
   Detail {
     taken_at: row.taken_at,
     covered_ms: row.place.covered_ms,

@@ -9,17 +9,17 @@ import sql { Row }
 import server/db { Tx }
 import ./access { Collector }
 import ./causes { Total }
-import ./chains { Share, time_in }
 import ./sessions { Session }
 import ./statements
+import ./tallies { Share, Tally, time_in }
 
 pub type Aspect = user | application | host | waiter
 pub Aspect is Row
 
-fn Aspect.shares(self, total: Total) -> [Share] {
+fn Aspect.shares(self, time: Tally) -> [Share] {
   match self {
-    :user | :application | :host => total.holders
-    :waiter => total.waiters
+    :user | :application | :host => time.holders
+    :waiter => time.waiters
   }
 }
 
@@ -42,7 +42,7 @@ fn Label.of(session: Session, aspect: Aspect) -> Label? {
 fn labels_by_node(listed: [Session], totals: [Total], aspect: Aspect) -> List<Label?> {
   var has_share = List.filled(listed.size + 1, false)
   for total in totals {
-    for share in aspect.shares(total) { has_share[share.node] = true }
+    for share in aspect.shares(total.time) { has_share[share.node] = true }
   }
 
   List.filled_by(has_share.size, node => {
@@ -92,13 +92,13 @@ pub fn save(
   for at, aspect in Aspect.all {
     id_of = labels[at].map(label => label.map(known => ids[known.fingerprint]))
     for total in totals {
-      parts = add_up(aspect.shares(total), id_of)
+      parts = add_up(aspect.shares(total.time), id_of)
       if parts.all((id, _) => id is none) { continue }
       rows.push(SplitRow {
         taken_at,
         fingerprint: total.cause.fingerprint,
         aspect,
-        ms: total.ms,
+        ms: total.time.ms,
         label_ids: parts.keys(),
         label_ms: parts.values(),
       })

@@ -45,31 +45,115 @@ spec fn are_circles_of(listed: [Session], circle_of: [Int?]) -> Bool {
     }
 }
 
-// Whether these are the sessions before `end` that are in the circle with that number.
-spec fn are_members_before(
-  end: Int,
-  members: [Session],
-  number: Int,
-  listed: [Session],
-  circle_of: [Int?],
-) -> Bool {
-  end <= listed.size
-    and end <= circle_of.size
-    and members.size > 0
-    and is_in_order(members)
-    and (every member in members {
-      any i in 0..end {
-        listed[i] == member and circle_of[i] is some(own) and own == number
-      }
-    })
-    and every i in 0..end {
-      if circle_of[i] is some(own) and own == number { members.has(listed[i]) }
-    }
-}
+// ## Gathering the time
 
 spec fn is_final_holder(head: Session, listed: [Session], held: [Int]) -> Bool {
   head.waits_for.size == 0
     and any i in 0..min(listed.size, held.size) { listed[i] == head and held[i] > 0 }
+}
+
+// All of the time has been passed on, and none is left partway along a chain.
+spec fn is_settled(
+  listed: [Session],
+  held: [Int],
+  brought: [List<Share>],
+  circle_of: [Int?],
+) -> Bool {
+  held.size == listed.size + 1
+    and (every ms in held { ms >= 0 })
+    and held.sum() <= Int.max_value()
+    and accounts_for(brought, held)
+    and is_in_order(listed)
+    and are_circles_of(listed, circle_of)
+    and every node, session in listed {
+      if circle_of[node] is none {
+        held[node] == 0 or session.waits_for.size == 0
+      } else {
+        session.waits_for.size > 0
+      }
+    }
+}
+
+// The blame names a real head, a whole circle or the unlisted sessions, and has just what they
+// hold.
+spec fn is_gathered(blame: Blame, listed: [Session], held: [Int], circle_of: [Int?]) -> Bool {
+  blame.time.ms > 0
+    and is_held_by_its_end(blame, listed)
+    and (any node in 0..held.size { is_blame_at(node, blame, listed, held, circle_of) })
+    and match blame.end {
+      :head(head) => is_final_holder(head, listed, held)
+      :circle(members) => is_whole_circle(members, listed)
+      :unlisted => true
+    }
+}
+
+// The time that's held in circles by the nodes before `end`.
+spec fn time_in_circles(end: Int, held: [Int], circle_of: [Int?]) -> Int {
+  require end <= held.size, end <= circle_of.size
+
+  range_list(0, end).sum(i => if circle_of[i] is none { 0 } else { held[i] })
+}
+
+// Whether these are the nodes before `end` that are in the circle with that number, in order.
+spec fn are_members_before(
+  end: Int,
+  members: [Share],
+  number: Int,
+  held: [Int],
+  circle_of: [Int?],
+) -> Bool {
+  end <= held.size
+    and end <= circle_of.size
+    and members.size > 0
+    and (every j in 0..members.size {
+      every i in 0..j { members[i].node < members[j].node }
+    })
+    and (every member in members {
+      0 <= member.node < end
+        and member.ms == held[member.node]
+        and circle_of[member.node] is some(own)
+        and own == number
+    })
+    and every i in 0..end {
+      if circle_of[i] is some(own) and own == number {
+        any member in members { member.node == i }
+      }
+    }
+}
+
+spec fn is_circle(members: [Share], held: [Int], circle_of: [Int?]) -> Bool {
+  members.first() is some(first)
+    and circle_of.get(first.node) is some(some(number))
+    and are_members_before(held.size, members, number, held, circle_of)
+    and time_in(members) == circle_time_before(held.size, number, held, circle_of)
+}
+
+spec fn are_sessions_of(members: [Share], sessions: [Session], listed: [Session]) -> Bool {
+  sessions.size == members.size
+    and every i, member in members { listed.get(member.node) == sessions[i] }
+}
+
+proof fn circle_is_within_all_time(members: [Share], held: [Int], circle_of: [Int?]) {
+  require is_circle(members, held, circle_of), every ms in held { ms >= 0 }
+  claim time_in(members) <= held.sum()
+
+  prove held.sum() == range_list(0, held.size).sum(i => held[i])
+}
+
+proof fn circle_is_gathered(
+  blame: Blame,
+  members: [Share],
+  listed: [Session],
+  held: [Int],
+  circle_of: [Int?],
+) {
+  require held.size == listed.size + 1, is_in_order(listed), are_circles_of(listed, circle_of)
+  require is_circle(members, held, circle_of), blame.time.ms == time_in(members), blame.time.ms > 0
+  require blame.end is :circle(sessions) and are_sessions_of(members, sessions, listed)
+  require every holder in blame.time.holders { holder.ms > 0 and members.has(holder) }
+  claim is_gathered(blame, listed, held, circle_of)
+
+  prove is_blame_at(members[0].node, blame, listed, held, circle_of)
 }
 
 // ## Being behind a session is reaching its node
@@ -198,9 +282,9 @@ spec fn is_blame_at(
     and names(blame.end, node, listed)
     and if blame.end is :circle(_) {
       circle_of[node] is some(number)
-        and blame.ms == circle_time_before(held.size, number, held, circle_of)
+        and blame.time.ms == circle_time_before(held.size, number, held, circle_of)
     } else {
-      blame.ms == held[node]
+      blame.time.ms == held[node]
     }
 }
 
@@ -249,7 +333,7 @@ proof fn blame_is_within_time_behind(
 ) {
   require are_links_of(listed, links), are_circles_of(listed, circle_of)
   require is_blame_at(node, blame, listed, held, circle_of), every ms in held { ms >= 0 }
-  claim blame.ms <= time_behind(node, held, links)
+  claim blame.time.ms <= time_behind(node, held, links)
 
   groups.reaches_itself(links, node)
   if blame.end is :circle(_) {
