@@ -29,9 +29,12 @@ Breakdown is Json { writes_null = true }
 data Part { name: Text?, blamed_ms: Int, snapshots: Int, worst_at: Moment }
 Part is Json { writes_null = true }
 
-// A page sorts all of its columns in one direction, so `rank` is minus the time. The fingerprint
-// orders long statements that are shown alike.
-data PartRow is Row { rank: Int, name: Text?, fingerprint: Text?, snapshots: Int, worst_ms: Int }
+// A page sorts all of its columns in one direction, so the time is negated. The fingerprint orders
+// long statements that are shown alike.
+data PartRow { minus_ms: Int, name: Text?, fingerprint: Text?, snapshots: Int, worst_ms: Int }
+
+// A page's `next` is only good for an order that's written the same, so that column keeps its name.
+PartRow is Row { minus_ms as "rank" }
 
 fn show_breakdown(
   viewer: Viewer,
@@ -66,7 +69,7 @@ fn show_breakdown(
   page = tx.page<PartRow>(rows, "rank, name, fingerprint", paging.page())
   parts = page.items.map(row => Part {
     name: row.name,
-    blamed_ms: -row.rank,
+    blamed_ms: -row.minus_ms,
     snapshots: row.snapshots,
     worst_at: Moment.from_ms(row.worst_ms),
   })
@@ -74,10 +77,11 @@ fn show_breakdown(
   Breakdown { culprit, parts, next: page.next }
 }
 
-data Blame is Row { taken_at: Moment, taken_ms: Int, fingerprint: Text, ms: Int }
+// All the time that one snapshot gives to the culprit.
+data SnapshotBlame is Row { taken_at: Moment, taken_ms: Int, fingerprint: Text, ms: Int }
 
 // The `offset 0` makes Postgres work `taken_ms` out once for each snapshot, and not for each piece.
-fn blames_of(viewer: Viewer, period: Period, fingerprint: Str) -> sql.Rows<Blame> {
+fn blames_of(viewer: Viewer, period: Period, fingerprint: Str) -> sql.Rows<SnapshotBlame> {
   """
     select taken_at, (extract(epoch from taken_at) * 1000)::bigint as taken_ms, fingerprint, ms
     from {period.narrow(viewer.blames())} where fingerprint = {fingerprint} offset 0
@@ -86,12 +90,12 @@ fn blames_of(viewer: Viewer, period: Period, fingerprint: Str) -> sql.Rows<Blame
 
 // All the time that one snapshot gives to one part.
 data Piece is Row { key: Int?, ms: Int, taken_ms: Int }
-data Tally is Row { key: Int?, rank: Int, snapshots: Int, worst_ms: Int }
+data PieceSum is Row { key: Int?, minus_ms: Int, snapshots: Int, worst_ms: Int }
 
 // Arrays compare item by item, so the largest has the most time, and then the earliest snapshot.
-fn tallied(pieces: sql.Rows<Piece>) -> sql.Rows<Tally> {
+fn summed(pieces: sql.Rows<Piece>) -> sql.Rows<PieceSum> {
   """
-    select key, -sum(ms)::bigint as rank, count(*) as snapshots,
+    select key, -sum(ms)::bigint as minus_ms, count(*) as snapshots,
       -(max(array[ms, -taken_ms]))[2] as worst_ms
     from {pieces} group by key
     """
@@ -100,7 +104,11 @@ fn tallied(pieces: sql.Rows<Piece>) -> sql.Rows<Tally> {
 // This starts from the blame, as a ranking does, and only takes a split that's of just that much
 // time, so the parts always add up. Blame that has no split, as in older snapshots, has no name.
 // Each `limit 1` makes Postgres look a row up by its key.
-fn named_parts(viewer: Viewer, blames: sql.Rows<Blame>, aspect: Aspect) -> sql.Rows<PartRow> {
+fn named_parts(
+  viewer: Viewer,
+  blames: sql.Rows<SnapshotBlame>,
+  aspect: Aspect,
+) -> sql.Rows<PartRow> {
   pieces: sql.Rows<Piece> = """
     select unnest(found.label_ids) as key, unnest(coalesce(found.label_ms, array[whole.ms])) as ms,
       whole.taken_ms
@@ -114,16 +122,20 @@ fn named_parts(viewer: Viewer, blames: sql.Rows<Blame>, aspect: Aspect) -> sql.R
 
   // Looking many names up is several times as fast in order of their ids.
   """
-    select rank, name, fingerprint, snapshots, worst_ms
-    from (select * from {tallied(pieces)} order by key) tally left join lateral (
-      select name, fingerprint from {viewer.labels()} where id = tally.key limit 1
+    select minus_ms as rank, name, fingerprint, snapshots, worst_ms
+    from (select * from {summed(pieces)} order by key) total left join lateral (
+      select name, fingerprint from {viewer.labels()} where id = total.key limit 1
     ) found on true
     """
 }
 
 // Postgres is given the zone's offsets and not its name, since it takes a name such as CET for an
 // abbreviation, which has no summer time.
-fn hourly_parts(blames: sql.Rows<Blame>, culprit: Culprit, local: Zone) -> sql.Rows<PartRow> {
+fn hourly_parts(
+  blames: sql.Rows<SnapshotBlame>,
+  culprit: Culprit,
+  local: Zone,
+) -> sql.Rows<PartRow> {
   var starts: List<Moment> = [culprit.first_seen_at]
   while local.next_change(starts[starts.size - 1]) is some(change)
       and change <= culprit.last_seen_at {
@@ -138,7 +150,7 @@ fn hourly_parts(blames: sql.Rows<Blame>, culprit: Culprit, local: Zone) -> sql.R
     from {blames}
     """
   """
-    select rank, to_char(key, 'FM00') as name, '' as fingerprint, snapshots, worst_ms
-    from {tallied(pieces)}
+    select minus_ms as rank, to_char(key, 'FM00') as name, '' as fingerprint, snapshots, worst_ms
+    from {summed(pieces)}
     """
 }

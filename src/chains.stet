@@ -25,7 +25,7 @@ pub data Blame { end: End, time: Tally }
 pub fn follow(waits: Waits, covered_ms: CoveredMs) -> List<Blame> {
   claim never panics
   claim terminates
-  claim result.sum(blame => blame.time.ms) == waits.waiting_count() * covered_ms
+  claim result.sum(blame => blame.time.ms) == waits.ordinary_waiter_count() * covered_ms
   claim every blame in result { blame.time.ms > 0 }
   claim every blame in result {
     if blame.end is :head(head) { is_fair_head(head, waits.sessions) }
@@ -188,11 +188,11 @@ fn circles_of(blockers: [List<Int>], grouped: Groups) -> List<Int?> {
 
 // The time that each node holds before any is passed on.
 fn own_time(listed: [Session], covered_ms: CoveredMs) -> List<Int> {
-  claim result.sum() == listed.count(session => session.counts_as_waiting()) * covered_ms
+  claim result.sum() == listed.count(session => session.is_ordinary_waiter()) * covered_ms
   claim every ms in result { ms >= 0 }
   claim is_own_time(result, listed, covered_ms)
 
-  var held = listed.map(session => if session.counts_as_waiting() { Int(covered_ms) } else { 0 })
+  var held = listed.map(session => if session.is_ordinary_waiter() { Int(covered_ms) } else { 0 })
   held.push(0)
   held
 }

@@ -178,7 +178,7 @@ test "up to sixty sessions are blamed as the plain version does, to the millisec
   for listed in [ordinary, plain.draw_marks(edit rng, ordinary)] {
     found = follow(Waits.of(listed), covered_ms)
     expect found.map(blame => ids_and_ms(causes.members(blame.end), blame.time.ms)).sorted()
-      == plain.shares(listed, covered_ms).map(share => ids_and_ms(share.members, share.ms)).sorted()
+      == plain.blames(listed, covered_ms).map(blame => ids_and_ms(blame.members, blame.ms)).sorted()
   }
 }
 
@@ -191,7 +191,7 @@ fn added_up(pairs: [(Int?, Int)]) -> Map<Int?, Int> {
 fn expect_plain_shares(listed: SessionList, covered_ms: CoveredMs) {
   waits = Waits.of(listed)
   for blame in follow(waits, covered_ms) {
-    end = plain.Share { members: causes.members(blame.end), ms: blame.time.ms }
+    end = plain.Blame { members: causes.members(blame.end), ms: blame.time.ms }
     arrivals = end.arrivals(listed, covered_ms)
     expect added_up(blame.time.waiters.map(share => (waits.sessions.get(share.node)?.id, share.ms)))
       == added_up(arrivals.map(each => (some(each.waiter.id), each.ms)))

@@ -19,7 +19,11 @@ pub const room_to_follow = http.Options { cpu: 10s, memory: 1 << 30 }
 pub data Snapshot { taken_at: Moment, interval_ms: IntervalMs, waits: Waits }
 
 fn Snapshot.sample(self) -> Sample {
-  Sample { taken_at: @taken_at, interval_ms: @interval_ms, has_waiting: @waits.waiting_count() > 0 }
+  Sample {
+    taken_at: @taken_at,
+    interval_ms: @interval_ms,
+    has_ordinary_waiter: @waits.ordinary_waiter_count() > 0,
+  }
 }
 
 pub data SnapshotRow {
@@ -70,15 +74,15 @@ pub data Neighbor is Row { sample: Sample, place: Place }
 
 fn first_from(edit tx: Tx, collector: Collector, time: Moment) -> Neighbor? {
   tx.one<Neighbor>("""
-    select taken_at, interval_ms, waiting_sessions > 0 as has_waiting, covered_ms, part
+    select taken_at, interval_ms, waiting_sessions > 0 as has_ordinary_waiter, covered_ms, part
     from {collector.snapshots()} where taken_at >= {time} order by taken_at limit 1
     """)
 }
 
 fn last_before(edit tx: Tx, collector: Collector, time: Moment) -> Sample? {
   tx.one<Sample>("""
-    select taken_at, interval_ms, waiting_sessions > 0 as has_waiting from {collector.snapshots()}
-    where taken_at < {time} order by taken_at desc limit 1
+    select taken_at, interval_ms, waiting_sessions > 0 as has_ordinary_waiter
+    from {collector.snapshots()} where taken_at < {time} order by taken_at desc limit 1
     """)
 }
 
@@ -106,7 +110,7 @@ fn save(
     taken_at: snapshot.taken_at,
     interval_ms: snapshot.interval_ms,
     sessions: json.AsText(snapshot.waits.sessions),
-    waiting_sessions: snapshot.waits.waiting_count(),
+    waiting_sessions: snapshot.waits.ordinary_waiter_count(),
     has_circular_wait: totals.any(total => total.cause.kind == :circular_wait),
     place,
   }

@@ -1,6 +1,6 @@
-// An incident is a run of consecutive snapshots that all show waiting. Each snapshot records its
-// part in one, and the rest is worked out when it's asked for, so a late snapshot can join two
-// incidents or split one.
+// An incident is a run of consecutive snapshots that all show an ordinary session waiting. Each
+// snapshot records its role in one, in the column `part`. The rest is worked out when it's asked
+// for, so a late snapshot can join two incidents or split one.
 import error
 import json { Json }
 import sql { Row }
@@ -13,7 +13,7 @@ import ./access { Bearer, Snapshots, Viewer }
 import ./parameters
 import ./periods { Period }
 import ./rankings { Ranking }
-import ./timeline { Part }
+import ./timeline { IncidentRole }
 
 pub fn add_routes(edit router: http.Router<Bearer>) {
   router.query("GET /clients/:client_id/incidents", list_incidents)
@@ -32,7 +32,7 @@ data Incident is Json, Row {
   has_circular_wait: Bool,
 }
 
-// The incidents that these snapshots open. The parts are written out so that their indexes fit.
+// The incidents that these snapshots open. The roles are written out so that their indexes fit.
 fn opened_by(viewer: Viewer, openings: sql.Rows<Snapshots>) -> sql.Rows<Incident> {
   """
     select opening.taken_at as first_seen_at, run.*
@@ -51,7 +51,8 @@ fn opened_by(viewer: Viewer, openings: sql.Rows<Snapshots>) -> sql.Rows<Incident
     """
 }
 
-data Placed is Row { taken_at: Moment, covered_ms: Int, part: Part }
+data Placed { taken_at: Moment, covered_ms: Int, role: IncidentRole }
+Placed is Row { role as "part" }
 
 fn first_snapshot(edit tx: Tx, viewer: Viewer, period: Period) -> Placed? {
   tx.one<Placed>("""
@@ -62,7 +63,7 @@ fn first_snapshot(edit tx: Tx, viewer: Viewer, period: Period) -> Placed? {
 
 // When the incident that this snapshot is part of was first seen.
 fn opening_time(edit tx: Tx, viewer: Viewer, snapshot: Placed) -> Moment {
-  require snapshot.part != :quiet
+  require snapshot.role != :quiet
 
   row.required(tx.one<Moment>("""
     select taken_at from {viewer.snapshots()} where part = 'opens' and taken_at <= {snapshot.taken_at}
@@ -80,7 +81,7 @@ fn list_incidents(
 ) -> Page<Incident> {
   parameters.allow_only(request, ["from", "to", "limit", "after"])
   var opened_in = period
-  if first_snapshot(edit tx, viewer, period) is some(first) and first.part == :continues {
+  if first_snapshot(edit tx, viewer, period) is some(first) and first.role == :continues {
     opened_in.from = opening_time(edit tx, viewer, first)
   }
 
@@ -101,7 +102,7 @@ fn show_incident(
   parameters.allow_only(request, ["limit", "after"])
   wanted = at.round_down(1ms)
   snapshot = error.found(first_snapshot(edit tx, viewer, Period { from: wanted }))
-  if snapshot.part == :quiet
+  if snapshot.role == :quiet
       or wanted <= snapshot.taken_at - Duration.from_ms(snapshot.covered_ms) {
     fail error.not_found()
   }

@@ -6,7 +6,7 @@ import ./sessions { Name, Session, State }
 // ## One snapshot
 
 // A head is one session that isn't waiting. The unlisted sessions have no members.
-pub data Share { members: List<Session>, ms: Int }
+pub data Blame { members: List<Session>, ms: Int }
 
 fn blockers(session: Session) -> List<Int> { Set.of(session.waits_for).keys().sorted() }
 
@@ -46,9 +46,9 @@ fn time_through(listed: [Session], ahead: Map<Int, Set<Int>>, covered_ms: Int) -
   }
 }
 
-pub fn shares(listed: [Session], covered_ms: Int) -> List<Share> {
+pub fn blames(listed: [Session], covered_ms: Int) -> List<Blame> {
   ahead = Map.of(listed, session => (session.id, ahead_of(session, listed)))
-  var by_members = Map<List<Int>, Share>()
+  var by_members = Map<List<Int>, Blame>()
   for id, ms in time_through(listed, ahead, covered_ms) {
     own = ahead.get(id) else Set<Int>()
     if ms == 0 or (own.size > 0 and not own.has(id)) { continue }
@@ -56,13 +56,13 @@ pub fn shares(listed: [Session], covered_ms: Int) -> List<Share> {
     members = listed
       .filter(other => other.id == id or (own.has(other.id) and ahead[other.id].has(id)))
       .sorted_by(member => member.id)
-    by_members.get_or_insert(members.map(member => member.id), Share { members, ms: 0 }).ms += ms
+    by_members.get_or_insert(members.map(member => member.id), Blame { members, ms: 0 }).ms += ms
   }
 
   by_members.values()
 }
 
-pub fn Share.kind(self) -> Str {
+pub fn Blame.kind(self) -> Str {
   first = @members.first() else return "unlisted"
   if not first.waits_for.is_empty() { return "circular_wait" }
   if first.state == :active { "running" } else { first.state.name }
@@ -72,7 +72,7 @@ pub fn Share.kind(self) -> Str {
 pub data Passed { waiter: Session, to: Int, ms: Int }
 
 // What came to this head, circle or set of unlisted sessions. A circle's member keeps its own time.
-pub fn Share.arrivals(self, listed: [Session], covered_ms: Int) -> List<Passed> {
+pub fn Blame.arrivals(self, listed: [Session], covered_ms: Int) -> List<Passed> {
   ahead = Map.of(listed, session => (session.id, ahead_of(session, listed)))
   through = time_through(listed, ahead, covered_ms)
   var passed = List<Passed>()
@@ -102,7 +102,7 @@ pub fn Share.arrivals(self, listed: [Session], covered_ms: Int) -> List<Passed> 
 }
 
 // By kind and statements. A drawn statement is its own shape.
-fn Share.cause(self) -> Text {
+fn Blame.cause(self) -> Text {
   "{@kind()} [{Set.of(@members.map(member => member.statement)).keys().sorted().join(",")}]"
 }
 
@@ -116,7 +116,7 @@ pub data Worked {
   sessions: List<Session>,
   covered_ms: Int,
   waiting: Int,
-  shares: List<Share>,
+  blames: List<Blame>,
   opened_ms: Int?,
 }
 
@@ -135,7 +135,7 @@ pub fn work_out(sent: [Taken]) -> List<Worked> {
       sessions: taken.sessions,
       covered_ms,
       waiting,
-      shares: shares(taken.sessions, covered_ms),
+      blames: blames(taken.sessions, covered_ms),
       opened_ms: if waiting > 0 { opened_ms } else { none },
     })
   }
@@ -146,7 +146,7 @@ pub fn work_out(sent: [Taken]) -> List<Worked> {
 pub fn Worked.waited_ms(self) -> Int { @waiting * @covered_ms }
 
 pub fn Worked.circular_ms(self) -> Int {
-  @shares.filter(share => share.kind() == "circular_wait").sum(share => share.ms)
+  @blames.filter(blame => blame.kind() == "circular_wait").sum(blame => blame.ms)
 }
 
 pub data Entry { ms: Int = 0, seen_ms: List<Int> = [] }
@@ -154,9 +154,9 @@ pub data Entry { ms: Int = 0, seen_ms: List<Int> = [] }
 pub fn ranking(worked: [Worked]) -> Map<Text, Entry> {
   var entries = Map<Text, Entry>()
   for snapshot in worked {
-    for share in snapshot.shares {
-      edit entry = entries.get_or_insert(share.cause(), Entry {})
-      entry.ms += share.ms
+    for blame in snapshot.blames {
+      edit entry = entries.get_or_insert(blame.cause(), Entry {})
+      entry.ms += blame.ms
       entry.seen_ms.push_unique(snapshot.ms)
     }
   }
@@ -183,8 +183,8 @@ pub fn breakdown(worked: [Worked], cause: Str, by: Str) -> List<Part> {
   var parts = Map<Text?, Part>()
   for snapshot in worked {
     var given = Map<Text?, Int>()
-    for share in snapshot.shares.filter(each => each.cause() == cause) {
-      for passed in share.arrivals(snapshot.sessions, snapshot.covered_ms) {
+    for blame in snapshot.blames.filter(each => each.cause() == cause) {
+      for passed in blame.arrivals(snapshot.sessions, snapshot.covered_ms) {
         given.get_or_insert(name_by(by, passed, snapshot.sessions), 0) += passed.ms
       }
     }

@@ -31,7 +31,7 @@ pub fn Session.is_waiting(self) -> Bool {
 pub fn Session.is_background(self) -> Bool { @background == true }
 
 // Nobody minds that a background session waits, though its waits are still links in a chain.
-pub fn Session.counts_as_waiting(self) -> Bool {
+pub fn Session.is_ordinary_waiter(self) -> Bool {
   claim result == (@waits_for.size > 0 and @background != true)
 
   @is_waiting() and not @is_background()
@@ -108,7 +108,7 @@ pub fn Waits.of(listed: SessionList) -> Waits {
   claim fails == lists_one_twice(listed)
   claim if succeeds { result.is_from(listed) }
   claim if succeeds {
-    result.waiting_count() == listed.count(session => session.counts_as_waiting())
+    result.ordinary_waiter_count() == listed.count(session => session.is_ordinary_waiter())
   }
 
   waited_for = blocker_ids(listed)
@@ -118,8 +118,8 @@ pub fn Waits.of(listed: SessionList) -> Waits {
     invariant kept.size <= at and is_in_order(kept) and is_in_order(sorted[..at])
     invariant every earlier in kept { earlier.id <= sorted[at - 1].id }
     invariant every earlier in kept { is_rising(earlier.waits_for) }
-    invariant kept.count(each => each.counts_as_waiting())
-      == sorted[..at].count(each => each.counts_as_waiting())
+    invariant kept.count(each => each.is_ordinary_waiter())
+      == sorted[..at].count(each => each.is_ordinary_waiter())
     invariant every earlier in sorted[..at] {
       if is_involved(earlier, listed) { is_among(earlier, kept) }
     }
@@ -163,4 +163,6 @@ fn known(name: Name?) -> Name? {
   if name == "" { none } else { name }
 }
 
-pub fn Waits.waiting_count(self) -> Int { @sessions.count(session => session.counts_as_waiting()) }
+pub fn Waits.ordinary_waiter_count(self) -> Int {
+  @sessions.count(session => session.is_ordinary_waiter())
+}

@@ -3,10 +3,10 @@ fn session(id: Int, waits_for: [Int]) -> Session { Session { id, state: :active,
 test "sessions are put in order, and those that have no part in a wait are left out" {
   waits = Waits.of([session(9, [7, 2, 7]), session(5, []), session(2, [])])
   expect waits.sessions == [session(2, []), session(9, [2, 7])]
-  expect waits.waiting_count() == 1
+  expect waits.ordinary_waiter_count() == 1
 }
 
-test "a snapshot may be empty" { expect Waits.of([]).waiting_count() == 0 }
+test "a snapshot may be empty" { expect Waits.of([]).ordinary_waiter_count() == 0 }
 
 test "a session can't be listed twice, even if it has no part in a wait" {
   expect Waits.of([session(4, []), session(1, []), session(4, [])]) fails ListedTwice { id: 4 }

@@ -44,17 +44,17 @@ data Detail is Json {
   taken_at: Moment,
   covered_ms: Int,
   waited_ms: Int,
-  culprits: List<Culprit>,
+  culprits: List<ShownBlame>,
   sessions: List<Session>,
 }
 
 // A head, a circle or the unlisted sessions. Its fingerprint is its entry's in a ranking, unless
 // the snapshot was saved when its statements had other shapes.
-data Culprit is Json { kind: Kind, session_ids: List<Int>, blamed_ms: Int, fingerprint: Text }
+data ShownBlame is Json { kind: Kind, session_ids: List<Int>, blamed_ms: Int, fingerprint: Text }
 
-fn Culprit.of(blame: Blame) -> Culprit {
+fn ShownBlame.of(blame: Blame) -> ShownBlame {
   cause = causes.of(blame.end)
-  Culprit {
+  ShownBlame {
     kind: cause.kind,
     session_ids: causes.members(blame.end).map(member => member.id),
     blamed_ms: blame.time.ms,
@@ -75,7 +75,7 @@ fn show_snapshot(viewer: Viewer, edit tx: Tx, request: http.Request, taken_at: M
     taken_at: row.taken_at,
     covered_ms: row.place.covered_ms,
     waited_ms: row.waiting_sessions * row.place.covered_ms,
-    culprits: blames.map(blame => Culprit.of(blame)),
+    culprits: blames.map(blame => ShownBlame.of(blame)),
     sessions: waits.sessions,
   }
 }

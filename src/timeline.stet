@@ -6,15 +6,15 @@ import ./chains { CoveredMs }
 // How often a collector takes a snapshot, which is at least once an hour.
 pub type IntervalMs = Int where 1 <= it <= 3_600_000
 
-pub data Sample { taken_at: Moment, interval_ms: IntervalMs, has_waiting: Bool }
+pub data Sample { taken_at: Moment, interval_ms: IntervalMs, has_ordinary_waiter: Bool }
 pub Sample is Row
 
 // An incident is a snapshot that opens one, and the run of those after it that continue it.
-pub type Part = quiet | opens | continues
-pub Part is Row
+pub type IncidentRole = quiet | opens | continues
+pub IncidentRole is Row
 
-pub data Place { covered_ms: CoveredMs, part: Part }
-pub Place is Row
+pub data Place { covered_ms: CoveredMs, role: IncidentRole }
+pub Place is Row { role as "part" }
 
 // A collector may be half an interval late. Any later, and a snapshot was missed.
 spec fn is_consecutive(previous: Sample, sample: Sample) -> Bool {
@@ -32,11 +32,11 @@ pub fn place(previous: Sample?, sample: Sample) -> Place {
       sample.interval_ms
     }
 
-  claim (result.part == :quiet) == not sample.has_waiting
-  claim (result.part == :continues)
-    == (sample.has_waiting
+  claim (result.role == :quiet) == not sample.has_ordinary_waiter
+  claim (result.role == :continues)
+    == (sample.has_ordinary_waiter
       and previous is some(before)
-      and before.has_waiting
+      and before.has_ordinary_waiter
       and is_consecutive(before, sample))
 
   // No millisecond is counted twice, and a collector's outage isn't counted as waiting.
@@ -49,14 +49,15 @@ pub fn place(previous: Sample?, sample: Sample) -> Place {
   if previous is some(before) {
     gap_ms = sample.taken_at.ms() - before.taken_at.ms()
     if gap_ms <= sample.interval_ms + sample.interval_ms / 2 {
-      return Place { covered_ms: gap_ms, part: part_of(sample.has_waiting, before.has_waiting) }
+      role = role_of(sample.has_ordinary_waiter, before.has_ordinary_waiter)
+      return Place { covered_ms: gap_ms, role }
     }
   }
 
-  Place { covered_ms: sample.interval_ms, part: part_of(sample.has_waiting, false) }
+  Place { covered_ms: sample.interval_ms, role: role_of(sample.has_ordinary_waiter, false) }
 }
 
-table part_of(has_waiting: Bool, follows_waiting: Bool) -> Part {
+table role_of(has_ordinary_waiter: Bool, follows_incident: Bool) -> IncidentRole {
   false | _     => :quiet
   true  | false => :opens
   true  | true  => :continues

@@ -15,7 +15,7 @@ pub type Kind = value | cut_string | sign | half_mark | other
 pub data Token { kind: Kind, text: Str }
 
 // What the tokens so far say about the next one. The literal words are true, false and null.
-table Place          | expects_operand: Bool | has_literal_words: Bool {
+table Context        | expects_operand: Bool | has_literal_words: Bool {
   before_operand     | true                  | true
   after_operand      | false                 | true
   after_as_is_or_not | true                  | false
@@ -27,7 +27,7 @@ table Place          | expects_operand: Bool | has_literal_words: Bool {
 pub type Reader {
   statement: Str,
   scanner: Scanner,
-  place: Place = :before_operand,
+  context: Context = :before_operand,
   phrase: Phrase = :start,
   signs_end: Size = 0,
 }
@@ -47,12 +47,12 @@ pub Reader is Iterator {
     if @eat_made_up_name() { return @value(:value) }
 
     text = if operator_chars.has(first) { @eat_operator() } else { @eat_other(first) }
-    if @place.has_literal_words and text is "true" | "false" | "null" { return @value(:value) }
+    if @context.has_literal_words and text is "true" | "false" | "null" { return @value(:value) }
 
     if @scanner.is_at_end() and text is "/" | "-" { return Token { kind: :half_mark, text } }
 
-    kind: Kind = if @place.expects_operand and text is "+" | "-" { :sign } else { :other }
-    @place = @place.after(text)
+    kind: Kind = if @context.expects_operand and text is "+" | "-" { :sign } else { :other }
+    @context = @context.after(text)
     @phrase = phrase_after(@phrase, text)
     Token { kind, text }
   }
@@ -61,13 +61,13 @@ pub Reader is Iterator {
 // Finishes a value whose literal or name has been read.
 fn Reader.value(edit self, kind: Kind) -> Token {
   while skip_gap(edit @scanner) == ':' and attempt(edit @scanner, skip_cast) {}
-  @place = :after_operand
+  @context = :after_operand
   @phrase = phrase_after(@phrase, "?")
   Token { kind, text: "?" }
 }
 
 // A word that could be a column has to count as one, or n - 1 would be ranked with n + 1.
-fn Place.after(self, token: Str) -> Place {
+fn Context.after(self, token: Str) -> Context {
   if not is_in_word(Char(token[0])) {
     return match token[0] {
       '.' => :after_dot
@@ -152,7 +152,9 @@ const sign_chars = ascii_set("+-")
 // Some drivers write ? for a value. Where an operand is due, only the geometric ?- and ?| are
 // operators.
 fn Reader.eat_placeholder(edit self) -> Bool {
-  @place.expects_operand and @scanner.rest.first_bytes(3) is not "?- " | "?| " and @scanner.eat("?")
+  @context.expects_operand
+    and @scanner.rest.first_bytes(3) is not "?- " | "?| "
+    and @scanner.eat("?")
 }
 
 // As in Postgres, an operator is a run of its characters, and only ends in a sign if it has one

@@ -50,7 +50,8 @@ fn upload(collector: Collector, edit tx: Tx, new: NewSnapshot) -> http.Response 
 
   taken_at = new.taken_at.round_down(1ms)
   snapshot = Snapshot { taken_at, interval_ms: new.interval_ms, waits }
-  receipt = json.encode(Receipt { taken_at, waiting_sessions: snapshot.waits.waiting_count() })
+  receipt =
+    json.encode(Receipt { taken_at, waiting_sessions: snapshot.waits.ordinary_waiter_count() })
   match history.add(edit tx, collector, snapshot) {
     :added => http.json(201, receipt)
     :repeated => http.json(200, receipt)

@@ -92,8 +92,8 @@ pub fn expect_incident_at(client: Client, worked: [Worked], ms: Int) {
 
 pub fn expect_snapshot_page(client: Client, snapshot: Worked) {
   shown = client.get("/snapshots/{at(snapshot.ms)}")
-  expected = snapshot.shares.map(share => {
-    "{share.ms} {share.kind()} {json.encode(share.members.map(member => member.id))}"
+  expected = snapshot.blames.map(blame => {
+    "{blame.ms} {blame.kind()} {json.encode(blame.members.map(member => member.id))}"
   })
 
   expect columns(shown, "culprits", ["blamed_ms", "kind", "session_ids"]).sorted()

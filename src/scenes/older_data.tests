@@ -49,6 +49,15 @@ test "fingerprints never change, since saved entries are found by them" {
   })
 }
 
+test "a breakdown's next is written as it always was, so paging goes on across an upgrade" {
+  with_server(() => {
+    acme = add_client("acme")
+    _ = acme.upload(0, [running(1, "LOCK t"), waiting(2, 1, "a"), waiting(3, 1, "b")])
+    expect acme.break_down("by=waiter&limit=1").text_at("next")
+      == "g3x4h6u87GPB2PNFLTEwMDDB2PNBYcHY81hAY2E5NzgxMTJjYTFiYmRjYWZhYzIzMWIzOWEyM2RjNGRhNzg2ZWZmODE0N2M0ZTcyYjk4MDc3ODVhZmVlNDhiYhtIGf3rAA"
+  })
+}
+
 test "blame that was saved under an earlier shape keeps its entry, and still adds up" {
   with_server(() => {
     acme = add_client("acme")
