@@ -6,10 +6,9 @@ import tzdata
 import zone { Zone }
 import server/db { Tx }
 import server/http
-import server/owned
 import server/verbs { Verbs }
 import ./access { Bearer, Viewer }
-import ./parameters
+import ./parameters { Paging }
 import ./periods { Period }
 import ./rankings { Culprit }
 import ./splits { Aspect }
@@ -43,10 +42,10 @@ fn show_breakdown(
   fingerprint: Str,
   question: http.Later<Asked>,
   period: Period,
-  paging: owned.Wanted<100>,
+  paging: Paging,
 ) -> Breakdown {
   // If `by` was mistyped, the reply names what was sent, and not just what's missing.
-  parameters.allow_only(request, ["by", "zone", "from", "to", "limit", "after"])
+  parameters.allow_only(request, parameters.of_page_and_period + ["by", "zone"])
   asked = question.read()
   local = error.check_field("zone", tzdata.load(asked.zone), "isn't the IANA name of a time zone")
   culprit = error.found(

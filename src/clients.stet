@@ -5,10 +5,9 @@ import sql { Row }
 import server/auth
 import server/db { Page, Tx }
 import server/http { Created, MaybeStaff, Staff }
-import server/owned
 import server/verbs { Verbs }
 import ./access { Bearer, TokenKind }
-import ./parameters
+import ./parameters { Paging }
 
 pub fn add_routes(edit router: http.Router<Bearer>) {
   router.change("POST /clients", add_client)
@@ -29,13 +28,9 @@ fn add_client(consultant: Staff<Bearer>, edit tx: Tx, new: NewClient) -> Created
   Created(added else fail error.conflict("Another client has that name.", code: "name_taken"))
 }
 
-fn list_clients(
-  user: MaybeStaff<Bearer>,
-  request: http.Request,
-  paging: owned.Wanted<100>,
-) -> Page<Client> {
+fn list_clients(user: MaybeStaff<Bearer>, request: http.Request, paging: Paging) -> Page<Client> {
   visible = access.visible_clients(user)
-  parameters.allow_only(request, ["limit", "after"])
+  parameters.allow_only(request, parameters.of_page)
   db.page<Client>(visible, "id", paging.page())
 }
 

@@ -6,11 +6,10 @@ import json { Json }
 import sql { Row }
 import server/db { Page, Tx }
 import server/http
-import server/owned
 import server/row
 import server/verbs { Verbs }
 import ./access { Bearer, Snapshots, Viewer }
-import ./parameters
+import ./parameters { Paging }
 import ./periods { Period }
 import ./rankings { Ranking }
 import ./timeline { IncidentRole }
@@ -19,8 +18,6 @@ pub fn add_routes(edit router: http.Router<Bearer>) {
   router.query("GET /clients/:client_id/incidents", list_incidents)
   router.query("GET /clients/:client_id/incidents/:at", show_incident)
 }
-
-type Paging = owned.Wanted<100>
 
 data Incident is Json, Row {
   first_seen_at: Moment,
@@ -79,7 +76,7 @@ fn list_incidents(
   period: Period,
   paging: Paging,
 ) -> Page<Incident> {
-  parameters.allow_only(request, ["from", "to", "limit", "after"])
+  parameters.allow_only(request, parameters.of_page_and_period)
   var opened_in = period
   if first_snapshot(edit tx, viewer, period) is some(first) and first.role == :continues {
     opened_in.from = opening_time(edit tx, viewer, first)
@@ -99,7 +96,7 @@ fn show_incident(
   at: Moment,
   paging: Paging,
 ) -> Report {
-  parameters.allow_only(request, ["limit", "after"])
+  parameters.allow_only(request, parameters.of_page)
   wanted = at.round_down(1ms)
   snapshot = error.found(first_snapshot(edit tx, viewer, Period { from: wanted }))
   if snapshot.role == :quiet

@@ -3,12 +3,11 @@ import json { Json }
 import sql { Row }
 import server/db { PageRequest, Tx }
 import server/http
-import server/owned
 import server/row
 import server/verbs { Verbs }
 import ./access { Bearer, Viewer }
 import ./causes { Kind }
-import ./parameters
+import ./parameters { Paging }
 import ./periods { Period }
 
 pub fn add_routes(edit router: http.Router<Bearer>) {
@@ -20,9 +19,9 @@ fn show_ranking(
   edit tx: Tx,
   request: http.Request,
   period: Period,
-  paging: owned.Wanted<100>,
+  paging: Paging,
 ) -> Ranking {
-  parameters.allow_only(request, ["from", "to", "limit", "after"])
+  parameters.allow_only(request, parameters.of_page_and_period)
   rank(edit tx, viewer, period, paging.page())
 }
 

@@ -4,13 +4,12 @@ import json { Json }
 import sql { Row }
 import server/db { Page, Tx }
 import server/http
-import server/owned
 import server/verbs { Verbs }
 import ./access { Bearer, Viewer }
 import ./causes { Kind }
 import ./chains { Blame }
 import ./history { SnapshotRow }
-import ./parameters
+import ./parameters { SnapshotPaging }
 import ./periods { Period }
 import ./sessions { Session }
 
@@ -34,9 +33,9 @@ fn list_snapshots(
   edit tx: Tx,
   request: http.Request,
   period: Period,
-  paging: owned.Wanted<1000>,
+  paging: SnapshotPaging,
 ) -> Page<Summary> {
-  parameters.allow_only(request, ["from", "to", "limit", "after"])
+  parameters.allow_only(request, parameters.of_page_and_period)
   tx.page<Summary>(period.narrow(viewer.snapshots()), "taken_at", paging.page())
 }
 
