@@ -94,9 +94,12 @@ class Connection:
             answer += line
         watchdog.cancel()
         if not line:
-            self.psql.communicate()
+            self.close()
             raise ConnectionError
         return json.loads(answer.decode(errors="replace")) if answer else None
+
+    def close(self):
+        self.psql.communicate()
 
     def give_up(self):
         log(f"The database has been silent for {SILENCE_SECONDS} s.")
@@ -128,12 +131,12 @@ def find_waits(reading, leader_of):
     """
     holders, queues = collections.defaultdict(set), collections.defaultdict(list)
     for lock in reading["locks"]:
-        lock["owner"] = leader_of.get(lock["pid"], lock["pid"])
+        owner = leader_of.get(lock["pid"], lock["pid"])
         if lock["granted"]:
             for wanted_mode in CONFLICTS[lock["mode"]]:
-                holders[lock["target"], wanted_mode].add(lock["owner"])
+                holders[lock["target"], wanted_mode].add(owner)
         else:
-            queues[lock["target"]].append(lock)
+            queues[lock["target"]].append({**lock, "owner": owner})
 
     waits = {waiter["owner"]: set() for queue in queues.values() for waiter in queue}
     later_blockers, still_waiting = dict(reading["blockers"]), set(map(tuple, reading["still_waiting"]))
@@ -152,10 +155,11 @@ def find_waits(reading, leader_of):
 
 
 def snapshot_of(reading):
-    sessions = reading["sessions"]
-    leader_of = {session["id"]: session.pop("leader") or session["id"] for session in sessions}
+    leader_of = {session["id"]: session["leader"] or session["id"] for session in reading["sessions"]}
     waits = find_waits(reading, leader_of)
+    sessions = [dict(session) for session in reading["sessions"]]
     for session in sessions:
+        del session["leader"]  # The service refuses a field that it doesn't know.
         session["waits_for"] = list(waits.get(leader_of[session["id"]], []))
     return {"taken_at": reading["taken_at"], "interval_ms": 1000 * INTERVAL_SECONDS, "sessions": sessions}
 

@@ -43,7 +43,7 @@ def check_load(database, name, transactions, seconds):
                 found_count += len(waits)
             assert load.returncode == 0 and "number of failed transactions: 0 " in load.stdout.read()
         next_snapshot(client)
-    connection.psql.communicate()
+    connection.close()
 
     print(f"{name}: {len(counts)} readings found {found_count} waiters, of about {sum(counts)}", flush=True)
     assert 2 * found_count >= sum(counts) > 0

@@ -82,7 +82,7 @@ def check_failed_query_keeps_connection(database):
     connection = collector.Connection(database.url)
     pid = connection.ask("select pg_backend_pid()")
     assert connection.ask("select 1 / 0") is None and connection.ask("select pg_backend_pid()") == pid
-    connection.psql.communicate()
+    connection.close()
 
 
 def check_full_backlog_keeps_latest():

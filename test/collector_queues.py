@@ -1,5 +1,6 @@
 #!/usr/bin/env python3
 """While nothing moves, the collector finds just the waits that Postgres's own pg_blocking_pids does."""
+import copy
 import itertools
 import json
 import random
@@ -27,7 +28,9 @@ def check_standstill(database, connection, story):
     while True:
         before, reading, after = true_waits(database), connection.ask(collector.QUERY), true_waits(database)
         if before == after and all(lock["granted"] or lock["waitstart"] for lock in reading["locks"]):
+            as_read = copy.deepcopy(reading)
             assert waits_in(reading) == before, (story, reading, before)
+            assert reading == as_read, "the collector changed its reading"
             return before
 
 
@@ -102,4 +105,4 @@ with real_time_scene() as database:
 
     check_parallel_query(database, connection)
     check_queue_that_moved(database, connection)
-    connection.psql.communicate()
+    connection.close()
