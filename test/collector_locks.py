@@ -2,7 +2,8 @@
 """The collector finds real deadlocks and queues, and sends each session's names and mark."""
 import subprocess
 
-from watched import collecting, next_snapshot, ranked, real_time_scene, wait_until
+from service import wait_until
+from watched import collecting, next_snapshot, ranked, real_time_scene
 
 
 def check_deadlocks(database):

@@ -8,7 +8,8 @@ import threading
 import time
 import urllib.parse
 
-from watched import collecting, collector, next_snapshot, real_time_scene, snapshots, wait_until
+from service import wait_until
+from watched import collecting, collector, next_snapshot, real_time_scene, snapshots
 
 TROUBLE_SECONDS = 3
 

@@ -5,7 +5,8 @@ import itertools
 import json
 import random
 
-from watched import collector, real_time_scene, wait_until, waits_in
+from service import wait_until
+from watched import collector, real_time_scene, waits_in
 
 MODES = [
     "ACCESS SHARE", "ROW SHARE", "ROW EXCLUSIVE", "SHARE UPDATE EXCLUSIVE",

@@ -5,8 +5,8 @@ import pathlib
 import subprocess
 import time
 
-from service import CONSULTANT, ask
-from watched import collecting, collector, real_time_scene, snapshots, wait_until
+from service import CONSULTANT, ask, wait_until
+from watched import collecting, collector, real_time_scene, snapshots
 
 REFUSAL_COUNT = 4
 

@@ -1,6 +1,7 @@
 #!/usr/bin/env python3
 """Runs the built server on the longest statements that it takes."""
-from service import MAX_BODY, check_largest, running_server, session
+from large_uploads import check_adds_up
+from service import MAX_BODY, running_server, session
 
 # Each is repeated to fill an upload, and would show memory or time that grows too fast.
 PIECES = {
@@ -16,5 +17,5 @@ PIECES = {
 with running_server():
     for name, piece in PIECES.items():
         statement = "values " + piece * ((MAX_BODY - 400) // len(piece))
-        check_largest(name, [session(0, [], statement), session(1, [0])])
-    check_largest("autovacuum", [session(0, [], "autovacuum: VACUUM " + "T" * (MAX_BODY - 400)), session(1, [0])])
+        check_adds_up(name, [session(0, [], statement), session(1, [0])])
+    check_adds_up("autovacuum", [session(0, [], "autovacuum: VACUUM " + "T" * (MAX_BODY - 400)), session(1, [0])])

@@ -1,28 +1,20 @@
 #!/usr/bin/env python3
 """Holds the built server up in the middle of its transactions, as a large snapshot holds up a core."""
 import concurrent.futures
-import os
 import signal
 import subprocess
 import time
 
-from service import CONSULTANT, Client, at, call, running_server, session
-
-PSQL = ["psql", os.environ["DATABASE_URL"], "-qAt"]
+from service import CONSULTANT, PSQL, Client, at, call, run_sql, running_server, session, wait_until
 
 # The CPU time that one request may take. Every other request on its core waits that long too.
 PAUSE_SECONDS = 10
 
 
-def wait_for_locks(condition, count):
-    query = f"""
+def count_with_lock(condition):
+    return int(run_sql(f"""
         select count(distinct pid) from pg_locks join pg_stat_activity using (pid)
-        where datname = current_database() and {condition}"""
-    for _ in range(600):
-        if int(subprocess.check_output(PSQL + ["-c", query])) >= count:
-            return
-        time.sleep(0.05)
-    raise TimeoutError(condition)
+        where datname = current_database() and {condition}"""))
 
 
 def statuses_after_pause(server, requests):
@@ -30,9 +22,10 @@ def statuses_after_pause(server, requests):
     with concurrent.futures.ThreadPoolExecutor(len(requests)) as pool:
         with subprocess.Popen(PSQL, stdin=subprocess.PIPE, text=True) as locker:
             print("begin; lock table client, snapshot;", file=locker.stdin, flush=True)
-            wait_for_locks("relation = 'snapshot'::regclass and mode = 'AccessExclusiveLock'", 1)
+            is_held = "relation = 'snapshot'::regclass and mode = 'AccessExclusiveLock'"
+            wait_until(lambda: count_with_lock(is_held), seconds=60)
             replies = [pool.submit(request) for request in requests]
-            wait_for_locks("not granted", len(requests))
+            wait_until(lambda: count_with_lock("not granted") >= len(requests), seconds=60)
             server.send_signal(signal.SIGSTOP)
 
         time.sleep(PAUSE_SECONDS)

@@ -14,6 +14,21 @@ CONSULTANT = "a token for the consultant"
 MAX_SESSIONS = 20_000
 MAX_BODY = 16 << 20
 BREAKDOWNS = ["user", "application", "host", "waiter", "hour"]
+PSQL = ["psql", os.environ["DATABASE_URL"], "-qAt"]
+
+
+def wait_until(find, seconds=20, pause_seconds=0.05):
+    """Returns what was found."""
+    deadline = time.monotonic() + seconds
+    while not (found := find()):
+        assert time.monotonic() < deadline, f"it didn't happen within {seconds} s"
+        time.sleep(pause_seconds)
+    return found
+
+
+def run_sql(statement):
+    """Runs it on the server's own database, and returns what it printed."""
+    return subprocess.check_output(PSQL + ["-c", statement])
 
 
 def encode(body):
@@ -63,37 +78,10 @@ class Client:
         return ask(self.reader, self.path + path)
 
 
-def check_largest(name, sessions):
-    started = time.monotonic()
-    client = Client(name)
-    waiting = sum(1 for each in sessions if each["waits_for"] and not each.get("background"))
-
-    # The second is late, so both of them are worked out in one request.
-    assert client.upload(0.5, sessions) == 201
-    assert client.upload(0, sessions) == 201
-    ranking = client.get(f"/incidents/{at(0)}")["ranking"]
-    assert ranking["waited_ms"] == ranking["culprit_ms"] + ranking["circular_ms"] == waiting * 1500
-    shown = client.get(f"/snapshots/{at(0.5)}")
-    assert sum(each["blamed_ms"] for each in shown["culprits"]) == waiting * 500
-
-    worst = ranking["culprits"][0]
-    for by in BREAKDOWNS:
-        page = client.get(f"/culprits/{worst['fingerprint']}?by={by}")
-        rest_ms = worst["blamed_ms"] - sum(part["blamed_ms"] for part in page["parts"])
-        assert page["culprit"] == worst and (rest_ms > 0 if page["next"] else rest_ms == 0)
-    print(f"{name}: {time.monotonic() - started:.1f} s", flush=True)
-
-
-def wait_for_start(server):
-    for _ in range(600):
-        assert server.poll() is None, "the server stopped"
-        try:
-            if call(CONSULTANT, "/healthz")[0] == 200:
-                return
-        except OSError:
-            pass
-        time.sleep(0.1)
-    raise TimeoutError("the server didn't start")
+def has_started(server):
+    assert server.poll() is None, "the server stopped"
+    with contextlib.suppress(OSError):
+        return call(CONSULTANT, "/healthz")[0] == 200
 
 
 @contextlib.contextmanager
@@ -103,7 +91,7 @@ def running_server(alone=False):
     fcntl.flock(turn, fcntl.LOCK_EX if alone else fcntl.LOCK_SH)
     server = subprocess.Popen([os.environ["PROGRAM"]], env={**os.environ, "CONSULTANT_TOKEN": CONSULTANT})
     try:
-        wait_for_start(server)
+        wait_until(lambda: has_started(server), seconds=60)
         yield server
     finally:
         server.terminate()

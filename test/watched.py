@@ -9,19 +9,11 @@ import sys
 import tempfile
 import time
 
-from service import Client, running_server
+from service import Client, running_server, wait_until
 
 TOP = pathlib.Path(__file__).resolve().parent.parent
 sys.path.append(str(TOP))
 import collector
-
-
-def wait_until(find, seconds=20, pause_seconds=0.05):
-    deadline = time.monotonic() + seconds
-    while not (found := find()):
-        assert time.monotonic() < deadline, f"it didn't happen within {seconds} s"
-        time.sleep(pause_seconds)
-    return found
 
 
 class Session:

@@ -1,10 +1,8 @@
 #!/usr/bin/env python3
 """Times the built server's breakdowns of 50,000 snapshots, in each of which 30 sessions wait."""
-import os
-import subprocess
 import time
 
-from service import BREAKDOWNS, Client, running_server, session
+from service import BREAKDOWNS, Client, run_sql, running_server, session
 
 UPLOADS, COPIES, WAITERS = 100, 500, 30
 
@@ -28,7 +26,7 @@ def repeat_saved_rows():
             from generate_series(1, {COPIES - 1}) copy, {table}"""
         for table, columns in COLUMNS.items()
     ]
-    subprocess.run(["psql", os.environ["DATABASE_URL"], "-qc", ";".join(inserts)], check=True)
+    run_sql(";".join(inserts))
 
 
 def seconds_for(client, path):
@@ -38,7 +36,7 @@ def seconds_for(client, path):
 
 
 with running_server(alone=True):
-    client = Client("many")
+    client = Client("many snapshots")
     for second in range(UPLOADS):
         assert client.upload(second, freeze(second)) == 201
     repeat_saved_rows()

@@ -1,20 +1,17 @@
 #!/usr/bin/env python3
-"""Runs the built server on snapshots in which each of many statements waits for each of many others."""
-from service import MAX_SESSIONS, Client, at, running_server, session
+"""In the snapshots that have the most waits, each of many heads gets an equal share from each waiter."""
+from large_uploads import check_adds_up
+from service import MAX_SESSIONS, at, running_server, session
 
 # This is long enough that no share comes to nothing.
 INTERVAL_MS = 2_940_000
 
 
-def check_shares(head_count, waiter_count):
-    client = Client(f"{head_count} heads")
+def check_equal_shares(head_count, waiter_count):
     sessions = [
         session(i, [] if i < head_count else range(head_count), f"t{i}") for i in range(head_count + waiter_count)
     ]
-
-    # The second is late, so both of them are worked out in one request.
-    assert client.upload(INTERVAL_MS / 2000, sessions, INTERVAL_MS) == 201
-    assert client.upload(0, sessions, INTERVAL_MS) == 201
+    client = check_adds_up(f"{head_count} heads", sessions, INTERVAL_MS)
 
     worst = client.get("/culprits")["culprits"][0]
     share_ms = INTERVAL_MS * 3 // 2 // head_count
@@ -28,5 +25,5 @@ def check_shares(head_count, waiter_count):
 
 
 with running_server():
-    check_shares(1400, 1400)
-    check_shares(210, MAX_SESSIONS - 210)  # That's about as many waits as fit in an upload.
+    check_equal_shares(1400, 1400)
+    check_equal_shares(210, MAX_SESSIONS - 210)  # That's about as many waits as fit in an upload.
