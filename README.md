@@ -1,79 +1,181 @@
 # Who Blocked the Database
 
-An HTTP service on Postgres that follows chains of waiting database sessions to their head, and
-ranks the statements that cost everyone else the most time.
+This service tells a tuning consultant why a client's database freezes. It follows chains of waiting
+sessions to their head, and ranks the statements that cost everyone else the most time.
 
-A consultant adds clients. Each client's collector uploads regular snapshots of its database's
-sessions. The service blames the waiting in each on the heads of chains and on circular waits, joins
-consecutive snapshots into incidents, and shows each client its own ranking. Each culprit can be broken
-down by who it was, what it stopped, and when.
+A small collector runs beside the client's Postgres database, and uploads a *snapshot* of its sessions
+each second. The service blames the waiting in each snapshot on a *head*, which is a session that holds
+others up and waits for nobody, or on a *circle* of sessions that wait for each other. Those are the
+*culprits*. It joins consecutive snapshots that show waiting into *incidents*, and shows each client its
+own ranking. Each culprit can be broken down by who it was, what it stopped, and when.
 
-## Running it
-Build it with `stet build`, and give it a Postgres database (14 or later) in `DATABASE_URL`. It makes
-its own tables, and listens on `HOST` and `PORT`, which are 127.0.0.1 and 8080 unless they're set.
+## Trying it
+You need Stet, Postgres 14 or later, openssl, and curl 7.82 or later. Paste all of this into bash, in
+this folder. It starts the server on a throwaway database, adds a client and gets its two tokens. Then it
+uploads a snapshot in which 9 waits for 8, which waits for 7, and asks who is to blame and what they stopped.
 
-    export CONSULTANT_TOKEN=$(openssl rand -hex 16)
-    tmp/main &
+```sh
+stet build
+export CONSULTANT_TOKEN=$(openssl rand -hex 16)
+DATABASE_URL= DATA=$(mktemp -d) kit/bin/with-database tmp/main > tmp/server.log 2>&1 &
+SERVER=$!
+curl -s -o /dev/null --retry 60 --retry-delay 1 --retry-connrefused 127.0.0.1:8080/healthz
 
-Add a client and get its two tokens. Each is shown once, and asking again replaces it.
+api() { curl -s -w '\n' "127.0.0.1:8080$2" -H "Authorization: Bearer $1" "${@:3}"; }
+field() { grep -o "\"$1\":\"[^\"]*" | cut -d'"' -f4; }
 
-    api() { curl -s "127.0.0.1:8080$2" -H "Authorization: Bearer $1" "${@:3}"; }
-    api $CONSULTANT_TOKEN /clients --json '{"name": "Acme"}'
-    COLLECTOR=$(api $CONSULTANT_TOKEN /clients/1/tokens/collector -X POST | cut -d'"' -f4)
-    READER=$(api $CONSULTANT_TOKEN /clients/1/tokens/reader -X POST | cut -d'"' -f4)
+api $CONSULTANT_TOKEN /clients --json '{"name": "Acme"}'
+COLLECTOR=$(api $CONSULTANT_TOKEN /clients/1/tokens/collector -X POST | field token)
+READER=$(api $CONSULTANT_TOKEN /clients/1/tokens/reader -X POST | field token)
 
-Upload a snapshot in which 9 waits for 8, which waits for 7, and ask who is to blame:
+api $COLLECTOR /snapshots --json '{
+  "taken_at": "2027-01-04T15:00:00Z", "interval_ms": 1000, "sessions": [
+    {"id": 7, "state": "idle_in_transaction", "statement": "UPDATE stock SET n = 5"},
+    {"id": 8, "state": "active", "statement": "ALTER TABLE stock ADD note text", "waits_for": [7]},
+    {"id": 9, "state": "active", "statement": "SELECT * FROM stock", "waits_for": [8]}]}'
 
-    api $COLLECTOR /snapshots --json '{
-      "taken_at": "2027-01-04T15:00:00Z", "interval_ms": 1000, "sessions": [
-        {"id": 7, "state": "idle_in_transaction", "statement": "UPDATE stock SET n = 5"},
-        {"id": 8, "state": "active", "statement": "ALTER TABLE stock ADD note text", "waits_for": [7]},
-        {"id": 9, "state": "active", "statement": "SELECT * FROM stock", "waits_for": [8]}]}'
-    api $READER /clients/1/culprits
-
-```json
-{"waited_ms": 2000, "culprit_ms": 2000, "circular_ms": 0, "next": null, "culprits": [
-  {"kind": "idle_in_transaction", "statements": ["update stock set n = ?"], "blamed_ms": 2000,
-   "snapshots": 1, "first_seen_at": "2027-01-04T15:00:00.000Z",
-   "last_seen_at": "2027-01-04T15:00:00.000Z", "fingerprint": "…"}]}
+api $READER /clients/1/culprits
+FINGERPRINT=$(api $READER /clients/1/culprits | field fingerprint)
+api $READER "/clients/1/culprits/$FINGERPRINT?by=waiter"
 ```
 
-## The collector
-To watch a real Postgres database (14 or later), whose address is in `WATCHED_URL`, start this once and
-leave it running. It needs Python 3.8 or later, and psql.
+It prints four answers, each on one line. The ranking blames session 7's forgotten transaction for two
+seconds of waiting, and the breakdown shows that it was the `ALTER TABLE` that it stopped.
+
+```json
+{"id": 1, "name": "Acme"}
+
+{"taken_at": "2027-01-04T15:00:00.000Z", "waiting_sessions": 2}
+
+{"waited_ms": 2000, "culprit_ms": 2000, "circular_ms": 0, "culprits": [
+  {"kind": "idle_in_transaction", "statements": ["update stock set n = ?"], "blamed_ms": 2000, "snapshots": 1,
+   "first_seen_at": "2027-01-04T15:00:00.000Z", "last_seen_at": "2027-01-04T15:00:00.000Z",
+   "fingerprint": "94868a8ed50d62854ae8432da8296743f370d077d0b9c73a814b2a96329b2b0e"}], "next": null}
+
+{"culprit": {"kind": "idle_in_transaction", "statements": ["update stock set n = ?"], "blamed_ms": 2000,
+   "snapshots": 1, "first_seen_at": "2027-01-04T15:00:00.000Z", "last_seen_at": "2027-01-04T15:00:00.000Z",
+   "fingerprint": "94868a8ed50d62854ae8432da8296743f370d077d0b9c73a814b2a96329b2b0e"},
+ "parts": [{"name": "alter table stock add note text", "blamed_ms": 2000, "snapshots": 1,
+   "worst_at": "2027-01-04T15:00:00.000Z"}], "next": null}
+```
+
+When you've finished, stop the server with `kill $SERVER`.
+
+## Running it for a client
+Run `tmp/main` with these settings. It makes its own tables.
+
+| Setting | Rule |
+|-|-|
+| `DATABASE_URL` | This is the address of the Postgres database, 14 or later, that the service keeps its data in. |
+| `CONSULTANT_TOKEN` | Whoever sends this can add clients and read all of their data. If it isn't set, or has under 16 bytes, the server says so and exits with 2. |
+| `HOST`, `PORT` | The server listens there. They're 127.0.0.1 and 8080 unless they're set. |
+| `HOSTS` | This lists the names that the server is called by, with commas between them and no ports. A request for any other name gets 421, unless that's an IP address or has no dot. `*.example.com` stands for any one label there. If it's `*` or isn't set, any name is accepted. |
+
+Add a client and get its tokens as above. Each is shown once, and asking again replaces it. The
+collector's token can only upload, and the reader's can only read.
+
+Then put the address of the client's Postgres database (14 or later) in `WATCHED_URL`, start the collector
+once, and leave it running. It needs Python 3.8 or later, and psql.
 
     COLLECTOR=$COLLECTOR ./collector.py "$WATCHED_URL" http://127.0.0.1:8080
 
 Its user needn't be a superuser, but has to see everyone's statements, as after
 `GRANT pg_read_all_stats TO watcher`. Connect it to Postgres itself, and not through a pooler.
 
-It keeps one connection open, named `who-blocked-collector`, and takes a snapshot on it each second, so it
-goes on while the database lets nobody new in. If that's lost, it tries each second to connect again. It
-uploads nothing for a time that it couldn't see. Uploads never hold up a snapshot, and one that gets no
-answer, or a 408, 429, 502, 503 or 504, is sent again until it's saved. It prints whatever goes wrong.
+## What's proved and what's tested
+For any one snapshot, it's proved that the blame adds up exactly to the waiting, that a waiting session is
+never named as a head, and that no other snapshot's links are used. Saving that blame, adding it up over
+many snapshots and showing it are only tested, though the database also checks some sums. Which statements
+count as one is only tested, and so is the collector.
 
-What it can still miss:
-- Whatever happens while it has no connection. If it's started, or loses its connection, while the database
-  is full, it sees nothing until one is free. A connection that goes silent takes 10 s to give up on.
-- Whatever happens while its own query is held up, as by a lock on `pg_authid`. It tries again after 8 s.
-  Thousands of sessions in one queue may slow it down too. Any gap of over 1.5 s splits an incident.
-- Requests that the database turned away, waits that begin and end between two snapshots, and waits for
-  anything but a lock in `pg_locks`.
-- Snapshots that hadn't been uploaded when it was stopped. It keeps up to 256 MiB of those in memory, and
-  then drops the oldest.
-- A snapshot that gets any other refusal, as when it's too large or the token has been replaced.
+`stet prove` checks the proofs, and `stet test --scripts` runs the tests. Its scripts need what the example
+does, and Python 3.11, psql, pgbench and pg_dump.
 
-A snapshot's waits are all of one moment, so a circle's members really were waiting for each other.
-Postgres can't show everything for that moment, so the rest is read a few milliseconds later:
-- **States and statements.** A session whose state has changed by then is sent as `active`, with the
-  statement that it has by then. So `idle` and `idle_in_transaction` are always true of that moment. But
-  where transactions only last milliseconds, a pause in one can count as `running`, and the blame can go
-  to a later statement of the same session, such as `COMMIT` or the next `BEGIN`. A session that has
-  ended by then isn't listed.
-- **Who is ahead in a queue.** That's only sent for two sessions that are both still in the same waits
-  afterward. If that leaves a waiter with no blocker, it's sent as waiting for the holders that its queue
-  waits for. Any that are waiting too are left out, and if that's all of them its time is `unlisted`. If
-  Postgres reorders a queue just then, as it may to undo a real circle, the new order is sent.
+Below, the numbers are those of the rules in NOTES.md. A session is *ordinary* unless it's marked as a
+[background session](#background-sessions), whose waiting nobody minds.
+
+### Proved
+**A snapshot keeps the right sessions.** Exactly those that wait or are waited for are kept, each with the
+state, the statement, the names, the background mark and the waits that were uploaded.
+
+**Its waiting is blamed fairly.**
+- The blame adds up exactly to the waiting, which is the time that the snapshot stands for, once for each
+  ordinary session that waits (1, 10). Grouping it into a ranking's entries loses none, and gives each
+  entry just its own.
+- A head is a session as it was uploaded, with that state, statement and names. It waits for nobody,
+  and another session in that upload is waiting for it (2, 4).
+- Each member of a reported circle waits, directly or not, for itself and for all the others. No
+  member is left out, even a background one, and no circle that has an ordinary member is missed.
+  Finding a circle of background sessions that holds ordinary ones up is only tested.
+- No culprit is blamed for more time than the ordinary sessions behind it waited, counting a circle's own
+  ordinary members (4, 10). So nobody is blamed for holding up background sessions alone. The exact
+  shares are only tested.
+- An upload works blame out from its own sessions alone, or from those of one saved snapshot (3).
+
+**Its blame is broken down with nothing lost.**
+- A culprit's parts add up exactly to its blame, by user, application, host or waiter (9).
+- By user, application or host, the time only goes to that culprit's own heads or circles' members, and
+  the unlisted sessions' time goes to no listed one (4).
+- The rest is only tested: how much each of those sessions gets, that it's under the right name, who the
+  waiters are, and that a background session's part has only what was passed to it (10).
+
+**It's placed in time correctly,** given the snapshot before it and whether each shows an ordinary
+session waiting.
+- It never stands for time from before that one (5), nor for as much as two of the collector's intervals.
+- It continues an incident exactly when both show such waiting and it came within one and a half intervals.
+- The rest is only tested: finding the snapshot before it, leaving out of incidents one in which only
+  background sessions wait, and correcting the one after a late snapshot.
+
+**A good upload is accepted,** once its body has been read and its turn has come.
+- An upload is only refused if it lists a session twice, its time is taken, its token fails a second
+  check, or a SQL statement fails. When its time is taken, the choice between 200 and 409 is only tested.
+- It reads or writes no snapshot until it has its client's lock and its token has passed that check.
+- If it succeeds and its time was free, the snapshot was handed on to be saved, as it was uploaded.
+- Keeping, following and placing it never crash. That the rest doesn't is only tested, which is chiefly
+  reading statements, saving breakdowns and reading a saved snapshot back.
+
+**Every route keeps clients apart (6).**
+- Once it has signed in, a client's request is only given that client's rows.
+- Only a collector uploads, and only a reader or the consultant looks at a client.
+- Nothing writes but an upload, adding a client and replacing a token.
+- The rest is only tested: that a token finds the right client and role, and that a SQL statement keeps to
+  the rows that it was given.
+
+**A question is checked for mistyped parameters (12).** No route that only reads, apart from `/healthz`, gives
+an answer until it has checked the query against a list of parameters. That the check works, and that each
+list has just those that its route takes, is only tested.
+
+### Checked by the database at every commit
+- Each snapshot's saved blame adds up to its waiting (1).
+- The parts that are saved for a breakdown add up to the time that they're parts of (9).
+- No two of a client's snapshots stand for the same millisecond (5). Those that were saved before
+  this check existed are checked once, when it's added.
+
+### Only tested
+- The exact share that each head or circle gets is compared with slow, plain versions. That's done on all the
+  ways in which four sessions can wait for each other, and to the millisecond on random snapshots of up to 60.
+- Rankings, incidents, periods and snapshots' pages are compared with a plain version, on random histories of
+  two clients (1 to 5, 11). Those have chains, circles, idle heads, unlisted blockers, reused ids, and
+  snapshots with and without background sessions (10). They're uploaded out of order and with repeats.
+- Simpler histories are tried under simultaneous uploads, crashes and lost connections. Others, of snapshots
+  that stand for a few milliseconds, have their saved rows compared with those of the same uploads in order (5).
+- Breakdowns' parts, order, pages and periods are compared with the plain version on those random histories,
+  and one is read during uploads (4 to 6, 9). Time zones and older data are tried on examples.
+- Every route is tried for showing or changing another client's data, and for a reply or refusal that
+  depends on another's snapshots (6). How long a reply takes isn't compared.
+- Tests check that nothing is saved with a token once it has been replaced, even by an upload that was under way.
+- Which statements are ranked as one, and which never are, is tried on random statements, lists, branches,
+  names, operators, comments and autovacuum's tables, and on lists cut at every byte (7, 8). A culprit's kind
+  and fingerprint are tried on examples.
+- Random text, and every short run of some awkward pieces, is tried for crashing the reading of statements.
+- The built server is tried on the example above, the largest snapshots, the longest statements, a backlog behind
+  a large snapshot, breakdowns of 50,000 snapshots, and requests that are held up for 10 s. Each request has to
+  stay within its time and memory. An upload or a snapshot's page may use up to 1 GiB, and the largest take
+  about 450 MB.
+- The collector is run as it's shown above, on a real Postgres and without a superuser (13, 14). It's tried on a
+  freeze that uses up the connections, with either side failing, on real deadlocks, and on five busy loads
+  that have no circle. In random queues that stand still, its waits are compared with `pg_blocking_pids`.
+  Marking autovacuum, prepared transactions and other users' sessions aren't tried.
 
 ## Routes
 | Route | Who | What |
@@ -92,7 +194,9 @@ Postgres can't show everything for that moment, so the rest is read a few millis
 
 A client's three lists take a period, as `?from=2027-01-04T12:00:00Z&to=2027-01-04T18:00:00Z`, which
 leaves out its end. Every list and ranking takes a `limit`, and an `after` that's the last page's
-`next`. A ranking's totals are of all its pages, and `waited_ms` is `culprit_ms` plus `circular_ms`.
+`next`. A page has up to 1,000 snapshots, or 100 of anything else. That's also the default `limit`, and
+a larger one gets 400. A ranking's totals are of all its pages, and `waited_ms` is `culprit_ms` plus
+`circular_ms`.
 
 On every `GET` route but `/healthz`, a query parameter that the route doesn't take gets 400, with its name
 in `field`. So does an empty `from` or `to`. An empty `after` is the first page. A 401, 403 or 404 for the
@@ -117,8 +221,37 @@ A culprit's `kind` is one of:
 | `circular_wait` | Sessions that were waiting for each other | Theirs |
 | `unlisted` | A session that the snapshot doesn't list | None |
 
+## The collector
+The collector keeps one connection open, named `who-blocked-collector`, and takes a snapshot on it each
+second, so it goes on while the database lets nobody new in. If that's lost, it tries each second to connect
+again. It uploads nothing for a time that it couldn't see. Uploads never hold up a snapshot, and one that gets
+no answer, or a 408, 429, 502, 503 or 504, is sent again until it's saved. It prints whatever goes wrong.
+
+It can still miss these:
+- Whatever happens while it has no connection. If it's started, or loses its connection, while the database
+  is full, it sees nothing until one is free. A connection that goes silent takes 10 s to give up on.
+- Whatever happens while its own query is held up, as by a lock on `pg_authid`. It tries again after 8 s.
+  Thousands of sessions in one queue may slow it down too. Any gap of over 1.5 s splits an incident.
+- Requests that the database turned away, waits that begin and end between two snapshots, and waits for
+  anything but a lock in `pg_locks`.
+- Snapshots that hadn't been uploaded when it was stopped. It keeps up to 256 MiB of those in memory, and
+  then drops the oldest.
+- A snapshot that gets any other refusal, as when it's too large or the token has been replaced.
+
+A snapshot's waits are all of one moment, so a circle's members really were waiting for each other.
+Postgres can't show everything for that moment, so the rest is read a few milliseconds later:
+- **States and statements.** A session whose state has changed by then is sent as `active`, with the
+  statement that it has by then. So `idle` and `idle_in_transaction` are always true of that moment. But
+  where transactions only last milliseconds, a pause in one can count as `running`, and the blame can go
+  to a later statement of the same session, such as `COMMIT` or the next `BEGIN`. A session that has
+  ended by then isn't listed.
+- **Who is ahead in a queue.** That's only sent for two sessions that are both still in the same waits
+  afterward. If that leaves a waiter with no blocker, it's sent as waiting for the holders that its queue
+  waits for. Any that are waiting too are left out, and if that's all of them its time is `unlisted`. If
+  Postgres reorders a queue just then, as it may to undo a real circle, the new order is sent.
+
 ## Background sessions
-Give a session `"background": true` if nobody minds that it waits. The collector above marks autovacuum
+Give a session `"background": true` if nobody minds that it waits. The collector marks autovacuum
 workers and `pg_dump`. Missing, null and false all mean an ordinary session, and any other value gets
 400. The mark is for that snapshot alone, whose page shows it on just the sessions that have it.
 
@@ -138,15 +271,7 @@ A circle of background sessions that gets no ordinary session's time isn't a cul
 
 ## Breaking a culprit down
 Take an entry's `fingerprint` from the ranking. A breakdown takes a period, `limit` and `after` as a
-ranking does, and its pages too are each worked out when they're asked for.
-
-    api $READER "/clients/1/culprits/$FINGERPRINT?by=waiter"
-
-```json
-{"culprit": {"kind": "idle_in_transaction", "blamed_ms": 2000, …}, "next": null, "parts": [
-  {"name": "alter table stock add note text", "blamed_ms": 2000, "snapshots": 1,
-   "worst_at": "2027-01-04T15:00:00.000Z"}]}
-```
+ranking does, and its pages too are each worked out when they're asked for. The example above ends with one.
 
 `culprit` is the entry as the period's ranking shows it, and the parts of all the pages add up to its
 `blamed_ms`. A part's `name` is null if it's unknown. `snapshots` is how many gave it any time, and
@@ -226,93 +351,3 @@ The limits:
   wherever one is due, as in `a=?`.
 - Lists and `CASE`s are followed up to 10,000 deep, which is deeper than Postgres can parse.
 - What's between dollar quotes is taken for code.
-
-## What's proved and what's tested
-The numbers are those of the rules in NOTES.md.
-
-### Proved
-These proofs are about what's worked out from a snapshot. Saving the results, reading them back and
-showing them are only tested. So is `has_circular_wait` (11), and so are the totals over several snapshots.
-
-**Keeping a snapshot.** Exactly the sessions that wait or are waited for are kept, each with the state,
-the statement, the names, the background mark and the waits that were uploaded.
-
-**Blaming its waiting,** for any snapshot:
-- The blame adds up exactly to the waiting, which is the time that the snapshot stands for, once for each
-  ordinary session that waits (1, 10). Grouping it into a ranking's entries loses none, and gives each
-  entry just its own.
-- A head is a session as it was uploaded, with that state, statement and names. It waits for nobody,
-  and another session in that upload is waiting for it (2, 4).
-- Each member of a reported circle waits, directly or not, for itself and for all the others. No
-  member is left out, even a background one, and no circle that has an ordinary member is missed.
-  Finding a circle of background sessions that holds ordinary ones up is only tested.
-- No culprit is blamed for more time than the ordinary sessions behind it waited, counting a circle's own
-  ordinary members (4, 10). So nobody is blamed for holding up background sessions alone. The exact
-  shares are only tested.
-- An upload works blame out from its own sessions alone, or from those of one saved snapshot (3).
-
-**Breaking its blame down,** for any snapshot:
-- A culprit's parts add up exactly to its blame, by user, application, host or waiter (9).
-- By user, application or host, the time only goes to that culprit's own heads or circles' members, and
-  the unlisted sessions' time goes to no listed one (4).
-- The rest is only tested: how much each of those sessions gets, that it's under the right name, who the
-  waiters are, and that a background session's part has only what was passed to it (10).
-
-**Placing it in time,** given the snapshot before it and whether each shows an ordinary session waiting:
-- It never stands for time from before that one (5), nor for as much as two of the collector's intervals.
-- It continues an incident exactly when both show such waiting and it came within one and a half intervals.
-- The rest is only tested: finding the snapshot before it, leaving out of incidents one in which only
-  background sessions wait, and correcting the one after a late snapshot.
-
-**Accepting it,** once its body has been read and its turn has come:
-- An upload is only refused if it lists a session twice, its time is taken, its token fails a second
-  check, or a SQL statement fails. When its time is taken, the choice between 200 and 409 is only tested.
-- It reads or writes no snapshot until it has its client's lock and its token has passed that check.
-- If it succeeds and its time was free, the snapshot was handed on to be saved, as it was uploaded.
-- Keeping, following and placing it never crash. That the rest doesn't is only tested, which is chiefly
-  reading statements, saving breakdowns and reading a saved snapshot back.
-
-**Keeping clients apart (6),** on every route:
-- Once it has signed in, a client's request is only given that client's rows.
-- Only a collector uploads, and only a reader or the consultant looks at a client.
-- Nothing writes but an upload, adding a client and replacing a token.
-- The rest is only tested: that a token finds the right client and role, and that a SQL statement keeps to
-  the rows that it was given.
-
-**Mistyped questions (12).** No route that only reads, apart from `/healthz`, gives an answer until it has
-checked the query against a list of parameters. That the check works, and that each list has just those that
-its route takes, is only tested.
-
-### Checked by the database at every commit
-- Each snapshot's saved blame adds up to its waiting (1).
-- Each saved split's parts add up to the time that it's a split of (9).
-- No two of a client's snapshots stand for the same millisecond (5). Those that were saved before
-  this check existed are checked once, when it's added.
-
-### Only tested
-- The exact share that each head or circle gets. That's compared with plain versions, on all the ways
-  in which four sessions can wait for each other, and to the millisecond on drawn snapshots of up to 60.
-- All that's done in SQL, and all that a page shows (1 to 5). Rankings, incidents, periods and
-  snapshots' pages are compared with a plain version, on drawn histories of two clients. Those have
-  chains, circles, idle heads, unlisted blockers, reused ids, and snapshots with and without background
-  sessions (10). They're uploaded out of order and with repeats. Simpler histories are tried under
-  simultaneous uploads, crashes and lost connections. Others, of snapshots that stand for a few
-  milliseconds, have their saved rows compared with those of the same uploads in order (5, 11).
-- Breakdowns (4 to 6, 9). Their parts, order, pages and periods are compared with the plain version on
-  those drawn histories, and one is read during uploads. Time zones and older data are tried on examples.
-- That no route shows or changes another client's data, and that no reply or refusal to one client
-  depends on another's snapshots (6). How long a reply takes isn't compared.
-- That nothing is saved with a token once it has been replaced, even by an upload that was under way.
-- Which statements are ranked as one, and which never are (7, 8). That's tried on drawn statements,
-  lists, branches, names, operators, comments and autovacuum's tables, each with the shape that it should
-  have, and on lists cut at every byte. A culprit's kind and fingerprint are tried on examples.
-- That any statement has a shape, on drawn text and on every short run of some awkward pieces.
-- The largest snapshots, the longest statements, a backlog behind a large snapshot, breakdowns of 50,000
-  snapshots, and requests that are held up for 10 s, on the built server. The scripts in test/ need
-  Python 3.11, psql, pgbench and pg_dump.
-- The collector (13, 14), as it's shown above, on a real Postgres and without a superuser. It's tried on a
-  freeze that uses up the connections, with either side failing, on real deadlocks, and on five busy loads
-  that have no circle. In drawn queues that stand still, its waits are compared with `pg_blocking_pids`.
-  Marking autovacuum, prepared transactions and other users' sessions aren't tried.
-- That a request stays within its time and memory. An upload or a snapshot's page may use up to 1 GiB,
-  and the largest take about 450 MB.
