@@ -221,6 +221,17 @@ A culprit's `kind` is one of:
 | `circular_wait` | Sessions that were waiting for each other | Theirs |
 | `unlisted` | A session that the snapshot doesn't list | None |
 
+## Limits to know about
+- A parallel query counts as waiting once for each worker.
+- A queue of about 2,000 sessions for one row makes a snapshot of over 16 MiB, which gets 413. That's because
+  each of them waits for all that are ahead of it.
+- A byte that isn't UTF-8 gets a whole upload refused with 400.
+- A freeze in which every other snapshot is missed becomes many incidents, with half its time.
+- Statements are kept as they were sent. So any secrets in them are kept for good, and are shown on a
+  snapshot's page.
+
+The sections below give the limits of the collector, of breakdowns, and of ranking statements as one.
+
 ## The collector
 The collector keeps one connection open, named `who-blocked-collector`, and takes a snapshot on it each
 second, so it goes on while the database lets nobody new in. If that's lost, it tries each second to connect
@@ -350,4 +361,5 @@ The limits:
 - Operators are read as Postgres reads them, so `a%-1` has the operator `%-`. But a `?` is a value
   wherever one is due, as in `a=?`.
 - Lists and `CASE`s are followed up to 10,000 deep, which is deeper than Postgres can parse.
-- What's between dollar quotes is taken for code.
+- What's between dollar quotes is taken for code. So `$$red$$` and `$$blue$$` make two entries, and an
+  apostrophe in such a value hides what follows it. `DO` blocks that `EXECUTE` different strings are one entry.
