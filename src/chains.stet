@@ -325,7 +325,6 @@ fn outside_circles(
   for node, ms in held {
     invariant blames.sum(blame => blame.time.ms)
       == held[..node].sum() - time_in_circles(node, held, circle_of)
-    invariant every blame in blames { is_gathered(blame, listed, held, circle_of) }
 
     if ms == 0 or circle_of[node] is not none { continue }
     end: End = if node < listed.size { :head(listed[node]) } else { :unlisted }

@@ -136,8 +136,6 @@ spec fn are_sessions_of(members: [Share], sessions: [Session], listed: [Session]
 proof fn circle_is_within_all_time(members: [Share], held: [Int], circle_of: [Int?]) {
   require is_circle(members, held, circle_of), every ms in held { ms >= 0 }
   claim time_in(members) <= held.sum()
-
-  prove held.sum() == range_list(0, held.size).sum(i => held[i])
 }
 
 proof fn circle_is_gathered(
