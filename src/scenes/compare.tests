@@ -1,6 +1,7 @@
 // Compares the server's answers with those of the plain version, which is ../plain.tests.
 import json
 import random
+import server/scenarios { Reply }
 import ../plain { Taken, Worked }
 import ./calls { Client, columns, fields_at, part_fields, span }
 import ./samples { at }
@@ -31,10 +32,7 @@ fn expect_entries(shown: [Text], worked: [Worked]) {
   expect shown.filter_map(row => row.cut(' ').0.to_int()).reversed().is_sorted()
 }
 
-fn expect_ranking(client: Client, period: Str, worked: [Worked]) {
-  expect_entries(read_all(client, "/culprits?{period}", "culprits", entry_fields), worked)
-
-  totals = client.get("/culprits?{period}&limit=1")
+fn expect_totals(totals: Reply, worked: [Worked]) {
   waited_ms = worked.sum(each => each.waited_ms())
   circular_ms = worked.sum(each => each.circular_ms())
   expect totals.int_at("waited_ms") == waited_ms and totals.int_at("circular_ms") == circular_ms
@@ -54,6 +52,12 @@ fn incident_row(run: [Worked]) -> Text {
   ].join(" ")
 }
 
+// The whole of each incident that has one of the snapshots `within`, with the latest first.
+fn incident_rows(worked: [Worked], within: [Worked]) -> List<Text> {
+  openings = Set.of(within.filter_map(each => each.opened_ms)).keys().reversed()
+  openings.map(ms => incident_row(worked.filter(each => each.opened_ms == ms)))
+}
+
 const snapshot_fields: List<Str> = ["taken_at", "covered_ms", "waited_ms", "has_circular_wait"]
 
 fn snapshot_row(snapshot: Worked) -> Text {
@@ -64,18 +68,23 @@ fn snapshot_row(snapshot: Worked) -> Text {
 pub fn expect_period(client: Client, worked: [Worked], from_ms: Int, to_ms: Int) {
   period = "from={at(from_ms)}&to={at(to_ms)}"
   within = worked.filter(each => from_ms <= each.ms < to_ms)
-  expect_ranking(client, period, within)
+  expect_entries(read_all(client, "/culprits?{period}", "culprits", entry_fields), within)
+  expect_totals(client.get("/culprits?{period}&limit=1"), within)
   expect read_all(client, "/snapshots?{period}", "items", snapshot_fields)
     == within.map(each => snapshot_row(each))
-
-  openings = Set.of(within.filter_map(each => each.opened_ms)).keys().reversed()
   expect read_all(client, "/incidents?{period}", "items", incident_fields)
-    == openings.map(ms => incident_row(worked.filter(each => each.opened_ms == ms)))
+    == incident_rows(worked, within)
 }
 
-// Those three lists, of a client that has saved just these snapshots, all in the first minute.
+// The ranking and the incidents of a client that has saved just these few snapshots. It takes only
+// two requests, since the longer a simulation's run is, the fewer faults and orders it tries.
 pub fn expect_plain_answers(client: Client, saved: [Taken]) {
-  expect_period(client, plain.work_out(saved), 0, 60_000)
+  worked = plain.work_out(saved)
+  ranking = client.get("/culprits")
+  expect_entries(columns(ranking, "culprits", entry_fields), worked)
+  expect_totals(ranking, worked)
+  expect columns(client.get("/incidents"), "items", incident_fields)
+    == incident_rows(worked, worked)
 }
 
 pub fn expect_incident_at(client: Client, worked: [Worked], ms: Int) {
